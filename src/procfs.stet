@@ -6,6 +6,11 @@ pub data Malformed {}
 // A thread's page faults. A major fault had to wait for a disk, and a minor one didn't.
 pub data Faults { minor: Size = 0, major: Size = 0 }
 
+pub fn Faults.add(edit self, more: Faults) {
+  @minor += more.minor
+  @major += more.major
+}
+
 // Linux reuses thread ids, so it takes the time of its start to tell a thread from a later one.
 pub data ThreadId { tid: Size, started: Size }
 

@@ -1,0 +1,7 @@
+// When things happened. Every time is measured from the end of warmup.
+
+// Sampling can't give the moment of an event, only that it came between two readings.
+pub data Span { from: Duration, to: Duration }
+
+// A sample is taken wherever one maneuver gives way to the next, so no span belongs to two.
+pub data When { maneuver: Text, span: Span }
