@@ -1,0 +1,108 @@
+// The bench script, which names the critical threads and lists the warmup and the maneuvers.
+import time
+
+// Linux keeps no more of a thread's name than this.
+const max_name_bytes = 15
+
+pub type Action = wait(Duration)
+pub data Step { line: Size, action: Action }
+pub data Maneuver { name: Text, steps: List<Step> }
+pub data Script { critical_names: List<Text>, warmup: List<Step>, maneuvers: List<Maneuver> }
+
+pub table Problem | message: Str {
+  unknown_word    | "this line doesn't begin with a word that a script can have"
+  no_argument     | "something has to follow this word"
+  long_name       | "Linux keeps only the first 15 bytes of a thread's name, so give just those"
+  late_setting    | "this has to come before `warmup`"
+  before_warmup   | "this has to come after `warmup`"
+  bad_warmup      | "`warmup` comes once, on a line of its own"
+  same_name       | "an earlier maneuver has this name"
+  bad_duration    | "expected a length of time above zero, such as 250ms or 2s"
+  no_wait         | "this has to end with a step that waits, or there's no time to watch it"
+  no_critical     | "the script names no critical thread"
+  no_maneuver     | "the script has no maneuver"
+}
+
+// `line` is none for a problem with the script as a whole.
+pub data Invalid { line: Size?, problem: Problem }
+
+type Parser {
+  script: Script = Script { critical_names: [], warmup: [], maneuvers: [] },
+  line: Size = 0,
+  // The line on which the warmup or the latest maneuver began.
+  heading: Size? = none,
+}
+
+pub fn parse(text: Str) -> Script {
+  var parser = Parser {}
+  for index, line in text.lines() {
+    parser.line = index + 1
+    if not line.is_blank() and not line.trim().starts_with("#") { parser.add_line(line.trim()) }
+  }
+
+  parser.end_section()
+  if parser.script.critical_names.is_empty() { fail Invalid { line: none, problem: :no_critical } }
+  if parser.script.maneuvers.is_empty() { fail Invalid { line: none, problem: :no_maneuver } }
+  parser.script
+}
+
+// Splits a trimmed line into its first word and the rest.
+fn first_word(line: Str) -> (Str, Str) {
+  end = line.find_in(blank) else line.size
+  (line[..end], line[end..].trim())
+}
+
+const blank = ascii_set(" \t")
+
+fn Parser.check(self, holds: Bool, problem: Problem) {
+  if not holds { fail Invalid { line: @line, problem } }
+}
+
+fn Parser.add_line(edit self, line: Str) {
+  (word, rest) = first_word(line)
+  match word {
+    "critical" => {
+      @check(@heading is none, :late_setting)
+      @check(not rest.is_empty(), :no_argument)
+      @check(rest.size <= max_name_bytes, :long_name)
+      @script.critical_names.push_unique(rest)
+    }
+    "warmup" => {
+      @check(@heading is none and rest.is_empty(), :bad_warmup)
+      @heading = @line
+    }
+    "maneuver" => {
+      @check(@heading is not none, :before_warmup)
+      @end_section()
+      @check(not rest.is_empty(), :no_argument)
+      @check(not @script.maneuvers.any(maneuver => maneuver.name == rest), :same_name)
+      @script.maneuvers.push(Maneuver { name: rest, steps: [] })
+      @heading = @line
+    }
+    "wait" => @add_step(:wait(@duration(rest)))
+    else => fail Invalid { line: @line, problem: :unknown_word }
+  }
+}
+
+fn Parser.duration(self, text: Str) -> Duration {
+  if time.parse_duration(text) is some(length) and length > 0s { return length }
+  fail Invalid { line: @line, problem: :bad_duration }
+}
+
+fn Parser.add_step(edit self, take action: Action) {
+  @check(@heading is not none, :before_warmup)
+  step = Step { line: @line, action }
+  if edit @script.maneuvers.last() is some(maneuver) {
+    maneuver.steps.push(step)
+  } else {
+    @script.warmup.push(step)
+  }
+}
+
+// A maneuver that took no time would pass whatever the program did. A warmup may be empty, for a
+// program that's already warm.
+fn Parser.end_section(self) {
+  if @script.maneuvers.last() is some(maneuver) and maneuver.steps.is_empty() {
+    fail Invalid { line: @heading, problem: :no_wait }
+  }
+}

@@ -1,0 +1,59 @@
+test "a script has critical threads, a warmup and maneuvers" {
+  text = """
+    # The indoor course.
+    critical steering
+    critical motor pwm
+    critical steering
+
+    warmup
+      wait 2s
+    maneuver hard left\r
+      wait\t250ms
+      wait 1m 30s
+    """
+  expect parse(text) == Script {
+    critical_names: ["steering", "motor pwm"],
+    warmup: [Step { line: 7, action: :wait(2s) }],
+    maneuvers: [
+      Maneuver {
+        name: "hard left",
+        steps: [Step { line: 9, action: :wait(250ms) }, Step { line: 10, action: :wait(90s) }],
+      },
+    ],
+  }
+}
+
+// The lines of `text` are separated by semicolons.
+fn refusal(text: Str) -> (Size?, Problem)? {
+  _ = parse(text.replace(";", "\n")) catch e { return (e.line, e.problem) }
+  none
+}
+
+test "the warmup may be empty, and a name may have 15 bytes" {
+  expect refusal("critical 123456789012345;warmup;maneuver m;wait 1s") is none
+}
+
+test "a mistake is refused with its line" {
+  expect refusal("critical a;wiat 1s") is some((some(2), :unknown_word))
+  expect refusal("critical") is some((some(1), :no_argument))
+  expect refusal("critical 1234567890123456") is some((some(1), :long_name))
+  expect refusal("warmup;critical a") is some((some(2), :late_setting))
+  expect refusal("wait 1s") is some((some(1), :before_warmup))
+  expect refusal("maneuver m") is some((some(1), :before_warmup))
+  expect refusal("warmup 2s") is some((some(1), :bad_warmup))
+  expect refusal("warmup;maneuver m;wait 1s;warmup") is some((some(4), :bad_warmup))
+  expect refusal("warmup;maneuver") is some((some(2), :no_argument))
+  expect refusal("warmup;maneuver m;wait 1s;maneuver m") is some((some(4), :same_name))
+  expect refusal("warmup;wait {each("", "5", "0s", "-1s", "soon")}")
+    is some((some(2), :bad_duration))
+}
+
+test "a script that would watch nothing is refused" {
+  expect refusal("") is some((none, :no_critical))
+  expect refusal("warmup;maneuver m;wait 1s") is some((none, :no_critical))
+  expect refusal("critical a;warmup;wait 1s") is some((none, :no_maneuver))
+  expect refusal("critical a;warmup;maneuver m") is some((some(3), :no_wait))
+  expect refusal("critical a;warmup;maneuver m;maneuver n;wait 1s") is some((some(3), :no_wait))
+}
+
+test "no text makes the parser panic" (lines: List<Text>) { _ = refusal(lines.join(";")) }
