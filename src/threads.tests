@@ -1,11 +1,8 @@
+import ./samples { thread }
 import ./timeline { Span }
 
 const turn = When { maneuver: "turn", span: Span { from: 0ms, to: 10ms } }
 const brake = When { maneuver: "brake", span: Span { from: 10ms, to: 20ms } }
-
-fn thread(tid: Size, name: Str, minor: Size, major: Size = 0) -> Reading {
-  Reading { id: ThreadId { tid, started: 1 }, name, faults: Faults { minor, major } }
-}
 
 fn warmed_up() -> Threads {
   Threads.new(["steer"], [thread(1, "log", 50), thread(2, "steer", 70, 3)])

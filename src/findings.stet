@@ -1,0 +1,62 @@
+// What a run has seen, and the verdict that follows from it.
+import ./procfs { Reading }
+import ./threads { Threads }
+import ./timeline { Span, When }
+
+// One look at the process. `taken` is how long the reading itself went on.
+pub data Sample { taken: Span, threads: List<Reading> }
+
+// All that has been seen since the end of warmup.
+pub type Findings {
+  pub readonly threads: Threads,
+  // When each maneuver was watched, in the script's order.
+  pub readonly maneuvers: Map<Text, Span> = Map(),
+  pub readonly sample_count: Size = 1,
+  pub readonly longest_span: Duration = 0s,
+  last_sample_began: Duration,
+}
+
+pub fn Findings.new(critical_names: [Text], baseline: Sample) -> Findings {
+  Findings {
+    threads: Threads.new(critical_names, baseline.threads),
+    last_sample_began: baseline.taken.from,
+  }
+}
+
+pub fn Findings.observe(edit self, maneuver: Str, sample: Sample) {
+  // What's new in this sample may have happened at any time since the last one began.
+  span = Span { from: @last_sample_began, to: sample.taken.to }
+  @threads.observe(sample.threads, When { maneuver, span })
+  @maneuvers.get_or_insert(maneuver, span).to = span.to
+  @sample_count += 1
+  @longest_span = max(@longest_span, span.to - span.from)
+  @last_sample_began = sample.taken.from
+}
+
+// Why a script stopped before its end.
+pub type Cutoff = process_ended | interrupted | unreadable(Text)
+
+// `maneuver` is none in the warmup.
+pub data Unfinished { maneuver: Text?, cutoff: Cutoff }
+
+// `findings` is none if the warmup never ended.
+pub data Run { findings: Findings?, unfinished: Unfinished? }
+
+pub table Verdict | title: Str     | exit_code: u8 {
+  passed          | "PASS"         | 0
+  failed          | "FAIL"         | 1
+  inconclusive    | "INCONCLUSIVE" | 3
+}
+
+pub fn Run.verdict(self) -> Verdict {
+  seen = @findings else return :inconclusive
+
+  // A fault that was seen stands, whatever else went unseen.
+  if not seen.threads.late_faults.is_empty() { return :failed }
+  if not seen.threads.missing.is_empty() or not seen.threads.vanished.is_empty() {
+    return :inconclusive
+  }
+
+  if @unfinished is not none { return :inconclusive }
+  :passed
+}

@@ -1,0 +1,46 @@
+import ./samples { run_of, sample, thread }
+
+fn run_with(before: [Reading], after: [Reading]) -> Run {
+  run_of(sample(0ms, before), [sample(10ms, after)])
+}
+
+test "faults in warmup or in other threads don't fail the run" {
+  run = run_with(
+    [thread(1, "log", 5), thread(2, "steer", 900, 9)],
+    [thread(1, "log", 500, 5), thread(2, "steer", 900, 9)],
+  )
+  expect run.verdict() == :passed
+}
+
+test "one late fault fails the run" {
+  expect run_with([thread(2, "steer", 5)], [thread(2, "steer", 6)]).verdict() == :failed
+}
+
+test "a missing or vanished thread is inconclusive" {
+  expect run_with([], [thread(2, "steer", 0)]).verdict() == :inconclusive
+  expect run_with([thread(2, "steer", 5)], []).verdict() == :inconclusive
+}
+
+test "an unfinished script is inconclusive" {
+  unfinished = Unfinished { maneuver: "turn", cutoff: :interrupted }
+  quiet = run_with([thread(2, "steer", 5)], [thread(2, "steer", 5)])
+  expect Run { ..quiet, unfinished }.verdict() == :inconclusive
+  expect Run { findings: none, unfinished }.verdict() == :inconclusive
+}
+
+test "a late fault fails even a run that was otherwise inconclusive" {
+  run = run_with([thread(2, "steer", 5), thread(3, "steer", 5)], [thread(2, "steer", 6)])
+  expect Run { ..run, unfinished: Unfinished { maneuver: "turn", cutoff: :interrupted } }.verdict()
+    == :failed
+}
+
+test "a fault's span runs from the start of one sample to the end of the next" {
+  run = run_of(sample(0ms, [thread(2, "steer", 5)]), [
+    sample(10ms, [thread(2, "steer", 5)]),
+    sample(30ms, [thread(2, "steer", 6)]),
+  ])
+  seen = run.findings else panic("the warmup ended")
+  expect seen.threads.late_faults.map(late => late.when.span) == [Span { from: 10ms, to: 31ms }]
+  expect seen.maneuvers.get("turn") == Span { from: 0ms, to: 31ms }
+  expect seen.longest_span == 21ms and seen.sample_count == 3
+}
