@@ -1,0 +1,45 @@
+import ./samples { run_of, sample, thread }
+
+test "a report ties each fault to its maneuver, and lists other threads apart" {
+  var seen = Findings.new(["steer"], sample(0ms, [thread(1, "log", 5), thread(2, "steer", 9)]))
+  seen.observe("cruise", sample(10ms, [thread(1, "log", 8, 1), thread(2, "steer", 9)]))
+  seen.observe("hard left", sample(20ms, [thread(1, "log", 8, 1), thread(2, "steer", 11, 1)]))
+  expect render(Run { findings: seen, unfinished: none }) == """
+    FAIL
+      Critical threads took 3 page faults after warmup.
+
+    Maneuvers
+      maneuver   time           critical faults  other faults
+      cruise     0.000-0.011 s                0             4
+      hard left  0.010-0.021 s                3             0
+
+    Late faults in critical threads
+      0.010-0.021 s, during "hard left": steer (thread 2) took 2 minor, 1 major
+
+    Faults in other threads, which never fail the run
+      maneuver  thread          minor  major
+      cruise    log (thread 1)      3      1
+
+    Watched
+      Critical threads at the end: steer (thread 2)
+      Other threads' names: log
+      3 samples, at most 0.011 s apart
+
+    """
+}
+
+test "a report says why a run was inconclusive" {
+  expect render(run_of(sample(0ms, []), []))
+    .starts_with("INCONCLUSIVE\n  No thread was named steer when warmup ended.\n\n")
+  expect render(run_of(sample(0ms, [thread(2, "steer", 9)]), [sample(10ms, [])]))
+    .starts_with("INCONCLUSIVE\n  steer (thread 2) vanished at 0.000-0.011 s, during \"turn\".\n\n")
+  expect render(Run {
+    findings: none,
+    unfinished: Unfinished { maneuver: none, cutoff: :process_ended },
+  }) == "INCONCLUSIVE\n  The script stopped during warmup: the process ended.\n"
+}
+
+test "a thread's name can't add a line to the report" {
+  report = render(run_of(sample(0ms, []), [sample(10ms, [thread(1, "\nPASS\u{1b}[2J", 9)])]))
+  expect not report.contains("\nPASS") and not report.contains("\u{1b}")
+}
