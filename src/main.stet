@@ -1,19 +1,59 @@
-// Prints the page faults that each thread of a process has taken.
+// nofaults --script FILE --pid PID
+//
+// Plays a bench script, and reports the page faults that a control program takes after its warmup.
 import cli
 import io
-import ./procfs
+import sockets
+import system
+import ./bench
+import ./report
+import ./script
 
-// Prints the page faults that each thread of a process has taken.
-data Options { pid: Int }
+// Checks that a control program stops taking page faults once its warmup is over. Exits with 0 for
+// a pass, 1 for a failure, 3 if the run was inconclusive, and 2 if it couldn't be made or reported.
+data Options {
+  script: cli.File,           // the critical threads, the warmup and the maneuvers
+  pid: Pid,                   // the process to watch
+  interval: Interval = 10ms,  // the pause between two samples
+}
 
-Options is cli.Cli
+Options is cli.Cli {
+  script as "-s --script FILE", pid as "-p --pid PID", interval as "--interval DURATION"
+}
 
-fn main() -> u8 {
-  Options { pid } = cli.read<Options>("nofaults") catch e { return cli.report(e) }
-  for tid in io.list_names("/proc/{pid}/task") {
-    thread = procfs.parse_stat(io.read("/proc/{pid}/task/{tid}/stat"))
-    Console.print("{thread.name}: {thread.faults.minor} minor, {thread.faults.major} major")
+type Pid = Int where it > 0, "has to be above zero"
+type Interval = Duration where it > 0s, "has to be above zero"
+
+// The run couldn't be made or reported, so it has no verdict.
+data Trouble { message: Text }
+
+// How long the checker has to finish after a signal.
+const time_to_finish = 30s
+
+fn load_script(file: cli.File) -> script.Script {
+  text = io.read_text(file.path()) catch e { fail Trouble { message: e.unquoted() } }
+  script.parse(text) catch e {
+    place: Text = if e.line is some(line) { "{file.text()}:{line}" } else { file.text() }
+    fail Trouble { message: "{place}: {e.problem.message}" }
+  }
+}
+
+fn check(options: Options) -> u8 {
+  plan = load_script(options.script)
+  run = bench.run(plan, options.pid, options.interval)
+  as_cleanup(() => io.write_stdout(report.render(run))) catch e {
+    fail Trouble { message: "the report is incomplete: {e.unquoted()}" }
   }
 
-  0
+  run.verdict().exit_code
+}
+
+fn main() -> u8 {
+  options = cli.read<Options>("nofaults") catch e { return cli.report(e) }
+  (exit_code, received) = sockets.until_signal([:int, :term, :hup], time_to_finish, () => {
+    check(options) catch e { io.report(2, "nofaults: {system.unquoted_line(e.message)}") }
+  })
+
+  if received is some(signal) { Signals.exit_with_signal(signal) }
+  exit_code
 }

@@ -2,4 +2,7 @@
 # Tries the built program, $PROGRAM, on a real process. It runs in an empty folder.
 set -eu
 
-"$PROGRAM" --pid $$ | grep -E ': [1-9][0-9]* minor, [0-9]+ major$'
+printf 'critical sleep\nwarmup\nwait 1s\nmaneuver rest\nwait 100ms\n' > rest
+sleep 20 &
+trap 'kill $!' EXIT
+"$PROGRAM" --script rest --pid $! | grep PASS

@@ -1,0 +1,138 @@
+// These tests run the real main on a simulated machine, and play the kernel by writing its /proc.
+import sim
+import tasks
+import server/scenarios {
+  CommandResult, HostProcess, main_host, run_command, start_command, write_file,
+}
+
+// The warmup ends at 1 s, and "cruise" gives way to "brake" at 2 s.
+const course = """
+  critical steer
+  warmup
+    wait 1s
+  maneuver cruise
+    wait 1s
+  maneuver brake
+    wait 1s
+  """
+
+fn set_thread(tid: Int, name: Str, minor: Int, state: Str = "S") {
+  write_file(
+    "/proc/40/task/{tid}/stat",
+    "{tid} ({name}) {state} 1 1 1 0 -1 0 {minor} 0 0 0 0 0 0 0 20 0 2 0 77 4096 1\n",
+  )
+}
+
+fn remove_thread(tid: Int) {
+  main_host()
+    .edit_disk(disk => disk.files.retain((path, _) => not path.starts_with("/proc/40/task/{tid}/")))
+}
+
+fn pass_time(time: Duration) { _ = tasks.sleep(time) }
+
+// Process 40 has a logger as its main thread, and a steering thread.
+fn with_process(scene: fn()) {
+  sim.set_max_delay(0ms)  // The tests place events just before and after a maneuver's ends.
+  scenarios.run(main, autostart: false, files: [("course", course)], () => {
+    set_thread(40, "log", 100)
+    set_thread(41, "steer", 100)
+    scene()
+  })
+}
+
+// Watches process 40 while `meanwhile` changes it.
+fn watch(options: Str = "", meanwhile: fn(HostProcess)) -> CommandResult {
+  checker = start_command("--script course --pid 40 {options}")
+  meanwhile(checker)
+  exit_code = checker.wait_for_exit(1m) else panic("the checker didn't end")
+  CommandResult { exit_code, stdout: checker.stdout(), stderr: checker.stderr() }
+}
+
+fn says(result: CommandResult, exit_code: Int, text: Str) -> Bool {
+  result.exit_code == exit_code and result.stdout.contains(text)
+}
+
+test "faults in warmup and in other threads pass" with scenarios {
+  with_process(() => {
+    result = watch(_ => {
+      pass_time(995ms)
+      set_thread(41, "steer", 500)
+      pass_time(500ms)
+      set_thread(40, "log", 107)
+    })
+
+    expect says(result, 0, "PASS\n") and says(result, 0, "cruise    log (thread 40)      7      0")
+  })
+}
+
+test "one fault is tied to its maneuver, however seldom samples are due" with scenarios {
+  (at, maneuver) =
+    each((1005ms, "cruise"), (1995ms, "cruise"), (2005ms, "brake"), (2995ms, "brake"))
+  with_process(() => {
+    result = watch("--interval {each("10ms", "1h")}", _ => {
+      pass_time(at)
+      set_thread(41, "steer", 101)
+    })
+
+    expect says(result, 1, "during \"{maneuver}\": steer (thread 41) took 1 minor, 0 major\n")
+  })
+}
+
+test "a critical thread that's gone before or after warmup ends is inconclusive" with scenarios {
+  (at, reason) = each((500ms, "No thread was named steer"), (2995ms, "steer (thread 41) vanished"))
+  with_process(() => {
+    result = watch(_ => {
+      pass_time(at)
+      remove_thread(41)
+    })
+
+    expect says(result, 3, reason)
+  })
+}
+
+test "a process that isn't there is inconclusive" with scenarios {
+  with_process(() => {
+    expect run_command("--script course --pid 99") == CommandResult {
+      exit_code: 3,
+      stdout: "INCONCLUSIVE\n  The script stopped during warmup: the process ended.\n",
+    }
+  })
+}
+
+test "counters that can't be understood are inconclusive" with scenarios {
+  with_process(() => {
+    result = watch(_ => {
+      pass_time(1500ms)
+      write_file("/proc/40/task/41/stat", "41 (steer) S")
+    })
+
+    expect says(result, 3, "during \"cruise\": /proc/40/task/41/stat isn't in the form")
+  })
+}
+
+test "an interrupted run still reports its last fault" with scenarios {
+  with_process(() => {
+    result = watch("--interval 1h", checker => {
+      pass_time(1500ms)
+      set_thread(41, "steer", 101)
+      checker.signal(:term)
+    })
+
+    expect says(result, 143, "FAIL\n") and says(result, 143, "the checker was interrupted")
+  })
+}
+
+test "a bad script or option exits with 2" with scenarios {
+  with_process(() => {
+    write_file("bad", "critical steer\nwiat 1s")
+    expect run_command("--script bad --pid 40") == CommandResult {
+      exit_code: 2,
+      stderr: "nofaults: bad:2: this line doesn't begin with a word that a script can have\n",
+    }
+
+    expect run_command("--script absent --pid 40")
+      == CommandResult { exit_code: 2, stderr: "nofaults: absent: no such file or folder\n" }
+    expect run_command("--script course --pid 0").exit_code == 2
+    expect run_command("--script course --pid 40 --interval 0s").exit_code == 2
+  })
+}
