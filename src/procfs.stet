@@ -17,11 +17,30 @@ pub data ThreadId { tid: Size, started: Size }
 // A thread at one moment. `faults` counts from the thread's start.
 pub data Reading { id: ThreadId, name: Text, faults: Faults, has_exited: Bool = false }
 
+// `on_touch` comes from MCL_ONFAULT or MLOCK_ONFAULT, and leaves each page to fault once. Linux
+// doesn't lock an `exempt` region even if it's asked to, since it never pages one out.
+pub type Lock = locked | on_touch | unlocked | exempt
+
+// A range of addresses that's mapped in one way. `access` is as in "rw-p", and `name` is empty for
+// anonymous memory.
+pub data Region { start: Size, end: Size, access: Text, name: Text, lock: Lock, resident_kib: Size }
+  where start < end
+
 // These are proc(5)'s numbers for the fields of a stat file.
 const state_field = 3
+const flags_field = 9
 const minor_faults_field = 10
 const major_faults_field = 12
 const start_time_field = 22
+
+// PF_EXITING, which Linux sets before it takes a thread's memory away.
+const exiting_flag = 0x4
+
+// The VmFlags of devices, the vDSO, huge pages and droppable pages, which mlock skips.
+const exempt_flags: List<Text> = ["io", "pf", "de", "mm", "ht", "dp"]
+
+// The kernel's own pages, which are listed with every process but belong to none.
+const kernel_pages: List<Text> = ["[vsyscall]", "[vectors]"]
 
 fn parse_size(digits: [u8], radix: Int = 10) -> Size {
   require 2 <= radix <= 36
@@ -37,6 +56,7 @@ pub fn parse_stat(stat: [u8]) -> Reading {
   (name, some(after_name)) = after_tid.cut_last(')') else fail Malformed {}
   fields = after_name.words().list()
   if fields.size <= start_time_field - state_field { fail Malformed {} }
+  flags = parse_size(fields[flags_field - state_field])
 
   Reading {
     id: ThreadId {
@@ -48,6 +68,72 @@ pub fn parse_stat(stat: [u8]) -> Reading {
       minor: parse_size(fields[minor_faults_field - state_field]),
       major: parse_size(fields[major_faults_field - state_field]),
     },
-    has_exited: fields[0] == "Z".bytes or fields[0] == "X".bytes,
+    has_exited: fields[0] == "Z".bytes or fields[0] == "X".bytes or (flags & exiting_flag) != 0,
   }
+}
+
+// Parses /proc/PID/task/TID/smaps, into regions that are in order and don't overlap.
+pub fn parse_smaps(smaps: [u8]) -> List<Region> {
+  var regions = List<Region>(), heading: [u8]? = none, resident_kib: Size? = none
+  for line in smaps.split('\n') {
+    key = line.cut(' ').0
+    if key == "Rss:".bytes {
+      resident_kib = parse_size(line.words().get(1) else fail Malformed {})
+    } else if key == "VmFlags:".bytes {  // This is each region's last line.
+      region = parse_region(
+        heading.take() else fail Malformed {},
+        resident_kib.take() else fail Malformed {},
+        line,
+      )
+      if region is some(own) { add_region(edit regions, own) }
+    } else if not line.is_empty() and not key.ends_with(":") {
+      if heading is not none { fail Malformed {} }
+      heading = line
+    }
+  }
+
+  if heading is not none { fail Malformed {} }
+  regions
+}
+
+// A heading is "START-END ACCESS OFFSET DEVICE INODE NAME", and the name may have spaces in it.
+// Returns none for one of the kernel's own pages.
+fn parse_region(heading: [u8], resident_kib: Size, flags: [u8]) -> Region? {
+  (range, some(after_range)) = heading.cut(' ') else fail Malformed {}
+  var rest = after_range
+  for _ in 0..4 { rest = rest[rest.find_or_end(' ')..].trim_start() }
+  name = rest.utf8_lossy()
+  if kernel_pages.has(name) { return none }
+
+  (first, some(last)) = range.cut('-') else fail Malformed {}
+  start = parse_size(first, 16)
+  end = parse_size(last, 16)
+  if start >= end { fail Malformed {} }
+  Region {
+    start,
+    end,
+    access: after_range.cut(' ').0.utf8_lossy(),
+    name,
+    lock: lock_of(flags),
+    resident_kib,
+  }
+}
+
+fn has_flag(flags: [u8], flag: Str) -> Bool { flags.words().any(word => word == flag.bytes) }
+
+fn lock_of(flags: [u8]) -> Lock {
+  if has_flag(flags, "lo") {
+    return if has_flag(flags, "lf") { :on_touch } else { :locked }
+  }
+
+  if exempt_flags.any(flag => has_flag(flags, flag)) { return :exempt }
+  :unlocked
+}
+
+// Linux writes the file a few regions at a time. If some merge meanwhile, their addresses come
+// again, and the later account of them is the better one.
+fn add_region(edit regions: List<Region>, take region: Region) {
+  while regions.last() is some(last) and last.start >= region.start { _ = regions.pop() }
+  if edit regions.last() is some(last) and last.end > region.start { last.end = region.start }
+  regions.push(region)
 }

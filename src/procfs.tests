@@ -39,3 +39,72 @@ test "a damaged stat file is refused" {
 test "no bytes make the stat parser panic" (stat: List<u8>) {
   _ = parse_stat(stat) catch _ { return }
 }
+
+test "a thread that has begun to exit has exited" {
+  expect parse_stat("7 (a) R {after_state.replace("4194304", "4194308")}").has_exited
+}
+
+fn entry(heading: Str, flags: Str) -> Text {
+  "{heading}\nSize:        8 kB\nRss:         4 kB\nLocked:      0 kB\nVmFlags: {flags} \n"
+}
+
+test "smaps gives each region's addresses, name and lock" {
+  smaps = entry("1000-3000 r-xp 00002000 fe:00 247278      /opt/a b: c (deleted)", "rd ex mr lo")
+    + entry("3000-5000 rw-p 00000000 00:00 0 ", "rd wr ac")
+    + entry("ffffffffff600000-ffffffffff601000 --xp 00000000 00:00 0      [vsyscall]", "ex")
+  expect parse_smaps(smaps) == [
+    Region {
+      start: 0x1000,
+      end: 0x3000,
+      access: "r-xp",
+      name: "/opt/a b: c (deleted)",
+      lock: :locked,
+      resident_kib: 4,
+    },
+    Region {
+      start: 0x3000,
+      end: 0x5000,
+      access: "rw-p",
+      name: "",
+      lock: :unlocked,
+      resident_kib: 4,
+    },
+  ]
+}
+
+test "a region's flags give its lock" {
+  (flags, lock) = each(
+    ("lo lf", Lock.on_touch),
+    ("rd ex de", Lock.exempt),
+    ("rd ht", Lock.exempt),
+    ("rd dd", Lock.unlocked),
+  )
+  expect parse_smaps(entry("1000-2000 rw-p 0 00:00 0", flags))[0].lock == lock
+}
+
+test "a damaged smaps file is refused" {
+  heading = "1000-2000 rw-p 0 00:00 0"
+  smaps = each(
+    "{heading}\nRss: 4 kB\n",
+    "{heading}\nVmFlags: lo\n",
+    "{heading}\n{entry(heading, "lo")}",
+    entry("2000-1000 rw-p", "lo"),
+  )
+  expect parse_smaps(smaps) fails Malformed {}
+}
+
+test "regions that come twice don't overlap" (ranges: List<(u8, u8)>) {
+  entries = ranges.map(
+    ((start, more)) => entry(
+      "{Int(start).hex(1)}-{(Int(start) + more + 1).hex(1)} rw-p 0 00:00 0",
+      "lo",
+    )
+  )
+  regions = parse_smaps(entries.join(""))
+  for i in 1..regions.size { expect regions[i - 1].end <= regions[i].start }
+  expect regions.last()?.start == ranges.last().map(range => Int(range.0))
+}
+
+test "no bytes make the smaps parser panic" (heading: List<u8>) {
+  _ = parse_smaps(concat([heading, "\nRss: 4 kB\nVmFlags: lo\n"])) catch _ { return }
+}
