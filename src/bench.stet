@@ -30,7 +30,7 @@ fn Bench.play(edit self, plan: Script) {
   @origin = Clock.monotonic()
   baseline = @take_sample()
   check_running(baseline)
-  @findings = Findings.new(plan.critical_names, baseline)
+  @findings = Findings.new(plan.critical_names, plan.lock_rule, baseline)
 
   for maneuver in plan.maneuvers {
     @maneuver = maneuver.name
@@ -72,14 +72,15 @@ fn Bench.observe(edit self) {
 
 // It reads even after an interruption, so that the faults just before one are still seen.
 fn Bench.take_sample(edit self) -> Sample {
-  began = Clock.monotonic()
-  threads = tasks.uncanceled(forever, () => @probe.read_threads()) catch e {
-    fail Cutoff.unreadable(e.why)
-  }
-
-  ended = Clock.monotonic()
-  @next_sample = ended + @interval
-  Sample { taken: Span { from: began - @origin, to: ended - @origin }, threads }
+  tasks.uncanceled(forever, () => {
+    // The counters come first. They're quick to read, and the warmup ends when they are.
+    began = Clock.monotonic()
+    threads = @probe.read_threads() catch e { fail Cutoff.unreadable(e.why) }
+    memory = @probe.read_memory()
+    ended = Clock.monotonic()
+    @next_sample = ended + @interval
+    Sample { taken: Span { from: began - @origin, to: ended - @origin }, threads, memory }
+  })
 }
 
 fn check_running(sample: Sample) {

@@ -1,14 +1,16 @@
 // What a run has seen, and the verdict that follows from it.
+import ./memory { LockRule, Memory, Snapshot }
 import ./procfs { Reading }
 import ./threads { Threads }
 import ./timeline { Span, When }
 
 // One look at the process. `taken` is how long the reading itself went on.
-pub data Sample { taken: Span, threads: List<Reading> }
+pub data Sample { taken: Span, threads: List<Reading>, memory: Snapshot }
 
 // All that has been seen since the end of warmup.
 pub type Findings {
   pub readonly threads: Threads,
+  pub readonly memory: Memory,
   // When each maneuver was watched, in the script's order.
   pub readonly maneuvers: Map<Text, Span> = Map(),
   pub readonly sample_count: Size = 1,
@@ -16,9 +18,10 @@ pub type Findings {
   last_sample_began: Duration,
 }
 
-pub fn Findings.new(critical_names: [Text], baseline: Sample) -> Findings {
+pub fn Findings.new(critical_names: [Text], lock_rule: LockRule, baseline: Sample) -> Findings {
   Findings {
     threads: Threads.new(critical_names, baseline.threads),
+    memory: Memory.new(lock_rule, baseline.memory),
     last_sample_began: baseline.taken.from,
   }
 }
@@ -26,7 +29,9 @@ pub fn Findings.new(critical_names: [Text], baseline: Sample) -> Findings {
 pub fn Findings.observe(edit self, maneuver: Str, sample: Sample) {
   // What's new in this sample may have happened at any time since the last one began.
   span = Span { from: @last_sample_began, to: sample.taken.to }
-  @threads.observe(sample.threads, When { maneuver, span })
+  when = When { maneuver, span }
+  @threads.observe(sample.threads, when)
+  @memory.observe(sample.memory, when)
   @maneuvers.get_or_insert(maneuver, span).to = span.to
   @sample_count += 1
   @longest_span = max(@longest_span, span.to - span.from)
@@ -58,5 +63,8 @@ pub fn Run.verdict(self) -> Verdict {
   }
 
   if @unfinished is not none { return :inconclusive }
-  :passed
+
+  // This comes after those doubts, since they may mean that the wrong process was watched.
+  if seen.memory.first_breach is not none { return :failed }
+  if seen.memory.has_gap { :inconclusive } else { :passed }
 }

@@ -1,4 +1,4 @@
-import ./samples { run_of, sample, thread }
+import ./samples { region, run_of, sample, thread }
 
 fn run_with(before: [Reading], after: [Reading]) -> Run {
   run_of(sample(0ms, before), [sample(10ms, after)])
@@ -32,6 +32,18 @@ test "a late fault fails even a run that was otherwise inconclusive" {
   run = run_with([thread(2, "steer", 5), thread(3, "steer", 5)], [thread(2, "steer", 6)])
   expect Run { ..run, unfinished: Unfinished { maneuver: "turn", cutoff: :interrupted } }.verdict()
     == :failed
+}
+
+test "unlocked memory fails the run, unless a critical thread is missing" {
+  unlocked = [region(1, 2, :unlocked)]
+  expect run_of(sample(0ms, [thread(2, "steer", 5)], unlocked), []).verdict() == :failed
+  expect run_of(sample(0ms, [thread(2, "sh", 5)], unlocked), []).verdict() == :inconclusive
+}
+
+test "memory that couldn't be read is inconclusive" {
+  quiet = sample(0ms, [thread(2, "steer", 5)])
+  expect run_of(quiet, [Sample { ..quiet, memory: :unreadable("denied") }]).verdict()
+    == :inconclusive
 }
 
 test "a fault's span runs from the start of one sample to the end of the next" {

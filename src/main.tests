@@ -23,6 +23,16 @@ fn set_thread(tid: Int, name: Str, minor: Int, state: Str = "S") {
   )
 }
 
+// Gives the process a locked heap, and perhaps a buffer with these flags.
+fn set_memory(buffer_flags: Str? = none) {
+  var smaps = "1000-2000 rw-p 0 00:00 0 [heap]\nRss: 4 kB\nVmFlags: rd wr lo\n"
+  if buffer_flags is some(flags) {
+    smaps.add("8000-a000 rw-p 0 00:00 0\nRss: 8 kB\nVmFlags: {flags}\n")
+  }
+
+  for tid in [40, 41] { write_file("/proc/40/task/{tid}/smaps", smaps) }
+}
+
 fn remove_thread(tid: Int) {
   main_host()
     .edit_disk(disk => disk.files.retain((path, _) => not path.starts_with("/proc/40/task/{tid}/")))
@@ -36,6 +46,7 @@ fn with_process(scene: fn()) {
   scenarios.run(main, autostart: false, files: [("course", course)], () => {
     set_thread(40, "log", 100)
     set_thread(41, "steer", 100)
+    set_memory()
     scene()
   })
 }
@@ -107,6 +118,40 @@ test "counters that can't be understood are inconclusive" with scenarios {
     })
 
     expect says(result, 3, "during \"cruise\": /proc/40/task/41/stat isn't in the form")
+  })
+}
+
+test "an unlocked mapping fails the run, unless the script allows it" with scenarios {
+  (rule, exit_code) = each(("", 1), ("lock some", 0))
+  with_process(() => {
+    write_file("course", "{rule}\n{course}")
+    result = watch(_ => {
+      pass_time(2500ms)
+      set_memory("rd wr")
+    })
+
+    expect says(result, exit_code, "8 KiB at 8000-a000 [anonymous], rw-p\n")
+  })
+}
+
+test "memory is read through another thread once the main one has exited" with scenarios {
+  with_process(() => {
+    set_thread(40, "log", 100, state: "Z")
+    write_file("/proc/40/task/40/smaps", "")
+    expect says(watch(_ => {}), 0, "At last:  4 KiB locked")
+  })
+}
+
+test "faults are still watched when memory may not be read" with scenarios {
+  (faults, exit_code) = each((100, 3), (101, 1))
+  with_process(() => {
+    main_host().edit_disk(disk => disk.denied.push("/proc/40/task/40/smaps"))
+    result = watch(_ => {
+      pass_time(2500ms)
+      set_thread(41, "steer", faults)
+    })
+
+    expect says(result, exit_code, "be read: /proc/40/task/40/smaps: access is denied.\n")
   })
 }
 

@@ -1,5 +1,6 @@
 // Looks at a running process through /proc. It never stops the process or touches its memory.
 import io
+import ./memory { Snapshot }
 import ./procfs { Reading }
 
 // A file in /proc is there but can't be used, and this says why.
@@ -22,6 +23,25 @@ pub fn Probe.read_threads(edit self) -> List<Reading> {
 
   @known_tids = readings.map(reading => "{reading.id.tid}")
   readings
+}
+
+// Reads the memory through any thread that's running, since the main one may have exited.
+pub fn Probe.read_memory(self) -> Snapshot {
+  for tid in @known_tids {
+    snapshot = @read_regions(tid) catch e { Snapshot.unreadable(e.why) }
+
+    // If the thread exited meanwhile, the file may have failed, or stopped short without a word.
+    afterward = @read_stat(tid) catch e { return :unreadable(e.why) }
+    if afterward is some(thread) and not thread.has_exited { return snapshot }
+  }
+
+  :gone
+}
+
+fn Probe.read_regions(self, tid: Str) -> Snapshot {
+  smaps = @read_file(tid, "smaps") else return :gone
+  regions = procfs.parse_smaps(smaps) catch _ { fail @malformed(tid, "smaps") }
+  if regions.is_empty() { :gone } else { :regions(regions) }
 }
 
 fn Probe.list_threads(self) -> List<Text> {

@@ -2,7 +2,8 @@
 import printf
 import unicode
 import ./findings { Findings, Run, Unfinished }
-import ./procfs { Faults }
+import ./memory { Memory }
+import ./procfs { Faults, Region }
 import ./timeline { Span, When }
 
 pub fn render(run: Run) -> Text {
@@ -13,6 +14,7 @@ pub fn render(run: Run) -> Text {
     report.add(
       section("\nFaults in other threads, which never fail the run", other_fault_lines(seen))
     )
+    report.add(section("\nLocked memory", lock_lines(seen.memory)))
     report.add(section("\nWatched", watched_lines(seen)))
   }
 
@@ -42,11 +44,41 @@ fn reasons(run: Run) -> List<Text> {
     for gone in seen.threads.vanished {
       lines.push("{thread_text(gone.role, gone.tid)} vanished at {when_text(gone.when)}.")
     }
+
+    lines.append(memory_reasons(seen.memory))
   }
 
   if run.unfinished is some(unfinished) { lines.push(unfinished_text(unfinished)) }
-  if run.verdict() == :passed { lines.push("No critical thread faulted after warmup.") }
+  if run.verdict() == :passed {
+    lines.push("Memory was locked, and no critical thread faulted after warmup.")
+  }
+
   lines
+}
+
+fn memory_reasons(seen: Memory) -> List<Text> {
+  var lines = List<Text>()
+  if seen.first_breach is some(breach) {
+    problem = if seen.rule == :everything {
+      "Some memory wasn't locked"
+    } else {
+      "No memory was locked"
+    }
+
+    lines.push("{problem} at {breach_time(breach)}.")
+  }
+
+  if seen.has_gap {
+    lines.push(
+      "Memory couldn't always be read: {seen.read_error else "the process no longer had it"}."
+    )
+  }
+
+  lines
+}
+
+fn breach_time(breach: memory.Breach) -> Text {
+  if breach.when is some(when) { when_text(when) } else { "the end of warmup" }
 }
 
 fn unfinished_text(unfinished: Unfinished) -> Text {
@@ -90,6 +122,28 @@ fn other_fault_lines(seen: Findings) -> List<Text> {
   }))
 }
 
+fn lock_lines(seen: Memory) -> List<Text> {
+  (some(first), some(latest)) = (seen.first, seen.latest) else return ["Unknown."]
+  var lines: List<Text> = ["At first: {lock_totals(first)}", "At last:  {lock_totals(latest)}"]
+  (time, exposed) = if seen.first_breach is some(breach) {
+    (breach_time(breach), copy breach.exposed)
+  } else {
+    (copy "the last sample", latest.filter(memory.is_exposed))
+  }
+
+  if not exposed.is_empty() { lines.push("Not locked at {time}:") }
+  lines + exposed.map(
+    region => "  {range_text(region.start, region.end, region.name)}, {region.access}"
+  )
+}
+
+fn lock_totals(regions: [Region]) -> Text {
+  locked = size_text(memory.total_bytes(regions, :locked))
+  on_touch = size_text(memory.total_bytes(regions, :on_touch))
+  unlocked = size_text(memory.total_bytes(regions, :unlocked))
+  "{locked} locked, {on_touch} locked only once touched, {unlocked} not locked"
+}
+
 // The other threads' names help to find a critical name that's misspelled.
 fn watched_lines(seen: Findings) -> List<Text> {
   var critical = List<Text>(), other = Set<Text>()
@@ -116,6 +170,12 @@ fn columns(take headings: List<Text>, rows: [List<Text>]) -> List<Text> {
     .lines()
     .map(line => copy line)
 }
+
+fn range_text(start: Int, end: Int, name: Str) -> Text {
+  "{size_text(end - start)} at {start.hex(1)}-{end.hex(1)} {if name.is_empty() { "[anonymous]" } else { name }}"
+}
+
+fn size_text(bytes: Int) -> Text { "{(bytes / 1024).with_commas()} KiB" }
 
 fn list_text(items: [Text]) -> Text {
   if items.is_empty() { "none" } else { items.join(", ") }

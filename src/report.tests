@@ -1,7 +1,8 @@
-import ./samples { run_of, sample, thread }
+import ./samples { region, run_of, sample, thread }
 
 test "a report ties each fault to its maneuver, and lists other threads apart" {
-  var seen = Findings.new(["steer"], sample(0ms, [thread(1, "log", 5), thread(2, "steer", 9)]))
+  var seen =
+    Findings.new(["steer"], :everything, sample(0ms, [thread(1, "log", 5), thread(2, "steer", 9)]))
   seen.observe("cruise", sample(10ms, [thread(1, "log", 8, 1), thread(2, "steer", 9)]))
   seen.observe("hard left", sample(20ms, [thread(1, "log", 8, 1), thread(2, "steer", 11, 1)]))
   expect render(Run { findings: seen, unfinished: none }) == """
@@ -20,6 +21,10 @@ test "a report ties each fault to its maneuver, and lists other threads apart" {
       maneuver  thread          minor  major
       cruise    log (thread 1)      3      1
 
+    Locked memory
+      At first: 4 KiB locked, 0 KiB locked only once touched, 0 KiB not locked
+      At last:  4 KiB locked, 0 KiB locked only once touched, 0 KiB not locked
+
     Watched
       Critical threads at the end: steer (thread 2)
       Other threads' names: log
@@ -37,6 +42,21 @@ test "a report says why a run was inconclusive" {
     findings: none,
     unfinished: Unfinished { maneuver: none, cutoff: :process_ended },
   }) == "INCONCLUSIVE\n  The script stopped during warmup: the process ended.\n"
+}
+
+test "a report lists the regions that weren't locked" {
+  steer = [thread(2, "steer", 9)]
+  report = render(run_of(sample(0ms, steer), [
+    sample(10ms, steer, [region(1, 2, :on_touch), region(2, 4, :unlocked)]),
+  ]))
+  expect report.starts_with(
+    "FAIL\n  Some memory wasn't locked at 0.000-0.011 s, during \"turn\".\n\n"
+  )
+  expect report.contains("""
+      At last:  0 KiB locked, 4 KiB locked only once touched, 8 KiB not locked
+      Not locked at 0.000-0.011 s, during "turn":
+        8 KiB at 2000-4000 [anonymous], rw-p
+    """)
 }
 
 test "a thread's name can't add a line to the report" {

@@ -1,20 +1,25 @@
 // Builds the samples that several modules' tests use.
 import ./findings { Findings, Run, Sample }
-import ./procfs { Faults, Reading, ThreadId }
+import ./procfs { Faults, Lock, Reading, Region, ThreadId }
 import ./timeline { Span }
 
 pub fn thread(tid: Size, name: Str, minor: Size, major: Size = 0) -> Reading {
   Reading { id: ThreadId { tid, started: 1 }, name, faults: Faults { minor, major } }
 }
 
+// Anonymous memory between two page numbers.
+pub fn region(start: Size, end: Size, lock: Lock = :locked) -> Region {
+  Region { start: start * 4096, end: end * 4096, access: "rw-p", name: "", lock, resident_kib: 0 }
+}
+
 // Each sample takes a millisecond to read.
-pub fn sample(at: Duration, threads: [Reading]) -> Sample {
-  Sample { taken: Span { from: at, to: at + 1ms }, threads }
+pub fn sample(at: Duration, threads: [Reading], regions: [Region] = [region(1, 2)]) -> Sample {
+  Sample { taken: Span { from: at, to: at + 1ms }, threads, memory: :regions(regions) }
 }
 
 // A finished run of one maneuver, in which the thread `steer` is critical.
 pub fn run_of(baseline: Sample, later: [Sample]) -> Run {
-  var seen = Findings.new(["steer"], baseline)
+  var seen = Findings.new(["steer"], :everything, baseline)
   for next in later { seen.observe("turn", next) }
   Run { findings: seen, unfinished: none }
 }

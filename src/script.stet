@@ -1,5 +1,6 @@
 // The bench script, which names the critical threads and lists the warmup and the maneuvers.
 import time
+import ./memory { LockRule }
 
 // Linux keeps no more of a thread's name than this.
 const max_name_bytes = 15
@@ -7,12 +8,19 @@ const max_name_bytes = 15
 pub type Action = wait(Duration)
 pub data Step { line: Size, action: Action }
 pub data Maneuver { name: Text, steps: List<Step> }
-pub data Script { critical_names: List<Text>, warmup: List<Step>, maneuvers: List<Maneuver> }
+
+pub data Script {
+  critical_names: List<Text>,
+  lock_rule: LockRule = :everything,
+  warmup: List<Step>,
+  maneuvers: List<Maneuver>,
+}
 
 pub table Problem | message: Str {
   unknown_word    | "this line doesn't begin with a word that a script can have"
   no_argument     | "something has to follow this word"
   long_name       | "Linux keeps only the first 15 bytes of a thread's name, so give just those"
+  bad_lock_rule   | "expected `lock all` or `lock some`"
   late_setting    | "this has to come before `warmup`"
   before_warmup   | "this has to come after `warmup`"
   bad_warmup      | "`warmup` comes once, on a line of its own"
@@ -66,6 +74,11 @@ fn Parser.add_line(edit self, line: Str) {
       @check(not rest.is_empty(), :no_argument)
       @check(rest.size <= max_name_bytes, :long_name)
       @script.critical_names.push_unique(rest)
+    }
+    "lock" => {
+      @check(@heading is none, :late_setting)
+      @check(rest == "all" or rest == "some", :bad_lock_rule)
+      @script.lock_rule = if rest == "all" { :everything } else { :something }
     }
     "warmup" => {
       @check(@heading is none and rest.is_empty(), :bad_warmup)

@@ -33,6 +33,17 @@ test "the warmup may be empty, and a name may have 15 bytes" {
   expect refusal("critical 123456789012345;warmup;maneuver m;wait 1s") is none
 }
 
+test "a script can ask for only some memory to be locked" {
+  (line, rule) = each(
+    ("", LockRule.everything),
+    ("lock all", LockRule.everything),
+    ("lock some", LockRule.something),
+  )
+  expect parse("critical a\n{line}\nwarmup\nmaneuver m\nwait 1s").lock_rule == rule
+  expect refusal("lock none") is some((some(1), :bad_lock_rule))
+  expect refusal("warmup;lock some") is some((some(2), :late_setting))
+}
+
 test "a mistake is refused with its line" {
   expect refusal("critical a;wiat 1s") is some((some(2), :unknown_word))
   expect refusal("critical") is some((some(1), :no_argument))

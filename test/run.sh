@@ -5,4 +5,4 @@ set -eu
 printf 'critical sleep\nwarmup\nwait 1s\nmaneuver rest\nwait 100ms\n' > rest
 sleep 20 &
 trap 'kill $!' EXIT
-"$PROGRAM" --script rest --pid $! | grep PASS
+"$PROGRAM" --script rest --pid $! | grep "Some memory wasn't locked at the end of warmup"

@@ -1,0 +1,74 @@
+// Follows a process's memory from the end of warmup, and checks that it's locked.
+import ./procfs { Region }
+import ./timeline { When }
+
+// How much of its memory the program has to lock.
+pub type LockRule = everything | something
+
+// What one sample found. It's `gone` if no thread lived long enough for its memory to be read.
+pub type Snapshot = regions(List<Region>) | gone | unreadable(Text)
+
+// The regions that were exposed in a sample that broke the rule. `when` is none at the end of
+// warmup.
+pub data Breach { when: When?, exposed: List<Region> }
+
+pub type Memory {
+  pub readonly rule: LockRule,
+  // The regions in the first and the latest sample that could read them.
+  pub readonly first: List<Region>? = none,
+  pub readonly latest: List<Region>? = none,
+  pub readonly first_breach: Breach? = none,
+  // Whether some sample couldn't read the regions, and the first error that was to blame.
+  pub readonly has_gap: Bool = false,
+  pub readonly read_error: Text? = none,
+}
+
+// Nothing can touch a region with no access, such as the guard below a stack.
+fn is_usable(region: Region) -> Bool { not region.access.starts_with("---") }
+
+// Whether the kernel may take away pages that the program can use.
+pub fn is_exposed(region: Region) -> Bool { is_usable(region) and region.lock == :unlocked }
+
+fn LockRule.is_met_by(self, regions: [Region]) -> Bool {
+  has_lock = regions.any(region => is_usable(region) and region.lock is :locked | :on_touch)
+  match self {
+    :everything => has_lock and not regions.any(is_exposed)
+    :something => has_lock
+  }
+}
+
+// Starts from the sample that ends warmup.
+pub fn Memory.new(rule: LockRule, take baseline: Snapshot) -> Memory {
+  var memory = Memory { rule }
+  memory.record(baseline, none)
+  memory
+}
+
+pub fn Memory.observe(edit self, take snapshot: Snapshot, when: When) { @record(snapshot, when) }
+
+fn Memory.record(edit self, take snapshot: Snapshot, take when: When?) {
+  match take snapshot {
+    :regions(regions) => {
+      if @first_breach is none and not @rule.is_met_by(regions) {
+        @first_breach = Breach { when, exposed: regions.filter(is_exposed) }
+      }
+
+      if @first is none { @first = regions }
+      @latest = regions
+    }
+    :gone => @has_gap = true
+    :unreadable(why) => {
+      @has_gap = true
+      if @read_error is none { @read_error = why }
+    }
+  }
+}
+
+// Adds up the sizes of the usable regions that have this kind of lock.
+pub fn total_bytes(regions: [Region], lock: procfs.Lock) -> Int {
+  regions.sum(region => if is_usable(region) and region.lock == lock {
+    region.end - region.start
+  } else {
+    0
+  })
+}

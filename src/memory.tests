@@ -1,0 +1,41 @@
+import ./samples { region }
+import ./timeline { Span }
+
+const turn = When { maneuver: "turn", span: Span { from: 0ms, to: 10ms } }
+
+fn is_breach(rule: LockRule, regions: [Region]) -> Bool {
+  Memory.new(rule, :regions(regions)).first_breach is not none
+}
+
+test "one unlocked region breaks only the stricter rule" {
+  regions = [region(1, 2), region(2, 3, :unlocked)]
+  expect is_breach(:everything, regions) and not is_breach(:something, regions)
+}
+
+test "guard pages and regions that can't be locked needn't be" {
+  guard = Region { ..region(3, 4, :unlocked), access: "---p" }
+  expect not is_breach(:everything, [
+    region(1, 2, each(:locked, :on_touch)),
+    region(2, 3, :exempt),
+    guard,
+  ])
+}
+
+test "a program that has locked nothing it can use breaks either rule" {
+  rule = each(LockRule.all)
+  expect is_breach(rule, []) and is_breach(rule, [region(1, 2, each(:unlocked, :exempt))])
+  expect is_breach(rule, [Region { ..region(1, 2), access: "---p" }])
+}
+
+test "locking again doesn't undo a breach" {
+  var memory = Memory.new(:everything, :regions([region(1, 3)]))
+  memory.observe(:regions([region(1, 2), region(2, 3, :unlocked)]), turn)
+  memory.observe(:regions([region(1, 3)]), turn)
+  expect memory.first_breach == Breach { when: turn, exposed: [region(2, 3, :unlocked)] }
+}
+
+test "a sample that couldn't be read leaves a gap, and isn't a breach" {
+  var memory = Memory.new(:everything, each(:gone, :unreadable("denied")))
+  memory.observe(:regions([region(1, 3)]), turn)
+  expect memory.has_gap and memory.first_breach is none
+}
