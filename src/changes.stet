@@ -1,0 +1,69 @@
+// Works out how a process's memory differs between two samples.
+import ./procfs { Lock, Region }
+
+pub type Kind =
+  | mapped(access: Text, lock: Lock)
+  | unmapped
+  | lock_changed(to: Lock)
+  | access_changed(from: Text, to: Text)
+  // More or less of a region is in RAM, which often shows where a fault landed.
+  | paged_in(kib: Int)
+  | paged_out(kib: Int)
+
+pub data Change { kind: Kind, start: Size, end: Size, name: Text }
+
+// Lists the changes by address. Both lists have to be in order, with no overlaps.
+//
+// It compares addresses and not regions, because Linux splits and merges regions as it likes: a new
+// mapping often just makes its neighbor larger.
+pub fn between(before: [Region], after: [Region]) -> List<Change> {
+  var edges = List<Size>()
+  for region in before { edges.extend([region.start, region.end]) }
+  for region in after { edges.extend([region.start, region.end]) }
+  edges.sort()
+  edges.dedup()
+
+  var changes = List<Change>()
+  for i in 1..edges.size {
+    (start, end) = (edges[i - 1], edges[i])
+    earlier = region_at(before, start)
+    later = region_at(after, start)
+    if earlier is some(was) and later is some(now) and was.name == now.name {
+      for kind in alterations(was, now) {
+        changes.push(Change { kind, start, end, name: now.name })
+      }
+
+      continue
+    }
+
+    if earlier is some(was) {
+      changes.push(Change { kind: :unmapped, start, end, name: was.name })
+    }
+
+    if later is some(now) {
+      changes.push(Change { kind: :mapped(now.access, now.lock), start, end, name: now.name })
+    }
+  }
+
+  changes
+}
+
+fn region_at(regions: [Region], address: Int) -> read Region? {
+  region = try regions.get(regions.partition_point(each => each.end <= address))
+  if region.start <= address { region } else { none }
+}
+
+fn alterations(was: Region, now: Region) -> List<Kind> {
+  var kinds = List<Kind>()
+  if was.lock != now.lock { kinds.push(:lock_changed(now.lock)) }
+  if was.access != now.access { kinds.push(:access_changed(was.access, now.access)) }
+
+  // Linux only counts a whole region's pages, so the counts can't be compared if its bounds moved.
+  if was.start == now.start and was.end == now.end {
+    growth = now.resident_kib - was.resident_kib
+    if growth > 0 { kinds.push(:paged_in(growth)) }
+    if growth < 0 { kinds.push(:paged_out(-growth)) }
+  }
+
+  kinds
+}

@@ -1,0 +1,85 @@
+import ./samples { region }
+
+fn pages(changes: [Change]) -> List<(Kind, Int, Int)> {
+  changes.map(change => (change.kind, change.start / 4096, change.end / 4096))
+}
+
+test "a region that grew gives only its new part" {
+  expect pages(between([region(4, 6)], [region(2, 6)])) == [(:mapped("rw-p", :locked), 2, 4)]
+}
+
+test "a split or a merge is no change" {
+  expect between([region(1, 5)], [region(1, 2), region(2, 5)]).is_empty()
+  expect between([region(1, 2), region(2, 5)], [region(1, 5)]).is_empty()
+}
+
+test "unlocking the middle of a region gives just the middle" {
+  split = [region(1, 2), region(2, 3, :unlocked), region(3, 5)]
+  expect pages(between([region(1, 5)], split)) == [(:lock_changed(:unlocked), 2, 3)]
+}
+
+test "pages that come into RAM or leave it are changes" {
+  touched = Region { ..region(1, 5), resident_kib: 8 }
+  expect pages(between([region(1, 5)], [touched])) == [(:paged_in(8), 1, 5)]
+  expect pages(between([touched], [region(1, 5)])) == [(:paged_out(8), 1, 5)]
+}
+
+// The model describes each page by itself.
+data Page { is_file: Bool, is_writable: Bool, is_locked: Bool }
+
+fn Page.name(self) -> Text {
+  if @is_file { "/file" } else { "" }
+}
+
+fn Page.access(self) -> Text {
+  if @is_writable { "rw-p" } else { "r--p" }
+}
+
+fn Page.lock(self) -> Lock {
+  if @is_locked { :locked } else { :unlocked }
+}
+
+// Equal neighbors make one region, as they do in Linux.
+fn regions_of(space: [Page?]) -> List<Region> {
+  var regions = List<Region>()
+  for at, slot in space {
+    page = slot else continue
+    if at > 0 and space[at - 1] == slot {
+      regions[regions.size - 1].end += 4096
+    } else {
+      regions.push(Region {
+        ..region(at, at + 1, page.lock()),
+        name: page.name(),
+        access: page.access(),
+      })
+    }
+  }
+
+  regions
+}
+
+fn page_changes(earlier: Page?, later: Page?) -> List<(Kind, Text)> {
+  var expected = List<(Kind, Text)>()
+  is_replaced = earlier?.is_file != later?.is_file
+  if earlier is some(was) and is_replaced { expected.push((:unmapped, was.name())) }
+  now = later else return expected
+  if is_replaced {
+    return expected + [(:mapped(now.access(), now.lock()), now.name())]
+  }
+
+  was = earlier else panic("a page that wasn't replaced was there before")
+  if was.is_locked != now.is_locked { expected.push((:lock_changed(now.lock()), now.name())) }
+  if was.is_writable != now.is_writable {
+    expected.push((:access_changed(was.access(), now.access()), now.name()))
+  }
+
+  expected
+}
+
+test "the changes agree with a comparison of each page" (space: List<(Page?, Page?)>) {
+  changes = between(regions_of(space.map(page => page.0)), regions_of(space.map(page => page.1)))
+  for at, (earlier, later) in space {
+    here = changes.filter(change => change.start <= at * 4096 < change.end)
+    expect here.map(change => (change.kind, change.name)) == page_changes(earlier, later)
+  }
+}
