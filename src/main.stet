@@ -15,14 +15,19 @@ data Options {
   script: cli.File,           // the critical threads, the warmup and the maneuvers
   pid: Pid,                   // the process to watch
   interval: Interval = 10ms,  // the pause between two samples
+  nearby: Reach = 100ms,      // how close to a fault a memory change has to be, to be shown with it
 }
 
 Options is cli.Cli {
-  script as "-s --script FILE", pid as "-p --pid PID", interval as "--interval DURATION"
+  script as "-s --script FILE",
+  pid as "-p --pid PID",
+  interval as "--interval DURATION",
+  nearby as "--nearby DURATION"
 }
 
 type Pid = Int where it > 0, "has to be above zero"
 type Interval = Duration where it > 0s, "has to be above zero"
+type Reach = Duration where it >= 0s, "can't be negative"
 
 // The run couldn't be made or reported, so it has no verdict.
 data Trouble { message: Text }
@@ -41,7 +46,7 @@ fn load_script(file: cli.File) -> script.Script {
 fn check(options: Options) -> u8 {
   plan = load_script(options.script)
   run = bench.run(plan, options.pid, options.interval)
-  as_cleanup(() => io.write_stdout(report.render(run))) catch e {
+  as_cleanup(() => io.write_stdout(report.render(run, options.nearby))) catch e {
     fail Trouble { message: "the report is incomplete: {e.unquoted()}" }
   }
 

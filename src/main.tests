@@ -134,6 +134,23 @@ test "an unlocked mapping fails the run, unless the script allows it" with scena
   })
 }
 
+test "a fault is tied to a mapping that came shortly before it" with scenarios {
+  (options, text) = each(
+    ("", "no memory change was seen nearby"),
+    ("--nearby 300ms", "nearby, 0.500-0.510 s: mapped 8 KiB at 8000-a000"),
+  )
+  with_process(() => {
+    result = watch(options, _ => {
+      pass_time(1505ms)
+      set_memory("rd wr lo lf")
+      pass_time(200ms)
+      set_thread(41, "steer", 102)
+    })
+
+    expect says(result, 1, "took 2 minor, 0 major\n    {text}")
+  })
+}
+
 test "memory is read through another thread once the main one has exited" with scenarios {
   with_process(() => {
     set_thread(40, "log", 100, state: "Z")

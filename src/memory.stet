@@ -1,6 +1,7 @@
 // Follows a process's memory from the end of warmup, and checks that it's locked.
+import ./changes { Change }
 import ./procfs { Region }
-import ./timeline { When }
+import ./timeline { Span, When }
 
 // How much of its memory the program has to lock.
 pub type LockRule = everything | something
@@ -12,11 +13,14 @@ pub type Snapshot = regions(List<Region>) | gone | unreadable(Text)
 // warmup.
 pub data Breach { when: When?, exposed: List<Region> }
 
+pub data SeenChange { change: Change, when: When }
+
 pub type Memory {
   pub readonly rule: LockRule,
   // The regions in the first and the latest sample that could read them.
   pub readonly first: List<Region>? = none,
   pub readonly latest: List<Region>? = none,
+  pub readonly history: List<SeenChange> = [],  // oldest first
   pub readonly first_breach: Breach? = none,
   // Whether some sample couldn't read the regions, and the first error that was to blame.
   pub readonly has_gap: Bool = false,
@@ -53,6 +57,11 @@ fn Memory.record(edit self, take snapshot: Snapshot, take when: When?) {
         @first_breach = Breach { when, exposed: regions.filter(is_exposed) }
       }
 
+      if @latest is some(earlier) and when is some(time) {
+        @history.append(changes.between(earlier, regions)
+          .map(change => SeenChange { change, when: time }))
+      }
+
       if @first is none { @first = regions }
       @latest = regions
     }
@@ -62,6 +71,13 @@ fn Memory.record(edit self, take snapshot: Snapshot, take when: When?) {
       if @read_error is none { @read_error = why }
     }
   }
+}
+
+// Returns the changes that were seen within `reach` of a span, before it or after it.
+pub fn Memory.changes_near(self, span: Span, reach: Duration) -> [SeenChange] {
+  start = @history.partition_point(seen => seen.when.span.to < span.from - reach)
+  rest = @history[start..]
+  rest[..rest.partition_point(seen => seen.when.span.from <= span.to + reach)]
 }
 
 // Adds up the sizes of the usable regions that have this kind of lock.

@@ -39,3 +39,22 @@ test "a sample that couldn't be read leaves a gap, and isn't a breach" {
   memory.observe(:regions([region(1, 3)]), turn)
   expect memory.has_gap and memory.first_breach is none
 }
+
+test "the changes near a span are just those within reach of it" (
+  gaps: List<u8>,
+  at: u8,
+  length: u8,
+  reach: u8,
+) {
+  var memory = Memory.new(:everything, :regions([region(0, 1)])), time = 0ms
+  for i, gap in gaps {
+    span = Span { from: time, to: time + gap * 1ms + 1ms }
+    memory.observe(:regions([region(0, i + 2)]), When { maneuver: "turn", span })
+    time += gap * 1ms
+  }
+
+  fault = Span { from: at * 1ms, to: at * 1ms + length * 1ms }
+  expect memory.history.size == gaps.size
+  expect memory.changes_near(fault, reach * 1ms)
+    == memory.history.filter(seen => seen.when.span.distance_to(fault) <= reach * 1ms)
+}

@@ -1,20 +1,26 @@
 // Writes the report on a run.
 import printf
 import unicode
+import ./changes { Change }
 import ./findings { Findings, Run, Unfinished }
-import ./memory { Memory }
-import ./procfs { Faults, Region }
+import ./memory { Memory, SeenChange }
+import ./procfs { Faults, Lock, Region }
 import ./timeline { Span, When }
 
-pub fn render(run: Run) -> Text {
+// Each fault shows this many of the nearest changes. The report lists them all further down.
+const max_nearby_lines = 5
+
+// A memory change is near a fault if they were seen within `reach` of each other.
+pub fn render(run: Run, reach: Duration) -> Text {
   var report = section(run.verdict().title, reasons(run))
   if run.findings is some(seen) {
     report.add(section("\nManeuvers", maneuver_lines(seen)))
-    report.add(section("\nLate faults in critical threads", late_fault_lines(seen)))
+    report.add(section("\nLate faults in critical threads", late_fault_lines(seen, reach)))
     report.add(
       section("\nFaults in other threads, which never fail the run", other_fault_lines(seen))
     )
     report.add(section("\nLocked memory", lock_lines(seen.memory)))
+    report.add(section("\nMemory changes", change_lines(seen.memory)))
     report.add(section("\nWatched", watched_lines(seen)))
   }
 
@@ -110,10 +116,53 @@ fn maneuver_lines(seen: Findings) -> List<Text> {
   )
 }
 
-fn late_fault_lines(seen: Findings) -> List<Text> {
-  seen.threads.late_faults.map(late => {
-    "{when_text(late.when)}: {thread_text(late.role, late.tid)} took {faults_text(late.faults)}"
-  })
+fn late_fault_lines(seen: Findings, reach: Duration) -> List<Text> {
+  var lines = List<Text>()
+  for late in seen.threads.late_faults {
+    lines.push(
+      "{when_text(late.when)}: {thread_text(late.role, late.tid)} took {faults_text(late.faults)}"
+    )
+    lines.append(nearby_lines(seen.memory.changes_near(late.when.span, reach), late.when.span))
+  }
+
+  lines
+}
+
+// Spans of neighboring samples meet, so those from the fault's own sample are put first.
+fn nearby_lines(nearby: [SeenChange], fault: Span) -> List<Text> {
+  if nearby.is_empty() { return ["  no memory change was seen nearby"] }
+  var nearest = List.filled_by(nearby.size, i => i)
+  nearest.sort_by(i => (nearby[i].when.span.distance_to(fault), nearby[i].when.span != fault))
+  var lines = nearest.first_items(max_nearby_lines)
+    .map(i => "  nearby, {span_text(nearby[i].when.span)}: {change_text(nearby[i].change)}")
+  if nearby.size > lines.size {
+    lines.push("  and {nearby.size - lines.size} more, under \"Memory changes\"")
+  }
+
+  lines
+}
+
+fn change_lines(seen: Memory) -> List<Text> {
+  seen.history.map(entry => "{when_text(entry.when)}: {change_text(entry.change)}")
+}
+
+fn change_text(change: Change) -> Text {
+  range = range_text(change.start, change.end, change.name)
+  match change.kind {
+    :mapped(access, lock) => "mapped {range}, {access}, {lock_text(lock)}"
+    :unmapped => "unmapped {range}"
+    :lock_changed(lock) => "{range} is now {lock_text(lock)}"
+    :access_changed(from, to) => "{range} went from {from} to {to}"
+    :paged_in(kib) => "{kib.with_commas()} KiB came into RAM, of {range}"
+    :paged_out(kib) => "{kib.with_commas()} KiB left RAM, of {range}"
+  }
+}
+
+table lock_text(lock: Lock) -> Str {
+  :locked   => "locked"
+  :on_touch => "locked only once touched"
+  :unlocked => "not locked"
+  :exempt   => "not lockable"
 }
 
 fn other_fault_lines(seen: Findings) -> List<Text> {
@@ -138,10 +187,9 @@ fn lock_lines(seen: Memory) -> List<Text> {
 }
 
 fn lock_totals(regions: [Region]) -> Text {
-  locked = size_text(memory.total_bytes(regions, :locked))
-  on_touch = size_text(memory.total_bytes(regions, :on_touch))
-  unlocked = size_text(memory.total_bytes(regions, :unlocked))
-  "{locked} locked, {on_touch} locked only once touched, {unlocked} not locked"
+  [Lock.locked, :on_touch, :unlocked]
+    .map(lock => "{size_text(memory.total_bytes(regions, lock))} {lock_text(lock)}")
+    .join(", ")
 }
 
 // The other threads' names help to find a critical name that's misspelled.

@@ -1,11 +1,16 @@
 import ./samples { region, run_of, sample, thread }
 
+fn report_on(run: Run) -> Text { render(run, 100ms) }
+
 test "a report ties each fault to its maneuver, and lists other threads apart" {
   var seen =
     Findings.new(["steer"], :everything, sample(0ms, [thread(1, "log", 5), thread(2, "steer", 9)]))
   seen.observe("cruise", sample(10ms, [thread(1, "log", 8, 1), thread(2, "steer", 9)]))
-  seen.observe("hard left", sample(20ms, [thread(1, "log", 8, 1), thread(2, "steer", 11, 1)]))
-  expect render(Run { findings: seen, unfinished: none }) == """
+  seen.observe(
+    "hard left",
+    sample(20ms, [thread(1, "log", 8, 1), thread(2, "steer", 11, 1)], [region(1, 4)]),
+  )
+  expect report_on(Run { findings: seen, unfinished: none }) == """
     FAIL
       Critical threads took 3 page faults after warmup.
 
@@ -16,6 +21,7 @@ test "a report ties each fault to its maneuver, and lists other threads apart" {
 
     Late faults in critical threads
       0.010-0.021 s, during "hard left": steer (thread 2) took 2 minor, 1 major
+        nearby, 0.010-0.021 s: mapped 8 KiB at 2000-4000 [anonymous], rw-p, locked
 
     Faults in other threads, which never fail the run
       maneuver  thread          minor  major
@@ -23,7 +29,10 @@ test "a report ties each fault to its maneuver, and lists other threads apart" {
 
     Locked memory
       At first: 4 KiB locked, 0 KiB locked only once touched, 0 KiB not locked
-      At last:  4 KiB locked, 0 KiB locked only once touched, 0 KiB not locked
+      At last:  12 KiB locked, 0 KiB locked only once touched, 0 KiB not locked
+
+    Memory changes
+      0.010-0.021 s, during "hard left": mapped 8 KiB at 2000-4000 [anonymous], rw-p, locked
 
     Watched
       Critical threads at the end: steer (thread 2)
@@ -34,11 +43,11 @@ test "a report ties each fault to its maneuver, and lists other threads apart" {
 }
 
 test "a report says why a run was inconclusive" {
-  expect render(run_of(sample(0ms, []), []))
+  expect report_on(run_of(sample(0ms, []), []))
     .starts_with("INCONCLUSIVE\n  No thread was named steer when warmup ended.\n\n")
-  expect render(run_of(sample(0ms, [thread(2, "steer", 9)]), [sample(10ms, [])]))
+  expect report_on(run_of(sample(0ms, [thread(2, "steer", 9)]), [sample(10ms, [])]))
     .starts_with("INCONCLUSIVE\n  steer (thread 2) vanished at 0.000-0.011 s, during \"turn\".\n\n")
-  expect render(Run {
+  expect report_on(Run {
     findings: none,
     unfinished: Unfinished { maneuver: none, cutoff: :process_ended },
   }) == "INCONCLUSIVE\n  The script stopped during warmup: the process ended.\n"
@@ -46,7 +55,7 @@ test "a report says why a run was inconclusive" {
 
 test "a report lists the regions that weren't locked" {
   steer = [thread(2, "steer", 9)]
-  report = render(run_of(sample(0ms, steer), [
+  report = report_on(run_of(sample(0ms, steer), [
     sample(10ms, steer, [region(1, 2, :on_touch), region(2, 4, :unlocked)]),
   ]))
   expect report.starts_with(
@@ -59,7 +68,23 @@ test "a report lists the regions that weren't locked" {
     """)
 }
 
+test "a fault shows its nearest changes first, and the rest are listed later" {
+  // A page is mapped in each of nine samples, and the fault is in the fifth.
+  later = List.filled_by(
+    9,
+    i => sample(
+      (i + 1) * 10ms,
+      [thread(2, "steer", if i < 4 { 0 } else { 1 })],
+      [region(1, i + 3)],
+    ),
+  )
+  report = report_on(run_of(sample(0ms, [thread(2, "steer", 0)]), later))
+  shown = report.lines().filter_map(line => line.strip_prefix("    nearby, ")?.first_bytes(5))
+  expect shown == ["0.040", "0.030", "0.050", "0.020", "0.060"]
+  expect report.contains("and 4 more") and report.count("during \"turn\": mapped") == 9
+}
+
 test "a thread's name can't add a line to the report" {
-  report = render(run_of(sample(0ms, []), [sample(10ms, [thread(1, "\nPASS\u{1b}[2J", 9)])]))
+  report = report_on(run_of(sample(0ms, []), [sample(10ms, [thread(1, "\nPASS\u{1b}[2J", 9)])]))
   expect not report.contains("\nPASS") and not report.contains("\u{1b}")
 }

@@ -5,3 +5,8 @@ pub data Span { from: Duration, to: Duration }
 
 // A sample is taken wherever one maneuver gives way to the next, so no span belongs to two.
 pub data When { maneuver: Text, span: Span }
+
+// The time between two spans, which is zero if they meet.
+pub fn Span.distance_to(self, other: Span) -> Duration {
+  max(0s, max(other.from - @to, @from - other.to))
+}
