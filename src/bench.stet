@@ -2,10 +2,12 @@
 import tasks
 import ./findings { Cutoff, Findings, Run, Sample, Unfinished }
 import ./probe { Probe }
+import ./rig { Rig }
 import ./script { Script, Step }
 import ./timeline { Span }
 
 type Bench {
+  rig: Rig,
   probe: Probe,
   interval: Duration,
   next_sample: MonotonicTime,
@@ -15,12 +17,13 @@ type Bench {
   findings: Findings? = none,
 }
 
-// `interval` is the pause between two samples.
-pub fn run(plan: Script, pid: Int, interval: Duration) -> Run {
+// `interval` is the pause between two samples. The rig's processes are stopped at the end.
+pub fn run(plan: Script, take rig: Rig, pid: Int, interval: Duration) -> Run {
   now = Clock.monotonic()
-  var bench = Bench { probe: Probe.new(pid), interval, next_sample: now, origin: now }
+  var bench = Bench { rig, probe: Probe.new(pid), interval, next_sample: now, origin: now }
   var unfinished: Unfinished? = none
   bench.play(plan) catch cutoff { unfinished = Unfinished { maneuver: bench.maneuver, cutoff } }
+  bench.rig.stop()
   Run { findings: take bench.findings, unfinished }
 }
 
@@ -29,7 +32,7 @@ fn Bench.play(edit self, plan: Script) {
 
   @origin = Clock.monotonic()
   baseline = @take_sample()
-  check_running(baseline)
+  @check_running(baseline)
   @findings = Findings.new(plan.critical_names, plan.lock_rule, baseline)
 
   for maneuver in plan.maneuvers {
@@ -54,7 +57,7 @@ fn Bench.perform(edit self, step: Step) {
 // Waits until the deadline or the next sample, whichever is first, and takes that sample if it's
 // due.
 fn Bench.watch(edit self, deadline: MonotonicTime) {
-  _ = tasks.sleep(min(deadline, @next_sample) - Clock.monotonic())
+  @rig.wait(min(deadline, @next_sample) - Clock.monotonic())
   if tasks.is_canceled() {
     @observe()
     fail Cutoff.interrupted
@@ -67,7 +70,7 @@ fn Bench.watch(edit self, deadline: MonotonicTime) {
 fn Bench.observe(edit self) {
   sample = @take_sample()
   if @maneuver is some(name) and edit @findings is some(seen) { seen.observe(name, sample) }
-  check_running(sample)
+  @check_running(sample)
 }
 
 // It reads even after an interruption, so that the faults just before one are still seen.
@@ -83,6 +86,8 @@ fn Bench.take_sample(edit self) -> Sample {
   })
 }
 
-fn check_running(sample: Sample) {
-  if sample.threads.all(thread => thread.has_exited) { fail Cutoff.process_ended }
+fn Bench.check_running(edit self, sample: Sample) {
+  if sample.threads.all(thread => thread.has_exited) {
+    fail Cutoff.process_ended(@rig.program_ending())
+  }
 }

@@ -38,8 +38,8 @@ pub fn Findings.observe(edit self, maneuver: Str, sample: Sample) {
   @last_sample_began = sample.taken.from
 }
 
-// Why a script stopped before its end.
-pub type Cutoff = process_ended | interrupted | unreadable(Text)
+// Why a script stopped before its end. Only a process that the checker started tells how it ended.
+pub type Cutoff = process_ended(how: Text?) | interrupted | unreadable(Text)
 
 // `maneuver` is none in the warmup.
 pub data Unfinished { maneuver: Text?, cutoff: Cutoff }

@@ -1,28 +1,36 @@
-// nofaults --script FILE --pid PID
+// nofaults --script FILE run PROGRAM [ARGUMENT...]
+// nofaults --script FILE attach PID
 //
 // Plays a bench script, and reports the page faults that a control program takes after its warmup.
 import cli
+import exec
 import io
 import sockets
 import system
 import ./bench
 import ./report
+import ./rig { Rig }
 import ./script
 
-// Checks that a control program stops taking page faults once its warmup is over. Exits with 0 for
-// a pass, 1 for a failure, 3 if the run was inconclusive, and 2 if it couldn't be made or reported.
+// Checks that a control program locks its memory, and stops taking page faults once its warmup is
+// over. Exits with 0 for a pass, 1 for a failure, 3 if the run was inconclusive, and 2 if it
+// couldn't be made or reported.
 data Options {
   script: cli.File,           // the critical threads, the warmup and the maneuvers
-  pid: Pid,                   // the process to watch
   interval: Interval = 10ms,  // the pause between two samples
-  nearby: Reach = 100ms,      // how close to a fault a memory change has to be, to be shown with it
+  nearby: Reach = 100ms,      // how near a fault a memory change has to be, to be shown with it
+  target: Target,
 }
 
+type Target =
+  | run(program: cli.Setting, arguments: cli.Rest)  // start the control program, and stop it after
+  | attach(pid: Pid)                                // watch a process that's already running
+
 Options is cli.Cli {
-  script as "-s --script FILE",
-  pid as "-p --pid PID",
-  interval as "--interval DURATION",
+  script as "-s --script FILE"
+  interval as "--interval DURATION"
   nearby as "--nearby DURATION"
+  target as "COMMAND"
 }
 
 type Pid = Int where it > 0, "has to be above zero"
@@ -43,9 +51,23 @@ fn load_script(file: cli.File) -> script.Script {
   }
 }
 
+// Returns the id of the process to watch, and starts it if it isn't already running.
+fn find_process(target: Target, edit processes: Rig) -> Int {
+  match target {
+    :attach(pid) => pid
+    :run(program, arguments) => {
+      processes.start_program(exec.any_program(program.setting(), arguments.texts())) catch e {
+        fail Trouble { message: "can't start {program.text()}: {e.why}" }
+      }
+    }
+  }
+}
+
 fn check(options: Options) -> u8 {
   plan = load_script(options.script)
-  run = bench.run(plan, options.pid, options.interval)
+  var processes = Rig.new()
+  pid = find_process(options.target, edit processes)
+  run = bench.run(plan, processes, pid, options.interval)
   as_cleanup(() => io.write_stdout(report.render(run, options.nearby))) catch e {
     fail Trouble { message: "the report is incomplete: {e.unquoted()}" }
   }

@@ -1,4 +1,5 @@
 // These tests run the real main on a simulated machine, and play the kernel by writing its /proc.
+import exec
 import sim
 import tasks
 import server/scenarios {
@@ -53,7 +54,7 @@ fn with_process(scene: fn()) {
 
 // Watches process 40 while `meanwhile` changes it.
 fn watch(options: Str = "", meanwhile: fn(HostProcess)) -> CommandResult {
-  checker = start_command("--script course --pid 40 {options}")
+  checker = start_command("--script course attach 40 {options}")
   meanwhile(checker)
   exit_code = checker.wait_for_exit(1m) else panic("the checker didn't end")
   CommandResult { exit_code, stdout: checker.stdout(), stderr: checker.stderr() }
@@ -103,7 +104,7 @@ test "a critical thread that's gone before or after warmup ends is inconclusive"
 
 test "a process that isn't there is inconclusive" with scenarios {
   with_process(() => {
-    expect run_command("--script course --pid 99") == CommandResult {
+    expect run_command("--script course attach 99") == CommandResult {
       exit_code: 3,
       stdout: "INCONCLUSIVE\n  The script stopped during warmup: the process ended.\n",
     }
@@ -187,14 +188,24 @@ test "an interrupted run still reports its last fault" with scenarios {
 test "a bad script or option exits with 2" with scenarios {
   with_process(() => {
     write_file("bad", "critical steer\nwiat 1s")
-    expect run_command("--script bad --pid 40") == CommandResult {
+    expect run_command("--script bad attach 40") == CommandResult {
       exit_code: 2,
       stderr: "nofaults: bad:2: this line doesn't begin with a word that a script can have\n",
     }
 
-    expect run_command("--script absent --pid 40")
+    expect run_command("--script absent attach 40")
       == CommandResult { exit_code: 2, stderr: "nofaults: absent: no such file or folder\n" }
-    expect run_command("--script course --pid 0").exit_code == 2
-    expect run_command("--script course --pid 40 --interval 0s").exit_code == 2
+    expect run_command("--script course attach 0").exit_code == 2
+    expect run_command("--script course attach 40 --interval 0s").exit_code == 2
+  })
+}
+
+test "a program that can't be started exits with 2" with scenarios {
+  with_process(() => {
+    Exec.only_scripts = true
+    expect run_command("--script course run ./chair") == CommandResult {
+      exit_code: 2,
+      stderr: "nofaults: can't start ./chair: no such file or folder\n",
+    }
   })
 }

@@ -90,7 +90,7 @@ fn breach_time(breach: memory.Breach) -> Text {
 fn unfinished_text(unfinished: Unfinished) -> Text {
   place: Text = if unfinished.maneuver is some(name) { "\"{name}\"" } else { "warmup" }
   cause: Text = match unfinished.cutoff {
-    :process_ended => "the process ended"
+    :process_ended(how) => "the process {how else "ended"}"
     :interrupted => "the checker was interrupted"
     :unreadable(why) => why
   }

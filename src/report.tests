@@ -49,7 +49,7 @@ test "a report says why a run was inconclusive" {
     .starts_with("INCONCLUSIVE\n  steer (thread 2) vanished at 0.000-0.011 s, during \"turn\".\n\n")
   expect report_on(Run {
     findings: none,
-    unfinished: Unfinished { maneuver: none, cutoff: :process_ended },
+    unfinished: Unfinished { maneuver: none, cutoff: :process_ended(none) },
   }) == "INCONCLUSIVE\n  The script stopped during warmup: the process ended.\n"
 }
 

@@ -1,8 +1,34 @@
 #!/bin/sh
-# Tries the built program, $PROGRAM, on a real process. It runs in an empty folder.
+# Tries the built program, $PROGRAM, on real processes. It runs in an empty folder.
 set -eu
 
+# Runs the checker, saves what it prints in the files out and err, and checks its exit code.
+expect_exit() {
+  expected_code=$1
+  shift
+  code=0
+  "$PROGRAM" "$@" > out 2> err || code=$?
+  [ "$code" = "$expected_code" ] || { echo "$*: expected $expected_code, got $code"; cat out err; exit 1; }
+}
+
+expect_text() {
+  grep -qF -- "$2" "$1" || { echo "expected '$2' in $1, but got:"; cat "$1"; exit 1; }
+}
+
 printf 'critical sleep\nwarmup\nwait 1s\nmaneuver rest\nwait 100ms\n' > rest
-sleep 20 &
-trap 'kill $!' EXIT
-"$PROGRAM" --script rest --pid $! | grep "Some memory wasn't locked at the end of warmup"
+
+# A process that's watched by its id is left running. This one locks nothing.
+sleep 60 &
+sleeper=$!
+trap 'kill $sleeper' EXIT
+expect_exit 1 --script rest attach $sleeper
+expect_text out "Some memory wasn't locked at the end of warmup"
+kill -0 $sleeper
+
+# A program that the checker starts gets its arguments, and is stopped at the end.
+expect_exit 1 --script rest run sh -c 'echo $$; exec sleep 60'
+expect_text out "Some memory wasn't locked at the end of warmup"
+[ ! -e "/proc/$(cat err)" ]
+
+expect_exit 3 --script rest run sh -c 'kill -SEGV $$'
+expect_text out 'The script stopped during warmup: the process was killed by signal 11.'

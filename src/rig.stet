@@ -1,0 +1,82 @@
+// The processes that the checker starts. What they print goes to standard error, so that standard
+// output has only the report.
+import children { Children }
+import exec
+import system
+import tasks
+
+// How long a process has to end, between SIGTERM and SIGKILL.
+const grace = 5s
+
+// How long an exit's status may take to arrive, once /proc has shown the exit.
+const status_delay = 1s
+
+type Role = program
+
+pub type Rig { running: Children<Role>, program_status: exec.ExitStatus? = none }
+
+pub data CannotStart { why: Text }
+
+pub fn Rig.new() -> Rig { Rig { running: Children<Role>.new(system.no_limit) } }
+
+// Starts the control program, and returns its process id.
+pub fn Rig.start_program(edit self, command: Command) -> Int {
+  // In a tree, nothing that it starts can outlive the checker and keep driving the bench.
+  options = exec.Start { input: :pipe, output: :pipe, error: :inherit, group: :tree(0s) }
+  started = exec.start(command, options)
+  pid = match started {
+    :started(child) => Exec.pid(child)
+    :not_runnable => fail CannotStart { why: "it isn't a program" }
+    :failed(e) => fail CannotStart { why: "{e}" }
+  }
+
+  @add(:program, started)
+  pid
+}
+
+fn Rig.add(edit self, role: Role, take started: exec.StartResult) {
+  if not @running.add(role, started, stop: exec.StopOptions { grace }) {
+    panic("only one process has a role at a time")
+  }
+}
+
+// Waits until one of the processes prints something or ends, or until the time is up.
+pub fn Rig.wait(edit self, time: Duration) {
+  tasks.limit_waits(max(time, 0s), () => @running.wait())
+  while @running.next() is some(event) {
+    match event {
+      :output(_, bytes) | :error(_, bytes) => _ = Stderr.write(bytes)
+      :exited(:program, result) => @program_status = result.status
+      :writable(_) => {}
+    }
+  }
+}
+
+// Says how the control program ended, if the checker started it and it has ended.
+pub fn Rig.program_ending(edit self) -> Text? {
+  deadline = Clock.monotonic() + status_delay
+  while @running.has(:program) and Clock.monotonic() < deadline and not tasks.is_canceled() {
+    @wait(deadline - Clock.monotonic())
+  }
+
+  @program_status.map(ending_text)
+}
+
+fn ending_text(status: exec.ExitStatus) -> Text {
+  match status {
+    :exited(code) => "exited with {code}"
+    :killed(signal) => "was killed by signal {signal}"
+    :not_runnable => "couldn't be run"
+    :failed(e) => "couldn't be run: {e}"
+    :needs_terminal => "needed the terminal"
+    :timed_out | :too_large | :canceled => "was stopped"
+  }
+}
+
+// Stops whatever still runs, and passes on what it prints as it ends.
+pub fn Rig.stop(edit self) {
+  tasks.uncanceled(forever, () => {
+    for role in Role.all { @running.stop(role) }
+    while not @running.is_empty() { @wait(forever) }
+  })
+}
