@@ -51,7 +51,24 @@ fn Bench.perform(edit self, step: Step) {
       deadline = Clock.monotonic() + length
       while Clock.monotonic() < deadline { @watch(deadline) }
     }
+    :send(line) => if not @rig.send(line) { @give_up(step, "the program's input was closed") }
+    :await(limit, text) => {
+      deadline = Clock.monotonic() + limit
+      while not @rig.take_line_with(text) {
+        if Clock.monotonic() >= deadline {
+          @give_up(step, "the program didn't print \"{text}\" in {limit}")
+        }
+
+        @watch(deadline)
+      }
+    }
   }
+}
+
+// Takes a last sample, which may show a fault, or that the step failed because the process ended.
+fn Bench.give_up(edit self, step: Step, why: Str) {
+  @observe()
+  fail Cutoff.step_failed(step.line, why)
 }
 
 // Waits until the deadline or the next sample, whichever is first, and takes that sample if it's

@@ -39,7 +39,11 @@ pub fn Findings.observe(edit self, maneuver: Str, sample: Sample) {
 }
 
 // Why a script stopped before its end. Only a process that the checker started tells how it ended.
-pub type Cutoff = process_ended(how: Text?) | interrupted | unreadable(Text)
+pub type Cutoff =
+  | process_ended(how: Text?)
+  | interrupted
+  | unreadable(Text)
+  | step_failed(line: Size, why: Text)
 
 // `maneuver` is none in the warmup.
 pub data Unfinished { maneuver: Text?, cutoff: Cutoff }

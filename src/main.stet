@@ -51,6 +51,15 @@ fn load_script(file: cli.File) -> script.Script {
   }
 }
 
+// The checker doesn't hold the input or the output of a process that it didn't start.
+fn check_attachable(plan: script.Script, file: cli.File) {
+  if plan.steps().first_where(step => step.action is :send(_) | :await(_, _)) is some(step) {
+    fail Trouble {
+      message: "{file.text()}:{step.line}: this step only works with `run`, and not with `attach`",
+    }
+  }
+}
+
 // Returns the id of the process to watch, and starts it if it isn't already running.
 fn find_process(target: Target, edit processes: Rig) -> Int {
   match target {
@@ -65,7 +74,8 @@ fn find_process(target: Target, edit processes: Rig) -> Int {
 
 fn check(options: Options) -> u8 {
   plan = load_script(options.script)
-  var processes = Rig.new()
+  if options.target is :attach(_) { check_attachable(plan, options.script) }
+  var processes = Rig.new(plan.awaited_texts())
   pid = find_process(options.target, edit processes)
   run = bench.run(plan, processes, pid, options.interval)
   as_cleanup(() => io.write_stdout(report.render(run, options.nearby))) catch e {

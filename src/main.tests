@@ -209,3 +209,13 @@ test "a program that can't be started exits with 2" with scenarios {
     }
   })
 }
+
+test "a script can't talk to an attached process" with scenarios {
+  with_process(() => {
+    write_file("course", "{course}\n{each("send go", "await 1s done")}\nwait 1s")
+    expect run_command("--script course attach 40") == CommandResult {
+      exit_code: 2,
+      stderr: "nofaults: course:8: this step only works with `run`, and not with `attach`\n",
+    }
+  })
+}

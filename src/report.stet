@@ -93,6 +93,7 @@ fn unfinished_text(unfinished: Unfinished) -> Text {
     :process_ended(how) => "the process {how else "ended"}"
     :interrupted => "the checker was interrupted"
     :unreadable(why) => why
+    :step_failed(line, why) => "on line {line}, {why}"
   }
 
   "The script stopped during {place}: {cause}."

@@ -2,6 +2,7 @@
 // output has only the report.
 import children { Children }
 import exec
+import streams { LineReader }
 import system
 import tasks
 
@@ -13,11 +14,20 @@ const status_delay = 1s
 
 type Role = program
 
-pub type Rig { running: Children<Role>, program_status: exec.ExitStatus? = none }
+pub type Rig {
+  running: Children<Role>,
+  // The texts that the script may wait for, and the program's unused lines that have one of them.
+  awaited: List<Text>,
+  heard: Deque<List<u8>> = Deque(),
+  lines: LineReader = LineReader.new(system.no_limit),
+  program_status: exec.ExitStatus? = none,
+}
 
 pub data CannotStart { why: Text }
 
-pub fn Rig.new() -> Rig { Rig { running: Children<Role>.new(system.no_limit) } }
+pub fn Rig.new(take awaited: List<Text>) -> Rig {
+  Rig { running: Children<Role>.new(system.no_limit), awaited }
+}
 
 // Starts the control program, and returns its process id.
 pub fn Rig.start_program(edit self, command: Command) -> Int {
@@ -44,12 +54,45 @@ fn Rig.add(edit self, role: Role, take started: exec.StartResult) {
 pub fn Rig.wait(edit self, time: Duration) {
   tasks.limit_waits(max(time, 0s), () => @running.wait())
   while @running.next() is some(event) {
-    match event {
-      :output(_, bytes) | :error(_, bytes) => _ = Stderr.write(bytes)
+    match take event {
+      :output(:program, bytes) => {
+        _ = Stderr.write(bytes)
+        @listen(bytes)
+      }
+      :error(_, bytes) => _ = Stderr.write(bytes)
       :exited(:program, result) => @program_status = result.status
       :writable(_) => {}
     }
   }
+}
+
+fn Rig.listen(edit self, take bytes: List<u8>) {
+  if @awaited.is_empty() { return }
+  while (@lines.next_from_buffer(edit bytes, false) catch _ { panic("lines have no limit") }) {
+    line = @lines.line()
+    if @awaited.any(text => line.contains(text)) { @heard.push_back(line) }
+  }
+}
+
+// Uses up the program's lines until one has the text in it. Returns false if none has yet.
+pub fn Rig.take_line_with(edit self, text: Str) -> Bool {
+  while @heard.pop_front() is some(line) {
+    if line.contains(text) { return true }
+  }
+
+  false
+}
+
+// What the program printed before it was told something can't be its answer.
+fn Rig.forget_lines(edit self) {
+  @wait(0s)
+  @heard = Deque()
+}
+
+// Queues a line, which the next `wait` writes. Returns false if the program's input is closed.
+pub fn Rig.send(edit self, line: Str) -> Bool {
+  @forget_lines()
+  @running.send(:program, "{line}\n") == :queued
 }
 
 // Says how the control program ended, if the checker started it and it has ended.

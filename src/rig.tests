@@ -1,10 +1,11 @@
 import exec { FakeExec, FakeStreams, Script, Scripts }
+import sim
 
 with Exec, Scripts = FakeExec.new(), Net = FakeStreams.new()
 
 fn start(script: Script) -> Rig {
   Exec.register("chair", script)
-  var rig = Rig.new()
+  var rig = Rig.new(["ready", "done"])
   _ = rig.start_program(exec.any_program("chair"))
   rig
 }
@@ -20,4 +21,40 @@ test "a program that ignores SIGTERM is killed after the grace period" {
   rig.stop()
   expect grace <= Clock.monotonic() - began < grace + 1s
   expect Exec.signals.first() == :term and Exec.signals.has(:kill)
+}
+
+fn listen_for(edit rig: Rig, time: Duration) {
+  deadline = Clock.monotonic() + time
+  while Clock.monotonic() < deadline { rig.wait(deadline - Clock.monotonic()) }
+}
+
+test "a line is heard once, even if it comes in pieces" {
+  var rig =
+    start(Script { steps: [:stdout("all rea"), :sleep(2s), :stdout("dy\ndone\n"), :sleep(1h)] })
+  listen_for(edit rig, 1s)
+  expect not rig.take_line_with("ready")
+  listen_for(edit rig, 2s)
+  expect rig.take_line_with("ready")
+    and rig.take_line_with("done")
+    and not rig.take_line_with("done")
+}
+
+test "a line from before a send isn't taken for its answer" {
+  sim.set_max_delay(0ms)  // A real poll doesn't wait, but a fake one would outlast its limit of 0s.
+  var rig = start(Script {
+    steps: [:stdout("done\n"), :read_until("turn\n"), :sleep(2s), :stdout("done\n"), :sleep(1h)],
+  })
+
+  _ = tasks.sleep(1s)
+  expect rig.send("turn")
+  listen_for(edit rig, 1s)
+  expect not rig.take_line_with("done")
+  listen_for(edit rig, 2s)
+  expect rig.take_line_with("done")
+}
+
+test "nothing can be sent to a program that has ended" {
+  var rig = start(Script {})
+  listen_for(edit rig, 1s)
+  expect not rig.send("turn")
 }

@@ -5,7 +5,13 @@ import ./memory { LockRule }
 // Linux keeps no more of a thread's name than this.
 const max_name_bytes = 15
 
-pub type Action = wait(Duration)
+pub type Action =
+  | wait(Duration)
+  // Writes a line to the program's input.
+  | send(Text)
+  // Waits for the program to print a line that has this text in it.
+  | await(limit: Duration, text: Text)
+
 pub data Step { line: Size, action: Action }
 pub data Maneuver { name: Text, steps: List<Step> }
 
@@ -26,6 +32,7 @@ pub table Problem | message: Str {
   bad_warmup      | "`warmup` comes once, on a line of its own"
   same_name       | "an earlier maneuver has this name"
   bad_duration    | "expected a length of time above zero, such as 250ms or 2s"
+  bad_await       | "expected a time limit and then some text, as in `await 5s ready`"
   no_wait         | "this has to end with a step that waits, or there's no time to watch it"
   no_critical     | "the script names no critical thread"
   no_maneuver     | "the script has no maneuver"
@@ -52,6 +59,19 @@ pub fn parse(text: Str) -> Script {
   if parser.script.critical_names.is_empty() { fail Invalid { line: none, problem: :no_critical } }
   if parser.script.maneuvers.is_empty() { fail Invalid { line: none, problem: :no_maneuver } }
   parser.script
+}
+
+pub fn Script.steps(self) -> List<Step> {
+  @warmup + @maneuvers.flat_map(maneuver => maneuver.steps)
+}
+
+pub fn Script.awaited_texts(self) -> List<Text> {
+  var texts = List<Text>()
+  for step in @steps() {
+    if step.action is :await(_, text) { texts.push_unique(text) }
+  }
+
+  texts
 }
 
 // Splits a trimmed line into its first word and the rest.
@@ -93,6 +113,12 @@ fn Parser.add_line(edit self, line: Str) {
       @heading = @line
     }
     "wait" => @add_step(:wait(@duration(rest)))
+    "send" => @add_step(:send(rest))
+    "await" => {
+      (limit, text) = first_word(rest)
+      @check(not text.is_empty(), :bad_await)
+      @add_step(:await(@duration(limit), text))
+    }
     else => fail Invalid { line: @line, problem: :unknown_word }
   }
 }
@@ -112,10 +138,17 @@ fn Parser.add_step(edit self, take action: Action) {
   }
 }
 
-// A maneuver that took no time would pass whatever the program did. A warmup may be empty, for a
-// program that's already warm.
+// A maneuver that took no time would pass whatever the program did, and the faults that a last
+// `send` caused would be put down to the next maneuver. But a warmup may be empty, for a program
+// that's already warm.
 fn Parser.end_section(self) {
-  if @script.maneuvers.last() is some(maneuver) and maneuver.steps.is_empty() {
-    fail Invalid { line: @heading, problem: :no_wait }
+  is_cut_short = if @script.maneuvers.last() is some(maneuver) {
+    maneuver.steps.is_empty() or ends_with_send(maneuver.steps)
+  } else {
+    ends_with_send(@script.warmup)
   }
+
+  if is_cut_short { fail Invalid { line: @heading, problem: :no_wait } }
 }
+
+fn ends_with_send(steps: [Step]) -> Bool { steps.last() is some(step) and step.action is :send(_) }

@@ -44,6 +44,19 @@ test "a script can ask for only some memory to be locked" {
   expect refusal("warmup;lock some") is some((some(2), :late_setting))
 }
 
+test "a script can talk to the program" {
+  script = parse("critical a\nwarmup\nawait 5s is  ready\nmaneuver m\nsend turn #2\nwait 1s")
+  expect script.steps().map(step => step.action)
+    == [:await(5s, "is  ready"), :send("turn #2"), :wait(1s)]
+  expect refusal("warmup;await {each("ready", "5s")}") is some((some(2), :bad_await))
+  expect refusal("warmup;await until ready") is some((some(2), :bad_duration))
+}
+
+test "nothing may end with a send, whose faults would come too late" {
+  expect refusal("critical a;warmup;send go;maneuver m;wait 1s") is some((some(2), :no_wait))
+  expect refusal("critical a;warmup;maneuver m;wait 1s;send go") is some((some(3), :no_wait))
+}
+
 test "a mistake is refused with its line" {
   expect refusal("critical a;wiat 1s") is some((some(2), :unknown_word))
   expect refusal("critical") is some((some(1), :no_argument))

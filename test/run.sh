@@ -32,3 +32,7 @@ expect_text out "Some memory wasn't locked at the end of warmup"
 
 expect_exit 3 --script rest run sh -c 'kill -SEGV $$'
 expect_text out 'The script stopped during warmup: the process was killed by signal 11.'
+
+printf 'critical cat\nwarmup\nsend hello\nawait 20s hello\nmaneuver m\nawait 100ms hello\n' > talk
+expect_exit 3 --script talk run cat
+expect_text out 'stopped during "m": on line 6, the program didn'"'"'t print "hello" in 100ms.'
