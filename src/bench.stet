@@ -2,7 +2,7 @@
 import tasks
 import ./findings { Cutoff, Findings, Run, Sample, Unfinished }
 import ./probe { Probe }
-import ./rig { Rig }
+import ./rig { Rig, ending_text }
 import ./script { Script, Step }
 import ./timeline { Span }
 
@@ -60,6 +60,13 @@ fn Bench.perform(edit self, step: Step) {
         }
 
         @watch(deadline)
+      }
+    }
+    :shell(line) => {
+      @rig.start_shell(line)
+      while @rig.shell_status is none { @watch(MonotonicTime.distant_future()) }
+      if @rig.shell_status is some(status) and status != :exited(0) {
+        @give_up(step, "the command {ending_text(status)}")
       }
     }
   }

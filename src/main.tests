@@ -219,3 +219,31 @@ test "a script can't talk to an attached process" with scenarios {
     }
   })
 }
+
+// Makes the maneuver "brake" a shell command, and returns a fake of it that takes a second.
+fn brake_by_shell(code: Int) -> exec.Script {
+  write_file("course", course.trim_suffix("wait 1s") + "shell ./brake --hard")
+  exec.Script { steps: [:stdout("braking\n"), :sleep(1s)], code }
+}
+
+test "the process is watched while a shell command runs" with scenarios {
+  with_process(() => {
+    Exec.register("/bin/sh", brake_by_shell(0), ["./brake --hard"])
+    result = watch(_ => {
+      pass_time(2505ms)
+      set_thread(41, "steer", 101)
+    })
+
+    expect says(result, 1, "1.500-1.510 s, during \"brake\": steer")
+      and result.stderr == "braking\n"
+  })
+}
+
+test "a maneuver whose command fails is inconclusive" with scenarios {
+  (code, exit_code, text) =
+    each((0, 0, "PASS"), (4, 3, "during \"brake\": on line 7, the command exited with 4.\n"))
+  with_process(() => {
+    Exec.register("/bin/sh", brake_by_shell(code), ["./brake --hard"])
+    expect says(watch(_ => {}), exit_code, text)
+  })
+}

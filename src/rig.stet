@@ -12,7 +12,7 @@ const grace = 5s
 // How long an exit's status may take to arrive, once /proc has shown the exit.
 const status_delay = 1s
 
-type Role = program
+type Role = program | shell
 
 pub type Rig {
   running: Children<Role>,
@@ -21,6 +21,7 @@ pub type Rig {
   heard: Deque<List<u8>> = Deque(),
   lines: LineReader = LineReader.new(system.no_limit),
   program_status: exec.ExitStatus? = none,
+  pub readonly shell_status: exec.ExitStatus? = none,  // none while a shell command runs
 }
 
 pub data CannotStart { why: Text }
@@ -44,6 +45,14 @@ pub fn Rig.start_program(edit self, command: Command) -> Int {
   pid
 }
 
+// Starts one of the script's commands, once the last one has ended.
+pub fn Rig.start_shell(edit self, line: Str) {
+  @forget_lines()
+  @shell_status = none
+  options = exec.Start { output: :pipe, error: :inherit, group: :tree(0s) }
+  @add(:shell, exec.start(exec.any_program("/bin/sh", ["-c", "--", line]), options))
+}
+
 fn Rig.add(edit self, role: Role, take started: exec.StartResult) {
   if not @running.add(role, started, stop: exec.StopOptions { grace }) {
     panic("only one process has a role at a time")
@@ -59,8 +68,9 @@ pub fn Rig.wait(edit self, time: Duration) {
         _ = Stderr.write(bytes)
         @listen(bytes)
       }
-      :error(_, bytes) => _ = Stderr.write(bytes)
+      :output(:shell, bytes) | :error(_, bytes) => _ = Stderr.write(bytes)
       :exited(:program, result) => @program_status = result.status
+      :exited(:shell, result) => @shell_status = result.status
       :writable(_) => {}
     }
   }
@@ -105,7 +115,7 @@ pub fn Rig.program_ending(edit self) -> Text? {
   @program_status.map(ending_text)
 }
 
-fn ending_text(status: exec.ExitStatus) -> Text {
+pub fn ending_text(status: exec.ExitStatus) -> Text {
   match status {
     :exited(code) => "exited with {code}"
     :killed(signal) => "was killed by signal {signal}"

@@ -11,6 +11,8 @@ pub type Action =
   | send(Text)
   // Waits for the program to print a line that has this text in it.
   | await(limit: Duration, text: Text)
+  // Runs a shell command to its end.
+  | shell(Text)
 
 pub data Step { line: Size, action: Action }
 pub data Maneuver { name: Text, steps: List<Step> }
@@ -118,6 +120,10 @@ fn Parser.add_line(edit self, line: Str) {
       (limit, text) = first_word(rest)
       @check(not text.is_empty(), :bad_await)
       @add_step(:await(@duration(limit), text))
+    }
+    "shell" => {
+      @check(not rest.is_empty(), :no_argument)
+      @add_step(:shell(rest))
     }
     else => fail Invalid { line: @line, problem: :unknown_word }
   }

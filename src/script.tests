@@ -52,6 +52,12 @@ test "a script can talk to the program" {
   expect refusal("warmup;await until ready") is some((some(2), :bad_duration))
 }
 
+test "a shell step keeps the rest of its line" {
+  script = parse("critical a\nwarmup\nmaneuver m\nshell ./ramp '5  deg' # up")
+  expect script.steps()[0].action == :shell("./ramp '5  deg' # up")
+  expect refusal("warmup;shell") is some((some(2), :no_argument))
+}
+
 test "nothing may end with a send, whose faults would come too late" {
   expect refusal("critical a;warmup;send go;maneuver m;wait 1s") is some((some(2), :no_wait))
   expect refusal("critical a;warmup;maneuver m;wait 1s;send go") is some((some(3), :no_wait))
