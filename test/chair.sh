@@ -1,0 +1,54 @@
+#!/bin/sh
+# Tries the built program, $PROGRAM, on demo/chair.c, whose faults and locks are the kernel's own.
+set -eu
+
+demo=$(dirname "$0")/../demo
+command -v cc > /dev/null || { echo "there's no C compiler" > "$SKIP_FILE"; exit 0; }
+cc -O1 -pthread -Wl,-z,now -o chair "$demo/chair.c"
+./chair < /dev/null > /dev/null || { echo "memory can't be locked" > "$SKIP_FILE"; exit 0; }
+
+# try CODE MODE STEPS plays one maneuver, m, and then a quiet one. Semicolons separate the steps.
+try() {
+  printf 'critical steering\nwarmup\nawait 20s ready\nsend turn\nawait 20s done\n' > script
+  printf 'maneuver m;%s;maneuver rest;wait 50ms\n' "$3" | tr ';' '\n' >> script
+  code=0
+  "$PROGRAM" --script script run ./chair "$2" > out 2> err || code=$?
+  [ "$code" = "$1" ] || { echo "$*: got exit code $code"; cat out err; exit 1; }
+}
+
+expect_line() {
+  grep -qE -- "$1" out || { echo "expected '$1', but got:"; head -n 100 out; exit 1; }
+}
+
+try 0 locked 'send turn;await 20s done'
+expect_line '^PASS$'
+
+try 0 locked 'send log;await 20s done'
+expect_line '^  m +chair \(thread [0-9]+\) +[1-9]'
+
+# Locking a new mapping faults its pages in, and that's counted against the thread that asked.
+try 1 locked 'send plan route;await 20s done'
+expect_line 'during "m": steering \(thread [0-9]+\) took [1-9]'
+expect_line 'nearby, .*: mapped 64 KiB .*, rw-p, locked$'
+
+try 1 on-touch 'send touch;await 20s done'
+expect_line '^  Critical threads took 1 page fault after warmup'
+expect_line 'nearby, .*: [0-9]+ KiB came into RAM'
+
+try 1 unlocked 'wait 10ms'
+expect_line "Some memory wasn't locked at the end of warmup"
+
+try 1 locked 'send unlock;await 20s done'
+expect_line 'during "m": 64 KiB .* is now not locked$'
+
+try 0 locked 'send end main;wait 200ms'
+try 0 locked 'send churn;send churn;wait 1s'
+
+try 3 locked 'shell exit 5'
+expect_line 'on line 7, the command exited with 5'
+
+try 3 locked 'send end steering;await 20s done'
+expect_line 'steering \(thread [0-9]+\) vanished at .*, during "m"'
+
+"$PROGRAM" --script "$demo/course.txt" run ./chair > out 2> err || true
+expect_line 'during "doorway": steering'
