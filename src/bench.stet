@@ -54,7 +54,7 @@ fn Bench.perform(edit self, step: Step) {
     :send(line) => if not @rig.send(line) { @give_up(step, "the program's input was closed") }
     :await(limit, text) => {
       deadline = Clock.monotonic() + limit
-      while not @rig.take_line_with(text) {
+      while not @rig.take_answer() {
         if Clock.monotonic() >= deadline {
           @give_up(step, "the program didn't print \"{text}\" in {limit}")
         }

@@ -16,9 +16,11 @@ type Role = program | shell
 
 pub type Rig {
   running: Children<Role>,
-  // The texts that the script may wait for, and the program's unused lines that have one of them.
+  // The texts that the script waits for, in order. Lines are matched with them as they come, so
+  // that none has to be kept. The program has printed `heard` of them, and the script used `taken`.
   awaited: List<Text>,
-  heard: Deque<List<u8>> = Deque(),
+  heard: Size = 0,
+  taken: Size = 0,
   lines: LineReader = LineReader.new(system.no_limit),
   program_status: exec.ExitStatus? = none,
   pub readonly shell_status: exec.ExitStatus? = none,  // none while a shell command runs
@@ -79,24 +81,21 @@ pub fn Rig.wait(edit self, time: Duration) {
 fn Rig.listen(edit self, take bytes: List<u8>) {
   if @awaited.is_empty() { return }
   while (@lines.next_from_buffer(edit bytes, false) catch _ { panic("lines have no limit") }) {
-    line = @lines.line()
-    if @awaited.any(text => line.contains(text)) { @heard.push_back(line) }
+    if @awaited.get(@heard) is some(text) and @lines.line().contains(text) { @heard += 1 }
   }
 }
 
-// Uses up the program's lines until one has the text in it. Returns false if none has yet.
-pub fn Rig.take_line_with(edit self, text: Str) -> Bool {
-  while @heard.pop_front() is some(line) {
-    if line.contains(text) { return true }
-  }
-
-  false
+// Moves on to the next awaited text if this one has been printed, and otherwise returns false.
+pub fn Rig.take_answer(edit self) -> Bool {
+  if @taken == @heard { return false }
+  @taken += 1
+  true
 }
 
 // What the program printed before it was told something can't be its answer.
 fn Rig.forget_lines(edit self) {
   @wait(0s)
-  @heard = Deque()
+  @heard = @taken
 }
 
 // Queues a line, which the next `wait` writes. Returns false if the program's input is closed.

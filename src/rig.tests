@@ -3,9 +3,9 @@ import sim
 
 with Exec, Scripts = FakeExec.new(), Net = FakeStreams.new()
 
-fn start(script: Script) -> Rig {
+fn start(script: Script, awaited: [Text] = ["done"]) -> Rig {
   Exec.register("chair", script)
-  var rig = Rig.new(["ready", "done"])
+  var rig = Rig.new(awaited)
   _ = rig.start_program(exec.any_program("chair"))
   rig
 }
@@ -29,14 +29,14 @@ fn listen_for(edit rig: Rig, time: Duration) {
 }
 
 test "a line is heard once, even if it comes in pieces" {
-  var rig =
-    start(Script { steps: [:stdout("all rea"), :sleep(2s), :stdout("dy\ndone\n"), :sleep(1h)] })
+  var rig = start(
+    Script { steps: [:stdout("all rea"), :sleep(2s), :stdout("dy\ndone\n"), :sleep(1h)] },
+    ["ready", "done", "done"],
+  )
   listen_for(edit rig, 1s)
-  expect not rig.take_line_with("ready")
+  expect not rig.take_answer()
   listen_for(edit rig, 2s)
-  expect rig.take_line_with("ready")
-    and rig.take_line_with("done")
-    and not rig.take_line_with("done")
+  expect rig.take_answer() and rig.take_answer() and not rig.take_answer()
 }
 
 test "a line from before a send isn't taken for its answer" {
@@ -48,13 +48,20 @@ test "a line from before a send isn't taken for its answer" {
   _ = tasks.sleep(1s)
   expect rig.send("turn")
   listen_for(edit rig, 1s)
-  expect not rig.take_line_with("done")
+  expect not rig.take_answer()
   listen_for(edit rig, 2s)
-  expect rig.take_line_with("done")
+  expect rig.take_answer()
 }
 
 test "nothing can be sent to a program that has ended" {
   var rig = start(Script {})
   listen_for(edit rig, 1s)
   expect not rig.send("turn")
+}
+
+test "texts are heard in the script's order" {
+  var rig =
+    start(Script { steps: [:stdout("done\nready\nready\n"), :sleep(1h)] }, ["ready", "done"])
+  listen_for(edit rig, 1s)
+  expect rig.take_answer() and not rig.take_answer()
 }

@@ -70,7 +70,7 @@ pub fn Script.steps(self) -> List<Step> {
 pub fn Script.awaited_texts(self) -> List<Text> {
   var texts = List<Text>()
   for step in @steps() {
-    if step.action is :await(_, text) { texts.push_unique(text) }
+    if step.action is :await(_, text) { texts.push(text) }
   }
 
   texts

@@ -36,3 +36,15 @@ expect_text out 'The script stopped during warmup: the process was killed by sig
 printf 'critical cat\nwarmup\nsend hello\nawait 20s hello\nmaneuver m\nawait 100ms hello\n' > talk
 expect_exit 3 --script talk run cat
 expect_text out 'stopped during "m": on line 6, the program didn'"'"'t print "hello" in 100ms.'
+
+# A program that floods its output doesn't fill the checker's memory.
+cat > flood <<'END'
+critical yes
+warmup
+await 20s y
+maneuver m
+wait 1s
+shell grep VmHWM "/proc/$CHECKER/status" > peak
+END
+sh -c 'CHECKER=$$ exec "$PROGRAM" --script flood run yes' > out 2> /dev/null || [ $? = 1 ]
+[ "$(tr -dc 0-9 < peak)" -lt 100000 ] || { cat peak; exit 1; }
