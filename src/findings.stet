@@ -58,6 +58,28 @@ pub table Verdict | title: Str     | exit_code: u8 {
 }
 
 pub fn Run.verdict(self) -> Verdict {
+  claim if @findings is some(found) {
+    if found.threads.late_faults.size > 0 { result == :failed }
+  }
+
+  // Nothing else fails a run but memory that wasn't locked, and only if no thread is in doubt.
+  claim if result == :failed {
+    @findings is some(found)
+      and (found.threads.late_faults.size > 0
+        or (found.memory.first_breach is not none
+          and found.threads.missing.size == 0
+          and found.threads.vanished.size == 0))
+  }
+
+  claim (result == :passed)
+    == (@unfinished is none
+      and @findings is some(found)
+      and found.threads.late_faults.size == 0
+      and found.threads.missing.size == 0
+      and found.threads.vanished.size == 0
+      and found.memory.first_breach is none
+      and not found.memory.has_gap)
+
   seen = @findings else return :inconclusive
 
   // A fault that was seen stands, whatever else went unseen.

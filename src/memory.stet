@@ -41,14 +41,33 @@ fn LockRule.is_met_by(self, regions: [Region]) -> Bool {
   }
 }
 
+spec fn is_locked_enough(rule: LockRule, snapshot: Snapshot) -> Bool {
+  :regions(regions) = snapshot else return false
+  (any region in regions {
+    not region.access.starts_with("---") and (region.lock == :locked or region.lock == :on_touch)
+  })
+    and (rule == :something
+      or every region in regions { region.lock != :unlocked or region.access.starts_with("---") })
+}
+
+spec fn Memory.is_spotless(self) -> Bool { @first_breach is none and not @has_gap }
+
 // Starts from the sample that ends warmup.
 pub fn Memory.new(rule: LockRule, take baseline: Snapshot) -> Memory {
+  claim result.rule == rule and result.is_spotless() == is_locked_enough(rule, old baseline)
+
   var memory = Memory { rule }
   memory.record(baseline, none)
   memory
 }
 
-pub fn Memory.observe(edit self, take snapshot: Snapshot, when: When) { @record(snapshot, when) }
+pub fn Memory.observe(edit self, take snapshot: Snapshot, when: When) {
+  // One sample that's unlocked or unread is enough, and no later one makes up for it.
+  claim @rule == old @rule
+  claim @is_spotless() == ((old self).is_spotless() and is_locked_enough(@rule, old snapshot))
+
+  @record(snapshot, when)
+}
 
 fn Memory.record(edit self, take snapshot: Snapshot, take when: When?) {
   match take snapshot {

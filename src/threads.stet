@@ -39,6 +39,17 @@ fn is_same_thread(earlier: Reading, later: Reading) -> Bool {
 
 // Starts from the sample that ends warmup. None of the faults in it count.
 pub fn Threads.new(critical_names: [Text], baseline: [Reading]) -> Threads {
+  claim result.late_faults.is_empty() and result.vanished.is_empty()
+  claim result.critical_names == critical_names
+  claim result.missing.is_empty() == every name in critical_names {
+    any reading in baseline { reading.name == name and not reading.has_exited }
+  }
+
+  claim result.latest.size == baseline.size and every i, reading in baseline {
+    result.latest[i].last == reading
+      and (result.latest[i].role is not none) == critical_names.has(reading.name)
+  }
+
   Threads {
     critical_names,
     latest: baseline.map(reading => Thread {
@@ -51,8 +62,82 @@ pub fn Threads.new(critical_names: [Text], baseline: [Reading]) -> Threads {
   }
 }
 
+spec fn has_no_fewer_faults(earlier: Reading, later: Reading) -> Bool {
+  later.faults.minor >= earlier.faults.minor and later.faults.major >= earlier.faults.major
+}
+
+// Linux never lists one id twice, but the type of a sample doesn't say so.
+spec fn is_reading_of(known: [Thread], thread: Thread, reading: Reading) -> Bool {
+  thread.last.id == reading.id
+    and has_no_fewer_faults(thread.last, reading)
+    and every other in known {
+      if other.last.id == reading.id { other == thread }
+    }
+}
+
+spec fn is_known_critical(known: [Thread], reading: Reading) -> Bool {
+  any thread in known {
+    thread.role is not none and is_reading_of(known, thread, reading)
+  }
+}
+
+spec fn may_be_critical(names: [Text], known: [Thread], reading: Reading) -> Bool {
+  names.has(reading.name)
+    or any thread in known { thread.role is not none and thread.last.id == reading.id }
+}
+
+// Whether a thread's counters are just what they were in the last sample.
+spec fn is_quiet(known: [Thread], reading: Reading) -> Bool {
+  any thread in known {
+    is_reading_of(known, thread, reading) and thread.last.faults == reading.faults
+  }
+}
+
 // Takes the next sample, which has a reading for each of the process's threads.
 pub fn Threads.observe(edit self, sample: [Reading], when: When) {
+  spec known = old @latest
+  spec earlier_count = (old @late_faults).size
+
+  // No fault of a critical thread is missed.
+  claim every reading in sample {
+    if is_known_critical(known, reading) and not is_quiet(known, reading) {
+      @late_faults.size > earlier_count
+    }
+  }
+
+  // Neither another thread's faults nor those from before the last sample are taken for one.
+  claim if @late_faults.size > earlier_count {
+    any reading in sample {
+      may_be_critical(@critical_names, known, reading) and not is_quiet(known, reading)
+    }
+  }
+
+  claim every late in @late_faults[earlier_count..] { late.when == when }
+
+  // A critical thread can't end unnoticed.
+  claim every thread in known {
+    if thread.role is not none
+        and not thread.last.has_exited
+        and not (any reading in sample {
+          reading.id == thread.last.id and not reading.has_exited
+        }) {
+      not @vanished.is_empty()
+    }
+  }
+
+  // The next sample is compared with this one, and each thread is still critical or not.
+  claim @latest.size == sample.size and every i, reading in sample {
+    @latest[i].last == reading
+      and (if is_known_critical(known, reading) or @critical_names.has(reading.name) {
+        @latest[i].role is not none
+      })
+      and (if @latest[i].role is not none { may_be_critical(@critical_names, known, reading) })
+  }
+
+  // Nothing that was found is forgotten.
+  claim @late_faults.starts_with(old @late_faults) and @vanished.starts_with(old @vanished)
+  claim @missing == old @missing and @critical_names == old @critical_names
+
   @vanished.append(@latest.filter_map(thread => thread.vanishing(sample, when)))
 
   var threads = List<Thread>()
