@@ -52,3 +52,10 @@ expect_line 'steering \(thread [0-9]+\) vanished at .*, during "m"'
 
 "$PROGRAM" --script "$demo/course.txt" run ./chair > out 2> err || true
 expect_line 'during "doorway": steering'
+
+# A large process and a long script: 1,000 threads, 1 GiB of mappings and 300 maneuvers.
+printf 'critical steering\nwarmup\nawait 20s ready\nsend crowd 1000 1024\nawait 60s done\n' > long
+for i in $(seq 300); do printf 'maneuver m%s\nsend turn\nawait 20s done\n' "$i"; done >> long
+"$PROGRAM" --script long run ./chair unlocked > out 2> err || [ $? = 1 ]
+expect_line '^  m300 '
+expect_line "Some memory wasn't locked at the end of warmup"
