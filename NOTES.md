@@ -11,3 +11,15 @@
 3. The run never passes if a critical thread was missing or vanished early, or if the script didn't finish.
 4. The run never passes unless my program's memory was seen to be locked.
 5. Each late fault is reported once, under the maneuver that was under way, with the memory changes seen near it.
+
+## Other rules
+- A thread is critical from the first sample, at or after the end of warmup, in which it has a critical name. It stays so if it's renamed. A new thread inherits its creator's name, so one that a critical thread starts may be critical too.
+- A critical name has at most 15 bytes, which is all that Linux keeps. Two maneuvers can't share a name, and each needs a step.
+- All the faults of a thread that starts after warmup are late, and minor ones count as major ones do.
+- A critical thread has vanished even if another takes its name. The script goes on after a fault or a vanished thread, and stops if the process ends or a step fails.
+- Memory that's locked only once touched (MCL_ONFAULT) counts as locked. Regions with no access, and those that Linux won't lock, such as devices and the vDSO, needn't be.
+- If memory can't be read, faults are still watched.
+- An `await` takes the lines that came after the previous `await`'s line, and after the latest `send` or `shell` step began.
+- A `shell` step has no time limit and no input, and whatever it leaves running is killed. At the end, the program gets SIGTERM, and SIGKILL 5 s later.
+- Each fault shows its five nearest memory changes. Pages that enter or leave RAM count as a change. Changes during warmup aren't kept.
+- SIGINT, SIGTERM or SIGHUP stops the script. The checker takes a last sample, prints the report, and ends by that signal.
