@@ -50,11 +50,16 @@ spec fn is_locked_enough(rule: LockRule, snapshot: Snapshot) -> Bool {
       or every region in regions { region.lock != :unlocked or region.access.starts_with("---") })
 }
 
+spec fn is_seen_unlocked(rule: LockRule, snapshot: Snapshot) -> Bool {
+  snapshot is :regions(_) and not is_locked_enough(rule, snapshot)
+}
+
 spec fn Memory.is_spotless(self) -> Bool { @first_breach is none and not @has_gap }
 
 // Starts from the sample that ends warmup.
 pub fn Memory.new(rule: LockRule, take baseline: Snapshot) -> Memory {
   claim result.rule == rule and result.is_spotless() == is_locked_enough(rule, old baseline)
+  claim (result.first_breach is not none) == is_seen_unlocked(rule, old baseline)
 
   var memory = Memory { rule }
   memory.record(baseline, none)
@@ -65,6 +70,10 @@ pub fn Memory.observe(edit self, take snapshot: Snapshot, when: When) {
   // One sample that's unlocked or unread is enough, and no later one makes up for it.
   claim @rule == old @rule
   claim @is_spotless() == ((old self).is_spotless() and is_locked_enough(@rule, old snapshot))
+
+  // A sample that couldn't be read isn't held against the program.
+  claim (@first_breach is not none)
+    == ((old @first_breach) is not none or is_seen_unlocked(@rule, old snapshot))
 
   @record(snapshot, when)
 }
