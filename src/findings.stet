@@ -71,6 +71,15 @@ pub fn Run.verdict(self) -> Verdict {
           and found.threads.vanished.size == 0))
   }
 
+  // And it does fail a run that finished with all its critical threads, even if it had gaps.
+  claim if @findings is some(found) and found.threads.late_faults.size == 0 {
+    (result == :failed)
+      == (@unfinished is none
+        and found.memory.first_breach is not none
+        and found.threads.missing.size == 0
+        and found.threads.vanished.size == 0)
+  }
+
   claim (result == :passed)
     == (@unfinished is none
       and @findings is some(found)

@@ -40,6 +40,16 @@ test "unlocked memory fails the run, unless a critical thread is missing" {
   expect run_of(sample(0ms, [thread(2, "sh", 5)], unlocked), []).verdict() == :inconclusive
 }
 
+test "unlocked memory fails a finished run, even if other samples couldn't read it" {
+  steer = [thread(2, "steer", 5)]
+  unlocked = sample(0ms, steer, [region(1, 2, :unlocked)])
+  unread = Sample { ..unlocked, memory: :unreadable("denied") }
+  run = each(run_of(unlocked, [unread]), run_of(unread, [unlocked]))
+  expect run.verdict() == :failed
+  expect Run { ..run, unfinished: Unfinished { maneuver: "turn", cutoff: :interrupted } }.verdict()
+    == :inconclusive
+}
+
 test "memory that couldn't be read is inconclusive" {
   quiet = sample(0ms, [thread(2, "steer", 5)])
   expect run_of(quiet, [Sample { ..quiet, memory: :unreadable("denied") }]).verdict()
