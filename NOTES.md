@@ -16,7 +16,7 @@
 - A thread is critical from the first sample, at or after the end of warmup, in which it has a critical name. It stays so if it's renamed. A new thread inherits its creator's name, so one that a critical thread starts may be critical too.
 - A critical name has at most 15 bytes, which is all that Linux keeps. Two maneuvers can't share a name, and each needs a step.
 - All the faults of a thread that starts after warmup are late, and minor ones count as major ones do.
-- A critical thread has vanished even if another takes its name. The script goes on after a fault or a vanished thread, and stops if the process ends or a step fails.
+- A critical thread has vanished even if another takes its name, or if it had just ended when it was first seen to be critical. One that ended during warmup hasn't. The script goes on after a fault or a vanished thread, and stops if the process ends or a step fails.
 - Memory that's locked only once touched (MCL_ONFAULT) counts as locked. Regions with no access, and those that Linux won't lock, such as devices and the vDSO, needn't be.
 - If memory can't be read, faults are still watched.
 - An `await` takes the lines that came after the previous `await`'s line, and after the latest `send` or `shell` step began.

@@ -139,6 +139,7 @@ pub fn Threads.observe(edit self, sample: [Reading], when: When) {
   claim @missing == old @missing and @critical_names == old @critical_names
 
   @vanished.append(@latest.filter_map(thread => thread.vanishing(sample, when)))
+  @vanished.append(sample.filter_map(reading => @vanishing_newcomer(reading, when)))
 
   var threads = List<Thread>()
   for reading in sample {
@@ -157,13 +158,17 @@ pub fn Threads.observe(edit self, sample: [Reading], when: When) {
   @latest = threads
 }
 
+// Returns what the last sample showed of a thread, or none if it's new.
+fn Threads.find(self, reading: Reading) -> read Thread? {
+  @latest.first_where(thread => is_same_thread(thread.last, reading))
+}
+
 // Returns a thread's role, and the faults that it has taken since the last sample.
 fn Threads.follow(self, reading: Reading) -> (Text?, Faults) {
   role = role_of(@critical_names, reading)
 
   // A new thread's faults have all come after warmup.
-  known = @latest.first_where(thread => is_same_thread(thread.last, reading))
-    else return (role, reading.faults)
+  known = @find(reading) else return (role, reading.faults)
 
   faults = Faults {
     minor: reading.faults.minor - known.last.faults.minor,
@@ -182,4 +187,15 @@ fn Thread.vanishing(self, sample: [Reading], when: When) -> Vanished? {
   }
 
   Vanished { role, tid: @last.id.tid, when }
+}
+
+// Returns none unless this thread has both become critical and ended since the last sample.
+fn Threads.vanishing_newcomer(self, reading: Reading, when: When) -> Vanished? {
+  if not reading.has_exited { return none }
+  role = try role_of(@critical_names, reading)
+  if @find(reading) is some(known) and (known.role is not none or known.last.has_exited) {
+    return none
+  }
+
+  Vanished { role, tid: reading.id.tid, when }
 }

@@ -69,6 +69,23 @@ test "a zombie's last faults count, and it vanishes once" {
   expect threads.late_faults.size == 1 and threads.vanished.size == 1
 }
 
+test "a thread that has already ended when it's first seen to be critical has vanished" {
+  // Thread 1 took the name just before it ended, and thread 3 is new.
+  ended = Reading { ..each(thread(1, "steer", 50), thread(3, "steer", 0)), has_exited: true }
+  var threads = warmed_up()
+  for when in [turn, brake] { threads.observe([ended, thread(2, "steer", 70, 3)], when) }
+  expect threads.vanished == [Vanished { role: "steer", tid: ended.id.tid, when: turn }]
+}
+
+test "a thread that ended during warmup hasn't vanished" {
+  running = thread(2, "steer", 5)
+  zombie = Reading { ..thread(1, "steer", 5), has_exited: true }
+  var threads = Threads.new(["steer"], [Reading { ..zombie, name: each("steer", "log") }, running])
+  threads.observe([zombie, running], turn)
+  threads.observe([running], brake)
+  expect threads.vanished.is_empty() and threads.missing.is_empty()
+}
+
 // The model is a small kernel, which knows of each fault as it happens.
 type Slot = Int where 0 <= it <= 2
 type Event = fault(Slot) | exit(Slot) | start(Slot, is_critical: Bool)
