@@ -40,14 +40,14 @@ fn is_same_thread(earlier: Reading, later: Reading) -> Bool {
 // Starts from the sample that ends warmup. None of the faults in it count.
 pub fn Threads.new(critical_names: [Text], baseline: [Reading]) -> Threads {
   claim result.late_faults.is_empty() and result.vanished.is_empty()
-  claim result.critical_names == critical_names
+  claim result.other_faults.is_empty() and result.critical_names == critical_names
   claim result.missing.is_empty() == every name in critical_names {
     any reading in baseline { reading.name == name and not reading.has_exited }
   }
 
   claim result.latest.size == baseline.size and every i, reading in baseline {
     result.latest[i].last == reading
-      and (result.latest[i].role is not none) == critical_names.has(reading.name)
+      and result.latest[i].role == role_now(critical_names, [], reading)
   }
 
   Threads {
@@ -93,6 +93,55 @@ spec fn is_quiet(known: [Thread], reading: Reading) -> Bool {
   }
 }
 
+// What the last sample showed of this thread, or none if it's new.
+spec fn earlier_self(known: [Thread], reading: Reading) -> Thread? {
+  known.first_where(thread => {
+    thread.last.id == reading.id and has_no_fewer_faults(thread.last, reading)
+  })
+}
+
+// The critical name that a thread had before, or else the one that it has now.
+spec fn role_now(names: [Text], known: [Thread], reading: Reading) -> Text? {
+  if earlier_self(known, reading) is some(thread) and thread.role is some(role) { return role }
+  if names.has(reading.name) { reading.name } else { none }
+}
+
+spec fn new_faults(known: [Thread], reading: Reading) -> Faults {
+  thread = earlier_self(known, reading) else return reading.faults
+  Faults {
+    minor: reading.faults.minor - thread.last.faults.minor,
+    major: reading.faults.major - thread.last.faults.major,
+  }
+}
+
+// The entry that a reading calls for, if its thread is critical and has faulted.
+spec fn late_fault(names: [Text], known: [Thread], reading: Reading, when: When) -> LateFault? {
+  role = try role_now(names, known, reading)
+  faults = new_faults(known, reading)
+  if faults.minor + faults.major == 0 { return none }
+  LateFault { role, tid: reading.id.tid, faults, when }
+}
+
+spec fn total_in(totals: Map<OtherThread, Faults>, key: OtherThread) -> Faults {
+  totals.get(key) else Faults {}
+}
+
+// What a reading adds to the total that's kept under `key`.
+spec fn share_of(
+  key: OtherThread,
+  names: [Text],
+  known: [Thread],
+  reading: Reading,
+  when: When,
+) -> Faults {
+  is_its_key = key.maneuver == when.maneuver and key.id == reading.id and key.name == reading.name
+  if is_its_key and role_now(names, known, reading) is none {
+    new_faults(known, reading)
+  } else {
+    Faults {}
+  }
+}
+
 // Takes the next sample, which has a reading for each of the process's threads.
 pub fn Threads.observe(edit self, sample: [Reading], when: When) {
   spec known = old @latest
@@ -114,6 +163,36 @@ pub fn Threads.observe(edit self, sample: [Reading], when: When) {
 
   claim every late in @late_faults[earlier_count..] { late.when == when }
 
+  // Each critical thread that faulted gets one entry, with its own id and just its new faults, and
+  // no other thread gets any.
+  claim @late_faults
+    == old @late_faults
+      + sample.filter_map(reading => late_fault(@critical_names, known, reading, when))
+
+  // A new thread started after warmup, so if it's critical, all its faults are late.
+  claim every reading in sample {
+    if @critical_names.has(reading.name)
+        and reading.faults.minor + reading.faults.major > 0
+        and every thread in known { thread.last.id != reading.id } {
+      @late_faults[earlier_count..].has(LateFault {
+        role: reading.name,
+        tid: reading.id.tid,
+        faults: reading.faults,
+        when,
+      })
+    }
+  }
+
+  // Each other thread's faults are added to its own total for this maneuver, and to no other.
+  claim every key: OtherThread {
+    total_in(@other_faults, key).minor
+        == total_in(old @other_faults, key).minor
+          + sample.sum(reading => share_of(key, @critical_names, known, reading, when).minor)
+      and total_in(@other_faults, key).major
+        == total_in(old @other_faults, key).major
+          + sample.sum(reading => share_of(key, @critical_names, known, reading, when).major)
+  }
+
   // A critical thread can't end unnoticed.
   claim every thread in known {
     if thread.role is not none
@@ -134,6 +213,8 @@ pub fn Threads.observe(edit self, sample: [Reading], when: When) {
       and (if @latest[i].role is not none { may_be_critical(@critical_names, known, reading) })
   }
 
+  claim every i, reading in sample { @latest[i].role == role_now(@critical_names, known, reading) }
+
   // Nothing that was found is forgotten.
   claim @late_faults.starts_with(old @late_faults) and @vanished.starts_with(old @vanished)
   claim @missing == old @missing and @critical_names == old @critical_names
@@ -142,7 +223,17 @@ pub fn Threads.observe(edit self, sample: [Reading], when: When) {
   @vanished.append(sample.filter_map(reading => @vanishing_newcomer(reading, when)))
 
   var threads = List<Thread>()
-  for reading in sample {
+  for at, reading in sample {
+    // The prover can find this by itself, but only in a long search.
+    invariant every key: OtherThread {
+      total_in(@other_faults, key).minor
+          == total_in(old @other_faults, key).minor
+            + sample[..at].sum(done => share_of(key, @critical_names, known, done, when).minor)
+        and total_in(@other_faults, key).major
+          == total_in(old @other_faults, key).major
+            + sample[..at].sum(done => share_of(key, @critical_names, known, done, when).major)
+    }
+
     (role, faults) = @follow(reading)
     threads.push(Thread { last: reading, role })
     if faults == Faults {} { continue }
@@ -165,6 +256,9 @@ fn Threads.find(self, reading: Reading) -> read Thread? {
 
 // Returns a thread's role, and the faults that it has taken since the last sample.
 fn Threads.follow(self, reading: Reading) -> (Text?, Faults) {
+  claim result.0 == role_now(@critical_names, @latest, reading)
+  claim result.1 == new_faults(@latest, reading)
+
   role = role_of(@critical_names, reading)
 
   // A new thread's faults have all come after warmup.
