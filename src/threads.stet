@@ -45,6 +45,12 @@ pub fn Threads.new(critical_names: [Text], baseline: [Reading]) -> Threads {
     any reading in baseline { reading.name == name and not reading.has_exited }
   }
 
+  claim every name: Text {
+    result.missing.has(name)
+      == (critical_names.has(name)
+        and every reading in baseline { reading.name != name or reading.has_exited })
+  }
+
   claim result.latest.size == baseline.size and every i, reading in baseline {
     result.latest[i].last == reading
       and result.latest[i].role == role_now(critical_names, [], reading)
@@ -142,10 +148,32 @@ spec fn share_of(
   }
 }
 
+spec fn keeps_running(thread: Thread, sample: [Reading]) -> Bool {
+  any reading in sample {
+    reading.id == thread.last.id
+      and has_no_fewer_faults(thread.last, reading)
+      and not reading.has_exited
+  }
+}
+
+spec fn has_stopped(thread: Thread, sample: [Reading]) -> Bool {
+  thread.role is not none and not thread.last.has_exited and not keeps_running(thread, sample)
+}
+
+// Whether a thread has both taken a critical name and ended since the last sample.
+spec fn came_and_went(names: [Text], known: [Thread], reading: Reading) -> Bool {
+  reading.has_exited
+    and names.has(reading.name)
+    and if earlier_self(known, reading) is some(thread) {
+      thread.role is none and not thread.last.has_exited
+    }
+}
+
 // Takes the next sample, which has a reading for each of the process's threads.
 pub fn Threads.observe(edit self, sample: [Reading], when: When) {
   spec known = old @latest
   spec earlier_count = (old @late_faults).size
+  spec earlier_gone = (old @vanished).size
 
   // No fault of a critical thread is missed.
   claim every reading in sample {
@@ -203,6 +231,40 @@ pub fn Threads.observe(edit self, sample: [Reading], when: When) {
       not @vanished.is_empty()
     }
   }
+
+  // Each one that ended gets one entry, under its own name and id.
+  claim @vanished.size
+    == (old @vanished).size
+      + known.count(thread => has_stopped(thread, sample))
+      + sample.count(reading => came_and_went(@critical_names, known, reading))
+
+  claim every thread in known {
+    if has_stopped(thread, sample) {
+      any gone in @vanished[earlier_gone..] {
+        gone.role == thread.role and gone.tid == thread.last.id.tid
+      }
+    }
+  }
+
+  claim every reading in sample {
+    if came_and_went(@critical_names, known, reading) {
+      any gone in @vanished[earlier_gone..] {
+        gone.role == reading.name and gone.tid == reading.id.tid
+      }
+    }
+  }
+
+  // A thread that keeps running is never recorded as vanished, and nor is one that isn't critical.
+  claim every gone in @vanished[earlier_gone..] {
+    (any thread in known {
+      thread.last.id.tid == gone.tid and has_stopped(thread, sample)
+    })
+      or any reading in sample {
+        reading.id.tid == gone.tid and came_and_went(@critical_names, known, reading)
+      }
+  }
+
+  claim every gone in @vanished[earlier_gone..] { gone.when == when }
 
   // The next sample is compared with this one, and each thread is still critical or not.
   claim @latest.size == sample.size and every i, reading in sample {
