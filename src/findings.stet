@@ -1,7 +1,8 @@
 // What a run has seen, and the verdict that follows from it.
 import ./memory { LockRule, Memory, Snapshot }
 import ./procfs { Reading }
-import ./threads { Threads }
+import ./rules
+import ./threads { Threads, late_fault }
 import ./timeline { Span, When }
 
 // One look at the process. `taken` is how long the reading itself went on.
@@ -16,17 +17,43 @@ pub type Findings {
   pub readonly sample_count: Size = 1,
   pub readonly longest_span: Duration = 0s,
   last_sample_began: Duration,
+  // Every sample so far, from the one that ended warmup. It's only kept for proofs.
+  pub readonly samples: ProofOnly<List<Sample>>,
 }
+  claim @samples.last() is some(last) and @last_sample_began == last.taken.from
+  claim @threads.latest == rules.threads_after(@threads.critical_names, @samples)
+
+  // Each thing is recorded exactly when the samples show it.
+  claim (@threads.late_faults.size > 0) == rules.has_late_fault(@threads.critical_names, @samples)
+  claim (@threads.missing.size > 0) == rules.has_missing_thread(@threads.critical_names, @samples)
+  claim (@threads.vanished.size > 0) == rules.has_vanished_thread(@threads.critical_names, @samples)
+  claim (@memory.first_breach is not none) == rules.is_ever_unlocked(@memory.rule, @samples)
+  claim @memory.is_spotless() == rules.is_always_locked(@memory.rule, @samples)
 
 pub fn Findings.new(critical_names: [Text], lock_rule: LockRule, baseline: Sample) -> Findings {
+  claim result.samples == [baseline]
+  claim result.threads.critical_names == critical_names and result.memory.rule == lock_rule
+
   Findings {
     threads: Threads.new(critical_names, baseline.threads),
     memory: Memory.new(lock_rule, baseline.memory),
     last_sample_began: baseline.taken.from,
+    samples: proof_only([baseline]),
   }
 }
 
 pub fn Findings.observe(edit self, maneuver: Str, sample: Sample) {
+  claim @samples == old @samples + [sample]
+  claim @threads.critical_names == old @threads.critical_names and @memory.rule == old @memory.rule
+
+  // The faults since the last sample are added once, under this maneuver and the time between them.
+  spec names = old @threads.critical_names
+  spec known = rules.threads_after(names, old @samples)
+  spec since = When { maneuver, span: Span { from: old @last_sample_began, to: sample.taken.to } }
+  claim @threads.late_faults
+    == old @threads.late_faults
+      + sample.threads.filter_map(reading => late_fault(names, known, reading, since))
+
   // What's new in this sample may have happened at any time since the last one began.
   span = Span { from: @last_sample_began, to: sample.taken.to }
   when = When { maneuver, span }
@@ -36,6 +63,7 @@ pub fn Findings.observe(edit self, maneuver: Str, sample: Sample) {
   @sample_count += 1
   @longest_span = max(@longest_span, span.to - span.from)
   @last_sample_began = sample.taken.from
+  @samples = proof_only(@samples + [sample])
 }
 
 // Why a script stopped before its end. Only a process that the checker started tells how it ended.
@@ -58,6 +86,18 @@ pub table Verdict | title: Str     | exit_code: u8 {
 }
 
 pub fn Run.verdict(self) -> Verdict {
+  claim result
+    == if @findings is some(found) {
+      rules.verdict_on(
+        found.threads.critical_names,
+        found.memory.rule,
+        found.samples,
+        @unfinished is none,
+      )
+    } else {
+      :inconclusive
+    }
+
   claim if @findings is some(found) {
     if found.threads.late_faults.size > 0 { result == :failed }
   }

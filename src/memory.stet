@@ -41,7 +41,7 @@ fn LockRule.is_met_by(self, regions: [Region]) -> Bool {
   }
 }
 
-spec fn is_locked_enough(rule: LockRule, snapshot: Snapshot) -> Bool {
+pub spec fn is_locked_enough(rule: LockRule, snapshot: Snapshot) -> Bool {
   :regions(regions) = snapshot else return false
   (any region in regions {
     not region.access.starts_with("---") and (region.lock == :locked or region.lock == :on_touch)
@@ -50,11 +50,11 @@ spec fn is_locked_enough(rule: LockRule, snapshot: Snapshot) -> Bool {
       or every region in regions { region.lock != :unlocked or region.access.starts_with("---") })
 }
 
-spec fn is_seen_unlocked(rule: LockRule, snapshot: Snapshot) -> Bool {
+pub spec fn is_seen_unlocked(rule: LockRule, snapshot: Snapshot) -> Bool {
   snapshot is :regions(_) and not is_locked_enough(rule, snapshot)
 }
 
-spec fn Memory.is_spotless(self) -> Bool { @first_breach is none and not @has_gap }
+pub spec fn Memory.is_spotless(self) -> Bool { @first_breach is none and not @has_gap }
 
 // Starts from the sample that ends warmup.
 pub fn Memory.new(rule: LockRule, take baseline: Snapshot) -> Memory {

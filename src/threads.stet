@@ -16,7 +16,7 @@ pub data Vanished { role: Text, tid: Size, when: When }
 pub data OtherThread { maneuver: Text, id: ThreadId, name: Text }
 
 pub type Threads {
-  critical_names: List<Text>,
+  pub readonly critical_names: List<Text>,
   pub readonly latest: List<Thread>,
   // The critical names that no thread had at the end of warmup.
   pub readonly missing: List<Text>,
@@ -107,12 +107,12 @@ spec fn earlier_self(known: [Thread], reading: Reading) -> Thread? {
 }
 
 // The critical name that a thread had before, or else the one that it has now.
-spec fn role_now(names: [Text], known: [Thread], reading: Reading) -> Text? {
+pub spec fn role_now(names: [Text], known: [Thread], reading: Reading) -> Text? {
   if earlier_self(known, reading) is some(thread) and thread.role is some(role) { return role }
   if names.has(reading.name) { reading.name } else { none }
 }
 
-spec fn new_faults(known: [Thread], reading: Reading) -> Faults {
+pub spec fn new_faults(known: [Thread], reading: Reading) -> Faults {
   thread = earlier_self(known, reading) else return reading.faults
   Faults {
     minor: reading.faults.minor - thread.last.faults.minor,
@@ -121,7 +121,7 @@ spec fn new_faults(known: [Thread], reading: Reading) -> Faults {
 }
 
 // The entry that a reading calls for, if its thread is critical and has faulted.
-spec fn late_fault(names: [Text], known: [Thread], reading: Reading, when: When) -> LateFault? {
+pub spec fn late_fault(names: [Text], known: [Thread], reading: Reading, when: When) -> LateFault? {
   role = try role_now(names, known, reading)
   faults = new_faults(known, reading)
   if faults.minor + faults.major == 0 { return none }
@@ -156,12 +156,12 @@ spec fn keeps_running(thread: Thread, sample: [Reading]) -> Bool {
   }
 }
 
-spec fn has_stopped(thread: Thread, sample: [Reading]) -> Bool {
+pub spec fn has_stopped(thread: Thread, sample: [Reading]) -> Bool {
   thread.role is not none and not thread.last.has_exited and not keeps_running(thread, sample)
 }
 
 // Whether a thread has both taken a critical name and ended since the last sample.
-spec fn came_and_went(names: [Text], known: [Thread], reading: Reading) -> Bool {
+pub spec fn came_and_went(names: [Text], known: [Thread], reading: Reading) -> Bool {
   reading.has_exited
     and names.has(reading.name)
     and if earlier_self(known, reading) is some(thread) {

@@ -1,0 +1,68 @@
+// What a run's samples show, in terms for claims to use. None of this is built into the program.
+//
+// The first of a run's samples ends the warmup. `names` are the script's critical names.
+import ./findings { Sample, Verdict }
+import ./memory { LockRule, is_locked_enough, is_seen_unlocked }
+import ./threads { Thread, came_and_went, has_stopped, new_faults, role_now }
+
+pub spec fn verdict_on(
+  names: [Text],
+  rule: LockRule,
+  samples: [Sample],
+  is_finished: Bool,
+) -> Verdict {
+  is_complete = is_finished
+    and not has_missing_thread(names, samples)
+    and not has_vanished_thread(names, samples)
+  if has_late_fault(names, samples) or (is_complete and is_ever_unlocked(rule, samples)) {
+    return :failed
+  }
+
+  if is_complete and is_always_locked(rule, samples) { :passed } else { :inconclusive }
+}
+
+// The threads of the last sample, each with the role that it has by then.
+pub spec fn threads_after(names: [Text], samples: [Sample]) -> [Thread] {
+  last = samples.last() else return []
+  known = threads_after(names, samples[..samples.size - 1])
+  last.threads.map(reading => Thread { last: reading, role: role_now(names, known, reading) })
+}
+
+spec fn shows_late_fault(names: [Text], known: [Thread], sample: Sample) -> Bool {
+  any reading in sample.threads {
+    role_now(names, known, reading) is not none
+      and new_faults(known, reading).minor + new_faults(known, reading).major > 0
+  }
+}
+
+spec fn shows_vanishing(names: [Text], known: [Thread], sample: Sample) -> Bool {
+  (any thread in known { has_stopped(thread, sample.threads) })
+    or any reading in sample.threads { came_and_went(names, known, reading) }
+}
+
+pub spec fn has_late_fault(names: [Text], samples: [Sample]) -> Bool {
+  any at in 1..samples.size {
+    shows_late_fault(names, threads_after(names, samples[..at]), samples[at])
+  }
+}
+
+pub spec fn has_vanished_thread(names: [Text], samples: [Sample]) -> Bool {
+  any at in 1..samples.size {
+    shows_vanishing(names, threads_after(names, samples[..at]), samples[at])
+  }
+}
+
+pub spec fn has_missing_thread(names: [Text], samples: [Sample]) -> Bool {
+  baseline = samples.first() else return true
+  any name in names {
+    every reading in baseline.threads { reading.name != name or reading.has_exited }
+  }
+}
+
+pub spec fn is_ever_unlocked(rule: LockRule, samples: [Sample]) -> Bool {
+  any sample in samples { is_seen_unlocked(rule, sample.memory) }
+}
+
+pub spec fn is_always_locked(rule: LockRule, samples: [Sample]) -> Bool {
+  every sample in samples { is_locked_enough(rule, sample.memory) }
+}
