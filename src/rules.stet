@@ -28,14 +28,14 @@ pub spec fn threads_after(names: [Text], samples: [Sample]) -> [Thread] {
   last.threads.map(reading => Thread { last: reading, role: role_now(names, known, reading) })
 }
 
-spec fn shows_late_fault(names: [Text], known: [Thread], sample: Sample) -> Bool {
+pub spec fn shows_late_fault(names: [Text], known: [Thread], sample: Sample) -> Bool {
   any reading in sample.threads {
     role_now(names, known, reading) is not none
       and new_faults(known, reading).minor + new_faults(known, reading).major > 0
   }
 }
 
-spec fn shows_vanishing(names: [Text], known: [Thread], sample: Sample) -> Bool {
+pub spec fn shows_vanishing(names: [Text], known: [Thread], sample: Sample) -> Bool {
   (any thread in known { has_stopped(thread, sample.threads) })
     or any reading in sample.threads { came_and_went(names, known, reading) }
 }

@@ -100,7 +100,7 @@ spec fn is_quiet(known: [Thread], reading: Reading) -> Bool {
 }
 
 // What the last sample showed of this thread, or none if it's new.
-spec fn earlier_self(known: [Thread], reading: Reading) -> Thread? {
+pub spec fn earlier_self(known: [Thread], reading: Reading) -> Thread? {
   known.first_where(thread => {
     thread.last.id == reading.id and has_no_fewer_faults(thread.last, reading)
   })

@@ -1,0 +1,129 @@
+// What a developer relies on, worded from their side. `Run.verdict` is proved to equal
+// `verdict_on`, and these claims check that in turn. They speak of what the samples hold, and not
+// of how threads are followed, so that a mistake in the following can't hide in both.
+import ./findings { Sample }
+import ./memory { LockRule }
+import ./procfs { Reading, ThreadId }
+import ./rules { is_always_locked, is_ever_unlocked, verdict_on }
+
+part proofs/promises
+
+// Linux never lists one thread twice.
+spec fn has_distinct_ids(samples: [Sample]) -> Bool {
+  every sample in samples {
+    every a in sample.threads {
+      every b in sample.threads {
+        if a.id == b.id { a == b }
+      }
+    }
+  }
+}
+
+// Whether a thread is in both samples, and its counters haven't gone down.
+spec fn carries_on(id: ThreadId, before: Sample, after: Sample) -> Bool {
+  any earlier in before.threads {
+    any later in after.threads {
+      earlier.id == id
+        and later.id == id
+        and earlier.faults.minor <= later.faults.minor
+        and earlier.faults.major <= later.faults.major
+    }
+  }
+}
+
+// Once a thread has had a critical name, a fault fails the run, however much later it comes,
+// whatever the thread is called by then, and whatever else happens.
+pub proof fn a_late_fault_fails(
+  names: [Text],
+  rule: LockRule,
+  samples: [Sample],
+  is_finished: Bool,
+  from: Int,
+  named: Reading,
+  to: Int,
+  later: Reading,
+) {
+  require has_distinct_ids(samples), 0 <= from < to < samples.size
+  require samples[from].threads.has(named), names.has(named.name)
+  require every at in from..to { carries_on(named.id, samples[at], samples[at + 1]) }
+  require samples[to].threads.has(later), later.id == named.id, later.faults != named.faults
+
+  claim verdict_on(names, rule, samples, is_finished) == :failed
+
+  fault_is_found(names, samples, from, named, to, later)
+}
+
+// Nor can the run pass once that thread has stopped running, whatever takes its place.
+pub proof fn an_early_end_never_passes(
+  names: [Text],
+  rule: LockRule,
+  samples: [Sample],
+  is_finished: Bool,
+  from: Int,
+  named: Reading,
+  to: Int,
+) {
+  require has_distinct_ids(samples), 0 <= from < to < samples.size
+  require samples[from].threads.has(named), names.has(named.name), not named.has_exited
+  require every reading in samples[to].threads { reading.id != named.id or reading.has_exited }
+
+  claim verdict_on(names, rule, samples, is_finished) != :passed
+
+  end_is_found(names, samples, from, named, to)
+}
+
+spec fn is_ever_named(names: [Text], samples: [Sample], id: ThreadId) -> Bool {
+  any sample in samples {
+    any reading in sample.threads { reading.id == id and names.has(reading.name) }
+  }
+}
+
+// Whether the threads that ever have a critical name keep the counters that they had at the end of
+// warmup. It says nothing of how high those were, nor of what other threads do.
+spec fn are_quiet(names: [Text], samples: [Sample]) -> Bool {
+  every at in 1..samples.size {
+    every reading in samples[at].threads {
+      if is_ever_named(names, samples, reading.id) {
+        any earlier in samples[at - 1].threads {
+          earlier.id == reading.id and earlier.faults == reading.faults
+        }
+      }
+    }
+  }
+}
+
+// Faults in warmup or in other threads never fail a run.
+pub proof fn other_faults_never_fail(
+  names: [Text],
+  rule: LockRule,
+  samples: [Sample],
+  is_finished: Bool,
+) {
+  require has_distinct_ids(samples), are_quiet(names, samples), not is_ever_unlocked(rule, samples)
+
+  claim verdict_on(names, rule, samples, is_finished) != :failed
+
+  no_fault_is_found(names, samples)
+}
+
+// A program that does all that's asked of it passes, however its other threads fault, come and go.
+pub proof fn a_good_run_passes(names: [Text], rule: LockRule, samples: [Sample]) {
+  require has_distinct_ids(samples), are_quiet(names, samples), is_always_locked(rule, samples)
+  require samples.size > 0,
+    every name in names {
+      any reading in samples[0].threads { reading.name == name }
+    }
+
+  require every id: ThreadId {
+    if is_ever_named(names, samples, id) {
+      every sample in samples {
+        any reading in sample.threads { reading.id == id and not reading.has_exited }
+      }
+    }
+  }
+
+  claim verdict_on(names, rule, samples, true) == :passed
+
+  no_fault_is_found(names, samples)
+  no_end_is_found(names, samples)
+}

@@ -1,0 +1,160 @@
+// The lemmas behind promises.stet. Each follows one thread from sample to sample.
+part of promises
+
+import ../rules {
+  has_late_fault, has_vanished_thread, shows_late_fault, shows_vanishing, threads_after,
+}
+import ../threads { Thread, earlier_self, role_now, new_faults, has_stopped, came_and_went }
+
+spec fn role_at(names: [Text], samples: [Sample], at: Int, reading: Reading) -> Text? {
+  require 0 <= at <= samples.size
+
+  role_now(names, threads_after(names, samples[..at]), reading)
+}
+
+// The threads that are known after a sample are its readings, each with its role.
+proof fn known_after(names: [Text], samples: [Sample], at: Int) {
+  require 0 <= at < samples.size
+  claim threads_after(names, samples[..at + 1]) == samples[at].threads.map(reading => Thread {
+    last: reading,
+    role: role_at(names, samples, at, reading),
+  })
+}
+
+proof fn is_recognized(
+  names: [Text],
+  samples: [Sample],
+  at: Int,
+  earlier: Reading,
+  later: Reading,
+) {
+  require has_distinct_ids(samples), 0 <= at < samples.size, samples[at].threads.has(earlier)
+  require earlier.id == later.id,
+    earlier.faults.minor <= later.faults.minor,
+    earlier.faults.major <= later.faults.major
+  claim earlier_self(threads_after(names, samples[..at + 1]), later)
+    == Thread { last: earlier, role: role_at(names, samples, at, earlier) }
+
+  known_after(names, samples, at)
+}
+
+proof fn fault_is_found(
+  names: [Text],
+  samples: [Sample],
+  from: Int,
+  first: Reading,
+  to: Int,
+  later: Reading,
+) {
+  require has_distinct_ids(samples), 0 <= from < to < samples.size
+  require samples[from].threads.has(first), role_at(names, samples, from, first) is not none
+  require every at in from..to { carries_on(first.id, samples[at], samples[at + 1]) }
+  require samples[to].threads.has(later), later.id == first.id, later.faults != first.faults
+  claim has_late_fault(names, samples)
+  decreases to - from
+
+  prove carries_on(first.id, samples[from], samples[from + 1])
+
+  if samples[from + 1].threads.first_where(reading => reading.id == first.id) is some(next) {
+    is_recognized(names, samples, from, first, next)
+    if next.faults == first.faults {
+      fault_is_found(names, samples, from + 1, next, to, later)
+    } else {
+      prove shows_late_fault(names, threads_after(names, samples[..from + 1]), samples[from + 1])
+    }
+  }
+}
+
+proof fn end_is_found(names: [Text], samples: [Sample], from: Int, first: Reading, to: Int) {
+  require has_distinct_ids(samples), 0 <= from < to < samples.size
+  require samples[from].threads.has(first),
+    role_at(names, samples, from, first) is not none,
+    not first.has_exited
+  require every reading in samples[to].threads { reading.id != first.id or reading.has_exited }
+  claim has_vanished_thread(names, samples)
+  decreases to - from
+
+  if samples[from + 1].threads.first_where(
+    reading => reading.id == first.id
+      and not reading.has_exited
+      and first.faults.minor <= reading.faults.minor
+      and first.faults.major <= reading.faults.major
+  ) is some(next) {
+    is_recognized(names, samples, from, first, next)
+    end_is_found(names, samples, from + 1, next, to)
+  } else {
+    known_after(names, samples, from)
+    thread = Thread { last: first, role: role_at(names, samples, from, first) }
+    prove threads_after(names, samples[..from + 1]).has(thread)
+    prove has_stopped(thread, samples[from + 1].threads)
+    prove shows_vanishing(names, threads_after(names, samples[..from + 1]), samples[from + 1])
+  }
+}
+
+// Only a thread that has had a critical name has a role.
+proof fn role_comes_from_name(names: [Text], samples: [Sample], at: Int, reading: Reading) {
+  require 0 <= at < samples.size,
+    samples[at].threads.has(reading),
+    role_at(names, samples, at, reading) is not none
+  claim is_ever_named(names, samples, reading.id)
+  decreases at
+
+  if at > 0
+      and not names.has(reading.name)
+      and earlier_self(threads_after(names, samples[..at]), reading) is some(thread) {
+    known_after(names, samples, at - 1)
+    role_comes_from_name(names, samples, at - 1, thread.last)
+  }
+}
+
+proof fn no_fault_is_found(names: [Text], samples: [Sample]) {
+  require has_distinct_ids(samples), are_quiet(names, samples)
+  claim not has_late_fault(names, samples)
+
+  prove every at in 1..samples.size {
+    not shows_late_fault(names, threads_after(names, samples[..at]), samples[at])
+  } by {
+    prove every reading in samples[at].threads {
+      if role_at(names, samples, at, reading) is not none {
+        new_faults(threads_after(names, samples[..at]), reading).minor == 0
+          and new_faults(threads_after(names, samples[..at]), reading).major == 0
+      }
+    } by {
+      role_comes_from_name(names, samples, at, reading)
+      if samples[at - 1].threads.first_where(each => each.id == reading.id) is some(earlier) {
+        is_recognized(names, samples, at - 1, earlier, reading)
+      }
+    }
+  }
+}
+
+proof fn no_end_is_found(names: [Text], samples: [Sample]) {
+  require has_distinct_ids(samples), are_quiet(names, samples)
+  require every id: ThreadId {
+    if is_ever_named(names, samples, id) {
+      every sample in samples {
+        any reading in sample.threads { reading.id == id and not reading.has_exited }
+      }
+    }
+  }
+
+  claim not has_vanished_thread(names, samples)
+
+  prove every at in 1..samples.size {
+    not shows_vanishing(names, threads_after(names, samples[..at]), samples[at])
+  } by {
+    known_after(names, samples, at - 1)
+    prove every thread in threads_after(names, samples[..at]) {
+      if thread.role is not none { not has_stopped(thread, samples[at].threads) }
+    } by {
+      prove samples[at - 1].threads.has(thread.last)
+      role_comes_from_name(names, samples, at - 1, thread.last)
+    }
+
+    prove every reading in samples[at].threads {
+      if names.has(reading.name) { not reading.has_exited }
+    } by {
+      prove is_ever_named(names, samples, reading.id)
+    }
+  }
+}
