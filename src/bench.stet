@@ -3,7 +3,7 @@ import tasks
 import ./findings { Cutoff, Findings, Run, Sample, Unfinished }
 import ./probe { Probe }
 import ./rig { Rig, ending_text }
-import ./script { Script, Step }
+import ./script { Maneuver, Script, Step }
 import ./timeline { Span }
 
 type Bench {
@@ -17,8 +17,56 @@ type Bench {
   findings: Findings? = none,
 }
 
+spec fn is_for(plan: Script, findings: Findings?) -> Bool {
+  if findings is some(seen) {
+    seen.threads.critical_names == plan.critical_names and seen.memory.rule == plan.lock_rule
+  }
+}
+
+spec fn step_count(maneuvers: [Maneuver]) -> Int { maneuvers.sum(maneuver => maneuver.steps.size) }
+
+spec fn has_sampled(findings: Findings?, maneuvers: [Maneuver]) -> Bool {
+  findings is some(seen) and every maneuver in maneuvers { seen.maneuvers.has(maneuver.name) }
+}
+
+spec fn sample_count(findings: Findings?) -> Int { findings?.samples.size else 0 }
+
+// A step stays in its maneuver, and can only add to the findings.
+spec fn Bench.carries_on_from(self, earlier: Bench) -> Bool {
+  @maneuver == earlier.maneuver and match (earlier.findings, @findings) {
+    (some(before), some(now)) => now.threads.critical_names == before.threads.critical_names
+      and now.memory.rule == before.memory.rule
+      and every name: Text {
+        if before.maneuvers.has(name) { now.maneuvers.has(name) }
+      }
+    (none, none) => true
+    else => false
+  }
+}
+
 // `interval` is the pause between two samples. The rig's processes are stopped at the end.
 pub fn run(plan: Script, take rig: Rig, pid: Int, interval: Duration) -> Run {
+  // The run is judged by the script's own critical names and lock rule.
+  claim is_for(plan, result.findings)
+
+  // It's finished only if every step was performed, and every maneuver was sampled.
+  claim if result.unfinished is none {
+    Bench.perform never failed
+      and Bench.perform.calls.size == plan.warmup.size + step_count(plan.maneuvers)
+      and has_sampled(result.findings, plan.maneuvers)
+  }
+
+  // Each sample is handed over as it was taken, and the result has them all.
+  claim before Findings.new(_, _, baseline) {
+    last Bench.take_sample returned taken and taken == baseline
+  }
+
+  claim before Findings.observe(_, _, sample) {
+    last Bench.take_sample returned taken and taken == sample
+  }
+
+  claim sample_count(result.findings) == Findings.new.calls.size + Findings.observe.calls.size
+
   now = Clock.monotonic()
   var bench = Bench { rig, probe: Probe.new(pid), interval, next_sample: now, origin: now }
   var unfinished: Unfinished? = none
@@ -28,16 +76,58 @@ pub fn run(plan: Script, take rig: Rig, pid: Int, interval: Duration) -> Run {
 }
 
 fn Bench.play(edit self, plan: Script) {
-  for step in plan.warmup { @perform(step) }
+  proved require @maneuver is none and @findings is none
+
+  claim is_for(plan, @findings)
+  claim sample_count(@findings) == Findings.new.calls.size + Findings.observe.calls.size
+  claim if succeeds {
+    Bench.perform never failed
+      and Bench.perform.calls.size == plan.warmup.size + step_count(plan.maneuvers)
+      and has_sampled(@findings, plan.maneuvers)
+  }
+
+  // Faults begin to count after the warmup's last step, and before any other.
+  claim before Findings.new(_, _, _) { Bench.perform.calls.size == plan.warmup.size }
+
+  // A step is only performed under its own maneuver's name.
+  claim before Bench.perform(bench, step) {
+    if bench.maneuver is some(name) {
+      bench.findings is not none
+        and any maneuver in plan.maneuvers { maneuver.name == name and maneuver.steps.has(step) }
+    } else {
+      plan.warmup.has(step)
+    }
+  }
+
+  for at, step in plan.warmup {
+    invariant Bench.perform.calls.size == at and Bench.perform never failed
+    invariant @maneuver is none and @findings is none and Findings.observe.calls.size == 0
+
+    @perform(step)
+  }
 
   @origin = Clock.monotonic()
   baseline = @take_sample()
   @check_running(baseline)
   @findings = Findings.new(plan.critical_names, plan.lock_rule, baseline)
 
-  for maneuver in plan.maneuvers {
+  for done, maneuver in plan.maneuvers {
+    invariant is_for(plan, @findings) and has_sampled(@findings, plan.maneuvers[..done])
+    invariant sample_count(@findings) == 1 + Findings.observe.calls.size
+    invariant Bench.perform never failed
+    invariant Bench.perform.calls.size == plan.warmup.size + step_count(plan.maneuvers[..done])
+
     @maneuver = maneuver.name
-    for step in maneuver.steps { @perform(step) }
+    for at, step in maneuver.steps {
+      invariant @maneuver == maneuver.name
+      invariant is_for(plan, @findings) and has_sampled(@findings, plan.maneuvers[..done])
+      invariant sample_count(@findings) == 1 + Findings.observe.calls.size
+      invariant Bench.perform never failed
+      invariant Bench.perform.calls.size
+        == plan.warmup.size + step_count(plan.maneuvers[..done]) + at
+
+      @perform(step)
+    }
 
     // This comes before the next maneuver's first step, so that its faults can't be blamed on this
     // one, nor this one's on it.
@@ -46,6 +136,10 @@ fn Bench.play(edit self, plan: Script) {
 }
 
 fn Bench.perform(edit self, step: Step) {
+  claim @carries_on_from(old self)
+  claim sample_count(@findings) == sample_count(old @findings) + Findings.observe.calls.size
+  claim never uses Bench.take_sample except [Bench.observe]
+
   match step.action {
     :wait(length) => {
       deadline = Clock.monotonic() + length
@@ -74,6 +168,9 @@ fn Bench.perform(edit self, step: Step) {
 
 // Takes a last sample, which may show a fault, or that the step failed because the process ended.
 fn Bench.give_up(edit self, step: Step, why: Str) {
+  claim @carries_on_from(old self)
+  claim sample_count(@findings) == sample_count(old @findings) + Findings.observe.calls.size
+
   @observe()
   fail Cutoff.step_failed(step.line, why)
 }
@@ -81,6 +178,9 @@ fn Bench.give_up(edit self, step: Step, why: Str) {
 // Waits until the deadline or the next sample, whichever is first, and takes that sample if it's
 // due.
 fn Bench.watch(edit self, deadline: MonotonicTime) {
+  claim @carries_on_from(old self)
+  claim sample_count(@findings) == sample_count(old @findings) + Findings.observe.calls.size
+
   @rig.wait(min(deadline, @next_sample) - Clock.monotonic())
   if tasks.is_canceled() {
     @observe()
@@ -92,6 +192,22 @@ fn Bench.watch(edit self, deadline: MonotonicTime) {
 
 // A sample in the warmup only shows that the process still runs.
 fn Bench.observe(edit self) {
+  claim @carries_on_from(old self)
+  claim sample_count(@findings) == sample_count(old @findings) + Findings.observe.calls.size
+
+  // After warmup, every sample is recorded under the maneuver that's under way, even the one that
+  // shows that the process has ended.
+  claim before Findings.observe(_, name, _) { name == old @maneuver }
+  claim if succeeds and @maneuver is some(name) and @findings is some(seen) {
+    seen.maneuvers.has(name)
+  }
+
+  claim every Bench.take_sample returned sample {
+    if old @maneuver is not none and old @findings is some(earlier) {
+      @findings is some(seen) and seen.samples == earlier.samples + [sample]
+    }
+  }
+
   sample = @take_sample()
   if @maneuver is some(name) and edit @findings is some(seen) { seen.observe(name, sample) }
   @check_running(sample)

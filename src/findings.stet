@@ -45,6 +45,9 @@ pub fn Findings.new(critical_names: [Text], lock_rule: LockRule, baseline: Sampl
 pub fn Findings.observe(edit self, maneuver: Str, sample: Sample) {
   claim @samples == old @samples + [sample]
   claim @threads.critical_names == old @threads.critical_names and @memory.rule == old @memory.rule
+  claim every name: Text {
+    @maneuvers.has(name) == (name == maneuver or (old @maneuvers).has(name))
+  }
 
   // The faults since the last sample are added once, under this maneuver and the time between them.
   spec names = old @threads.critical_names

@@ -73,6 +73,25 @@ fn find_process(target: Target, edit processes: Rig) -> Int {
 }
 
 fn check(options: Options) -> u8 {
+  // The report and the exit code are those of the run that was made, with the script that was read.
+  claim before bench.run(plan, _, _, _) {
+    any load_script returned loaded { loaded == plan }
+  }
+
+  claim before report.render(shown, _) {
+    any bench.run returned made { identical(made, shown) }
+  }
+
+  claim if succeeds {
+    any bench.run returned made {
+      result == match made.verdict() {
+        :passed => 0
+        :failed => 1
+        :inconclusive => 3
+      }
+    }
+  }
+
   plan = load_script(options.script)
   if options.target is :attach(_) { check_attachable(plan, options.script) }
   var processes = Rig.new(plan.awaited_texts())
