@@ -75,6 +75,20 @@ pub fn Memory.observe(edit self, take snapshot: Snapshot, when: When) {
   claim (@first_breach is not none)
     == ((old @first_breach) is not none or is_seen_unlocked(@rule, old snapshot))
 
+  // What differs from the last readable sample is added to the history, under this sample's time.
+  claim if old snapshot is :regions(regions) {
+    @latest == regions
+      and if old @latest is some(earlier) {
+        @history
+          == old @history
+            + changes.between(earlier, regions).map(change => SeenChange { change, when })
+      } else {
+        @history == old @history
+      }
+  } else {
+    @latest == old @latest and @history == old @history
+  }
+
   @record(snapshot, when)
 }
 
@@ -101,8 +115,24 @@ fn Memory.record(edit self, take snapshot: Snapshot, take when: When?) {
   }
 }
 
+// A span begins with one sample and ends with the next, so neither end ever goes back.
+spec fn is_in_time_order(history: [SeenChange]) -> Bool {
+  every later in 0..history.size {
+    every earlier in 0..later {
+      history[earlier].when.span.from <= history[later].when.span.from
+        and history[earlier].when.span.to <= history[later].when.span.to
+    }
+  }
+}
+
 // Returns the changes that were seen within `reach` of a span, before it or after it.
 pub fn Memory.changes_near(self, span: Span, reach: Duration) -> [SeenChange] {
+  claim if is_in_time_order(@history) {
+    result == @history.filter(
+      seen => span.from - reach <= seen.when.span.to and seen.when.span.from <= span.to + reach
+    )
+  }
+
   start = @history.partition_point(seen => seen.when.span.to < span.from - reach)
   rest = @history[start..]
   rest[..rest.partition_point(seen => seen.when.span.from <= span.to + reach)]

@@ -72,8 +72,14 @@ pub fn parse_stat(stat: [u8]) -> Reading {
   }
 }
 
+spec fn are_in_order(regions: [Region]) -> Bool {
+  every i in 1..regions.size { regions[i - 1].end <= regions[i].start }
+}
+
 // Parses /proc/PID/task/TID/smaps, into regions that are in order and don't overlap.
 pub fn parse_smaps(smaps: [u8]) -> List<Region> {
+  claim if succeeds { are_in_order(result) }
+
   var regions = List<Region>(), heading: [u8]? = none, resident_kib: Size? = none
   for line in smaps.split('\n') {
     key = line.cut(' ').0
@@ -133,6 +139,8 @@ fn lock_of(flags: [u8]) -> Lock {
 // Linux writes the file a few regions at a time. If some merge meanwhile, their addresses come
 // again, and the later account of them is the better one.
 fn add_region(edit regions: List<Region>, take region: Region) {
+  claim if are_in_order(old regions) { are_in_order(regions) }
+
   while regions.last() is some(last) and last.start >= region.start { _ = regions.pop() }
   if edit regions.last() is some(last) and last.end > region.start { last.end = region.start }
   regions.push(region)
