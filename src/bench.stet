@@ -215,10 +215,13 @@ fn Bench.observe(edit self) {
 
 // It reads even after an interruption, so that the faults just before one are still seen.
 fn Bench.take_sample(edit self) -> Sample {
+  // A thread that the baseline skipped would later seem new, and its warmup's faults late.
+  listings = if @findings is none { 2 } else { 1 }
+
   tasks.uncanceled(forever, () => {
     // The counters come first. They're quick to read, and the warmup ends when they are.
     began = Clock.monotonic()
-    threads = @probe.read_threads() catch e { fail Cutoff.unreadable(e.why) }
+    threads = @probe.read_threads(listings) catch e { fail Cutoff.unreadable(e.why) }
     memory = @probe.read_memory()
     ended = Clock.monotonic()
     @next_sample = ended + @interval

@@ -10,11 +10,12 @@ pub type Probe { pid: Int, known_tids: List<Text> = [] }
 
 pub fn Probe.new(pid: Int) -> Probe { Probe { pid } }
 
-// Returns a reading of each thread, and none at all once the process is gone.
-pub fn Probe.read_threads(edit self) -> List<Reading> {
+// Returns a reading of each thread, and none at all once the process is gone. Each further listing
+// is another chance to find a thread that's new.
+pub fn Probe.read_threads(edit self, listings: Size = 1) -> List<Reading> {
   // A listing may skip a thread while others exit, so those seen last time are asked for as well.
   var tids = Set.of(@known_tids)
-  tids.extend(@list_threads())
+  for _ in 0..listings { tids.extend(@list_threads()) }
 
   var readings = List<Reading>()
   for tid in tids {
