@@ -1,5 +1,6 @@
 // These tests play a script against a fake /proc, in which process 40 has the threads 40 and 41.
 import exec { FakeExec, FakeStreams, Scripts }
+import sim
 import system { FakeDisk }
 import ./script
 
@@ -32,4 +33,46 @@ test "a listing that skips a critical thread doesn't change the verdict" {
   for _ in 0..each(0..4) { Fs.list.answer_next(:ok(["40", "41"])) }
   Fs.list.answer_next(:ok(["40"]))
   expect run(plan_of("maneuver m;wait 50ms"), Rig.new([]), 40, 10ms).verdict() == :passed
+}
+
+// Plays the steps against a program that follows `replies`, and says why they stopped, if they did.
+fn cutoff_of(steps: Str, replies: exec.Script) -> Cutoff? {
+  sim.set_max_delay(0ms)  // A real poll doesn't wait, but a fake one would outlast its limit of 0s.
+  plan = plan_of(steps)
+  Exec.register("chair", replies)
+  var rig = Rig.new(plan.awaited_texts())
+  _ = rig.start_program(exec.any_program("chair"))
+  made = run(plan, rig, 40, 10ms)
+  expect made.verdict() == if made.unfinished is none { :passed } else { :inconclusive }
+  made.unfinished?.cutoff
+}
+
+test "an await ends the script unless its answer comes in time" {
+  (delay, cutoff) = each<(Duration, Cutoff?)>(
+    (990ms, none),
+    (1010ms, Cutoff.step_failed(5, "the program didn't print \"done\" in 1s")),
+  )
+  replies = exec.Script {
+    steps: [:read_until("turn\n"), :sleep(delay), :stdout("done\n"), :sleep(1h)],
+  }
+
+  expect cutoff_of("maneuver m;send turn;await 1s done", replies) == cutoff
+}
+
+test "a line that can't be sent ends the script" {
+  expect cutoff_of("maneuver m;wait 50ms;send turn;wait 50ms", exec.Script {})
+    == :step_failed(5, "the program's input was closed")
+}
+
+test "a line from before a shell step isn't taken for its answer" {
+  Exec.register("/bin/sh", exec.Script {}, ["./ramp"])
+  replies = exec.Script { steps: [:stdout("done\n"), :sleep(1h)] }
+  expect cutoff_of("wait 50ms;maneuver m;shell ./ramp;await 1s done", replies)
+    is some(:step_failed(6, _))
+}
+
+test "a thread whose counters may not be read isn't taken to have ended" {
+  Fs.denied = [each("/proc/40/task", "/proc/40/task/41/stat")]
+  made = run(plan_of("maneuver m;wait 50ms"), Rig.new([]), 40, 10ms)
+  expect made.unfinished?.cutoff is some(:unreadable(why)) and why.ends_with("access is denied")
 }

@@ -247,3 +247,28 @@ test "a maneuver whose command fails is inconclusive" with scenarios {
     expect says(watch(_ => {}), exit_code, text)
   })
 }
+
+test "a fault just before a step fails is still seen" with scenarios {
+  with_process(() => {
+    Exec.register("/bin/sh", brake_by_shell(4), ["./brake --hard"])
+    result = watch("--interval 1h", _ => {
+      pass_time(2995ms)
+      set_thread(41, "steer", 101)
+    })
+
+    expect says(result, 1, "during \"brake\": steer") and says(result, 1, "command exited with 4")
+  })
+}
+
+test "a dying process's last faults fail the run" with scenarios {
+  with_process(() => {
+    result = watch(_ => {
+      pass_time(1505ms)
+      set_thread(40, "log", 100, state: "Z")
+      set_thread(41, "steer", 101, state: "Z")
+    })
+
+    expect says(result, 1, "took 1 minor")
+      and says(result, 1, "during \"cruise\": the process ended")
+  })
+}

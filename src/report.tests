@@ -88,3 +88,27 @@ test "a thread's name can't add a line to the report" {
   report = report_on(run_of(sample(0ms, []), [sample(10ms, [thread(1, "\nPASS\u{1b}[2J", 9)])]))
   expect not report.contains("\nPASS") and not report.contains("\u{1b}")
 }
+
+test change_text {
+  change(:mapped("r--s", :exempt))        => "mapped 8 KiB at 1000-3000 [heap], r--s, not lockable"
+  change(:unmapped)                       => "unmapped 8 KiB at 1000-3000 [heap]"
+  change(:lock_changed(:unlocked))        => "8 KiB at 1000-3000 [heap] is now not locked"
+  change(:access_changed("r--p", "rw-p")) => "8 KiB at 1000-3000 [heap] went from r--p to rw-p"
+  change(:paged_in(4))                    => "4 KiB came into RAM, of 8 KiB at 1000-3000 [heap]"
+  change(:paged_out(4))                   => "4 KiB left RAM, of 8 KiB at 1000-3000 [heap]"
+}
+
+fn change(take kind: changes.Kind) -> Change {
+  Change { kind, start: 0x1000, end: 0x3000, name: "[heap]" }
+}
+
+test "a change after a fault is nearby if it may have come within reach" {
+  report = report_on(run_of(sample(0ms, [thread(2, "steer", 0)], [region(1, 3)]), [
+    sample(10ms, [thread(2, "steer", 1)], [region(1, 3)]),
+    sample(111ms, [thread(2, "steer", 1)], [region(1, 3)]),
+    sample(112ms, [thread(2, "steer", 1)], [region(1, 4)]),
+    sample(113ms, [thread(2, "steer", 1)], [region(1, 5)]),
+  ]))
+  expect report.lines().filter_map(line => line.strip_prefix("    nearby, "))
+    == ["0.111-0.113 s: mapped 4 KiB at 3000-4000 [anonymous], rw-p, locked"]
+}
