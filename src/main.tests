@@ -17,10 +17,10 @@ const course = """
     wait 1s
   """
 
-fn set_thread(tid: Int, name: Str, minor: Int, state: Str = "S") {
+fn set_thread(tid: Int, name: Str, minor: Int, state: Str = "S", major: Int = 0) {
   write_file(
     "/proc/40/task/{tid}/stat",
-    "{tid} ({name}) {state} 1 1 1 0 -1 0 {minor} 0 0 0 0 0 0 0 20 0 2 0 77 4096 1\n",
+    "{tid} ({name}) {state} 1 1 1 0 -1 0 {minor} 0 {major} 0 0 0 0 0 20 0 2 0 77 4096 1\n",
   )
 }
 
@@ -270,5 +270,143 @@ test "a dying process's last faults fail the run" with scenarios {
 
     expect says(result, 1, "took 1 minor")
       and says(result, 1, "during \"cruise\": the process ended")
+  })
+}
+
+// The model is a small kernel. It has the threads 40 to 43, and knows of each event as it happens.
+type Tid = Int where 40 <= it <= 43
+type Name = steer | motor | log
+
+type Event =
+  | start(Tid, Name)
+  | fault(Tid, is_major: Bool)
+  | rename(Tid, Name)
+  | exit(Tid)
+  | unlock
+  | nothing
+
+// Events come 200 ms apart: two in the warmup, and then four in each maneuver.
+type Events = List<Event> where it.size <= 10
+
+data Task { name: Name, minor: Int, major: Int = 0, role: Name? = none }
+
+type Kernel {
+  running: Map<Int, Task>,
+  used_tids: Set<Int>,
+  is_unlocked: Bool = false,
+  is_in_doubt: Bool = false,
+  late_lines: List<Text> = [],
+  other_counts: Map<Text, Int> = Map(),
+}
+
+fn Kernel.new() -> Kernel {
+  Kernel {
+    running: Map.of_pairs([
+      (40, Task { name: :log, minor: 100 }),
+      (41, Task { name: :steer, minor: 100 }),
+      (42, Task { name: :motor, minor: 100 }),
+    ]),
+    used_tids: Set.of([40, 41, 42]),
+  }
+}
+
+// `maneuver` is none in the warmup.
+fn Kernel.apply(edit self, event: Event, maneuver: Str?) {
+  match event {
+    :start(tid, name) => if not @used_tids.has(tid) {
+      @used_tids.add(tid)
+      @running[tid] = Task { name, minor: 0 }
+      if maneuver is not none { @assign_roles() }
+      @fault(tid, false, maneuver)  // A new thread touches its stack.
+    }
+    :fault(tid, is_major) => @fault(tid, is_major, maneuver)
+    :rename(tid, name) => if edit @running.get(tid) is some(task) { task.name = name }
+    // The main thread stays, so that the process does. Other tests end the process.
+    :exit(tid) => if tid != 40 and @running.swap_remove(tid) is some(task) {
+      if task.role is not none { @is_in_doubt = true }
+      remove_thread(tid)
+    }
+    :unlock => @is_unlocked = true
+    :nothing => {}
+  }
+
+  if maneuver is not none { @assign_roles() }
+  for tid, task in @running {
+    set_thread(tid, task.name.name, task.minor, major: task.major)
+  }
+
+  if @is_unlocked {
+    write_file("/proc/40/task/40/smaps", "1000-2000 rw-p 0 00:00 0\nRss: 4 kB\nVmFlags: rd\n")
+  }
+}
+
+fn Kernel.fault(edit self, tid: Int, is_major: Bool, maneuver: Str?) {
+  edit task = @running.get(tid) else return
+  if is_major { task.major += 1 } else { task.minor += 1 }
+  during = maneuver else return
+  if task.role is some(role) {
+    faults = if is_major { "0 minor, 1 major" } else { "1 minor, 0 major" }
+    @late_lines.push("\"{during}\": {role.name} (thread {tid}) took {faults}")
+  } else {
+    @other_counts.increment(during)
+  }
+}
+
+fn Kernel.assign_roles(edit self) {
+  for _, edit task in @running {
+    if task.role is none and task.name != :log { task.role = task.name }
+  }
+}
+
+fn Kernel.end_warmup(edit self) {
+  @assign_roles()
+  @is_in_doubt = [Name.steer, :motor].any(name => not @running.any((_, task) => task.name == name))
+}
+
+fn Kernel.exit_code(self) -> Int {
+  if not @late_lines.is_empty() { return 1 }
+  if @is_in_doubt { 3 } else if @is_unlocked { 1 } else { 0 }
+}
+
+const short_course = """
+  critical steer
+  critical motor
+  warmup
+    wait 400ms
+  maneuver cruise
+    wait 800ms
+  maneuver brake
+    wait 800ms
+  """
+
+// The lines of one section of a report.
+fn section_of(report: Str, title: Str) -> List<Str> {
+  rest = report.cut_text("\n{title}\n").1 else panic("the report has this section")
+  rest.cut_text("\n\n").0.lines()
+}
+
+test "the report and the exit code agree with a model of the kernel" (events: Events)
+    with scenarios {
+  with_process(() => {
+    write_file("course", short_course)
+    var kernel = Kernel.new()
+    kernel.apply(:nothing, none)
+    result = watch("--interval 150ms", _ => {
+      pass_time(110ms)
+      for turn in 0..10 {
+        if turn == 2 { kernel.end_warmup() }
+        maneuver: Str? = if turn < 2 { none } else if turn < 6 { "cruise" } else { "brake" }
+        kernel.apply(events.get(turn) else :nothing, maneuver)
+        pass_time(200ms)
+      }
+    })
+
+    late_lines = section_of(result.stdout, "Late faults in critical threads")
+      .filter_map(line => line.cut_text(", during ").1)
+    other_counts =
+      section_of(result.stdout, "Maneuvers").filter_map(line => line.words().last()?.to_int())
+    expect result.exit_code == kernel.exit_code()
+    expect late_lines.map(line => copy line) == kernel.late_lines
+    expect other_counts == ["cruise", "brake"].map(name => kernel.other_counts.get(name) else 0)
   })
 }
