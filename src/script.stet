@@ -50,7 +50,19 @@ type Parser {
   heading: Size? = none,
 }
 
+spec fn have_distinct_names(maneuvers: [Maneuver]) -> Bool {
+  every later in 0..maneuvers.size {
+    every earlier in 0..later { maneuvers[earlier].name != maneuvers[later].name }
+  }
+}
+
 pub fn parse(text: Str) -> Script {
+  // A script that watched nothing would pass whatever the program did.
+  claim if succeeds { result.critical_names.size > 0 and result.maneuvers.size > 0 }
+
+  // A maneuver's name is all that ties a fault to it.
+  claim if succeeds { have_distinct_names(result.maneuvers) }
+
   var parser = Parser {}
   for index, line in text.lines() {
     parser.line = index + 1
