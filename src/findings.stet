@@ -1,5 +1,5 @@
 // What a run has seen, and the verdict that follows from it.
-import ./memory { LockRule, Memory, Snapshot }
+import ./memory { LockRule, Memory, Snapshot, is_in_time_order }
 import ./procfs { Reading }
 import ./rules
 import ./threads { Threads, late_fault }
@@ -30,6 +30,13 @@ pub type Findings {
   claim (@memory.first_breach is not none) == rules.is_ever_unlocked(@memory.rule, @samples)
   claim @memory.is_spotless() == rules.is_always_locked(@memory.rule, @samples)
 
+  // The search for the changes near a fault relies on their order.
+  claim if rules.are_in_time_order(@samples) and @samples.last() is some(last) {
+    is_in_time_order(@memory.history) and every seen in @memory.history {
+      seen.when.span.from <= last.taken.from and seen.when.span.to <= last.taken.to
+    }
+  }
+
 pub fn Findings.new(critical_names: [Text], lock_rule: LockRule, baseline: Sample) -> Findings {
   claim result.samples == [baseline]
   claim result.threads.critical_names == critical_names and result.memory.rule == lock_rule
@@ -56,6 +63,10 @@ pub fn Findings.observe(edit self, maneuver: Str, sample: Sample) {
   claim @threads.late_faults
     == old @threads.late_faults
       + sample.threads.filter_map(reading => late_fault(names, known, reading, since))
+
+  // A memory change in the same sample gets the same maneuver and time.
+  claim @memory.history.starts_with(old @memory.history)
+  claim every seen in @memory.history[(old @memory.history).size..] { seen.when == since }
 
   // What's new in this sample may have happened at any time since the last one began.
   span = Span { from: @last_sample_began, to: sample.taken.to }

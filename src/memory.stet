@@ -61,6 +61,14 @@ pub fn Memory.new(rule: LockRule, take baseline: Snapshot) -> Memory {
   claim result.rule == rule and result.is_spotless() == is_locked_enough(rule, old baseline)
   claim (result.first_breach is not none) == is_seen_unlocked(rule, old baseline)
 
+  // The warmup's changes aren't kept, and the next sample is compared with this one.
+  claim result.history.is_empty()
+  claim if old baseline is :regions(regions) {
+    result.latest == regions
+  } else {
+    result.latest is none
+  }
+
   var memory = Memory { rule }
   memory.record(baseline, none)
   memory
@@ -116,7 +124,7 @@ fn Memory.record(edit self, take snapshot: Snapshot, take when: When?) {
 }
 
 // A span begins with one sample and ends with the next, so neither end ever goes back.
-spec fn is_in_time_order(history: [SeenChange]) -> Bool {
+pub spec fn is_in_time_order(history: [SeenChange]) -> Bool {
   every later in 0..history.size {
     every earlier in 0..later {
       history[earlier].when.span.from <= history[later].when.span.from

@@ -59,6 +59,14 @@ pub spec fn has_missing_thread(names: [Text], samples: [Sample]) -> Bool {
   }
 }
 
+// The clock never goes back.
+pub spec fn are_in_time_order(samples: [Sample]) -> Bool {
+  every at in 1..samples.size {
+    samples[at - 1].taken.from <= samples[at].taken.from
+      and samples[at - 1].taken.to <= samples[at].taken.to
+  }
+}
+
 pub spec fn is_ever_unlocked(rule: LockRule, samples: [Sample]) -> Bool {
   any sample in samples { is_seen_unlocked(rule, sample.memory) }
 }
