@@ -72,8 +72,10 @@ pub fn parse_stat(stat: [u8]) -> Reading {
   }
 }
 
-spec fn are_in_order(regions: [Region]) -> Bool {
-  every i in 1..regions.size { regions[i - 1].end <= regions[i].start }
+pub spec fn are_in_order(regions: [Region]) -> Bool {
+  every later in 0..regions.size {
+    every earlier in 0..later { regions[earlier].end <= regions[later].start }
+  }
 }
 
 // Parses /proc/PID/task/TID/smaps, into regions that are in order and don't overlap.
