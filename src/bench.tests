@@ -76,3 +76,28 @@ test "a thread whose counters may not be read isn't taken to have ended" {
   made = run(plan_of("maneuver m;wait 50ms"), Rig.new([]), 40, 10ms)
   expect made.unfinished?.cutoff is some(:unreadable(why)) and why.ends_with("access is denied")
 }
+
+test "whichever read fails, a bad run never passes and a good one never fails" {
+  is_locked = each(true, false)
+  if not is_locked {
+    for tid in [40, 41] {
+      Fs.write_file(
+        "/proc/40/task/{tid}/smaps",
+        "1000-2000 rw-p 0 00:00 0\nRss: 4 kB\nVmFlags: rd\n",
+      )
+    }
+  }
+
+  made = simulate(() => run(plan_of("maneuver m;wait 20ms"), Rig.new([]), 40, 10ms))
+
+  // Only a failed read may leave it in doubt. A pass takes every sample's memory, and a failure
+  // takes just one's.
+  has_failed_read = made.unfinished?.cutoff is some(:unreadable(_))
+  has_gap = made.findings?.memory.read_error is not none
+  was_never_read = made.findings?.memory.first is none
+  if has_failed_read or (has_gap and (is_locked or was_never_read)) {
+    expect made.verdict() == :inconclusive
+  } else {
+    expect made.verdict() == if is_locked { :passed } else { :failed }
+  }
+}

@@ -1,0 +1,56 @@
+// These tests read a fake /proc, in which process 40 has the threads 40 and 41.
+import system { FakeDisk }
+import ./samples { region }
+
+with Fs, Disk, FileInfo, FileControl = FakeDisk.new()
+
+const locked_page = "1000-2000 rw-p 0 00:00 0\nRss: 0 kB\nVmFlags: lo\n"
+
+fn set_thread(tid: Int, state: Str, smaps: Str) {
+  Fs.write_file(
+    "/proc/40/task/{tid}/stat",
+    "{tid} (steer) {state} 1 1 1 0 -1 0 100 0 0 0 0 0 0 0 20 0 2 0 77 4096 1\n",
+  )
+  Fs.write_file("/proc/40/task/{tid}/smaps", smaps)
+}
+
+// Returns a probe that has just read both threads' counters.
+fn probe_of_two_threads() -> Probe {
+  for tid in [40, 41] { set_thread(tid, "S", locked_page) }
+  var probe = Probe.new(40)
+  expect probe.read_threads().size == 2
+  probe
+}
+
+// The promises about whole runs take this for granted.
+test "each thread is read once, however often it's listed" {
+  var probe = probe_of_two_threads()
+  Fs.list.answer_next(:ok(["41", "40", "41"]))
+  expect probe.read_threads(each(1, 2)).map(reading => reading.id.tid).sorted() == [40, 41]
+}
+
+test "what an exiting thread shows of the memory isn't believed" {
+  probe = probe_of_two_threads()
+  set_thread(40, "Z", each("", "1000-2000 rw-p", locked_page.replace(" lo", "")))
+  expect probe.read_memory() == :regions([region(1, 2)])
+}
+
+test "memory is read through the next thread if the first has gone since it was listed" {
+  probe = probe_of_two_threads()
+  Fs.files.retain((path, _) => not path.starts_with("/proc/40/task/40/"))
+  expect probe.read_memory() == :regions([region(1, 2)])
+}
+
+test "memory is gone, and not unlocked, once every thread has exited" {
+  probe = probe_of_two_threads()
+  for tid in [40, 41] { set_thread(tid, "Z", locked_page.replace(" lo", "")) }
+  expect probe.read_memory() == :gone
+}
+
+test "memory is unreadable if a running thread's files can't be understood" {
+  probe = probe_of_two_threads()
+  name = each("smaps", "stat")
+  Fs.write_file("/proc/40/task/40/{name}", "1000-2000 rw-p")
+  expect probe.read_memory()
+    == :unreadable("/proc/40/task/40/{name} isn't in the form that Linux gives it")
+}
