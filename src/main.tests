@@ -135,6 +135,14 @@ test "an unlocked mapping fails the run, unless the script allows it" with scena
   })
 }
 
+test "a program that locks nothing fails even the looser rule" with scenarios {
+  with_process(() => {
+    write_file("course", "lock some\n{course}")
+    write_file("/proc/40/task/40/smaps", "1000-2000 rw-p 0 00:00 0\nRss: 4 kB\nVmFlags: rd wr\n")
+    expect says(watch(_ => {}), 1, "FAIL\n  No memory was locked at the end of warmup.\n")
+  })
+}
+
 test "a fault is tied to a mapping that came shortly before it" with scenarios {
   (options, text) = each(
     ("", "no memory change was seen nearby"),
@@ -197,6 +205,24 @@ test "a bad script or option exits with 2" with scenarios {
       == CommandResult { exit_code: 2, stderr: "nofaults: absent: no such file or folder\n" }
     expect run_command("--script course attach 0").exit_code == 2
     expect run_command("--script course attach 40 --interval 0s").exit_code == 2
+  })
+}
+
+test "a script that would watch nothing exits with 2" with scenarios {
+  with_process(() => {
+    write_file("course", course.replace("critical steer", ""))
+    expect run_command("--script course attach 40") == CommandResult {
+      exit_code: 2,
+      stderr: "nofaults: course: the script names no critical thread\n",
+    }
+  })
+}
+
+test "a run whose report is lost doesn't pass" with scenarios {
+  with_process(() => {
+    result = watch(checker => checker.close_output())
+    expect result.exit_code == 2
+      and result.stderr.starts_with("nofaults: the report is incomplete: ")
   })
 }
 
