@@ -62,10 +62,32 @@ Each line is one of these, or a comment that begins with `#`. The settings come 
 
 ## What's proved
 These hold for any samples that the checker is given.
-- If a thread was critical in one sample and its counters are higher in the next, a late fault is recorded, with that sample's maneuver. It's never forgotten, and a run that has one fails.
-- A late fault is recorded only for a sample in which some thread has or had a critical name, and is new or has changed counters. So the warmup's faults and other threads' aren't taken for one.
-- A critical name that no running thread has at the end of warmup is recorded as missing, and a critical thread that stops running as vanished.
-- Memory is recorded as sound exactly when every sample could be read and met the script's lock rule.
-- A run passes exactly when its script finished, nothing was recorded as a late fault, missing or vanished, and its memory was sound. Only a late fault or unlocked memory fails it.
 
-The rest is only tested: reading and parsing /proc, parsing and playing the script, handing samples to those rules, the number of faults and the thread that's named for them, a new critical thread's first faults, the memory changes and which are nearby, and the report's text. test/chair.sh tries the built program against the kernel's real faults and locks, and needs a C compiler.
+**The verdict** follows from a run's samples, and from whether its script finished, as the table of exit codes says. src/rules.stet has the exact rule. src/promises.stet checks that rule in turn, for samples that list no thread twice:
+- Once a thread has had a critical name, a later fault in it fails the run, whatever it's called by then, so long as each sample in between shows it. If it stops running, the run doesn't pass.
+- Faults in warmup or in other threads never fail a run.
+- A finished run passes if its memory was always seen to be locked, and its critical threads were all there from the end of warmup, kept running and took no faults.
+
+**What's recorded** at each sample:
+- Each critical thread that faulted gets one entry, with its own id, just its new faults, and the maneuver under way. All of a new critical thread's faults count. No other thread gets an entry, and none is forgotten.
+- Each other thread's faults are added to its own total for that maneuver.
+- A critical name is missing exactly when no running thread has it at the end of warmup. A critical thread that stops running is recorded as vanished, once, and one that keeps running never is.
+- Memory is sound exactly when every sample could be read and met the lock rule. Memory that couldn't be read is never taken for unlocked.
+- The memory changes include every address that's mapped now and wasn't in the last readable sample, and there are none if nothing differs. Both take regions that are in order, as parsed ones are proved to be. What else the changes say is only tested.
+- If the clock never goes back, the changes that are found near a fault are exactly those within reach of it. Choosing the five to show is only tested.
+
+**Playing the script:**
+- A script that's accepted names a critical thread and has a maneuver, and no two maneuvers share a name.
+- Faults begin to count after the warmup's last step. Each sample after that is recorded as it was taken, under the maneuver that's under way, and judged by the script's own names and lock rule.
+- A run only counts as finished if as many steps were performed as the script has, none of them failed, and each maneuver was sampled. What a step does, and when samples are taken, are only tested.
+- The report is made from that run, and the exit code that's chosen for it is its verdict's.
+
+## What's only tested
+The proofs stop at the samples, and at the report's text. So these are only tested:
+- Reading and parsing /proc, including reads that fail or that race with a thread's exit, and that a sample lists each thread once.
+- The rest of parsing the script, the options, starting and stopping programs, signals, and exit code 2.
+- The report's text. One test plays generated starts, faults, renames and exits against the whole program, and compares its late faults, totals and exit code with a model of the kernel.
+
+test/chair.sh tries the built program against the kernel's real faults and locks. It needs a C compiler and the right to lock memory, and is skipped without them.
+
+Overflow and indexes are checked at run time wherever the compiler couldn't rule them out. A failed check ends the checker with 101, and so never with a pass.
