@@ -64,7 +64,7 @@ Each line is one of these, or a comment that begins with `#`. The settings come 
 These hold for any samples that the checker is given.
 
 **The verdict** follows from a run's samples, and from whether its script finished, as the table of exit codes says. src/rules.stet has the exact rule. src/promises.stet checks that rule in turn, for samples that list no thread twice:
-- Once a thread has had a critical name, a later fault in it fails the run, whatever it's called by then, so long as each sample in between shows it. If it stops running, the run doesn't pass.
+- Once a thread is seen with a critical name, at or after the end of warmup, a later fault in it fails the run, whatever it's called by then, so long as each sample in between shows it. If it stops running, the run doesn't pass.
 - Faults in warmup or in other threads never fail a run.
 - A finished run passes if its memory was always seen to be locked, and its critical threads were all there from the end of warmup, kept running and took no faults.
 
