@@ -12,15 +12,6 @@ spec fn role_at(names: [Text], samples: [Sample], at: Int, reading: Reading) -> 
   role_now(names, threads_after(names, samples[..at]), reading)
 }
 
-// The threads that are known after a sample are its readings, each with its role.
-proof fn known_after(names: [Text], samples: [Sample], at: Int) {
-  require 0 <= at < samples.size
-  claim threads_after(names, samples[..at + 1]) == samples[at].threads.map(reading => Thread {
-    last: reading,
-    role: role_at(names, samples, at, reading),
-  })
-}
-
 proof fn is_recognized(
   names: [Text],
   samples: [Sample],
@@ -34,8 +25,6 @@ proof fn is_recognized(
     earlier.faults.major <= later.faults.major
   claim earlier_self(threads_after(names, samples[..at + 1]), later)
     == Thread { last: earlier, role: role_at(names, samples, at, earlier) }
-
-  known_after(names, samples, at)
 }
 
 proof fn fault_is_found(
@@ -60,6 +49,7 @@ proof fn fault_is_found(
     if next.faults == first.faults {
       fault_is_found(names, samples, from + 1, next, to, later)
     } else {
+      // This is the first sample in which its counters differ.
       prove shows_late_fault(names, threads_after(names, samples[..from + 1]), samples[from + 1])
     }
   }
@@ -80,13 +70,9 @@ proof fn end_is_found(names: [Text], samples: [Sample], from: Int, first: Readin
       and first.faults.minor <= reading.faults.minor
       and first.faults.major <= reading.faults.major
   ) is some(next) {
-    is_recognized(names, samples, from, first, next)
     end_is_found(names, samples, from + 1, next, to)
   } else {
-    known_after(names, samples, from)
-    thread = Thread { last: first, role: role_at(names, samples, from, first) }
-    prove threads_after(names, samples[..from + 1]).has(thread)
-    prove has_stopped(thread, samples[from + 1].threads)
+    // This is the first sample in which it isn't running.
     prove shows_vanishing(names, threads_after(names, samples[..from + 1]), samples[from + 1])
   }
 }
@@ -102,7 +88,6 @@ proof fn role_comes_from_name(names: [Text], samples: [Sample], at: Int, reading
   if at > 0
       and not names.has(reading.name)
       and earlier_self(threads_after(names, samples[..at]), reading) is some(thread) {
-    known_after(names, samples, at - 1)
     role_comes_from_name(names, samples, at - 1, thread.last)
   }
 }
@@ -121,9 +106,6 @@ proof fn no_fault_is_found(names: [Text], samples: [Sample]) {
       }
     } by {
       role_comes_from_name(names, samples, at, reading)
-      if samples[at - 1].threads.first_where(each => each.id == reading.id) is some(earlier) {
-        is_recognized(names, samples, at - 1, earlier, reading)
-      }
     }
   }
 }
@@ -143,18 +125,10 @@ proof fn no_end_is_found(names: [Text], samples: [Sample]) {
   prove every at in 1..samples.size {
     not shows_vanishing(names, threads_after(names, samples[..at]), samples[at])
   } by {
-    known_after(names, samples, at - 1)
     prove every thread in threads_after(names, samples[..at]) {
       if thread.role is not none { not has_stopped(thread, samples[at].threads) }
     } by {
-      prove samples[at - 1].threads.has(thread.last)
       role_comes_from_name(names, samples, at - 1, thread.last)
-    }
-
-    prove every reading in samples[at].threads {
-      if names.has(reading.name) { not reading.has_exited }
-    } by {
-      prove is_ever_named(names, samples, reading.id)
     }
   }
 }
