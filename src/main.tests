@@ -2,6 +2,7 @@
 import exec
 import sim
 import tasks
+import unix
 import server/scenarios {
   CommandResult, HostProcess, main_host, run_command, start_command, write_file,
 }
@@ -283,6 +284,26 @@ test "a fault just before a step fails is still seen" with scenarios {
     })
 
     expect says(result, 1, "during \"brake\": steer") and says(result, 1, "command exited with 4")
+  })
+}
+
+test "an interrupted run is reported, however long its processes take to stop" with scenarios {
+  (signal, exit_code) = each((unix.SignalKind.hup, 129), (:int, 130), (:term, 143))
+  with_process(() => {
+    brake = exec.Script {
+      ..brake_by_shell(0),
+      steps: [:sleep(1h)],
+      ignores_signals: each(false, true),
+    }
+
+    Exec.register("/bin/sh", brake, ["./brake --hard"])
+    result = watch("--interval 1h", checker => {
+      pass_time(2500ms)
+      set_thread(41, "steer", 101)
+      checker.signal(signal)
+    })
+
+    expect says(result, exit_code, "during \"brake\": steer") and result.stderr == ""
   })
 }
 
