@@ -7,6 +7,7 @@ import exec
 import io
 import sockets
 import system
+import tasks
 import ./bench
 import ./report
 import ./rig { Rig }
@@ -97,7 +98,9 @@ fn check(options: Options) -> u8 {
   var processes = Rig.new(plan.awaited_texts())
   pid = find_process(options.target, edit processes)
   run = bench.run(plan, processes, pid, options.interval)
-  as_cleanup(() => io.write_stdout(report.render(run, options.nearby))) catch e {
+
+  // After a signal, stopping the processes may have used up the time that `as_cleanup` allows.
+  tasks.uncanceled(forever, () => io.write_stdout(report.render(run, options.nearby))) catch e {
     fail Trouble { message: "the report is incomplete: {e.unquoted()}" }
   }
 
