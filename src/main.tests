@@ -320,6 +320,32 @@ test "a dying process's last faults fail the run" with scenarios {
   })
 }
 
+fn answer_after(delay: Duration) -> exec.Script {
+  exec.Script { steps: [:read_until("turn\n"), :sleep(delay), :stdout("done\n"), :sleep(1h)] }
+}
+
+// Gives ./chair 25 ms to answer. One of the checker's file operations takes 100 ms, as a sample of
+// a large process does. Also returns whether the checker got as far as that operation.
+fn await_with_slow_read(operation: Int) -> (CommandResult, Bool) {
+  write_file("course", "critical steer\nwarmup\nmaneuver m\nsend turn\nawait 25ms done")
+  Exec.pid.answer_next(40)
+  (result, pause) = sim.pause_at_file_operation(
+    operation,
+    1s,
+    () => run_command("--script course run ./chair"),
+    _ => tasks.sleep(100ms),
+  )
+  (result, pause is not none)
+}
+
+test "an answer that comes in time is taken, though a sample outlasts the limit" with scenarios {
+  with_process(() => {
+    Exec.register("./chair", answer_after(15ms))
+    (result, was_slow) = await_with_slow_read(8)
+    expect was_slow and says(result, 0, "PASS\n")
+  })
+}
+
 // The model is a small kernel. It has the threads 40 to 43, and knows of each event as it happens.
 type Tid = Int where 40 <= it <= 43
 type Name = steer | motor | log
