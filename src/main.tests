@@ -346,6 +346,17 @@ test "an answer that comes in time is taken, though a sample outlasts the limit"
   })
 }
 
+test "whichever read is slow, it's the program's answer that decides an await" with scenarios {
+  delay = each(1ms, 15ms, 24ms, 126ms, 1h)
+  operation = each(0..30)
+  with_process(() => {
+    Exec.register("./chair", answer_after(delay))
+    (result, was_slow) = await_with_slow_read(operation)
+    expect if delay < 25ms { says(result, 0, "PASS\n") } else { says(result, 3, "didn't print") }
+    expect operation < 29 or not was_slow  // So every operation has had its turn.
+  })
+}
+
 // The model is a small kernel. It has the threads 40 to 43, and knows of each event as it happens.
 type Tid = Int where 40 <= it <= 43
 type Name = steer | motor | log
