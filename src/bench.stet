@@ -150,6 +150,9 @@ fn Bench.perform(edit self, step: Step) {
       deadline = Clock.monotonic() + limit
       while not @rig.take_answer() {
         if Clock.monotonic() >= deadline {
+          // The answer may have come during a sample that outlasted the deadline.
+          @rig.wait(0s)
+          if @rig.take_answer() { break }
           @give_up(step, "the program didn't print \"{text}\" in {limit}")
         }
 
