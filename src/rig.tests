@@ -53,6 +53,18 @@ test "a line from before a send isn't taken for its answer" {
   expect rig.take_answer()
 }
 
+test "text from before a send isn't taken for its answer, though its line ends afterward" {
+  sim.set_max_delay(0ms)
+  var rig = start(Script {
+    steps: [:stdout("done"), :read_until("turn\n"), :stdout("refused\n"), :sleep(1h)],
+  })
+
+  listen_for(edit rig, 1s)
+  expect rig.send("turn")
+  listen_for(edit rig, 1s)
+  expect not rig.take_answer()
+}
+
 test "nothing can be sent to a program that has ended" {
   var rig = start(Script {})
   listen_for(edit rig, 1s)
