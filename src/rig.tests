@@ -77,3 +77,47 @@ test "texts are heard in the script's order" {
   listen_for(edit rig, 1s)
   expect rig.take_answer() and not rig.take_answer()
 }
+
+// In each turn, the program prints a piece of its output, or is told something.
+table Turn | output: Str {
+  a        | "a"
+  b        | "b"
+  newline  | "\n"
+  status   | "aab\r"
+  lines    | "b\nab\r\na"
+  send     | ""
+  shell    | ""
+}
+
+test "the answers are the lines that have each text, in what was printed since the last order" (
+  turns: List<Turn>,
+) {
+  sim.set_max_delay(0ms)
+  texts: List<Text> = ["ab", "aab", "b", "ab", "ba", "ab"]
+  var steps = List<exec.ScriptStep>()
+  for turn in turns { steps.extend([:stdout(turn.output), :sleep(1s)]) }
+  Exec.register("/bin/sh", Script {})
+  var rig = start(Script { steps: steps + [:sleep(1h)] }, texts)
+
+  // The model keeps the whole of the line that's under way.
+  var line = "", answers = 0
+  for turn in turns {
+    if turn == :send { expect rig.send("turn") }
+    if turn == :shell { rig.start_shell("./ramp") }
+    if turn is :send | :shell { line.clear() }
+    listen_for(edit rig, 500ms)
+    for letter in turn.output.chars {
+      line.push_char(letter)
+      if letter != '\n' { continue }
+      if texts.get(answers) is some(text) and line.contains(text) {
+        answers += 1
+        expect rig.take_answer()
+      }
+
+      line.clear()
+    }
+
+    expect not rig.take_answer()
+    _ = tasks.sleep(500ms)
+  }
+}
