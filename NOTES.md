@@ -19,7 +19,7 @@
 - A critical thread has vanished even if another takes its name, or if it had just ended when it was first seen to be critical. One that ended during warmup hasn't. The script goes on after a fault or a vanished thread, and stops if the process ends or a step fails.
 - Memory that's locked only once touched (MCL_ONFAULT) counts as locked. Regions with no access, and those that Linux won't lock, such as devices and the vDSO, needn't be.
 - If memory can't be read, faults are still watched.
-- An `await` takes the lines that came after the previous `await`'s line, and after the latest `send` or `shell` step began. If its limit runs out during a sample, it also takes what came by the end of that sample.
+- An `await` takes the lines that came after the previous `await`'s line, and after the latest `send` or `shell` step began. Of a line that was under way by then, only the rest counts. If its limit runs out during a sample, it also takes what came by the end of that sample.
 - A `shell` step has no time limit and no input, and whatever it leaves running is killed. At the end, the program gets SIGTERM, and SIGKILL 5 s later.
 - Each fault shows its five nearest memory changes. Pages that enter or leave RAM count as a change. Changes during warmup aren't kept.
 - SIGINT, SIGTERM or SIGHUP stops the script. The checker takes a last sample, prints the report, and ends by that signal.

@@ -96,6 +96,7 @@ pub fn Rig.take_answer(edit self) -> Bool {
 fn Rig.forget_lines(edit self) {
   @wait(0s)
   @heard = @taken
+  @lines = LineReader.new(system.no_limit)
 }
 
 // Queues a line, which the next `wait` writes. Returns false if the program's input is closed.
