@@ -48,3 +48,15 @@ shell grep VmHWM "/proc/$CHECKER/status" > peak
 END
 sh -c 'CHECKER=$$ exec "$PROGRAM" --script flood run yes' > out 2> /dev/null || [ $? = 1 ]
 [ "$(tr -dc 0-9 < peak)" -lt 100000 ] || { cat peak; exit 1; }
+
+# flood COMMAND has the program print what COMMAND does, and then its answer.
+flood() {
+  printf 'critical sh\nwarmup\nawait 60s done\nmaneuver m\n' > flood
+  echo 'shell grep VmHWM "/proc/$CHECKER/status" > peak' >> flood
+  rm peak
+  sh -c 'CHECKER=$$ exec "$PROGRAM" --script flood run sh -c "$0; echo done; read line"' "$1" \
+    > out 2> /dev/null || [ $? = 1 ]
+  [ "$(tr -dc 0-9 < peak)" -lt 100000 ] || { echo "$1"; cat peak; exit 1; }
+}
+
+flood 'head -c 200M /dev/zero'
