@@ -60,3 +60,9 @@ flood() {
 }
 
 flood 'head -c 200M /dev/zero'
+
+# However its lines end, and whether they have none of the answer, part of it or all of it.
+for text in speed don done; do
+  for ending in '\r' ' '; do flood "yes $text | tr '\n' '$ending' | head -c 120M"; done
+done
+flood 'yes don | head -c 120M'
