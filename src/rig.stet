@@ -2,7 +2,6 @@
 // output has only the report.
 import children { Children }
 import exec
-import streams { LineReader }
 import system
 import tasks
 
@@ -14,6 +13,18 @@ const status_delay = 1s
 
 type Role = program | shell
 
+// The line that the program is printing. It may never end, so only as much of it is kept as could
+// be the start of the awaited text.
+type OpenLine { tail: List<u8> = [], has_text: Bool = false }
+
+fn OpenLine.add(edit self, piece: [u8], text: Str) {
+  claim @tail.size <= text.size
+
+  @tail.extend(piece)
+  if @tail.contains(text) { @has_text = true }
+  @tail = copy @tail.last_items(text.size)
+}
+
 pub type Rig {
   running: Children<Role>,
   // The texts that the script waits for, in order. Lines are matched with them as they come, so
@@ -21,7 +32,7 @@ pub type Rig {
   awaited: List<Text>,
   heard: Size = 0,
   taken: Size = 0,
-  lines: LineReader = LineReader.new(system.no_limit),
+  line: OpenLine = OpenLine {},
   program_status: exec.ExitStatus? = none,
   pub readonly shell_status: exec.ExitStatus? = none,  // none while a shell command runs
 }
@@ -78,10 +89,14 @@ pub fn Rig.wait(edit self, time: Duration) {
   }
 }
 
-fn Rig.listen(edit self, take bytes: List<u8>) {
-  if @awaited.is_empty() { return }
-  while (@lines.next_from_buffer(edit bytes, false) catch _ { panic("lines have no limit") }) {
-    if @awaited.get(@heard) is some(text) and @lines.line().contains(text) { @heard += 1 }
+fn Rig.listen(edit self, bytes: [u8]) {
+  var rest = bytes
+  while @awaited.get(@heard) is some(text) {
+    (piece, after_newline) = rest.cut('\n')
+    @line.add(piece, text)
+    rest = after_newline else return
+    if @line.has_text { @heard += 1 }
+    @line = OpenLine {}
   }
 }
 
@@ -96,7 +111,7 @@ pub fn Rig.take_answer(edit self) -> Bool {
 fn Rig.forget_lines(edit self) {
   @wait(0s)
   @heard = @taken
-  @lines = LineReader.new(system.no_limit)
+  @line = OpenLine {}
 }
 
 // Queues a line, which the next `wait` writes. Returns false if the program's input is closed.
