@@ -1,5 +1,6 @@
 // These tests play a script against a fake /proc, in which process 40 has the threads 40 and 41.
 import exec { FakeExec, FakeStreams, Scripts }
+import net
 import sim
 import system { FakeDisk }
 import ./script
@@ -62,6 +63,69 @@ test "an await ends the script unless its answer comes in time" {
 test "a line that can't be sent ends the script" {
   expect cutoff_of("maneuver m;wait 50ms;send turn;wait 50ms", exec.Script {})
     == :step_failed(5, "the program's input was closed")
+}
+
+table Line | text: Str {
+  send     | "send turn"
+  wait     | "wait 15ms"
+  await    | "await 1s done"
+  shell    | "shell ./ramp"
+}
+
+type Lines = List<Line> where it.size <= 8
+
+// A program's input, which it closes after some lines.
+type ClosingInput { lines_left: Int }
+
+ClosingInput is Net {
+  fn write_some(edit self, _input: net.Conn, bytes: [u8]) -> Net.write_some {
+    @lines_left -= bytes.count(byte => byte == '\n')
+    if @lines_left < 0 { :closed } else { :sent(bytes.size) }
+  }
+
+  forward read,
+    listen,
+    listen_as,
+    accept,
+    connect,
+    connect_public,
+    write,
+    write_pieces,
+    write_counted,
+    read_some,
+    peek,
+    wait_for_any,
+    wait_for_close,
+    bytes_written,
+    unacked_bytes,
+    peer_key,
+    cancel_on_close,
+    shutdown,
+    cancel_holder,
+    close,
+    reset_on_close,
+    is_open,
+    keep_open,
+    attach_to_task
+}
+
+test "a script finishes just if the program was given every line" (lines: Lines) {
+  accepted = each(0..3)
+  Exec.register("/bin/sh", exec.Script {})
+  var replies = exec.Script {}
+  for _ in 0..30 { replies.steps.extend([:sleep(20ms), :stdout("done\n")]) }
+
+  steps = lines.map(line => line.text).join(";")
+  cutoff = with Net = ClosingInput { lines_left: accepted } {
+    cutoff_of("maneuver m;{steps};wait 1ms", replies)
+  }
+
+  if lines.count(line => line == :send) <= accepted {
+    expect cutoff is none
+  } else {
+    expect cutoff is some(:step_failed(line, "the program's input was closed"))
+      and lines[line - 4] == :send
+  }
 }
 
 test "a line from before a shell step isn't taken for its answer" {
