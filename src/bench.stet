@@ -6,6 +6,8 @@ import ./rig { Rig, ending_text }
 import ./script { Maneuver, Script, Step }
 import ./timeline { Span }
 
+const input_closed = "the program's input was closed"
+
 type Bench {
   rig: Rig,
   probe: Probe,
@@ -15,6 +17,7 @@ type Bench {
   origin: MonotonicTime,
   maneuver: Text? = none,
   findings: Findings? = none,
+  latest_send: Step? = none,
 }
 
 spec fn is_for(plan: Script, findings: Findings?) -> Bool {
@@ -143,9 +146,13 @@ fn Bench.perform(edit self, step: Step) {
   match step.action {
     :wait(length) => {
       deadline = Clock.monotonic() + length
+      @watch(deadline)  // However short the wait is, a line that was sent has to be written.
       while Clock.monotonic() < deadline { @watch(deadline) }
     }
-    :send(line) => if not @rig.send(line) { @give_up(step, "the program's input was closed") }
+    :send(line) => {
+      if not @rig.send(line) { @give_up(step, input_closed) }
+      @latest_send = step
+    }
     :await(limit, text) => {
       deadline = Clock.monotonic() + limit
       while not @rig.take_answer() {
@@ -190,6 +197,8 @@ fn Bench.watch(edit self, deadline: MonotonicTime) {
     fail Cutoff.interrupted
   }
 
+  // A line is only written by the wait after its step, so that's when it may turn out to be lost.
+  if @latest_send is some(step) and @rig.is_input_closed() { @give_up(step, input_closed) }
   if Clock.monotonic() >= @next_sample { @observe() }
 }
 

@@ -120,6 +120,9 @@ pub fn Rig.send(edit self, line: Str) -> Bool {
   @running.send(:program, "{line}\n") == :queued
 }
 
+// Whether a line couldn't be written to the program, or the program has ended.
+pub fn Rig.is_input_closed(edit self) -> Bool { @running.send(:program, "") == :closed }
+
 // Says how the control program ended, if the checker started it and it has ended.
 pub fn Rig.program_ending(edit self) -> Text? {
   deadline = Clock.monotonic() + status_delay
