@@ -18,3 +18,26 @@ expect_report() {
 mkfifo unread
 check 'shell head -c 1M /dev/zero;shell kill $CHECKER;wait 1h' 3<> unread
 expect_report 143 'the checker was interrupted'
+
+# Whoever prints, and however much, the script is played to its end before anything is read. Then
+# each byte arrives, or is counted as left out.
+for mebibytes in 1 15 40; do
+  print="head -c ${mebibytes}M /dev/zero"
+  for steps in "shell $print" "send $print && echo done;await 20s done"; do
+    rm -f played code
+    check "$steps;shell touch played" 3>&1 | {
+      until [ -e played ] || [ -e code ]; do sleep 0.05; done
+      cat > err
+    }
+
+    expect_report 1 "Some memory wasn't locked"
+    printed=$((mebibytes << 20))
+    case $steps in send*) printed=$((printed + 5)) ;; esac
+    left_out=$(tail -c 200 err | sed -n 's/^nofaults: \([0-9]*\) bytes of output were left out.*/\1/p')
+    if [ $mebibytes -lt 16 ]; then
+      [ "$(wc -c < err)" = $printed ]
+    else
+      [ $(($(tr -dc '\0' < err | wc -c) + left_out)) = $printed ]
+    fi || { echo "$steps: output was lost"; exit 1; }
+  done
+done
