@@ -22,5 +22,6 @@
 - An `await` takes the lines that came after the previous `await`'s line, and after the latest `send` or `shell` step began. Of a line that was under way by then, only the rest counts. If its limit runs out during a sample, it also takes what came by the end of that sample.
 - A `send` fails if its line can't be written, because the program has closed its input.
 - A `shell` step has no time limit and no input, and whatever it leaves running is killed. At the end, the program gets SIGTERM, and SIGKILL 5 s later.
+- The script doesn't wait for whoever reads the checker's standard error. Output that would put that reader over 16 MiB behind is left out, and a last line says how much. The report waits for the rest to be read, unless the checker is interrupted.
 - Each fault shows its five nearest memory changes. Pages that enter or leave RAM count as a change. Changes during warmup aren't kept.
 - SIGINT, SIGTERM or SIGHUP stops the script. The checker takes a last sample, prints the report, and ends by that signal.

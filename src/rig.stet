@@ -4,6 +4,7 @@ import children { Children }
 import exec
 import system
 import tasks
+import ./relay { Relay }
 
 // How long a process has to end, between SIGTERM and SIGKILL.
 const grace = 5s
@@ -27,6 +28,7 @@ fn OpenLine.add(edit self, piece: [u8], text: Str) {
 
 pub type Rig {
   running: Children<Role>,
+  relay: Relay,
   // The texts that the script waits for, in order. Lines are matched with them as they come, so
   // that none has to be kept. The program has printed `heard` of them, and the script used `taken`.
   awaited: List<Text>,
@@ -40,7 +42,7 @@ pub type Rig {
 pub data CannotStart { why: Text }
 
 pub fn Rig.new(take awaited: List<Text>) -> Rig {
-  Rig { running: Children<Role>.new(system.no_limit), awaited }
+  Rig { running: Children<Role>.new(system.no_limit), relay: Relay.new(), awaited }
 }
 
 // Starts the control program, and returns its process id.
@@ -78,15 +80,17 @@ pub fn Rig.wait(edit self, time: Duration) {
   while @running.next() is some(event) {
     match take event {
       :output(:program, bytes) => {
-        _ = Stderr.write(bytes)
+        @relay.add(bytes)
         @listen(bytes)
       }
-      :output(:shell, bytes) | :error(_, bytes) => _ = Stderr.write(bytes)
+      :output(:shell, bytes) | :error(_, bytes) => @relay.add(bytes)
       :exited(:program, result) => @program_status = result.status
       :exited(:shell, result) => @shell_status = result.status
       :writable(_) => {}
     }
   }
+
+  @relay.flush()
 }
 
 fn Rig.listen(edit self, bytes: [u8]) {
@@ -150,4 +154,6 @@ pub fn Rig.stop(edit self) {
     for role in Role.all { @running.stop(role) }
     while not @running.is_empty() { @wait(forever) }
   })
+
+  @relay.finish()
 }
