@@ -24,6 +24,21 @@ test "pages that come into RAM or leave it are changes" {
   expect pages(between([touched], [region(1, 5)])) == [(:paged_out(8), 1, 5)]
 }
 
+// One locked region, whose heading ends with "OFFSET DEVICE INODE NAME".
+fn file_region(source: Str) -> List<Region> {
+  procfs.parse_smaps("1000-3000 r--s {source}\nRss: 8 kB\nVmFlags: lo\n")
+}
+
+test "the next part of a file is a new mapping, though it has the same addresses" {
+  expect pages(between(file_region("0 fe:00 7 /route"), file_region("2000 fe:00 7 /route")))
+    == [(:unmapped, 1, 3), (:mapped("r--s", :locked), 1, 3)]
+}
+
+test "deleting a file doesn't change its mapping" {
+  expect between(file_region("0 fe:00 7 /route"), file_region("0 fe:00 7 /route (deleted)"))
+    .is_empty()
+}
+
 // The model describes each page by itself.
 data Page { is_file: Bool, is_writable: Bool, is_locked: Bool }
 
