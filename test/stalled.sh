@@ -37,7 +37,8 @@ for mebibytes in 1 15 40; do
     if [ $mebibytes -lt 16 ]; then
       [ "$(wc -c < err)" = $printed ]
     else
-      [ $(($(tr -dc '\0' < err | wc -c) + left_out)) = $printed ]
+      # The last line, and the newline before it, are the checker's own.
+      [ $(($(head -n -1 err | wc -c) - 1 + left_out)) = $printed ]
     fi || { echo "$steps: output was lost"; exit 1; }
   done
 done
