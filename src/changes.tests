@@ -39,11 +39,24 @@ test "deleting a file doesn't change its mapping" {
     .is_empty()
 }
 
+// What a page holds. `first_page` is the page of the file that would be at address zero.
+table Source   | id: Str   | first_page: Int {
+  anonymous    | "00:00 0" | 0
+  file         | "fe:00 7" | 0
+  later_part   | "fe:00 7" | 1
+  other_inode  | "fe:00 8" | 0
+  other_device | "fe:01 7" | 0
+}
+
 // The model describes each page by itself.
-data Page { is_file: Bool, is_writable: Bool, is_locked: Bool }
+data Page { source: Source, is_renamed: Bool, is_writable: Bool, is_locked: Bool }
 
 fn Page.name(self) -> Text {
-  if @is_file { "/file" } else { "" }
+  if @source == :anonymous {
+    return if @is_renamed { "[anon:pool]" } else { "" }
+  }
+
+  if @is_renamed { "/file (deleted)" } else { "/file" }
 }
 
 fn Page.access(self) -> Text {
@@ -56,26 +69,22 @@ fn Page.lock(self) -> Lock {
 
 // Equal neighbors make one region, as they do in Linux.
 fn regions_of(space: [Page?]) -> List<Region> {
-  var regions = List<Region>()
-  for at, slot in space {
-    page = slot else continue
-    if at > 0 and space[at - 1] == slot {
-      regions[regions.size - 1].end += 4096
-    } else {
-      regions.push(Region {
-        ..region(at, at + 1, page.lock()),
-        name: page.name(),
-        access: page.access(),
-      })
-    }
+  var smaps = "", end = 0
+  for neighbors in space.chunks_by(slot => slot) {
+    start = end
+    end += neighbors.size * 4096
+    page = neighbors[0] else continue
+    offset = if page.source == :anonymous { 0 } else { page.source.first_page * 4096 + start }
+    smaps.add("{start.hex(1)}-{end.hex(1)} {page.access()} {offset.hex(8)} {page.source.id} ")
+    smaps.add("{page.name()}\nRss: 0 kB\nVmFlags: {if page.is_locked { "lo" } else { "" }}\n")
   }
 
-  regions
+  procfs.parse_smaps(smaps)
 }
 
 fn page_changes(earlier: Page?, later: Page?) -> List<(Kind, Text)> {
   var expected = List<(Kind, Text)>()
-  is_replaced = earlier?.is_file != later?.is_file
+  is_replaced = earlier?.source != later?.source
   if earlier is some(was) and is_replaced { expected.push((:unmapped, was.name())) }
   now = later else return expected
   if is_replaced {
