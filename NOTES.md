@@ -23,5 +23,5 @@
 - A `send` fails if its line can't be written, because the program has closed its input.
 - A `shell` step has no time limit and no input, and whatever it leaves running is killed. At the end, the program gets SIGTERM, and SIGKILL 5 s later.
 - The script doesn't wait for whoever reads the checker's standard error. Output that would put that reader over 16 MiB behind is left out, and a last line says how much. The report waits for the rest to be read, unless the checker is interrupted.
-- Each fault shows its five nearest memory changes. Pages that enter or leave RAM count as a change. Changes during warmup aren't kept.
+- Each fault shows its five nearest memory changes. Pages that enter or leave RAM count as a change. So does mapping another file, or another part of one, at the same addresses, but a new name for the same memory doesn't. Changes during warmup aren't kept.
 - SIGINT, SIGTERM or SIGHUP stops the script. The checker takes a last sample, prints the report, and ends by that signal.

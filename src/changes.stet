@@ -51,7 +51,7 @@ pub fn between(before: [Region], after: [Region]) -> List<Change> {
     (start, end) = (edges[i - 1], edges[i])
     earlier = region_at(before, start)
     later = region_at(after, start)
-    if earlier is some(was) and later is some(now) and was.name == now.name {
+    if earlier is some(was) and later is some(now) and has_same_source(was, now) {
       for kind in alterations(was, now) {
         changes.push(Change { kind, start, end, name: now.name })
       }
@@ -91,6 +91,18 @@ fn region_at(regions: [Region], address: Int) -> read Region? {
 
   region = try regions.get(regions.partition_point(each => each.end <= address))
   if region.start <= address { region } else { none }
+}
+
+// Whether two regions map the same thing where they overlap. Linux often gives a new mapping the
+// addresses of one that has just gone. Anonymous memory has nothing to tell it apart by.
+fn has_same_source(was: Region, now: Region) -> Bool {
+  match (was.file, now.file) {
+    (some(earlier), some(later)) => earlier.device == later.device
+      and earlier.inode == later.inode
+      and i128(earlier.offset) - was.start == i128(later.offset) - now.start
+    (none, none) => true
+    else => false
+  }
 }
 
 fn alterations(was: Region, now: Region) -> List<Kind> {

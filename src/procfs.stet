@@ -21,10 +21,20 @@ pub data Reading { id: ThreadId, name: Text, faults: Faults, has_exited: Bool = 
 // doesn't lock an `exempt` region even if it's asked to, since it never pages one out.
 pub type Lock = locked | on_touch | unlocked | exempt
 
+// A place in a file. Its name can't stand for it, since files are renamed, deleted and replaced.
+pub data FilePlace { device: Text, inode: u64, offset: u64 }
+
 // A range of addresses that's mapped in one way. `access` is as in "rw-p", and `name` is empty for
-// anonymous memory.
-pub data Region { start: Size, end: Size, access: Text, name: Text, lock: Lock, resident_kib: Size }
-  where start < end
+// most anonymous memory.
+pub data Region {
+  start: Size,
+  end: Size,
+  access: Text,
+  name: Text,
+  lock: Lock,
+  resident_kib: Size,
+  file: FilePlace? = none,  // what's mapped at `start`, or none for anonymous memory
+} where start < end
 
 // These are proc(5)'s numbers for the fields of a stat file.
 const state_field = 3
@@ -124,6 +134,17 @@ fn parse_region(heading: [u8], resident_kib: Size, flags: [u8]) -> Region? {
     name,
     lock: lock_of(flags),
     resident_kib,
+    file: parse_file_place(heading),
+  }
+}
+
+fn parse_file_place(heading: [u8]) -> FilePlace? {
+  [_, _, offset, device, inode, ..] = heading.words().list() else fail Malformed {}
+  if device == "00:00".bytes { return none }
+  FilePlace {
+    device: device.utf8_lossy(),
+    inode: inode.to_u64() else fail Malformed {},
+    offset: offset.parse_digits_u64(16) else fail Malformed {},
   }
 }
 

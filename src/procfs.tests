@@ -60,6 +60,7 @@ test "smaps gives each region's addresses, name and lock" {
       name: "/opt/a b: c (deleted)",
       lock: :locked,
       resident_kib: 4,
+      file: FilePlace { device: "fe:00", inode: 247278, offset: 0x2000 },
     },
     Region {
       start: 0x3000,
@@ -70,6 +71,12 @@ test "smaps gives each region's addresses, name and lock" {
       resident_kib: 4,
     },
   ]
+}
+
+test "an offset or an inode may use all 64 bits" {
+  heading = "1000-2000 rw-s fffffffffffff000 00:05 18446744073709551615 /dev/kfd"
+  expect parse_smaps(entry(heading, "io"))[0].file
+    == FilePlace { device: "00:05", inode: u64.max_value(), offset: 0xfffffffffffff000 }
 }
 
 test "a region's flags give its lock" {
