@@ -89,6 +89,50 @@ test "a region's flags give its lock" {
   expect parse_smaps(entry("1000-2000 rw-p 0 00:00 0", flags))[0].lock == lock
 }
 
+// The claims take each region's lock on trust, so a flag on the wrong side would pass a bad run.
+test "only the flags that mlock skips excuse a region from being locked" {
+  (flags, lock) = each(
+    ("io pf de mm ht dp", Lock.exempt),
+    ("rd wr ex sh mr mw me ms gd sr rr dc ac nr sf ar wf dd sd hg nh mg um uw ui ss sl", :unlocked),
+  )
+  for flag in flags.words() {
+    expect parse_smaps(entry("1000-2000 rw-p 0 00:00 0", flag))[0].lock == lock
+  }
+}
+
+test "a whole entry from Linux, for shared memory that isn't locked" {
+  smaps = """
+    7ff8cf143000-7ff8cf144000 rw-s 00000000 00:01 2206                       /dev/zero (deleted)
+    Size:                  4 kB
+    KernelPageSize:        4 kB
+    MMUPageSize:           4 kB
+    Rss:                   0 kB
+    Pss:                   0 kB
+    Pss_Dirty:             0 kB
+    Shared_Clean:          0 kB
+    Shared_Dirty:          0 kB
+    Private_Clean:         0 kB
+    Private_Dirty:         0 kB
+    Referenced:            0 kB
+    Anonymous:             0 kB
+    KSM:                   0 kB
+    LazyFree:              0 kB
+    AnonHugePages:         0 kB
+    ShmemPmdMapped:        0 kB
+    FilePmdMapped:         0 kB
+    Shared_Hugetlb:        0 kB
+    Private_Hugetlb:       0 kB
+    Swap:                  0 kB
+    SwapPss:               0 kB
+    Locked:                0 kB
+    THPeligible:           0
+    ProtectionKey:         0
+    VmFlags: rd wr sh mr mw me ms
+    """
+  expect parse_smaps(smaps).map(region => (region.name, region.lock))
+    == [("/dev/zero (deleted)", :unlocked)]
+}
+
 test "a damaged smaps file is refused" {
   heading = "1000-2000 rw-p 0 00:00 0"
   smaps = each(
