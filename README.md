@@ -54,9 +54,10 @@ Each line is one of these, or a comment that begins with `#`. The settings come 
 
 ## What it can and can't see
 - The kernel counts every fault, so a longer interval blurs only when one happened. The exception is a thread's last faults before it ends, which go with it. A sample is also taken between each two maneuvers.
-- A mapping that comes and goes between two samples isn't seen, and nor is a thread that does. A change near a fault is a lead, and isn't proof of its cause.
+- A mapping that comes and goes between two samples isn't seen, and nor is a thread that does, or anonymous memory that's mapped again at the same addresses. Pages that enter or leave RAM aren't seen in a sample in which their region's bounds moved. A change near a fault is a lead, and isn't proof of its cause.
 - A program that hangs takes no faults, so use `await` to show that it obeyed. It also has to outlive the script.
-- It watches one process, so a wrapper script has to `exec` the program.
+- It watches one process, so a wrapper script has to `exec` the program. If another thread calls `exec` after warmup, Linux gives it the main thread's id, and its faults may be taken for the main thread's.
+- The program and the `shell` steps write straight to the checker's standard error, so they wait if they print there while nothing reads it.
 - Reading a process's mappings takes the right to trace it. Run the checker as root if the program is another user's, or gets CAP_IPC_LOCK from its file.
 - Reading them also briefly delays the program's own `mmap` calls. A sample took under 1 ms for the demo, and about 35 ms for 1,000 threads and 4 GiB of locked memory.
 
@@ -65,11 +66,11 @@ These hold for any samples that the checker is given.
 
 **The verdict** follows from a run's samples, and from whether its script finished, as the table of exit codes says. src/rules.stet has the exact rule. src/promises.stet checks that rule in turn, for samples that list no thread twice:
 - Once a thread is seen with a critical name, at or after the end of warmup, a later fault in it fails the run, whatever it's called by then, so long as each sample in between shows it. If it stops running, the run doesn't pass.
-- Faults in warmup or in other threads never fail a run.
+- Faults that the sample at the end of warmup shows never fail a run, and nor do those of threads that never have a critical name.
 - A finished run passes if its memory was always seen to be locked, and its critical threads were all there from the end of warmup, kept running and took no faults.
 
 **What's recorded** at each sample:
-- Each critical thread that faulted gets one entry, with its own id, just its new faults, and the maneuver under way. All of a new critical thread's faults count. No other thread gets an entry, and none is forgotten.
+- Each critical thread that faulted gets one entry, with its own id, just its new faults, and the maneuver under way. If a new thread has a critical name when it's first seen, all its faults count. No other thread gets an entry, and none is forgotten.
 - Each other thread's faults are added to its own total for that maneuver.
 - A critical name is missing exactly when no running thread has it at the end of warmup. A critical thread that stops running is recorded as vanished, once, and one that keeps running never is.
 - Memory is sound exactly when every sample could be read and met the lock rule. Memory that couldn't be read is never taken for unlocked.
@@ -84,8 +85,8 @@ These hold for any samples that the checker is given.
 
 ## What's only tested
 The proofs stop at the samples, and at the report's text. So these are only tested:
-- Reading and parsing /proc, including reads that fail or that race with a thread's exit, and that a sample lists each thread once.
-- The rest of parsing the script, the options, starting and stopping programs, signals, and exit code 2.
+- Reading and parsing /proc, including which regions are locked, reads that fail or that race with a thread's exit, and that a sample lists each thread once.
+- The rest of parsing the script, the options, starting and stopping programs, passing on their output, signals, and exit code 2.
 - The report's text. One test plays generated starts, faults, renames and exits against the whole program, and compares its late faults, totals and exit code with a model of the kernel.
 
 test/chair.sh tries the built program against the kernel's real faults and locks. It needs a C compiler and the right to lock memory, and is skipped without them.
