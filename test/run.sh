@@ -38,9 +38,9 @@ expect_exit 3 --script talk run cat
 expect_text out 'stopped during "m": on line 6, the program didn'"'"'t print "hello" in 100ms.'
 
 # A program can't be told anything once it has closed its input, but it may close it afterward.
-printf 'critical sh\nwarmup\nawait 20s ready\nmaneuver m\nsend go\nwait 100ms\n' > order
-expect_exit 3 --script order run sh -c 'exec <&-; echo ready; sleep 60; exit'
-expect_text out "on line 5, the program's input was closed."
+printf 'critical sleep\nwarmup\nawait 20s ready\nwait 1s\nmaneuver m\nsend go\nwait 100ms\n' > order
+expect_exit 3 --script order run sh -c 'exec <&-; echo ready; exec sleep 60'
+expect_text out "on line 6, the program's input was closed."
 printf 'critical sleep\nwarmup\nsend go\nawait 20s go\nwait 1s\nmaneuver m\nwait 100ms\n' > order
 expect_exit 1 --script order run sh -c 'read line; exec <&-; echo $line; exec sleep 60'
 
