@@ -13,7 +13,7 @@
 
 enum { PAGE = 65536, STACK = 4 * PAGE };  // A multiple of any usual page size.
 
-static sem_t asked, answered;
+static sem_t steering_asked, worker_asked, answered;
 static void (*job)(void);
 static pthread_t steering;
 static char spare[PAGE] __attribute__((aligned(PAGE)));
@@ -34,6 +34,7 @@ static char *map(size_t bytes) {
 static void turn(void) {}
 static void allocate(void) { memset(map(PAGE), 1, PAGE); }
 static void touch_spare(void) { *(volatile char *)spare = 1; }
+static void take_over(void) { pthread_setname_np(pthread_self(), "steering"); }
 
 // pthread_exit would load a library first, and so fault.
 static void end_thread(void) { syscall(SYS_exit, 0); }
@@ -43,20 +44,24 @@ static void leave(void) {
   end_thread();
 }
 
-static void *steer(void *unused) {
+static void *serve(sem_t *asked) {
   for (;;) {
-    if (sem_wait(&asked) != 0) continue;
+    if (sem_wait(asked) != 0) continue;
     job();
     sem_post(&answered);
   }
-  return unused;
 }
 
-static void ask_steering(void (*what)(void)) {
+static void *steer(void *unused) { return serve(&steering_asked); }
+static void *work(void *unused) { return serve(&worker_asked); }
+
+static void ask(sem_t *asked, void (*what)(void)) {
   job = what;
-  sem_post(&asked);
+  sem_post(asked);
   while (sem_wait(&answered) != 0) {}
 }
+
+static void ask_steering(void (*what)(void)) { ask(&steering_asked, what); }
 
 // Stacks are small, so that everything fits under the usual limit of 8 MiB of locked memory.
 static pthread_t start(void *(*work)(void *)) {
@@ -98,6 +103,9 @@ static void obey(const char *order) {
   else if (!strcmp(order, "plan route")) ask_steering(allocate);
   else if (!strcmp(order, "touch")) ask_steering(touch_spare);
   else if (!strcmp(order, "end steering")) ask_steering(leave), pthread_join(steering, NULL);
+  else if (!strcmp(order, "start worker")) pthread_setname_np(start(work), "worker");
+  else if (!strcmp(order, "work")) ask(&worker_asked, allocate);
+  else if (!strcmp(order, "take over")) ask(&worker_asked, take_over);
   else if (!strcmp(order, "log")) allocate();
   else if (!strcmp(order, "unlock")) check(munlock(spare, PAGE) == 0, "munlock");
   else if (!strcmp(order, "churn")) start(churn);
@@ -112,7 +120,8 @@ int main(int count, char **arguments) {
   if (strcmp(mode, "unlocked")) check(mlockall(flags) == 0, "mlockall");
 
   setvbuf(stdout, NULL, _IOLBF, 0);
-  sem_init(&asked, 0, 0);
+  sem_init(&steering_asked, 0, 0);
+  sem_init(&worker_asked, 0, 0);
   sem_init(&answered, 0, 0);
   steering = start(steer);
   pthread_setname_np(steering, "steering");

@@ -91,6 +91,20 @@ test "one fault is tied to its maneuver, however seldom samples are due" with sc
   })
 }
 
+test "a fault fails the run if its thread takes a critical name afterward" with scenarios {
+  with_process(() => {
+    result = watch("--interval {each("10ms", "1h")}", _ => {
+      pass_time(1505ms)
+      set_thread(42, "worker", 4)
+      pass_time(each(100ms, 1s))
+      set_thread(42, "steer", 4)
+    })
+
+    expect says(result, 1, "during \"cruise\": steer (thread 42) took 4 minor, 0 major\n")
+    expect not result.stdout.contains("worker")
+  })
+}
+
 test "a critical thread that's gone before or after warmup ends is inconclusive" with scenarios {
   (at, reason) = each((500ms, "No thread was named steer"), (2995ms, "steer (thread 41) vanished"))
   with_process(() => {

@@ -42,6 +42,39 @@ test "a report ties each fault to its maneuver, and lists other threads apart" {
     """
 }
 
+test "a thread's faults from before its critical name are reported as if it had always had it" {
+  // The steering thread's fault comes between the worker's two, and a mapping comes with the first.
+  reports = [["boot", "worker"], ["steer", "steer"]].map(names => {
+    var seen = Findings.new(["steer"], :everything, sample(0ms, [
+      thread(1, "log", 5),
+      thread(2, "steer", 9),
+    ]))
+    for at, maneuver in ["boot", "cruise", "brake", "takeover"] {
+      name = if at == 0 { names[0] } else if at < 3 { names[1] } else { "steer" }
+      threads = [
+        thread(1, "log", 6 + at),
+        thread(2, "steer", if at < 1 { 9 } else { 10 }),
+        thread(3, name, 4, if at < 2 { 0 } else { 1 }),
+      ]
+
+      seen.observe(maneuver, sample((at + 1) * 1s, threads, [region(1, 4)]))
+    }
+
+    report_on(Run { findings: seen, unfinished: none })
+  })
+
+  expect reports[0] == reports[1]
+  expect reports[0].contains("""
+    Late faults in critical threads
+      0.000-1.001 s, during "boot": steer (thread 3) took 4 minor, 0 major
+        nearby, 0.000-1.001 s: mapped 8 KiB at 2000-4000 [anonymous], rw-p, locked
+      1.000-2.001 s, during "cruise": steer (thread 2) took 1 minor, 0 major
+        nearby, 0.000-1.001 s: mapped 8 KiB at 2000-4000 [anonymous], rw-p, locked
+      2.000-3.001 s, during "brake": steer (thread 3) took 0 minor, 1 major
+        no memory change was seen nearby
+    """)
+}
+
 test "a report says why a run was inconclusive" {
   expect report_on(run_of(sample(0ms, []), []))
     .starts_with("INCONCLUSIVE\n  No thread was named steer when warmup ended.\n\n")

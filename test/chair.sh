@@ -7,14 +7,16 @@ command -v cc > /dev/null || { echo "there's no C compiler" > "$SKIP_FILE"; exit
 cc -O1 -pthread -Wl,-z,now -o chair "$demo/chair.c"
 ./chair < /dev/null > /dev/null || { echo "memory can't be locked" > "$SKIP_FILE"; exit 0; }
 
-# try CODE MODE STEPS plays one maneuver, m, and then a quiet one. Semicolons separate the steps.
-try() {
-  printf 'critical steering\nwarmup\nawait 20s ready\nsend turn\nawait 20s done\n' > script
-  printf 'maneuver m;%s;maneuver rest;wait 50ms\n' "$3" | tr ';' '\n' >> script
+# play CODE MODE LINES plays the rest of the warmup, and the maneuvers. Semicolons separate the lines.
+play() {
+  printf 'critical steering;warmup;await 20s ready;%s\n' "$3" | tr ';' '\n' > script
   code=0
   "$PROGRAM" --script script run ./chair "$2" > out 2> err || code=$?
   [ "$code" = "$1" ] || { echo "$*: got exit code $code"; cat out err; exit 1; }
 }
+
+# try CODE MODE STEPS plays one maneuver, m, and then a quiet one.
+try() { play "$1" "$2" "send turn;await 20s done;maneuver m;$3;maneuver rest;wait 50ms"; }
 
 expect_line() {
   grep -qE -- "$1" out || { echo "expected '$1', but got:"; head -n 100 out; exit 1; }
@@ -49,6 +51,15 @@ expect_line 'on line 7, the command exited with 5'
 
 try 3 locked 'send end steering;await 20s done'
 expect_line 'steering \(thread [0-9]+\) vanished at .*, during "m"'
+
+# A worker's faults are late if they came after warmup, and it takes a critical name at any time.
+boot='send start worker;await 20s done;send work;await 20s done'
+takeover='maneuver takeover;send take over;await 20s done'
+play 1 locked "maneuver boot;$boot;$takeover"
+expect_line 'during "boot": steering \(thread [0-9]+\) took [1-9]'
+play 0 locked "maneuver boot;$boot;maneuver rest;wait 100ms"
+expect_line '^  boot +worker \(thread [0-9]+\) +[1-9]'
+play 0 locked "$boot;maneuver rest;wait 100ms;$takeover"
 
 "$PROGRAM" --script "$demo/course.txt" run ./chair > out 2> err || true
 expect_line 'during "doorway": steering'
