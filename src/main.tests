@@ -386,15 +386,17 @@ type Event =
 // Events come 200 ms apart: two in the warmup, and then four in each maneuver.
 type Events = List<Event> where it.size <= 10
 
-data Task { name: Name, minor: Int, major: Int = 0, role: Name? = none }
+data Task { name: Name, minor: Int, major: Int = 0 }
+data Fault { tid: Int, is_major: Bool, maneuver: Text }
 
 type Kernel {
   running: Map<Int, Task>,
   used_tids: Set<Int>,
   is_unlocked: Bool = false,
   is_in_doubt: Bool = false,
-  late_lines: List<Text> = [],
-  other_counts: Map<Text, Int> = Map(),
+  // Both are since the end of warmup. A role is the first critical name that a thread had.
+  roles: Map<Int, Name> = Map(),
+  faults: List<Fault> = [],
 }
 
 fn Kernel.new() -> Kernel {
@@ -414,14 +416,13 @@ fn Kernel.apply(edit self, event: Event, maneuver: Str?) {
     :start(tid, name) => if not @used_tids.has(tid) {
       @used_tids.add(tid)
       @running[tid] = Task { name, minor: 0 }
-      if maneuver is not none { @assign_roles() }
       @fault(tid, false, maneuver)  // A new thread touches its stack.
     }
     :fault(tid, is_major) => @fault(tid, is_major, maneuver)
     :rename(tid, name) => if edit @running.get(tid) is some(task) { task.name = name }
     // The main thread stays, so that the process does. Other tests end the process.
-    :exit(tid) => if tid != 40 and @running.swap_remove(tid) is some(task) {
-      if task.role is not none { @is_in_doubt = true }
+    :exit(tid) => if tid != 40 and @running.swap_remove(tid) is not none {
+      if @roles.has(tid) { @is_in_doubt = true }
       remove_thread(tid)
     }
     :unlock => @is_unlocked = true
@@ -441,19 +442,28 @@ fn Kernel.apply(edit self, event: Event, maneuver: Str?) {
 fn Kernel.fault(edit self, tid: Int, is_major: Bool, maneuver: Str?) {
   edit task = @running.get(tid) else return
   if is_major { task.major += 1 } else { task.minor += 1 }
-  during = maneuver else return
-  if task.role is some(role) {
-    faults = if is_major { "0 minor, 1 major" } else { "1 minor, 0 major" }
-    @late_lines.push("\"{during}\": {role.name} (thread {tid}) took {faults}")
-  } else {
-    @other_counts.increment(during)
-  }
+  if maneuver is some(name) { @faults.push(Fault { tid, is_major, maneuver: name }) }
 }
 
 fn Kernel.assign_roles(edit self) {
-  for _, edit task in @running {
-    if task.role is none and task.name != :log { task.role = task.name }
+  for tid, task in @running {
+    if not @roles.has(tid) and task.name != :log { @roles[tid] = task.name }
   }
+}
+
+fn Kernel.late_lines(self) -> List<Text> {
+  @faults.filter_map(fault => {
+    role = try @roles.get(fault.tid)
+    counts = if fault.is_major { "0 minor, 1 major" } else { "1 minor, 0 major" }
+    "\"{fault.maneuver}\": {role.name} (thread {fault.tid}) took {counts}"
+  })
+}
+
+// How many faults the critical threads took in a maneuver, and how many the others did.
+fn Kernel.totals(self, maneuver: Str) -> (Int, Int) {
+  faults = @faults.filter(fault => fault.maneuver == maneuver)
+  critical = faults.count(fault => @roles.has(fault.tid))
+  (critical, faults.size - critical)
 }
 
 fn Kernel.end_warmup(edit self) {
@@ -462,7 +472,7 @@ fn Kernel.end_warmup(edit self) {
 }
 
 fn Kernel.exit_code(self) -> Int {
-  if not @late_lines.is_empty() { return 1 }
+  if not @late_lines().is_empty() { return 1 }
   if @is_in_doubt { 3 } else if @is_unlocked { 1 } else { 0 }
 }
 
@@ -501,10 +511,13 @@ test "the report and the exit code agree with a model of the kernel" (events: Ev
 
     late_lines = section_of(result.stdout, "Late faults in critical threads")
       .filter_map(line => line.cut_text(", during ").1)
-    other_counts =
-      section_of(result.stdout, "Maneuvers").filter_map(line => line.words().last()?.to_int())
+    totals = section_of(result.stdout, "Maneuvers").filter_map(line => {
+      [_, _, _, critical, other] = line.words().list() else return none
+      (try critical.to_int(), try other.to_int())
+    })
+
     expect result.exit_code == kernel.exit_code()
-    expect late_lines.map(line => copy line) == kernel.late_lines
-    expect other_counts == ["cruise", "brake"].map(name => kernel.other_counts.get(name) else 0)
+    expect late_lines.map(line => copy line) == kernel.late_lines()
+    expect totals == ["cruise", "brake"].map(name => kernel.totals(name))
   })
 }

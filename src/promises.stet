@@ -53,7 +53,31 @@ pub proof fn a_late_fault_fails(
   fault_is_found(names, samples, from, named, to, later)
 }
 
-// Nor can the run pass once that thread has stopped running, whatever takes its place.
+// So does a fault that comes before the name, however long before, and whether the thread was there
+// at the end of warmup or started since.
+pub proof fn a_fault_before_the_name_fails(
+  names: [Text],
+  rule: LockRule,
+  samples: [Sample],
+  is_finished: Bool,
+  from: Int,
+  faulted: Reading,
+  to: Int,
+  named: Reading,
+) {
+  require has_distinct_ids(samples), 0 < from <= to < samples.size
+  require samples[from].threads.has(faulted), faulted.faults.minor + faulted.faults.major > 0
+  require every earlier in samples[from - 1].threads {
+    earlier.id != faulted.id or earlier.faults != faulted.faults
+  }
+
+  require every at in from..to { carries_on(faulted.id, samples[at], samples[at + 1]) }
+  require samples[to].threads.has(named), named.id == faulted.id, names.has(named.name)
+
+  claim verdict_on(names, rule, samples, is_finished) == :failed
+}
+
+// The run can't pass once a critical thread has ended, whatever takes its place.
 pub proof fn an_early_end_never_passes(
   names: [Text],
   rule: LockRule,
