@@ -4,7 +4,6 @@
 - **Does unlocked memory fail the run?** The spec says to check that the program locks its memory, but only names a fault as a failure. Here it fails, since a quiet bench may never evict a page that a busy wheelchair would. A script can ask for less, with `lock some`.
 - **What if a critical thread faults and another is missing?** The spec has both "fails" and "inconclusive". Here the run fails, since the fault was seen whatever else wasn't. The report gives both.
 - **What if memory is unlocked and a critical thread is missing?** Here that's inconclusive, since the wrong process may have been watched.
-- **Do a thread's faults count if it only takes a critical name later?** Here those that were sampled under another name are listed as another thread's, so a thread that starts after warmup, faults and then names itself can pass. The alternative is to count all the late faults of any thread that's ever critical.
 - **Should faults that no sample showed make the run inconclusive?** A critical thread that starts, faults and ends between two samples isn't seen, and the run can pass. The process's own total would show such faults, but not whose they were, so short-lived workers would put a run in doubt too.
 - **Should a critical thread have to run in each maneuver?** Here a program that's hung or stopped passes a script that only sends and waits. The alternative is an inconclusive result, even for a thread that rightly sleeps through a maneuver.
 - **May an `await` take a line from before its maneuver began?** Here it may, so a maneuver that only awaits can pass at once, for work that was done in warmup. The alternative is to forget lines at each maneuver's start, which would lose a quick answer from a program that drives itself.
@@ -12,7 +11,7 @@
 - **Is a rare false failure acceptable?** Linux can skip a thread in a listing while others exit. If both listings at the end of warmup skip a critical thread that no earlier sample showed, its warmup's faults fail the run. The alternative is to list until the thread count agrees, and be inconclusive if threads come and go too fast for that.
 
 ## Rules that must always hold
-1. If one of my critical threads is seen to fault even once after warmup, the run fails.
+1. If a thread is seen to fault even once after warmup, and it's critical then or later, the run fails.
 2. Faults during warmup, or in my other threads, never fail the run.
 3. The run never passes if a critical thread was missing or vanished early, or if the script didn't finish.
 4. The run never passes unless my program's memory was seen to be locked.
@@ -21,7 +20,7 @@
 ## Other rules
 - A thread is critical from the first sample, at or after the end of warmup, in which it has a critical name. It stays so if it's renamed. A new thread inherits its creator's name, so one that a critical thread starts may be critical too.
 - A critical name has at most 15 bytes, which is all that Linux keeps. Two maneuvers can't share a name, and each needs a step.
-- If a thread starts after warmup and is critical when it's first seen, all its faults are late. Minor faults count as major ones do.
+- Once a thread is critical, all its faults since warmup ended are late, whatever it was called then. They're reported under its first critical name, in time order among the other late faults, and count in no total of other threads' faults. Minor faults count as major ones do.
 - A critical thread has vanished even if another takes its name, or if it had just ended when it was first seen to be critical. One that ended during warmup hasn't. The script goes on after a fault or a vanished thread, and stops if the process ends or a step fails.
 - Regions with no access, and those that Linux won't lock, such as devices and the vDSO, needn't be locked.
 - If memory can't be read, faults are still watched.

@@ -42,7 +42,7 @@ Each line is one of these, or a comment that begins with `#`. The settings come 
 
 | Line | Meaning |
 |-|-|
-| `critical NAME` | Every thread with this name is critical. Name threads with `pthread_setname_np` |
+| `critical NAME` | Every thread with this name is critical. One that takes the name after warmup answers for all its faults since warmup ended. Name threads with `pthread_setname_np` |
 | `lock all` | Every region that can be used and locked has to be locked, as `mlockall` does. This is the default |
 | `lock some` | One locked region is enough, and the others are only listed |
 | `warmup` | Faults don't count until its steps are over. It may have none |
@@ -60,18 +60,19 @@ Each line is one of these, or a comment that begins with `#`. The settings come 
 - The program and the `shell` steps write straight to the checker's standard error, so they wait if they print there while nothing reads it.
 - Reading a process's mappings takes the right to trace it. Run the checker as root if the program is another user's, or gets CAP_IPC_LOCK from its file.
 - Reading them also briefly delays the program's own `mmap` calls. A sample took under 1 ms for the demo, and about 35 ms for 1,000 threads and 4 GiB of locked memory.
+- Any thread may become critical, so the checker keeps the time of every thread's faults. At the default interval, that takes about 45 MB an hour if one thread faults all the time, and 15 MB for each further one.
 
 ## What's proved
 These hold for any samples that the checker is given.
 
 **The verdict** follows from a run's samples, and from whether its script finished, as the table of exit codes says. src/rules.stet has the exact rule. src/promises.stet checks that rule in turn, for samples that list no thread twice:
-- Once a thread is seen with a critical name, at or after the end of warmup, a later fault in it fails the run, whatever it's called by then, so long as each sample in between shows it. If it stops running, the run doesn't pass.
+- If a thread is seen with a critical name, at or after the end of warmup, any fault that it takes after warmup fails the run. The fault may come before the name or after it, whatever the thread is called then, so long as each sample in between shows the thread. If it ends once it's critical, the run doesn't pass.
 - Faults that the sample at the end of warmup shows never fail a run, and nor do those of threads that never have a critical name.
 - A finished run passes if its memory was always seen to be locked, and its critical threads were all there from the end of warmup, kept running and took no faults.
 
 **What's recorded** at each sample:
-- Each critical thread that faulted gets one entry, with its own id, just its new faults, and the maneuver under way. If a new thread has a critical name when it's first seen, all its faults count. No other thread gets an entry, and none is forgotten.
-- Each other thread's faults are added to its own total for that maneuver.
+- Each thread that faulted gets one entry, with its own id, just its new faults, and the maneuver under way. A new thread's faults all count. They're also added to its own total for that maneuver. No other thread gets an entry, and none is forgotten.
+- The late faults are exactly the entries of the threads that have been critical, each once, in the order of their samples, and under the thread's first critical name. The other threads' faults are exactly the remaining threads' totals.
 - A critical name is missing exactly when no running thread has it at the end of warmup. A critical thread that stops running is recorded as vanished, once, and one that keeps running never is.
 - Memory is sound exactly when every sample could be read and met the lock rule. Memory that couldn't be read is never taken for unlocked.
 - The memory changes include every address that's mapped now and wasn't in the last readable sample, and there are none if nothing differs. Both take regions that are in order, as parsed ones are proved to be. What else the changes say is only tested.

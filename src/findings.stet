@@ -2,7 +2,7 @@
 import ./memory { LockRule, Memory, Snapshot, is_in_time_order }
 import ./procfs { Reading }
 import ./rules
-import ./threads { Threads, late_fault }
+import ./threads { Identity, Threads, seen_fault }
 import ./timeline { Span, When }
 
 // One look at the process. `taken` is how long the reading itself went on.
@@ -24,7 +24,15 @@ pub type Findings {
   claim @threads.latest == rules.threads_after(@threads.critical_names, @samples)
 
   // Each thing is recorded exactly when the samples show it.
-  claim (@threads.late_faults.size > 0) == rules.has_late_fault(@threads.critical_names, @samples)
+  claim every who: Identity {
+    (any seen in @threads.faults { seen.thread == who })
+      == rules.has_faulted(@threads.critical_names, @samples, who)
+  }
+
+  claim every who: Identity {
+    @threads.roles.has(who) == rules.is_ever_critical(@threads.critical_names, @samples, who)
+  }
+
   claim (@threads.missing.size > 0) == rules.has_missing_thread(@threads.critical_names, @samples)
   claim (@threads.vanished.size > 0) == rules.has_vanished_thread(@threads.critical_names, @samples)
   claim (@memory.first_breach is not none) == rules.is_ever_unlocked(@memory.rule, @samples)
@@ -60,9 +68,8 @@ pub fn Findings.observe(edit self, maneuver: Str, sample: Sample) {
   spec names = old @threads.critical_names
   spec known = rules.threads_after(names, old @samples)
   spec since = When { maneuver, span: Span { from: old @last_sample_began, to: sample.taken.to } }
-  claim @threads.late_faults
-    == old @threads.late_faults
-      + sample.threads.filter_map(reading => late_fault(names, known, reading, since))
+  claim @threads.faults
+    == old @threads.faults + sample.threads.filter_map(reading => seen_fault(known, reading, since))
 
   // A memory change in the same sample gets the same maneuver and time.
   claim @memory.history.starts_with(old @memory.history)
@@ -113,20 +120,20 @@ pub fn Run.verdict(self) -> Verdict {
     }
 
   claim if @findings is some(found) {
-    if found.threads.late_faults.size > 0 { result == :failed }
+    if found.threads.late_faults().size > 0 { result == :failed }
   }
 
   // Nothing else fails a run but memory that wasn't locked, and only if no thread is in doubt.
   claim if result == :failed {
     @findings is some(found)
-      and (found.threads.late_faults.size > 0
+      and (found.threads.late_faults().size > 0
         or (found.memory.first_breach is not none
           and found.threads.missing.size == 0
           and found.threads.vanished.size == 0))
   }
 
   // And it does fail a run that finished with all its critical threads, even if it had gaps.
-  claim if @findings is some(found) and found.threads.late_faults.size == 0 {
+  claim if @findings is some(found) and found.threads.late_faults().size == 0 {
     (result == :failed)
       == (@unfinished is none
         and found.memory.first_breach is not none
@@ -137,7 +144,7 @@ pub fn Run.verdict(self) -> Verdict {
   claim (result == :passed)
     == (@unfinished is none
       and @findings is some(found)
-      and found.threads.late_faults.size == 0
+      and found.threads.late_faults().size == 0
       and found.threads.missing.size == 0
       and found.threads.vanished.size == 0
       and found.memory.first_breach is none
@@ -146,7 +153,7 @@ pub fn Run.verdict(self) -> Verdict {
   seen = @findings else return :inconclusive
 
   // A fault that was seen stands, whatever else went unseen.
-  if not seen.threads.late_faults.is_empty() { return :failed }
+  if not seen.threads.late_faults().is_empty() { return :failed }
   if not seen.threads.missing.is_empty() or not seen.threads.vanished.is_empty() {
     return :inconclusive
   }

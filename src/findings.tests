@@ -62,7 +62,7 @@ test "a fault's span runs from the start of one sample to the end of the next" {
     sample(30ms, [thread(2, "steer", 6)]),
   ])
   seen = run.findings else panic("the warmup ended")
-  expect seen.threads.late_faults.map(late => late.when.span) == [Span { from: 10ms, to: 31ms }]
+  expect seen.threads.late_faults().map(late => late.when.span) == [Span { from: 10ms, to: 31ms }]
   expect seen.maneuvers.get("turn") == Span { from: 0ms, to: 31ms }
   expect seen.longest_span == 21ms and seen.sample_count == 3
 }

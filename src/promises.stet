@@ -75,6 +75,10 @@ pub proof fn a_fault_before_the_name_fails(
   require samples[to].threads.has(named), named.id == faulted.id, names.has(named.name)
 
   claim verdict_on(names, rule, samples, is_finished) == :failed
+
+  change_is_found(names, samples, from, faulted)
+  identity_is_kept(names, samples, from, faulted, to, named)
+  role_is_found(names, samples, to, named)
 }
 
 // The run can't pass once a critical thread has ended, whatever takes its place.

@@ -38,7 +38,7 @@ fn section(title: Str, lines: [Text]) -> Text {
 fn reasons(run: Run) -> List<Text> {
   var lines = List<Text>()
   if run.findings is some(seen) {
-    late_count = seen.threads.late_faults.sum(late => late.faults.minor + late.faults.major)
+    late_count = seen.threads.late_faults().sum(late => late.faults.minor + late.faults.major)
     if late_count > 0 {
       lines.push(
         "Critical threads took {late_count.with_noun("page fault", "page faults")} after warmup."
@@ -101,11 +101,11 @@ fn unfinished_text(unfinished: Unfinished) -> Text {
 
 fn maneuver_lines(seen: Findings) -> List<Text> {
   var critical = Map<Text, Int>(), other = Map<Text, Int>()
-  for late in seen.threads.late_faults {
+  for late in seen.threads.late_faults() {
     critical.get_or_insert(late.when.maneuver, 0) += late.faults.minor + late.faults.major
   }
 
-  for key, faults in seen.threads.other_faults {
+  for key, faults in seen.threads.other_faults() {
     other.get_or_insert(key.maneuver, 0) += faults.minor + faults.major
   }
 
@@ -119,7 +119,7 @@ fn maneuver_lines(seen: Findings) -> List<Text> {
 
 fn late_fault_lines(seen: Findings, reach: Duration) -> List<Text> {
   var lines = List<Text>()
-  for late in seen.threads.late_faults {
+  for late in seen.threads.late_faults() {
     lines.push(
       "{when_text(late.when)}: {thread_text(late.role, late.tid)} took {faults_text(late.faults)}"
     )
@@ -167,9 +167,12 @@ table lock_text(lock: Lock) -> Str {
 }
 
 fn other_fault_lines(seen: Findings) -> List<Text> {
-  columns(["maneuver", "thread", "minor", "major"], seen.threads.other_faults.map((key, faults) => {
-    [key.maneuver, thread_text(key.name, key.id.tid), "{faults.minor}", "{faults.major}"]
-  }))
+  columns(
+    ["maneuver", "thread", "minor", "major"],
+    seen.threads.other_faults().map((key, faults) => {
+      [key.maneuver, thread_text(key.name, key.thread.id.tid), "{faults.minor}", "{faults.major}"]
+    }),
+  )
 }
 
 fn lock_lines(seen: Memory) -> List<Text> {

@@ -3,7 +3,9 @@
 // The first of a run's samples ends the warmup. `names` are the script's critical names.
 import ./findings { Sample, Verdict }
 import ./memory { LockRule, is_locked_enough, is_seen_unlocked }
-import ./threads { Thread, came_and_went, has_stopped, new_faults, role_now }
+import ./threads {
+  Identity, Thread, came_and_went, has_stopped, identity_now, new_faults, thread_now,
+}
 
 pub spec fn verdict_on(
   names: [Text],
@@ -25,14 +27,19 @@ pub spec fn verdict_on(
 pub spec fn threads_after(names: [Text], samples: [Sample]) -> [Thread] {
   last = samples.last() else return []
   known = threads_after(names, samples[..samples.size - 1])
-  last.threads.map(reading => Thread { last: reading, role: role_now(names, known, reading) })
+  now = if samples.size == 1 { 0s } else { last.taken.to }
+  last.threads.map(reading => thread_now(names, known, reading, now))
 }
 
-pub spec fn shows_late_fault(names: [Text], known: [Thread], sample: Sample) -> Bool {
+pub spec fn shows_fault(known: [Thread], sample: Sample, who: Identity) -> Bool {
   any reading in sample.threads {
-    role_now(names, known, reading) is not none
+    identity_now(known, reading, sample.taken.to) == who
       and new_faults(known, reading).minor + new_faults(known, reading).major > 0
   }
+}
+
+pub spec fn shows_critical(threads: [Thread], who: Identity) -> Bool {
+  any thread in threads { thread.identity() == who and thread.role is not none }
 }
 
 pub spec fn shows_vanishing(names: [Text], known: [Thread], sample: Sample) -> Bool {
@@ -40,9 +47,20 @@ pub spec fn shows_vanishing(names: [Text], known: [Thread], sample: Sample) -> B
     or any reading in sample.threads { came_and_went(names, known, reading) }
 }
 
-pub spec fn has_late_fault(names: [Text], samples: [Sample]) -> Bool {
+pub spec fn has_faulted(names: [Text], samples: [Sample], who: Identity) -> Bool {
   any at in 1..samples.size {
-    shows_late_fault(names, threads_after(names, samples[..at]), samples[at])
+    shows_fault(threads_after(names, samples[..at]), samples[at], who)
+  }
+}
+
+pub spec fn is_ever_critical(names: [Text], samples: [Sample], who: Identity) -> Bool {
+  any at in 0..samples.size { shows_critical(threads_after(names, samples[..at + 1]), who) }
+}
+
+// It doesn't matter whether the fault or the critical name came first.
+pub spec fn has_late_fault(names: [Text], samples: [Sample]) -> Bool {
+  any who: Identity {
+    has_faulted(names, samples, who) and is_ever_critical(names, samples, who)
   }
 }
 

@@ -2,9 +2,18 @@
 import ./procfs { Faults, Reading, ThreadId }
 import ./timeline { When }
 
-// `role` is the critical name that the thread was first seen with, or none if it isn't critical. A
-// thread keeps its role if it's renamed.
-pub data Thread { last: Reading, role: Text? }
+// `role` is the critical name that the thread was first seen with, or none if it isn't critical
+// yet. A thread keeps its role if it's renamed.
+pub data Thread { last: Reading, role: Text?, first_seen: Duration }
+
+// An id can pass from one thread to another, by exec, so this also has when it was first seen.
+pub data Identity { id: ThreadId, first_seen: Duration }
+
+pub fn Thread.identity(self) -> Identity { Identity { id: @last.id, first_seen: @first_seen } }
+
+// The faults that any thread took between two samples. A long run keeps many of these, so they hold
+// no text of their own.
+pub data SeenFault { thread: Identity, faults: Faults, when: Frozen<When> }
 
 // The faults that a critical thread took between two samples.
 pub data LateFault { role: Text, tid: Size, faults: Faults, when: When }
@@ -12,17 +21,49 @@ pub data LateFault { role: Text, tid: Size, faults: Faults, when: When }
 // A critical thread that ended before the script did.
 pub data Vanished { role: Text, tid: Size, when: When }
 
-// Other threads may fault all the time, so their faults are only added up, under this key.
-pub data OtherThread { maneuver: Text, id: ThreadId, name: Text }
+// Other threads may fault all the time, so the report only gives their totals, under this key.
+pub data TotalKey { maneuver: Text, thread: Identity, name: Text }
 
+// A thread may take a critical name at any time, so all faults are recorded alike. Only
+// `late_faults` and `other_faults` tell them apart.
 pub type Threads {
   pub readonly critical_names: List<Text>,
   pub readonly latest: List<Thread>,
   // The critical names that no thread had at the end of warmup.
   pub readonly missing: List<Text>,
   pub readonly vanished: List<Vanished> = [],
-  pub readonly late_faults: List<LateFault> = [],
-  pub readonly other_faults: Map<OtherThread, Faults> = Map(),
+  // Every thread that has been critical, even if it has ended.
+  pub readonly roles: Map<Identity, Text> = Map(),
+  pub readonly faults: List<SeenFault> = [],  // oldest first
+  totals: Map<TotalKey, Faults> = Map(),
+}
+
+// The faults of every thread that has been critical, oldest first.
+pub fn Threads.late_faults(self) -> List<LateFault> {
+  // Each of their entries comes just once, in its place, and under its own thread's role.
+  spec critical = @faults.filter(seen => @roles.has(seen.thread))
+  claim result.size == critical.size and every i, seen in critical {
+    result[i].role == @roles.get(seen.thread)
+      and result[i].tid == seen.thread.id.tid
+      and result[i].faults == seen.faults
+      and result[i].when == seen.when
+  }
+
+  claim (result.size > 0) == any seen in @faults { @roles.has(seen.thread) }
+
+  @faults.filter_map(seen => {
+    role = try @roles.get(seen.thread)
+    LateFault { role, tid: seen.thread.id.tid, faults: seen.faults, when: seen.when }
+  })
+}
+
+// The totals of the threads that have never been critical.
+pub fn Threads.other_faults(self) -> Map<TotalKey, Faults> {
+  claim every key: TotalKey {
+    result.get(key) == if @roles.has(key.thread) { none } else { @totals.get(key) }
+  }
+
+  @totals.filter((key, _) => not @roles.has(key.thread))
 }
 
 fn role_of(critical_names: [Text], reading: Reading) -> Text? {
@@ -39,8 +80,8 @@ fn is_same_thread(earlier: Reading, later: Reading) -> Bool {
 
 // Starts from the sample that ends warmup. None of the faults in it count.
 pub fn Threads.new(critical_names: [Text], baseline: [Reading]) -> Threads {
-  claim result.late_faults.is_empty() and result.vanished.is_empty()
-  claim result.other_faults.is_empty() and result.critical_names == critical_names
+  claim result.faults.is_empty() and result.vanished.is_empty()
+  claim result.totals.is_empty() and result.critical_names == critical_names
   claim result.missing.is_empty() == every name in critical_names {
     any reading in baseline { reading.name == name and not reading.has_exited }
   }
@@ -52,20 +93,25 @@ pub fn Threads.new(critical_names: [Text], baseline: [Reading]) -> Threads {
   }
 
   claim result.latest.size == baseline.size and every i, reading in baseline {
-    result.latest[i].last == reading
-      and result.latest[i].role == role_now(critical_names, [], reading)
+    result.latest[i] == thread_now(critical_names, [], reading, 0s)
   }
 
-  Threads {
+  claim every who: Identity { result.roles.get(who) == role_among(result.latest, who) }
+
+  var threads = Threads {
     critical_names,
     latest: baseline.map(reading => Thread {
       last: reading,
       role: role_of(critical_names, reading),
+      first_seen: 0s,
     }),
     missing: critical_names.filter(name => {
       not baseline.any(reading => reading.name == name and not reading.has_exited)
     }),
   }
+
+  threads.record_roles()
+  threads
 }
 
 spec fn has_no_fewer_faults(earlier: Reading, later: Reading) -> Bool {
@@ -112,6 +158,22 @@ pub spec fn role_now(names: [Text], known: [Thread], reading: Reading) -> Text? 
   if names.has(reading.name) { reading.name } else { none }
 }
 
+pub spec fn identity_now(known: [Thread], reading: Reading, now: Duration) -> Identity {
+  Identity { id: reading.id, first_seen: earlier_self(known, reading)?.first_seen else now }
+}
+
+pub spec fn thread_now(names: [Text], known: [Thread], reading: Reading, now: Duration) -> Thread {
+  Thread {
+    last: reading,
+    role: role_now(names, known, reading),
+    first_seen: identity_now(known, reading, now).first_seen,
+  }
+}
+
+pub spec fn role_among(threads: [Thread], who: Identity) -> Text? {
+  threads.first_where(thread => thread.identity() == who and thread.role is not none)?.role
+}
+
 pub spec fn new_faults(known: [Thread], reading: Reading) -> Faults {
   thread = earlier_self(known, reading) else return reading.faults
   Faults {
@@ -120,32 +182,23 @@ pub spec fn new_faults(known: [Thread], reading: Reading) -> Faults {
   }
 }
 
-// The entry that a reading calls for, if its thread is critical and has faulted.
-pub spec fn late_fault(names: [Text], known: [Thread], reading: Reading, when: When) -> LateFault? {
-  role = try role_now(names, known, reading)
+// The entry that a reading calls for, if its thread has faulted.
+pub spec fn seen_fault(known: [Thread], reading: Reading, when: When) -> SeenFault? {
   faults = new_faults(known, reading)
   if faults.minor + faults.major == 0 { return none }
-  LateFault { role, tid: reading.id.tid, faults, when }
+  SeenFault { thread: identity_now(known, reading, when.span.to), faults, when: Frozen.of(when) }
 }
 
-spec fn total_in(totals: Map<OtherThread, Faults>, key: OtherThread) -> Faults {
+spec fn total_in(totals: Map<TotalKey, Faults>, key: TotalKey) -> Faults {
   totals.get(key) else Faults {}
 }
 
 // What a reading adds to the total that's kept under `key`.
-spec fn share_of(
-  key: OtherThread,
-  names: [Text],
-  known: [Thread],
-  reading: Reading,
-  when: When,
-) -> Faults {
-  is_its_key = key.maneuver == when.maneuver and key.id == reading.id and key.name == reading.name
-  if is_its_key and role_now(names, known, reading) is none {
-    new_faults(known, reading)
-  } else {
-    Faults {}
-  }
+spec fn share_of(key: TotalKey, known: [Thread], reading: Reading, when: When) -> Faults {
+  is_its_key = key.maneuver == when.maneuver
+    and key.thread == identity_now(known, reading, when.span.to)
+    and key.name == reading.name
+  if is_its_key { new_faults(known, reading) } else { Faults {} }
 }
 
 spec fn keeps_running(thread: Thread, sample: [Reading]) -> Bool {
@@ -172,53 +225,55 @@ pub spec fn came_and_went(names: [Text], known: [Thread], reading: Reading) -> B
 // Takes the next sample, which has a reading for each of the process's threads.
 pub fn Threads.observe(edit self, sample: [Reading], when: When) {
   spec known = old @latest
-  spec earlier_count = (old @late_faults).size
+  spec earlier_count = (old @faults).size
   spec earlier_gone = (old @vanished).size
 
   // No fault of a critical thread is missed.
   claim every reading in sample {
     if is_known_critical(known, reading) and not is_quiet(known, reading) {
-      @late_faults.size > earlier_count
+      any seen in @faults[earlier_count..] {
+        seen.thread.id == reading.id and @roles.has(seen.thread)
+      }
     }
   }
 
-  // Neither another thread's faults nor those from before the last sample are taken for one.
-  claim if @late_faults.size > earlier_count {
+  // Faults from before the last sample are never recorded again.
+  claim every seen in @faults[earlier_count..] {
     any reading in sample {
-      may_be_critical(@critical_names, known, reading) and not is_quiet(known, reading)
+      reading.id == seen.thread.id and not is_quiet(known, reading)
     }
   }
 
-  claim every late in @late_faults[earlier_count..] { late.when == when }
+  claim every seen in @faults[earlier_count..] { seen.when == when }
 
-  // Each critical thread that faulted gets one entry, with its own id and just its new faults, and
-  // no other thread gets any.
-  claim @late_faults
-    == old @late_faults
-      + sample.filter_map(reading => late_fault(@critical_names, known, reading, when))
+  // Each thread that faulted gets one entry, with its own id and just its new faults, and no other
+  // thread gets any.
+  claim @faults == old @faults + sample.filter_map(reading => seen_fault(known, reading, when))
 
-  // A new thread started after warmup, so if it's critical, all its faults are late.
+  // A new thread started after warmup, so all its faults count.
   claim every reading in sample {
-    if @critical_names.has(reading.name)
-        and reading.faults.minor + reading.faults.major > 0
+    if reading.faults.minor + reading.faults.major > 0
         and every thread in known { thread.last.id != reading.id } {
-      @late_faults[earlier_count..].has(LateFault {
-        role: reading.name,
-        tid: reading.id.tid,
-        faults: reading.faults,
-        when,
-      })
+      any seen in @faults[earlier_count..] {
+        seen.thread == Identity { id: reading.id, first_seen: when.span.to }
+          and seen.faults == reading.faults
+      }
     }
   }
 
-  // Each other thread's faults are added to its own total for this maneuver, and to no other.
-  claim every key: OtherThread {
-    total_in(@other_faults, key).minor
-        == total_in(old @other_faults, key).minor
-          + sample.sum(reading => share_of(key, @critical_names, known, reading, when).minor)
-      and total_in(@other_faults, key).major
-        == total_in(old @other_faults, key).major
-          + sample.sum(reading => share_of(key, @critical_names, known, reading, when).major)
+  // Each thread's faults are added to its own total for this maneuver, and to no other.
+  claim every key: TotalKey {
+    total_in(@totals, key).minor
+        == total_in(old @totals, key).minor
+          + sample.sum(reading => share_of(key, known, reading, when).minor)
+      and total_in(@totals, key).major
+        == total_in(old @totals, key).major
+          + sample.sum(reading => share_of(key, known, reading, when).major)
+  }
+
+  // A thread's first role is kept for good, and only a critical thread gets one.
+  claim every who: Identity {
+    @roles.get(who) == ((old @roles).get(who) else role_among(@latest, who))
   }
 
   // A critical thread can't end unnoticed.
@@ -275,40 +330,73 @@ pub fn Threads.observe(edit self, sample: [Reading], when: When) {
       and (if @latest[i].role is not none { may_be_critical(@critical_names, known, reading) })
   }
 
-  claim every i, reading in sample { @latest[i].role == role_now(@critical_names, known, reading) }
+  claim every i, reading in sample {
+    @latest[i] == thread_now(@critical_names, known, reading, when.span.to)
+  }
 
   // Nothing that was found is forgotten.
-  claim @late_faults.starts_with(old @late_faults) and @vanished.starts_with(old @vanished)
+  claim @faults.starts_with(old @faults) and @vanished.starts_with(old @vanished)
   claim @missing == old @missing and @critical_names == old @critical_names
 
   @vanished.append(@latest.filter_map(thread => thread.vanishing(sample, when)))
   @vanished.append(sample.filter_map(reading => @vanishing_newcomer(reading, when)))
 
+  shared_when = Frozen.of(when)
   var threads = List<Thread>()
   for at, reading in sample {
+    invariant threads
+      == sample[..at].map(done => thread_now(@critical_names, known, done, when.span.to))
+    invariant @faults
+      == old @faults + sample[..at].filter_map(done => seen_fault(known, done, when))
+
     // The prover can find this by itself, but only in a long search.
-    invariant every key: OtherThread {
-      total_in(@other_faults, key).minor
-          == total_in(old @other_faults, key).minor
-            + sample[..at].sum(done => share_of(key, @critical_names, known, done, when).minor)
-        and total_in(@other_faults, key).major
-          == total_in(old @other_faults, key).major
-            + sample[..at].sum(done => share_of(key, @critical_names, known, done, when).major)
+    invariant every key: TotalKey {
+      total_in(@totals, key).minor
+          == total_in(old @totals, key).minor
+            + sample[..at].sum(done => share_of(key, known, done, when).minor)
+        and total_in(@totals, key).major
+          == total_in(old @totals, key).major
+            + sample[..at].sum(done => share_of(key, known, done, when).major)
     }
 
-    (role, faults) = @follow(reading)
-    threads.push(Thread { last: reading, role })
-    if faults == Faults {} { continue }
-
-    if role is some(name) {
-      @late_faults.push(LateFault { role: name, tid: reading.id.tid, faults, when })
-    } else {
-      key = OtherThread { maneuver: when.maneuver, id: reading.id, name: reading.name }
-      @other_faults.get_or_insert(key, Faults {}).add(faults)
+    (thread, faults) = @follow(reading, when.span.to)
+    if faults != Faults {} {
+      @faults.push(SeenFault { thread: thread.identity(), faults, when: shared_when })
+      key = TotalKey { maneuver: when.maneuver, thread: thread.identity(), name: reading.name }
+      @totals.get_or_insert(key, Faults {}).add(faults)
     }
+
+    threads.push(thread)
   }
 
   @latest = threads
+  @record_roles()
+
+  prove every i, reading in sample {
+    if is_known_critical(known, reading) and not is_quiet(known, reading) {
+      seen_fault(known, reading, when) is some(seen)
+        and seen.thread == @latest[i].identity()
+        and @roles.has(seen.thread)
+        and @faults[earlier_count..].has(seen)
+    }
+  }
+}
+
+fn Threads.record_roles(edit self) {
+  claim identical(self, Threads { ..old self, roles: @roles })
+  claim every who: Identity {
+    @roles.get(who) == ((old @roles).get(who) else role_among(@latest, who))
+  }
+
+  claim every thread in @latest {
+    if thread.role is not none { @roles.has(thread.identity()) }
+  }
+
+  for thread in @latest {
+    if thread.role is some(role) and not @roles.has(thread.identity()) {
+      @roles[thread.identity()] = role
+    }
+  }
 }
 
 // Returns what the last sample showed of a thread, or none if it's new.
@@ -316,22 +404,23 @@ fn Threads.find(self, reading: Reading) -> read Thread? {
   @latest.first_where(thread => is_same_thread(thread.last, reading))
 }
 
-// Returns a thread's role, and the faults that it has taken since the last sample.
-fn Threads.follow(self, reading: Reading) -> (Text?, Faults) {
-  claim result.0 == role_now(@critical_names, @latest, reading)
+// Returns a thread as it is now, and the faults that it has taken since the last sample.
+fn Threads.follow(self, reading: Reading, now: Duration) -> (Thread, Faults) {
+  claim result.0 == thread_now(@critical_names, @latest, reading, now)
   claim result.1 == new_faults(@latest, reading)
 
   role = role_of(@critical_names, reading)
 
   // A new thread's faults have all come after warmup.
-  known = @find(reading) else return (role, reading.faults)
+  known =
+    @find(reading) else return (Thread { last: reading, role, first_seen: now }, reading.faults)
 
   faults = Faults {
     minor: reading.faults.minor - known.last.faults.minor,
     major: reading.faults.major - known.last.faults.major,
   }
 
-  (known.role else role, faults)
+  (Thread { last: reading, role: known.role else role, first_seen: known.first_seen }, faults)
 }
 
 // Returns none unless this is a critical thread that was running, and no longer is.

@@ -15,9 +15,9 @@ test "one fault of either kind is a late fault, and is reported once" {
     threads.observe([thread(1, "log", 50), thread(2, "steer", 70 + minor, 3 + major)], when)
   }
 
-  expect threads.late_faults
+  expect threads.late_faults()
     == [LateFault { role: "steer", tid: 2, faults: Faults { minor, major }, when: turn }]
-  expect threads.other_faults.is_empty() and threads.vanished.is_empty()
+  expect threads.other_faults().is_empty() and threads.vanished.is_empty()
 }
 
 test "other threads' faults are added up for each maneuver" {
@@ -25,9 +25,9 @@ test "other threads' faults are added up for each maneuver" {
   threads.observe([thread(1, "log", 52), thread(2, "steer", 70, 3)], turn)
   threads.observe([thread(1, "log", 55), thread(2, "steer", 70, 3)], turn)
   threads.observe([thread(1, "log", 56), thread(2, "steer", 70, 3)], brake)
-  expect threads.other_faults.map((key, faults) => (key.maneuver, faults.minor))
+  expect threads.other_faults().map((key, faults) => (key.maneuver, faults.minor))
     == [("turn", 5), ("brake", 1)]
-  expect threads.late_faults.is_empty()
+  expect threads.late_faults().is_empty()
 }
 
 test "a critical thread is missing unless it's running when warmup ends" {
@@ -40,13 +40,34 @@ test "a renamed thread stays critical" {
   var threads = warmed_up()
   threads.observe([thread(2, "idle", 70, 3)], turn)
   threads.observe([thread(2, "idle", 71, 3)], brake)
-  expect threads.late_faults.map(late => late.role) == ["steer"] and threads.vanished.is_empty()
+  expect threads.late_faults().map(late => late.role) == ["steer"] and threads.vanished.is_empty()
 }
 
 test "a thread that takes a critical name is critical from then on" {
   var threads = warmed_up()
   threads.observe([thread(1, "steer", 51), thread(2, "steer", 70, 3), thread(3, "steer", 4)], turn)
-  expect threads.late_faults.map(late => (late.tid, late.faults.minor)) == [(1, 1), (3, 4)]
+  expect threads.late_faults().map(late => (late.tid, late.faults.minor)) == [(1, 1), (3, 4)]
+}
+
+test "a thread's earlier faults stay late, and are reported once, when it's renamed or ends" {
+  var threads = warmed_up()
+  threads.observe([thread(1, "log", 51)], turn)
+  for name in ["steer", "log", "steer"] { threads.observe([thread(1, name, 51)], brake) }
+  threads.observe([], brake)
+  expect threads.late_faults()
+    == [LateFault { role: "steer", tid: 1, faults: Faults { minor: 1 }, when: turn }]
+  expect threads.other_faults().is_empty()
+}
+
+test "a thread's faults aren't blamed on another that has its id before or after it" {
+  // The id is reused, or else it's taken over by exec.
+  id = ThreadId { tid: 3, started: each(9, 1) }
+  (first, second, late_count, other_count) = each(("log", "steer", 2, 5), ("steer", "log", 5, 2))
+  var threads = warmed_up()
+  threads.observe([thread(3, first, 5)], turn)
+  threads.observe([Reading { ..thread(3, second, 2), id }], brake)
+  expect threads.late_faults().map(late => late.faults.minor) == [late_count]
+  expect threads.other_faults().values().map(faults => faults.minor) == [other_count]
 }
 
 test "a critical thread has vanished even if another takes its name or its id" {
@@ -66,7 +87,7 @@ test "a zombie's last faults count, and it vanishes once" {
     threads.observe([Reading { ..thread(2, "steer", 71, 3), has_exited: true }], when)
   }
 
-  expect threads.late_faults.size == 1 and threads.vanished.size == 1
+  expect threads.late_faults().size == 1 and threads.vanished.size == 1
 }
 
 test "a thread that has already ended when it's first seen to be critical has vanished" {
@@ -114,7 +135,7 @@ test "every fault is counted once, on the right side" (events: List<Event>) {
     threads.observe(running.filter_map(slot => slot), turn)
   }
 
-  expect threads.late_faults.sum(late => late.faults.minor) == critical_faults
-  expect threads.other_faults.values().sum(faults => faults.minor) == other_faults
+  expect threads.late_faults().sum(late => late.faults.minor) == critical_faults
+  expect threads.other_faults().values().sum(faults => faults.minor) == other_faults
   expect threads.vanished.size == critical_exits
 }

@@ -2,14 +2,24 @@
 part of promises
 
 import ../rules {
-  has_late_fault, has_vanished_thread, shows_late_fault, shows_vanishing, threads_after,
+  has_faulted, has_late_fault, has_vanished_thread, is_ever_critical, shows_critical, shows_fault,
+  shows_vanishing, threads_after,
 }
-import ../threads { Thread, earlier_self, role_now, new_faults, has_stopped, came_and_went }
+import ../threads {
+  Identity, Thread, came_and_went, earlier_self, has_stopped, identity_now, new_faults, role_now,
+}
 
 spec fn role_at(names: [Text], samples: [Sample], at: Int, reading: Reading) -> Text? {
   require 0 <= at <= samples.size
 
   role_now(names, threads_after(names, samples[..at]), reading)
+}
+
+spec fn identity_at(names: [Text], samples: [Sample], at: Int, reading: Reading) -> Identity {
+  require 0 <= at < samples.size
+
+  now = if at == 0 { 0s } else { samples[at].taken.to }
+  identity_now(threads_after(names, samples[..at]), reading, now)
 }
 
 proof fn is_recognized(
@@ -23,8 +33,62 @@ proof fn is_recognized(
   require earlier.id == later.id,
     earlier.faults.minor <= later.faults.minor,
     earlier.faults.major <= later.faults.major
-  claim earlier_self(threads_after(names, samples[..at + 1]), later)
-    == Thread { last: earlier, role: role_at(names, samples, at, earlier) }
+  claim earlier_self(threads_after(names, samples[..at + 1]), later) == Thread {
+    last: earlier,
+    role: role_at(names, samples, at, earlier),
+    first_seen: identity_at(names, samples, at, earlier).first_seen,
+  }
+}
+
+proof fn role_is_found(names: [Text], samples: [Sample], at: Int, reading: Reading) {
+  require 0 <= at < samples.size, samples[at].threads.has(reading)
+  require role_at(names, samples, at, reading) is not none
+  claim is_ever_critical(names, samples, identity_at(names, samples, at, reading))
+
+  prove shows_critical(
+    threads_after(names, samples[..at + 1]),
+    identity_at(names, samples, at, reading),
+  )
+}
+
+proof fn change_is_found(names: [Text], samples: [Sample], at: Int, reading: Reading) {
+  require 0 < at < samples.size
+  require samples[at].threads.has(reading), reading.faults.minor + reading.faults.major > 0
+  require every earlier in samples[at - 1].threads {
+    earlier.id != reading.id or earlier.faults != reading.faults
+  }
+
+  claim has_faulted(names, samples, identity_at(names, samples, at, reading))
+
+  prove shows_fault(
+    threads_after(names, samples[..at]),
+    samples[at],
+    identity_at(names, samples, at, reading),
+  )
+}
+
+proof fn identity_is_kept(
+  names: [Text],
+  samples: [Sample],
+  from: Int,
+  first: Reading,
+  to: Int,
+  later: Reading,
+) {
+  require has_distinct_ids(samples), 0 <= from <= to < samples.size
+  require samples[from].threads.has(first), samples[to].threads.has(later), later.id == first.id
+  require every at in from..to { carries_on(first.id, samples[at], samples[at + 1]) }
+  claim identity_at(names, samples, to, later) == identity_at(names, samples, from, first)
+  decreases to - from
+
+  if from < to {
+    prove carries_on(first.id, samples[from], samples[from + 1])
+
+    if samples[from + 1].threads.first_where(reading => reading.id == first.id) is some(next) {
+      is_recognized(names, samples, from, first, next)
+      identity_is_kept(names, samples, from + 1, next, to, later)
+    }
+  }
 }
 
 proof fn fault_is_found(
@@ -50,7 +114,8 @@ proof fn fault_is_found(
       fault_is_found(names, samples, from + 1, next, to, later)
     } else {
       // This is the first sample in which its counters differ.
-      prove shows_late_fault(names, threads_after(names, samples[..from + 1]), samples[from + 1])
+      change_is_found(names, samples, from + 1, next)
+      role_is_found(names, samples, from + 1, next)
     }
   }
 }
@@ -96,16 +161,33 @@ proof fn no_fault_is_found(names: [Text], samples: [Sample]) {
   require has_distinct_ids(samples), are_quiet(names, samples)
   claim not has_late_fault(names, samples)
 
-  prove every at in 1..samples.size {
-    not shows_late_fault(names, threads_after(names, samples[..at]), samples[at])
+  prove every who: Identity {
+    if is_ever_critical(names, samples, who) { not has_faulted(names, samples, who) }
   } by {
-    prove every reading in samples[at].threads {
-      if role_at(names, samples, at, reading) is not none {
-        new_faults(threads_after(names, samples[..at]), reading).minor == 0
-          and new_faults(threads_after(names, samples[..at]), reading).major == 0
-      }
-    } by {
-      role_comes_from_name(names, samples, at, reading)
+    critical_thread_is_named(names, samples, who)
+    named_thread_is_quiet(names, samples, who)
+  }
+}
+
+proof fn critical_thread_is_named(names: [Text], samples: [Sample], who: Identity) {
+  claim if is_ever_critical(names, samples, who) { is_ever_named(names, samples, who.id) }
+
+  prove every at in 0..samples.size {
+    every thread in threads_after(names, samples[..at + 1]) {
+      if thread.role is not none { is_ever_named(names, samples, thread.last.id) }
+    }
+  } by {
+    role_comes_from_name(names, samples, at, thread.last)
+  }
+}
+
+proof fn named_thread_is_quiet(names: [Text], samples: [Sample], who: Identity) {
+  require has_distinct_ids(samples), are_quiet(names, samples)
+  claim if is_ever_named(names, samples, who.id) { not has_faulted(names, samples, who) }
+
+  prove every at in 1..samples.size {
+    if is_ever_named(names, samples, who.id) {
+      not shows_fault(threads_after(names, samples[..at]), samples[at], who)
     }
   }
 }
