@@ -135,6 +135,12 @@ test "a line from before a shell step isn't taken for its answer" {
     is some(:step_failed(6, _))
 }
 
+test "a line from the warmup isn't taken for a maneuver's answer" {
+  replies = exec.Script { steps: [:stdout("ready\nlap done\n"), :sleep(1h)] }
+  expect cutoff_of("await 1s ready;wait 200ms;maneuver lap;await 500ms lap done", replies)
+    == :step_failed(6, "the program didn't print \"lap done\" in 500ms")
+}
+
 test "a thread whose counters may not be read isn't taken to have ended" {
   Fs.denied = [each("/proc/40/task", "/proc/40/task/41/stat")]
   made = run(plan_of("maneuver m;wait 50ms"), Rig.new([]), 40, 10ms)

@@ -61,6 +61,11 @@ play 0 locked "maneuver boot;$boot;maneuver rest;wait 100ms"
 expect_line '^  boot +worker \(thread [0-9]+\) +[1-9]'
 play 0 locked "$boot;maneuver rest;wait 100ms;$takeover"
 
+# A maneuver may be answered during an earlier maneuver, but not during warmup.
+play 3 locked 'send turn;wait 200ms;maneuver lap;await 500ms done'
+expect_line "on line 7, the program didn't print \"done\" in 500ms"
+play 0 locked 'maneuver set off;send turn;wait 200ms;maneuver lap;await 20s done'
+
 "$PROGRAM" --script "$demo/course.txt" run ./chair > out 2> err || true
 expect_line 'during "doorway": steering'
 
