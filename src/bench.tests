@@ -141,6 +141,43 @@ test "a line from the warmup isn't taken for a maneuver's answer" {
     == :step_failed(6, "the program didn't print \"lap done\" in 500ms")
 }
 
+table Piece | text: Str {
+  answer    | "done\n"
+  start     | "do"
+  end       | "ne"
+  newline   | "\n"
+  other     | "busy\n"
+}
+
+type Pieces = List<Piece> where it.size <= 4
+
+fn text_of(pieces: [Piece]) -> Text { pieces.map(piece => piece.text).join("") }
+
+test "a maneuver is answered by just the lines that were printed after warmup" (
+  in_warmup: Pieces,
+  in_earlier_maneuver: Pieces,
+  in_own_maneuver: Pieces,
+) {
+  // By the warmup's end, the checker has read none of its output, some of it or all of it.
+  warmup = each("", "await 1s ready", "await 1s ready;wait 20ms")
+  filler = ".".repeat(each(0, 200_000))
+  replies = exec.Script {
+    steps: [
+      :stdout("ready\n{filler}{text_of(in_warmup)}"),
+      :sleep(30ms),
+      :stdout(text_of(in_earlier_maneuver)),
+      :sleep(50ms),
+      :stdout(text_of(in_own_maneuver)),
+      :sleep(1h),
+    ],
+  }
+
+  whole_lines = text_of(in_earlier_maneuver + in_own_maneuver).cut_last('\n')
+  is_answered = whole_lines.1 is not none and whole_lines.0.contains("done")
+  cutoff = cutoff_of("{warmup};maneuver a;wait 50ms;maneuver b;await 50ms done", replies)
+  expect if is_answered { cutoff is none } else { cutoff is some(:step_failed(_, _)) }
+}
+
 test "a thread whose counters may not be read isn't taken to have ended" {
   Fs.denied = [each("/proc/40/task", "/proc/40/task/41/stat")]
   made = run(plan_of("maneuver m;wait 50ms"), Rig.new([]), 40, 10ms)

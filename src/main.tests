@@ -371,6 +371,24 @@ test "whichever read is slow, it's the program's answer that decides an await" w
   })
 }
 
+test "a line from just before the counters that end warmup are read is no answer" with scenarios {
+  (delay, exit_code) = each((50ms, 3), (101ms, 0))
+  with_process(() => {
+    write_file("course", "critical steer\nwarmup\nmaneuver m\nawait 1s done")
+    Exec.register("./chair", exec.Script { steps: [:sleep(delay), :stdout("done\n"), :sleep(1h)] })
+    Exec.pid.answer_next(40)
+
+    // This holds up the first listing of the threads.
+    (result, _) = sim.pause_at_file_operation(
+      3,
+      1s,
+      () => run_command("--script course run ./chair"),
+      _ => tasks.sleep(100ms),
+    )
+    expect result.exit_code == exit_code
+  })
+}
+
 // The model is a small kernel. It has the threads 40 to 43, and knows of each event as it happens.
 type Tid = Int where 40 <= it <= 43
 type Name = steer | motor | log

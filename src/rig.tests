@@ -65,6 +65,16 @@ test "text from before a send isn't taken for its answer, though its line ends a
   expect not rig.take_answer()
 }
 
+test "a line from before a send isn't taken for its answer, however much output is unread" {
+  sim.set_max_delay(0ms)
+  filler = ".".repeat(each(65_531, 65_536, 200_000, 1_048_571))
+  var rig = start(Script { steps: [:stdout("{filler}done\n"), :sleep(1h)] })
+  _ = tasks.sleep(1s)
+  expect rig.send("turn")
+  listen_for(edit rig, 1s)
+  expect not rig.take_answer()
+}
+
 test "nothing can be sent to a program that has ended" {
   var rig = start(Script {})
   listen_for(edit rig, 1s)
