@@ -6,7 +6,6 @@
 - **What if memory is unlocked and a critical thread is missing?** Here that's inconclusive, since the wrong process may have been watched.
 - **Should faults that no sample showed make the run inconclusive?** A critical thread that starts, faults and ends between two samples isn't seen, and the run can pass. The process's own total would show such faults, but not whose they were, so short-lived workers would put a run in doubt too.
 - **Should a critical thread have to run in each maneuver?** Here a program that's hung or stopped passes a script that only sends and waits. The alternative is an inconclusive result, even for a thread that rightly sleeps through a maneuver.
-- **May an `await` take a line from before its maneuver began?** Here it may, so a maneuver that only awaits can pass at once, for work that was done in warmup. The alternative is to forget lines at each maneuver's start, which would lose a quick answer from a program that drives itself.
 - **Is memory that's locked only once touched (MCL_ONFAULT) locked enough?** Here it is, and the report gives its size apart, though each page that the bench didn't touch can still fault.
 - **Is a rare false failure acceptable?** Linux can skip a thread in a listing while others exit. If both listings at the end of warmup skip a critical thread that no earlier sample showed, its warmup's faults fail the run. The alternative is to list until the thread count agrees, and be inconclusive if threads come and go too fast for that.
 
@@ -16,6 +15,7 @@
 3. The run never passes if a critical thread was missing or vanished early, or if the script didn't finish.
 4. The run never passes unless my program's memory was seen to be locked.
 5. Each late fault is reported once, under the maneuver that was under way, with the memory changes seen near it.
+6. No maneuver is answered by something that my program printed during warmup.
 
 ## Other rules
 - A thread is critical from the first sample, at or after the end of warmup, in which it has a critical name. It stays so if it's renamed. A new thread inherits its creator's name, so one that a critical thread starts may be critical too.
@@ -24,7 +24,7 @@
 - A critical thread has vanished even if another takes its name, or if it had just ended when it was first seen to be critical. One that ended during warmup hasn't. The script goes on after a fault or a vanished thread, and stops if the process ends or a step fails.
 - Regions with no access, and those that Linux won't lock, such as devices and the vDSO, needn't be locked.
 - If memory can't be read, faults are still watched.
-- An `await` takes the lines that came after the previous `await`'s line, and after the latest `send` or `shell` step began. Of a line that was under way by then, only the rest counts. If its limit runs out during a sample, it also takes what came by the end of that sample.
+- An `await` takes the lines that came after the previous `await`'s line, after the latest `send` or `shell` step began, and in a maneuver, after the sample that ends warmup. Of a line that was under way by then, only the rest counts. Lines are kept from one maneuver to the next. If its limit runs out during a sample, it also takes what came by the end of that sample.
 - A `send` fails if its line can't be written, because the program has closed its input.
 - A `shell` step has no time limit and no input, and whatever it leaves running is killed. At the end, the program gets SIGTERM, and SIGKILL 5 s later.
 - The script doesn't wait for whoever reads the checker's standard error. Output that would put that reader over 16 MiB behind is left out, and a last line says how much. The report waits for the rest to be read, unless the checker is interrupted.

@@ -49,13 +49,14 @@ Each line is one of these, or a comment that begins with `#`. The settings come 
 | `maneuver NAME` | Begins a maneuver, which lasts until its steps are over |
 | `wait 300ms` | Lets that time pass |
 | `send TEXT` | Writes a line to the program's input. It needs `run`, and can't be a section's last step |
-| `await 5s TEXT` | Waits that long at most for the program to print a line with TEXT in it. It needs `run`, and the program has to flush its output |
+| `await 5s TEXT` | Waits that long at most for the program to print a line with TEXT in it. In a maneuver, it never takes what was printed during warmup. It needs `run`, and the program has to flush its output |
 | `shell COMMAND` | Runs a command to its end, as one that drives the rig. It has to exit with 0 |
 
 ## What it can and can't see
 - The kernel counts every fault, so a longer interval blurs only when one happened. The exception is a thread's last faults before it ends, which go with it. A sample is also taken between each two maneuvers.
 - A mapping that comes and goes between two samples isn't seen, and nor is a thread that does, or anonymous memory that's mapped again at the same addresses. Pages that enter or leave RAM aren't seen in a sample in which their region's bounds moved. A change near a fault is a lead, and isn't proof of its cause.
 - A program that hangs takes no faults, so use `await` to show that it obeyed. It also has to outlive the script.
+- At the end of warmup, and before a `send` or a `shell` step, up to 1 MiB of unread output is kept from answering an `await`. That's all that a pipe can hold, unless the program uses privileges or a raised fs.pipe-max-size to enlarge it further.
 - It watches one process, so a wrapper script has to `exec` the program. If another thread calls `exec` after warmup, Linux gives it the main thread's id, and its faults may be taken for the main thread's.
 - The program and the `shell` steps write straight to the checker's standard error, so they wait if they print there while nothing reads it.
 - Reading a process's mappings takes the right to trace it. Run the checker as root if the program is another user's, or gets CAP_IPC_LOCK from its file.
@@ -87,7 +88,7 @@ These hold for any samples that the checker is given.
 ## What's only tested
 The proofs stop at the samples, and at the report's text. So these are only tested:
 - Reading and parsing /proc, including which regions are locked, reads that fail or that race with a thread's exit, and that a sample lists each thread once.
-- The rest of parsing the script, the options, starting and stopping programs, passing on their output, signals, and exit code 2.
+- The rest of parsing the script, the options, starting and stopping programs, passing on their output, which lines answer an `await`, signals, and exit code 2.
 - The report's text. One test plays generated starts, faults, renames and exits against the whole program, and compares its late faults, totals and exit code with a model of the kernel.
 
 test/chair.sh tries the built program against the kernel's real faults and locks. It needs a C compiler and the right to lock memory, and is skipped without them.

@@ -111,6 +111,7 @@ fn Bench.play(edit self, plan: Script) {
 
   @origin = Clock.monotonic()
   baseline = @take_sample()
+  @rig.forget_lines()  // Warmup lasts until that sample, so this can't come before it.
   @check_running(baseline)
   @findings = Findings.new(plan.critical_names, plan.lock_rule, baseline)
 

@@ -12,6 +12,12 @@ const grace = 5s
 // How long an exit's status may take to arrive, once /proc has shown the exit.
 const status_delay = 1s
 
+// The most that one wait reads of the program's output.
+const max_read_bytes = 64 << 10
+
+// By default, Linux lets a program without privileges make a pipe this large.
+const max_pipe_bytes = 1 << 20
+
 type Role = program | shell
 
 // The line that the program is printing. It may never end, so only as much of it is kept as could
@@ -35,6 +41,7 @@ pub type Rig {
   heard: Size = 0,
   taken: Size = 0,
   line: OpenLine = OpenLine {},
+  bytes_read: Size = 0,  // of the program's output
   program_status: exec.ExitStatus? = none,
   pub readonly shell_status: exec.ExitStatus? = none,  // none while a shell command runs
 }
@@ -82,6 +89,7 @@ pub fn Rig.wait(edit self, time: Duration) {
       :output(:program, bytes) => {
         @relay.add(bytes)
         @listen(bytes)
+        @bytes_read += bytes.size
       }
       :output(:shell, bytes) | :error(_, bytes) => @relay.add(bytes)
       :exited(:program, result) => @program_status = result.status
@@ -111,9 +119,15 @@ pub fn Rig.take_answer(edit self) -> Bool {
   true
 }
 
-// What the program printed before it was told something can't be its answer.
-fn Rig.forget_lines(edit self) {
-  @wait(0s)
+// Keeps whatever the program has printed so far from being taken for an answer.
+pub fn Rig.forget_lines(edit self) {
+  // A short read shows that the pipe is empty, but one may never come if the program floods it.
+  for _ in 0..max_pipe_bytes / max_read_bytes {
+    earlier = @bytes_read
+    @wait(0s)
+    if @bytes_read - earlier < max_read_bytes { break }
+  }
+
   @heard = @taken
   @line = OpenLine {}
 }
