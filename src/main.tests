@@ -117,6 +117,21 @@ test "a critical thread that's gone before or after warmup ends is inconclusive"
   })
 }
 
+test "a critical thread that's stopped once warmup is over is inconclusive" with scenarios {
+  (at, time) = each((500ms, "the end of warmup"), (1105ms, "0.100-0.110 s, during \"cruise\""))
+  state = each("T", "t")
+  with_process(() => {
+    result = watch(_ => {
+      pass_time(at)
+      set_thread(41, "steer", 100, state)
+      pass_time(1s)
+      set_thread(41, "steer", 100, each("S", state))
+    })
+
+    expect says(result, 3, "INCONCLUSIVE\n  steer (thread 41) was stopped at {time}.\n\n")
+  })
+}
+
 test "a process that isn't there is inconclusive" with scenarios {
   with_process(() => {
     expect run_command("--script course attach 99") == CommandResult {

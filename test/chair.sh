@@ -11,7 +11,7 @@ cc -O1 -pthread -Wl,-z,now -o chair "$demo/chair.c"
 play() {
   printf 'critical steering;warmup;await 20s ready;%s\n' "$3" | tr ';' '\n' > script
   code=0
-  "$PROGRAM" --script script run ./chair "$2" > out 2> err || code=$?
+  "$PROGRAM" --script script run sh -c 'echo $$ > pid; exec ./chair $0' "$2" > out 2> err || code=$?
   [ "$code" = "$1" ] || { echo "$*: got exit code $code"; cat out err; exit 1; }
 }
 
@@ -65,6 +65,15 @@ play 0 locked "$boot;maneuver rest;wait 100ms;$takeover"
 play 3 locked 'send turn;wait 200ms;maneuver lap;await 500ms done'
 expect_line "on line 7, the program didn't print \"done\" in 500ms"
 play 0 locked 'maneuver set off;send turn;wait 200ms;maneuver lap;await 20s done'
+
+# A stopped program can't fault, so only a stop that's over before warmup ends may pass.
+stop='shell kill -STOP $(cat pid);wait 200ms'
+resume='shell kill -CONT $(cat pid);send turn;await 20s done'
+play 3 locked "$stop;maneuver lap;wait 300ms"
+expect_line '^  steering \(thread [0-9]+\) was stopped at the end of warmup\.$'
+play 0 locked "$stop;$resume;maneuver lap;wait 100ms"
+try 3 locked "$stop;$resume"
+expect_line '^  steering \(thread [0-9]+\) was stopped at [0-9.-]+ s, during "m"\.$'
 
 "$PROGRAM" --script "$demo/course.txt" run ./chair > out 2> err || true
 expect_line 'during "doorway": steering'
