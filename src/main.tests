@@ -408,10 +408,19 @@ test "a line from just before the counters that end warmup are read is no answer
 type Tid = Int where 40 <= it <= 43
 type Name = steer | motor | log
 
+table State | letter: Str | is_stop: Bool {
+  running   | "R"         | false
+  sleeping  | "S"         | false
+  blocked   | "D"         | false
+  signaled  | "T"         | true
+  traced    | "t"         | true
+}
+
 type Event =
   | start(Tid, Name)
   | fault(Tid, is_major: Bool)
   | rename(Tid, Name)
+  | enter(Tid, State)
   | exit(Tid)
   | unlock
   | nothing
@@ -419,7 +428,7 @@ type Event =
 // Events come 200 ms apart: two in the warmup, and then four in each maneuver.
 type Events = List<Event> where it.size <= 10
 
-data Task { name: Name, minor: Int, major: Int = 0 }
+data Task { name: Name, minor: Int, major: Int = 0, state: State = :sleeping }
 data Fault { tid: Int, is_major: Bool, maneuver: Text }
 
 type Kernel {
@@ -427,9 +436,10 @@ type Kernel {
   used_tids: Set<Int>,
   is_unlocked: Bool = false,
   is_in_doubt: Bool = false,
-  // Both are since the end of warmup. A role is the first critical name that a thread had.
+  // These are since the end of warmup. A role is the first critical name that a thread had.
   roles: Map<Int, Name> = Map(),
   faults: List<Fault> = [],
+  first_stops: Map<Int, Text> = Map(),  // when each critical thread was first stopped
 }
 
 fn Kernel.new() -> Kernel {
@@ -453,6 +463,7 @@ fn Kernel.apply(edit self, event: Event, maneuver: Str?) {
     }
     :fault(tid, is_major) => @fault(tid, is_major, maneuver)
     :rename(tid, name) => if edit @running.get(tid) is some(task) { task.name = name }
+    :enter(tid, state) => if edit @running.get(tid) is some(task) { task.state = state }
     // The main thread stays, so that the process does. Other tests end the process.
     :exit(tid) => if tid != 40 and @running.swap_remove(tid) is not none {
       if @roles.has(tid) { @is_in_doubt = true }
@@ -462,9 +473,9 @@ fn Kernel.apply(edit self, event: Event, maneuver: Str?) {
     :nothing => {}
   }
 
-  if maneuver is not none { @assign_roles() }
+  if maneuver is some(name) { @look_at_threads("during \"{name}\"") }
   for tid, task in @running {
-    set_thread(tid, task.name.name, task.minor, major: task.major)
+    set_thread(tid, task.name.name, task.minor, task.state.letter, task.major)
   }
 
   if @is_unlocked {
@@ -478,10 +489,20 @@ fn Kernel.fault(edit self, tid: Int, is_major: Bool, maneuver: Str?) {
   if maneuver is some(name) { @faults.push(Fault { tid, is_major, maneuver: name }) }
 }
 
-fn Kernel.assign_roles(edit self) {
+fn Kernel.look_at_threads(edit self, time: Str) {
   for tid, task in @running {
     if not @roles.has(tid) and task.name != :log { @roles[tid] = task.name }
+    if @roles.has(tid) and task.state.is_stop and not @first_stops.has(tid) {
+      @first_stops[tid] = time
+    }
   }
+}
+
+fn Kernel.stop_reasons(self) -> List<(Text, Text)> {
+  @first_stops.map((tid, time) => {
+    role = @roles.get(tid) else panic("only a critical thread's stop is kept")
+    ("  {role.name} (thread {tid})", "{time}.")
+  })
 }
 
 fn Kernel.late_lines(self) -> List<Text> {
@@ -500,13 +521,14 @@ fn Kernel.totals(self, maneuver: Str) -> (Int, Int) {
 }
 
 fn Kernel.end_warmup(edit self) {
-  @assign_roles()
+  @look_at_threads("the end of warmup")
   @is_in_doubt = [Name.steer, :motor].any(name => not @running.any((_, task) => task.name == name))
 }
 
 fn Kernel.exit_code(self) -> Int {
   if not @late_lines().is_empty() { return 1 }
-  if @is_in_doubt { 3 } else if @is_unlocked { 1 } else { 0 }
+  if @is_in_doubt or not @first_stops.is_empty() { return 3 }
+  if @is_unlocked { 1 } else { 0 }
 }
 
 const short_course = """
@@ -549,7 +571,13 @@ test "the report and the exit code agree with a model of the kernel" (events: Ev
       (try critical.to_int(), try other.to_int())
     })
 
+    stop_reasons = result.stdout.lines().filter_map(line => {
+      (who, some(time)) = line.cut_text(" was stopped at ") else return none
+      (copy who, copy (time.cut_text(" s, ").1 else time))
+    })
+
     expect result.exit_code == kernel.exit_code()
+    expect stop_reasons.sorted() == kernel.stop_reasons().sorted()
     expect late_lines.map(line => copy line) == kernel.late_lines()
     expect totals == ["cruise", "brake"].map(name => kernel.totals(name))
   })
