@@ -5,7 +5,7 @@
 - **What if a critical thread faults and another is missing?** The spec has both "fails" and "inconclusive". Here the run fails, since the fault was seen whatever else wasn't. The report gives both.
 - **What if memory is unlocked and a critical thread is missing?** Here that's inconclusive, since the wrong process may have been watched.
 - **Should faults that no sample showed make the run inconclusive?** A critical thread that starts, faults and ends between two samples isn't seen, and the run can pass. The process's own total would show such faults, but not whose they were, so short-lived workers would put a run in doubt too.
-- **Should a critical thread have to run in each maneuver?** Here a program that's hung or stopped passes a script that only sends and waits. The alternative is an inconclusive result, even for a thread that rightly sleeps through a maneuver.
+- **Should a critical thread have to run in each maneuver?** Here a program that's hung passes a script that only sends and waits. The alternative is an inconclusive result, even for a thread that rightly sleeps through a maneuver.
 - **Is memory that's locked only once touched (MCL_ONFAULT) locked enough?** Here it is, and the report gives its size apart, though each page that the bench didn't touch can still fault.
 - **Is a rare false failure acceptable?** Linux can skip a thread in a listing while others exit. If both listings at the end of warmup skip a critical thread that no earlier sample showed, its warmup's faults fail the run. The alternative is to list until the thread count agrees, and be inconclusive if threads come and go too fast for that.
 
@@ -16,12 +16,14 @@
 4. The run never passes unless my program's memory was seen to be locked.
 5. Each late fault is reported once, under the maneuver that was under way, with the memory changes seen near it.
 6. No maneuver is answered by something that my program printed during warmup.
+7. The run never passes if a critical thread was seen stopped once warmup was over.
 
 ## Other rules
 - A thread is critical from the first sample, at or after the end of warmup, in which it has a critical name. It stays so if it's renamed. A new thread inherits its creator's name, so one that a critical thread starts may be critical too.
 - A critical name has at most 15 bytes, which is all that Linux keeps. Two maneuvers can't share a name, and each needs a step.
 - Once a thread is critical, all its faults since warmup ended are late, whatever it was called then. They're reported under its first critical name, in time order among the other late faults, and count in no total of other threads' faults. Minor faults count as major ones do.
-- A critical thread has vanished even if another takes its name, or if it had just ended when it was first seen to be critical. One that ended during warmup hasn't. The script goes on after a fault or a vanished thread, and stops if the process ends or a step fails.
+- A critical thread has vanished even if another takes its name, or if it had just ended when it was first seen to be critical. One that ended during warmup hasn't. The script goes on after a fault, or a vanished or stopped thread, and stops if the process ends or a step fails.
+- A thread is stopped if a signal has stopped it or a debugger holds it, and not if it only sleeps or blocks. A stop counts if a sample at or after the end of warmup shows it, and the thread is critical by then, even if it's continued later. It weighs as a vanished thread does. The reasons have one line for each such thread, for the first sample that showed it.
 - Regions with no access, and those that Linux won't lock, such as devices and the vDSO, needn't be locked.
 - If memory can't be read, faults are still watched.
 - An `await` takes the lines that came after the previous `await`'s line, after the latest `send` or `shell` step began, and in a maneuver, after the sample that ends warmup. Of a line that was under way by then, only the rest counts. Lines are kept from one maneuver to the next. If its limit runs out during a sample, it also takes what came by the end of that sample.

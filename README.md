@@ -30,12 +30,12 @@ Options go before the program. `--interval` is the pause between samples, 10ms b
 
 | Exit code | Result | When |
 |-|-|-|
-| 0 | PASS | The script finished, memory was locked, and no critical thread faulted |
+| 0 | PASS | The script finished, memory was locked, and no critical thread faulted or was seen stopped |
 | 1 | FAIL | A critical thread faulted after warmup, or memory wasn't locked |
-| 3 | INCONCLUSIVE | A critical thread was missing or vanished, the script didn't finish, or memory couldn't be read |
+| 3 | INCONCLUSIVE | A critical thread was missing, vanished or was stopped, the script didn't finish, or memory couldn't be read |
 | 2 | none | A bad option or script, a program that won't start, or a report that can't be written |
 
-A critical fault always fails the run. Unlocked memory does so only if the script finished with all its critical threads.
+A critical fault always fails the run. Unlocked memory does so only if the script finished with all its critical threads, and none of them was seen stopped.
 
 ## The script
 Each line is one of these, or a comment that begins with `#`. The settings come first, then `warmup` and its steps, and then each maneuver and its steps. demo/course.txt is an example.
@@ -55,6 +55,7 @@ Each line is one of these, or a comment that begins with `#`. The settings come 
 ## What it can and can't see
 - The kernel counts every fault, so a longer interval blurs only when one happened. The exception is a thread's last faults before it ends, which go with it. A sample is also taken between each two maneuvers.
 - A mapping that comes and goes between two samples isn't seen, and nor is a thread that does, or anonymous memory that's mapped again at the same addresses. Pages that enter or leave RAM aren't seen in a sample in which their region's bounds moved. A change near a fault is a lead, and isn't proof of its cause.
+- A critical thread that's stopped by a signal or held by a debugger, in any sample from the end of warmup on, keeps the run from passing. So may running under strace. A stop that comes and goes between two samples isn't seen.
 - A program that hangs takes no faults, so use `await` to show that it obeyed. It also has to outlive the script.
 - At the end of warmup, and before a `send` or a `shell` step, up to 1 MiB of unread output is kept from answering an `await`. That's all that a pipe can hold, unless the program uses privileges or a raised fs.pipe-max-size to enlarge it further.
 - It watches one process, so a wrapper script has to `exec` the program. If another thread calls `exec` after warmup, Linux gives it the main thread's id, and its faults may be taken for the main thread's.
@@ -67,14 +68,15 @@ Each line is one of these, or a comment that begins with `#`. The settings come 
 These hold for any samples that the checker is given.
 
 **The verdict** follows from a run's samples, and from whether its script finished, as the table of exit codes says. src/rules.stet has the exact rule. src/promises.stet checks that rule in turn, for samples that list no thread twice:
-- If a thread is seen with a critical name, at or after the end of warmup, any fault that it takes after warmup fails the run. The fault may come before the name or after it, whatever the thread is called then, so long as each sample in between shows the thread. If it ends once it's critical, the run doesn't pass.
+- If a thread is seen with a critical name, at or after the end of warmup, any fault that it takes after warmup fails the run. The fault may come before the name or after it, whatever the thread is called then, so long as each sample in between shows the thread. If it ends or is seen stopped once it's critical, the run doesn't pass.
 - Faults that the sample at the end of warmup shows never fail a run, and nor do those of threads that never have a critical name.
-- A finished run passes if its memory was always seen to be locked, and its critical threads were all there from the end of warmup, kept running and took no faults.
+- A finished run passes if its memory was always seen to be locked, and its critical threads were all there from the end of warmup, never ended, were never seen stopped and took no faults.
 
 **What's recorded** at each sample:
 - Each thread that faulted gets one entry, with its own id, just its new faults, and the maneuver under way. A new thread's faults all count. They're also added to its own total for that maneuver. No other thread gets an entry, and none is forgotten.
 - The late faults are exactly the entries of the threads that have been critical, each once, in the order of their samples, and under the thread's first critical name. The other threads' faults are exactly the remaining threads' totals.
-- A critical name is missing exactly when no running thread has it at the end of warmup. A critical thread that stops running is recorded as vanished, once, and one that keeps running never is.
+- A critical name is missing exactly when no running thread has it at the end of warmup. A critical thread that ends is recorded as vanished, once, and one that doesn't never is.
+- A thread is recorded as stopped just once, for the first sample that shows it both critical and stopped.
 - Memory is sound exactly when every sample could be read and met the lock rule. Memory that couldn't be read is never taken for unlocked.
 - The memory changes include every address that's mapped now and wasn't in the last readable sample, and there are none if nothing differs. Both take regions that are in order, as parsed ones are proved to be. What else the changes say is only tested.
 - If the clock never goes back, the changes that are found near a fault are exactly those within reach of it. Choosing the five to show is only tested.
@@ -87,9 +89,9 @@ These hold for any samples that the checker is given.
 
 ## What's only tested
 The proofs stop at the samples, and at the report's text. So these are only tested:
-- Reading and parsing /proc, including which regions are locked, reads that fail or that race with a thread's exit, and that a sample lists each thread once.
+- Reading and parsing /proc, including which regions are locked and which threads are stopped, reads that fail or that race with a thread's exit, and that a sample lists each thread once.
 - The rest of parsing the script, the options, starting and stopping programs, passing on their output, which lines answer an `await`, signals, and exit code 2.
-- The report's text. One test plays generated starts, faults, renames and exits against the whole program, and compares its late faults, totals and exit code with a model of the kernel.
+- The report's text. One test plays generated starts, faults, renames, stops and exits against the whole program, and compares its late faults, stops, totals and exit code with a model of the kernel.
 
 test/chair.sh tries the built program against the kernel's real faults and locks. It needs a C compiler and the right to lock memory, and is skipped without them.
 

@@ -35,6 +35,7 @@ pub type Findings {
 
   claim (@threads.missing.size > 0) == rules.has_missing_thread(@threads.critical_names, @samples)
   claim (@threads.vanished.size > 0) == rules.has_vanished_thread(@threads.critical_names, @samples)
+  claim (@threads.stops.size > 0) == rules.has_stopped_thread(@threads.critical_names, @samples)
   claim (@memory.first_breach is not none) == rules.is_ever_unlocked(@memory.rule, @samples)
   claim @memory.is_spotless() == rules.is_always_locked(@memory.rule, @samples)
 
@@ -129,16 +130,18 @@ pub fn Run.verdict(self) -> Verdict {
       and (found.threads.late_faults().size > 0
         or (found.memory.first_breach is not none
           and found.threads.missing.size == 0
-          and found.threads.vanished.size == 0))
+          and found.threads.vanished.size == 0
+          and found.threads.stops.size == 0))
   }
 
-  // And it does fail a run that finished with all its critical threads, even if it had gaps.
+  // And it does fail a run that finished with no thread in doubt, even if it had gaps.
   claim if @findings is some(found) and found.threads.late_faults().size == 0 {
     (result == :failed)
       == (@unfinished is none
         and found.memory.first_breach is not none
         and found.threads.missing.size == 0
-        and found.threads.vanished.size == 0)
+        and found.threads.vanished.size == 0
+        and found.threads.stops.size == 0)
   }
 
   claim (result == :passed)
@@ -147,6 +150,7 @@ pub fn Run.verdict(self) -> Verdict {
       and found.threads.late_faults().size == 0
       and found.threads.missing.size == 0
       and found.threads.vanished.size == 0
+      and found.threads.stops.size == 0
       and found.memory.first_breach is none
       and not found.memory.has_gap)
 
@@ -158,6 +162,8 @@ pub fn Run.verdict(self) -> Verdict {
     return :inconclusive
   }
 
+  // A thread can't fault while it's stopped.
+  if not seen.threads.stops.is_empty() { return :inconclusive }
   if @unfinished is not none { return :inconclusive }
 
   // This comes after those doubts, since they may mean that the wrong process was watched.

@@ -21,6 +21,27 @@ test "a missing or vanished thread is inconclusive" {
   expect run_with([thread(2, "steer", 5)], []).verdict() == :inconclusive
 }
 
+test "a stopped critical thread outweighs unlocked memory, but not a late fault" {
+  (faults, verdict) = each((5, Verdict.inconclusive), (6, :failed))
+  stopped = Reading { ..thread(2, "steer", 5), is_stopped: true }
+  baseline = sample(0ms, [stopped], [region(1, 2, each(:locked, :unlocked))])
+  expect run_of(baseline, [sample(10ms, [thread(2, "steer", faults)])]).verdict() == verdict
+}
+
+test "a stop counts only if its thread is critical by then" {
+  (before, during, after, verdict) = each(
+    ("log", "log", "steer", Verdict.passed),
+    ("log", "steer", "log", :inconclusive),
+    ("steer", "log", "log", :inconclusive),
+  )
+  steer = thread(2, "steer", 5)
+  run = run_of(sample(0ms, [thread(1, before, 5), steer]), [
+    sample(10ms, [Reading { ..thread(1, during, 5), is_stopped: true }, steer]),
+    sample(20ms, [thread(1, after, 5), steer]),
+  ])
+  expect run.verdict() == verdict
+}
+
 test "an unfinished script is inconclusive" {
   unfinished = Unfinished { maneuver: "turn", cutoff: :interrupted }
   quiet = run_with([thread(2, "steer", 5)], [thread(2, "steer", 5)])

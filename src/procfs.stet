@@ -15,7 +15,13 @@ pub fn Faults.add(edit self, more: Faults) {
 pub data ThreadId { tid: Size, started: Size }
 
 // A thread at one moment. `faults` counts from the thread's start.
-pub data Reading { id: ThreadId, name: Text, faults: Faults, has_exited: Bool = false }
+pub data Reading {
+  id: ThreadId,
+  name: Text,
+  faults: Faults,
+  has_exited: Bool = false,
+  is_stopped: Bool = false,  // by a signal or a debugger
+}
 
 // `on_touch` comes from MCL_ONFAULT or MLOCK_ONFAULT, and leaves each page to fault once. Linux
 // doesn't lock an `exempt` region even if it's asked to, since it never pages one out.
@@ -79,6 +85,7 @@ pub fn parse_stat(stat: [u8]) -> Reading {
       major: parse_size(fields[major_faults_field - state_field]),
     },
     has_exited: fields[0] == "Z".bytes or fields[0] == "X".bytes or (flags & exiting_flag) != 0,
+    is_stopped: fields[0] == "T".bytes or fields[0] == "t".bytes,
   }
 }
 

@@ -25,6 +25,11 @@ test "a zombie or a dead thread has exited, and a stopped one hasn't" {
   expect parse_stat("7 (a) {state} {after_state}").has_exited == (state == "Z" or state == "X")
 }
 
+test "only a signal or a debugger stops a thread" {
+  state = each("R", "S", "D", "I", "T", "t", "Z", "X")
+  expect parse_stat("7 (a) {state} {after_state}").is_stopped == (state == "T" or state == "t")
+}
+
 test "a damaged stat file is refused" {
   stat = each(
     "",

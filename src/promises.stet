@@ -100,6 +100,28 @@ pub proof fn an_early_end_never_passes(
   end_is_found(names, samples, from, named, to)
 }
 
+// Nor can it pass if a thread is seen stopped when it has a critical name, or at any time after,
+// even if it's continued.
+pub proof fn a_stop_never_passes(
+  names: [Text],
+  rule: LockRule,
+  samples: [Sample],
+  is_finished: Bool,
+  from: Int,
+  named: Reading,
+  to: Int,
+  stopped: Reading,
+) {
+  require has_distinct_ids(samples), 0 <= from <= to < samples.size
+  require samples[from].threads.has(named), names.has(named.name)
+  require every at in from..to { carries_on(named.id, samples[at], samples[at + 1]) }
+  require samples[to].threads.has(stopped), stopped.id == named.id, stopped.is_stopped
+
+  claim verdict_on(names, rule, samples, is_finished) != :passed
+
+  stop_is_found(names, samples, from, named, to, stopped)
+}
+
 spec fn is_ever_named(names: [Text], samples: [Sample], id: ThreadId) -> Bool {
   any sample in samples {
     any reading in sample.threads { reading.id == id and names.has(reading.name) }
@@ -134,7 +156,8 @@ pub proof fn other_faults_never_fail(
   no_fault_is_found(names, samples)
 }
 
-// A program that does all that's asked of it passes, however its other threads fault, come and go.
+// A program that does all that's asked of it passes, however its other threads fault, stop, come
+// and go.
 pub proof fn a_good_run_passes(names: [Text], rule: LockRule, samples: [Sample]) {
   require has_distinct_ids(samples), are_quiet(names, samples), is_always_locked(rule, samples)
   require samples.size > 0,
@@ -145,7 +168,9 @@ pub proof fn a_good_run_passes(names: [Text], rule: LockRule, samples: [Sample])
   require every id: ThreadId {
     if is_ever_named(names, samples, id) {
       every sample in samples {
-        any reading in sample.threads { reading.id == id and not reading.has_exited }
+        any reading in sample.threads {
+          reading.id == id and not reading.has_exited and not reading.is_stopped
+        }
       }
     }
   }
@@ -154,4 +179,5 @@ pub proof fn a_good_run_passes(names: [Text], rule: LockRule, samples: [Sample])
 
   no_fault_is_found(names, samples)
   no_end_is_found(names, samples)
+  no_stop_is_found(names, samples)
 }

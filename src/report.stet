@@ -51,6 +51,10 @@ fn reasons(run: Run) -> List<Text> {
       lines.push("{thread_text(gone.role, gone.tid)} vanished at {when_text(gone.when)}.")
     }
 
+    for thread, stop in seen.threads.stops {
+      lines.push("{thread_text(stop.role, thread.id.tid)} was stopped at {sample_text(stop.when)}.")
+    }
+
     lines.append(memory_reasons(seen.memory))
   }
 
@@ -71,7 +75,7 @@ fn memory_reasons(seen: Memory) -> List<Text> {
       "No memory was locked"
     }
 
-    lines.push("{problem} at {breach_time(breach)}.")
+    lines.push("{problem} at {sample_text(breach.when)}.")
   }
 
   if seen.has_gap {
@@ -83,8 +87,8 @@ fn memory_reasons(seen: Memory) -> List<Text> {
   lines
 }
 
-fn breach_time(breach: memory.Breach) -> Text {
-  if breach.when is some(when) { when_text(when) } else { "the end of warmup" }
+fn sample_text(when: When?) -> Text {
+  if when is some(time) { when_text(time) } else { "the end of warmup" }
 }
 
 fn unfinished_text(unfinished: Unfinished) -> Text {
@@ -179,7 +183,7 @@ fn lock_lines(seen: Memory) -> List<Text> {
   (some(first), some(latest)) = (seen.first, seen.latest) else return ["Unknown."]
   var lines: List<Text> = ["At first: {lock_totals(first)}", "At last:  {lock_totals(latest)}"]
   (time, exposed) = if seen.first_breach is some(breach) {
-    (breach_time(breach), copy breach.exposed)
+    (sample_text(breach.when), copy breach.exposed)
   } else {
     (copy "the last sample", latest.filter(memory.is_exposed))
   }

@@ -1,3 +1,4 @@
+import ./procfs { Reading }
 import ./samples { region, run_of, sample, thread }
 
 fn report_on(run: Run) -> Text { render(run, 100ms) }
@@ -84,6 +85,21 @@ test "a report says why a run was inconclusive" {
     findings: none,
     unfinished: Unfinished { maneuver: none, cutoff: :process_ended(none) },
   }) == "INCONCLUSIVE\n  The script stopped during warmup: the process ended.\n"
+}
+
+test "a report gives each stopped thread one line, for the first sample that showed it" {
+  running = [thread(2, "steer", 9), thread(3, "steer", 9)]
+  stopped = running.map(reading => Reading { ..reading, is_stopped: true })
+  report = report_on(run_of(sample(0ms, [stopped[0], running[1]]), [
+    sample(10ms, stopped),
+    sample(20ms, running),
+    sample(30ms, stopped),
+  ]))
+  expect report.cut_text("\n\n").0 == """
+    INCONCLUSIVE
+      steer (thread 2) was stopped at the end of warmup.
+      steer (thread 3) was stopped at 0.000-0.011 s, during "turn".
+    """
 }
 
 test "a report lists the regions that weren't locked" {

@@ -4,7 +4,7 @@
 import ./findings { Sample, Verdict }
 import ./memory { LockRule, is_locked_enough, is_seen_unlocked }
 import ./threads {
-  Identity, Thread, came_and_went, has_stopped, identity_now, new_faults, thread_now,
+  Identity, Thread, came_and_went, has_ended, identity_now, new_faults, shows_stop, thread_now,
 }
 
 pub spec fn verdict_on(
@@ -16,6 +16,7 @@ pub spec fn verdict_on(
   is_complete = is_finished
     and not has_missing_thread(names, samples)
     and not has_vanished_thread(names, samples)
+    and not has_stopped_thread(names, samples)
   if has_late_fault(names, samples) or (is_complete and is_ever_unlocked(rule, samples)) {
     return :failed
   }
@@ -43,7 +44,7 @@ pub spec fn shows_critical(threads: [Thread], who: Identity) -> Bool {
 }
 
 pub spec fn shows_vanishing(names: [Text], known: [Thread], sample: Sample) -> Bool {
-  (any thread in known { has_stopped(thread, sample.threads) })
+  (any thread in known { has_ended(thread, sample.threads) })
     or any reading in sample.threads { came_and_went(names, known, reading) }
 }
 
@@ -68,6 +69,10 @@ pub spec fn has_vanished_thread(names: [Text], samples: [Sample]) -> Bool {
   any at in 1..samples.size {
     shows_vanishing(names, threads_after(names, samples[..at]), samples[at])
   }
+}
+
+pub spec fn has_stopped_thread(names: [Text], samples: [Sample]) -> Bool {
+  any at in 0..samples.size { shows_stop(threads_after(names, samples[..at + 1])) }
 }
 
 pub spec fn has_missing_thread(names: [Text], samples: [Sample]) -> Bool {

@@ -21,6 +21,9 @@ pub data LateFault { role: Text, tid: Size, faults: Faults, when: When }
 // A critical thread that ended before the script did.
 pub data Vanished { role: Text, tid: Size, when: When }
 
+// The first sample that showed a critical thread as stopped. `when` is none at the end of warmup.
+pub data Stop { role: Text, when: When? }
+
 // Other threads may fault all the time, so the report only gives their totals, under this key.
 pub data TotalKey { maneuver: Text, thread: Identity, name: Text }
 
@@ -32,6 +35,7 @@ pub type Threads {
   // The critical names that no thread had at the end of warmup.
   pub readonly missing: List<Text>,
   pub readonly vanished: List<Vanished> = [],
+  pub readonly stops: Map<Identity, Stop> = Map(),
   // Every thread that has been critical, even if it has ended.
   pub readonly roles: Map<Identity, Text> = Map(),
   pub readonly faults: List<SeenFault> = [],  // oldest first
@@ -97,6 +101,11 @@ pub fn Threads.new(critical_names: [Text], baseline: [Reading]) -> Threads {
   }
 
   claim every who: Identity { result.roles.get(who) == role_among(result.latest, who) }
+  claim every who: Identity {
+    result.stops.get(who) == stop_among(result.latest, who, none)
+  }
+
+  claim (result.stops.size > 0) == shows_stop(result.latest)
 
   var threads = Threads {
     critical_names,
@@ -111,6 +120,7 @@ pub fn Threads.new(critical_names: [Text], baseline: [Reading]) -> Threads {
   }
 
   threads.record_roles()
+  threads.record_stops(none)
   threads
 }
 
@@ -174,6 +184,18 @@ pub spec fn role_among(threads: [Thread], who: Identity) -> Text? {
   threads.first_where(thread => thread.identity() == who and thread.role is not none)?.role
 }
 
+pub spec fn shows_stop(threads: [Thread]) -> Bool {
+  any thread in threads { thread.role is not none and thread.last.is_stopped }
+}
+
+spec fn stop_among(threads: [Thread], who: Identity, when: When?) -> Stop? {
+  stopped = try threads.first_where(thread => {
+    thread.identity() == who and thread.role is not none and thread.last.is_stopped
+  })
+
+  Stop { role: try stopped.role, when }
+}
+
 pub spec fn new_faults(known: [Thread], reading: Reading) -> Faults {
   thread = earlier_self(known, reading) else return reading.faults
   Faults {
@@ -209,7 +231,7 @@ spec fn keeps_running(thread: Thread, sample: [Reading]) -> Bool {
   }
 }
 
-pub spec fn has_stopped(thread: Thread, sample: [Reading]) -> Bool {
+pub spec fn has_ended(thread: Thread, sample: [Reading]) -> Bool {
   thread.role is not none and not thread.last.has_exited and not keeps_running(thread, sample)
 }
 
@@ -276,6 +298,13 @@ pub fn Threads.observe(edit self, sample: [Reading], when: When) {
     @roles.get(who) == ((old @roles).get(who) else role_among(@latest, who))
   }
 
+  // Each critical thread that's stopped gets an entry, unless it has one, and no other thread does.
+  claim every who: Identity {
+    @stops.get(who) == ((old @stops).get(who) else stop_among(@latest, who, when))
+  }
+
+  claim (@stops.size > 0) == ((old @stops).size > 0 or shows_stop(@latest))
+
   // A critical thread can't end unnoticed.
   claim every thread in known {
     if thread.role is not none
@@ -290,11 +319,11 @@ pub fn Threads.observe(edit self, sample: [Reading], when: When) {
   // Each one that ended gets one entry, under its own name and id.
   claim @vanished.size
     == (old @vanished).size
-      + known.count(thread => has_stopped(thread, sample))
+      + known.count(thread => has_ended(thread, sample))
       + sample.count(reading => came_and_went(@critical_names, known, reading))
 
   claim every thread in known {
-    if has_stopped(thread, sample) {
+    if has_ended(thread, sample) {
       any gone in @vanished[earlier_gone..] {
         gone.role == thread.role and gone.tid == thread.last.id.tid
       }
@@ -311,9 +340,7 @@ pub fn Threads.observe(edit self, sample: [Reading], when: When) {
 
   // A thread that keeps running is never recorded as vanished, and nor is one that isn't critical.
   claim every gone in @vanished[earlier_gone..] {
-    (any thread in known {
-      thread.last.id.tid == gone.tid and has_stopped(thread, sample)
-    })
+    (any thread in known { thread.last.id.tid == gone.tid and has_ended(thread, sample) })
       or any reading in sample {
         reading.id.tid == gone.tid and came_and_went(@critical_names, known, reading)
       }
@@ -371,6 +398,7 @@ pub fn Threads.observe(edit self, sample: [Reading], when: When) {
 
   @latest = threads
   @record_roles()
+  @record_stops(when)
 
   prove every i, reading in sample {
     if is_known_critical(known, reading) and not is_quiet(known, reading) {
@@ -395,6 +423,21 @@ fn Threads.record_roles(edit self) {
   for thread in @latest {
     if thread.role is some(role) and not @roles.has(thread.identity()) {
       @roles[thread.identity()] = role
+    }
+  }
+}
+
+fn Threads.record_stops(edit self, when: When?) {
+  claim identical(self, Threads { ..old self, stops: @stops })
+  claim every who: Identity {
+    @stops.get(who) == ((old @stops).get(who) else stop_among(@latest, who, when))
+  }
+
+  claim (@stops.size > 0) == ((old @stops).size > 0 or shows_stop(@latest))
+
+  for thread in @latest {
+    if thread.last.is_stopped and thread.role is some(role) and not @stops.has(thread.identity()) {
+      @stops[thread.identity()] = Stop { role, when }
     }
   }
 }

@@ -2,11 +2,12 @@
 part of promises
 
 import ../rules {
-  has_faulted, has_late_fault, has_vanished_thread, is_ever_critical, shows_critical, shows_fault,
-  shows_vanishing, threads_after,
+  has_faulted, has_late_fault, has_stopped_thread, has_vanished_thread, is_ever_critical,
+  shows_critical, shows_fault, shows_vanishing, threads_after,
 }
 import ../threads {
-  Identity, Thread, came_and_went, earlier_self, has_stopped, identity_now, new_faults, role_now,
+  Identity, Thread, came_and_went, earlier_self, has_ended, identity_now, new_faults, role_now,
+  shows_stop,
 }
 
 spec fn role_at(names: [Text], samples: [Sample], at: Int, reading: Reading) -> Text? {
@@ -142,6 +143,33 @@ proof fn end_is_found(names: [Text], samples: [Sample], from: Int, first: Readin
   }
 }
 
+proof fn stop_is_found(
+  names: [Text],
+  samples: [Sample],
+  from: Int,
+  first: Reading,
+  to: Int,
+  stopped: Reading,
+) {
+  require has_distinct_ids(samples), 0 <= from <= to < samples.size
+  require samples[from].threads.has(first), role_at(names, samples, from, first) is not none
+  require every at in from..to { carries_on(first.id, samples[at], samples[at + 1]) }
+  require samples[to].threads.has(stopped), stopped.id == first.id, stopped.is_stopped
+  claim has_stopped_thread(names, samples)
+  decreases to - from
+
+  if from == to {
+    prove shows_stop(threads_after(names, samples[..to + 1]))
+  } else {
+    prove carries_on(first.id, samples[from], samples[from + 1])
+
+    if samples[from + 1].threads.first_where(reading => reading.id == first.id) is some(next) {
+      is_recognized(names, samples, from, first, next)
+      stop_is_found(names, samples, from + 1, next, to, stopped)
+    }
+  }
+}
+
 // Only a thread that has had a critical name has a role.
 proof fn role_comes_from_name(names: [Text], samples: [Sample], at: Int, reading: Reading) {
   require 0 <= at < samples.size,
@@ -208,9 +236,30 @@ proof fn no_end_is_found(names: [Text], samples: [Sample]) {
     not shows_vanishing(names, threads_after(names, samples[..at]), samples[at])
   } by {
     prove every thread in threads_after(names, samples[..at]) {
-      if thread.role is not none { not has_stopped(thread, samples[at].threads) }
+      if thread.role is not none { not has_ended(thread, samples[at].threads) }
     } by {
       role_comes_from_name(names, samples, at - 1, thread.last)
     }
+  }
+}
+
+proof fn no_stop_is_found(names: [Text], samples: [Sample]) {
+  require has_distinct_ids(samples)
+  require every id: ThreadId {
+    if is_ever_named(names, samples, id) {
+      every sample in samples {
+        any reading in sample.threads { reading.id == id and not reading.is_stopped }
+      }
+    }
+  }
+
+  claim not has_stopped_thread(names, samples)
+
+  prove every at in 0..samples.size {
+    every thread in threads_after(names, samples[..at + 1]) {
+      if thread.role is not none { not thread.last.is_stopped }
+    }
+  } by {
+    role_comes_from_name(names, samples, at, thread.last)
   }
 }
