@@ -1,13 +1,7 @@
 # Notes
 
 ## Open questions about the spec
-- **Does unlocked memory fail the run?** The spec says to check that the program locks its memory, but only names a fault as a failure. Here it fails, since a quiet bench may never evict a page that a busy wheelchair would. A script can ask for less, with `lock some`.
-- **What if a critical thread faults and another is missing?** The spec has both "fails" and "inconclusive". Here the run fails, since the fault was seen whatever else wasn't. The report gives both.
-- **What if memory is unlocked and a critical thread is missing?** Here that's inconclusive, since the wrong process may have been watched.
-- **Should faults that no sample showed make the run inconclusive?** A critical thread that starts, faults and ends between two samples isn't seen, and the run can pass. The process's own total would show such faults, but not whose they were, so short-lived workers would put a run in doubt too.
-- **Should a critical thread have to run in each maneuver?** Here a program that's hung passes a script that only sends and waits. The alternative is an inconclusive result, even for a thread that rightly sleeps through a maneuver.
-- **Is memory that's locked only once touched (MCL_ONFAULT) locked enough?** Here it is, and the report gives its size apart, though each page that the bench didn't touch can still fault.
-- **Is a rare false failure acceptable?** Linux can skip a thread in a listing while others exit. If both listings at the end of warmup skip a critical thread that no earlier sample showed, its warmup's faults fail the run. The alternative is to list until the thread count agrees, and be inconclusive if threads come and go too fast for that.
+None.
 
 ## Rules that must always hold
 1. If a thread is seen to fault even once after warmup, and it's critical then or later, the run fails.
@@ -19,6 +13,11 @@
 7. The run never passes if a critical thread was seen stopped once warmup was over.
 
 ## Other rules
+- Unlocked memory fails the run. If a critical thread is missing too, the run is inconclusive, since the wrong process may have been watched. A critical fault that was seen fails it even then, and the report gives both.
+- A thread that no sample showed changes no verdict.
+- A critical thread may sleep through a maneuver.
+- Memory that's locked only once touched (MCL_ONFAULT) is locked enough. The report gives its size apart.
+- The rare false failure from a skipped listing, which README.md describes, is accepted.
 - A thread is critical from the first sample, at or after the end of warmup, in which it has a critical name. It stays so if it's renamed. A new thread inherits its creator's name, so one that a critical thread starts may be critical too.
 - A critical name has at most 15 bytes, which is all that Linux keeps. Two maneuvers can't share a name, and each needs a step.
 - Once a thread is critical, all its faults since warmup ended are late, whatever it was called then. They're reported under its first critical name, in time order among the other late faults, and count in no total of other threads' faults. Minor faults count as major ones do.
