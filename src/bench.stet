@@ -91,6 +91,9 @@ fn Bench.play(edit self, plan: Script) {
 
   // Faults begin to count after the warmup's last step, and before any other.
   claim before Findings.new(_, _, _) { Bench.perform.calls.size == plan.warmup.size }
+  claim before Findings.new(_, _, baseline) {
+    last Bench.take_sample returned taken and taken == baseline
+  }
 
   // A step is only performed under its own maneuver's name.
   claim before Bench.perform(bench, step) {
