@@ -121,15 +121,12 @@ fn Bench.play(edit self, plan: Script) {
   for done, maneuver in plan.maneuvers {
     invariant is_for(plan, @findings) and has_sampled(@findings, plan.maneuvers[..done])
     invariant sample_count(@findings) == 1 + Findings.observe.calls.size
-    invariant Bench.perform never failed
     invariant Bench.perform.calls.size == plan.warmup.size + step_count(plan.maneuvers[..done])
 
     @maneuver = maneuver.name
     for at, step in maneuver.steps {
-      invariant @maneuver == maneuver.name
       invariant is_for(plan, @findings) and has_sampled(@findings, plan.maneuvers[..done])
       invariant sample_count(@findings) == 1 + Findings.observe.calls.size
-      invariant Bench.perform never failed
       invariant Bench.perform.calls.size
         == plan.warmup.size + step_count(plan.maneuvers[..done]) + at
 

@@ -3,11 +3,10 @@ part of promises
 
 import ../rules {
   has_faulted, has_late_fault, has_stopped_thread, has_vanished_thread, is_ever_critical,
-  shows_critical, shows_fault, shows_vanishing, threads_after,
+  shows_vanishing, threads_after,
 }
 import ../threads {
   Identity, Thread, came_and_went, earlier_self, has_ended, identity_now, new_faults, role_now,
-  shows_stop,
 }
 
 spec fn role_at(names: [Text], samples: [Sample], at: Int, reading: Reading) -> Text? {
@@ -45,11 +44,6 @@ proof fn role_is_found(names: [Text], samples: [Sample], at: Int, reading: Readi
   require 0 <= at < samples.size, samples[at].threads.has(reading)
   require role_at(names, samples, at, reading) is not none
   claim is_ever_critical(names, samples, identity_at(names, samples, at, reading))
-
-  prove shows_critical(
-    threads_after(names, samples[..at + 1]),
-    identity_at(names, samples, at, reading),
-  )
 }
 
 proof fn change_is_found(names: [Text], samples: [Sample], at: Int, reading: Reading) {
@@ -60,12 +54,6 @@ proof fn change_is_found(names: [Text], samples: [Sample], at: Int, reading: Rea
   }
 
   claim has_faulted(names, samples, identity_at(names, samples, at, reading))
-
-  prove shows_fault(
-    threads_after(names, samples[..at]),
-    samples[at],
-    identity_at(names, samples, at, reading),
-  )
 }
 
 proof fn identity_is_kept(
@@ -82,13 +70,10 @@ proof fn identity_is_kept(
   claim identity_at(names, samples, to, later) == identity_at(names, samples, from, first)
   decreases to - from
 
-  if from < to {
-    prove carries_on(first.id, samples[from], samples[from + 1])
-
-    if samples[from + 1].threads.first_where(reading => reading.id == first.id) is some(next) {
-      is_recognized(names, samples, from, first, next)
-      identity_is_kept(names, samples, from + 1, next, to, later)
-    }
+  if from < to
+      and samples[from + 1].threads.first_where(reading => reading.id == first.id) is some(next) {
+    is_recognized(names, samples, from, first, next)
+    identity_is_kept(names, samples, from + 1, next, to, later)
   }
 }
 
@@ -107,8 +92,6 @@ proof fn fault_is_found(
   claim has_late_fault(names, samples)
   decreases to - from
 
-  prove carries_on(first.id, samples[from], samples[from + 1])
-
   if samples[from + 1].threads.first_where(reading => reading.id == first.id) is some(next) {
     is_recognized(names, samples, from, first, next)
     if next.faults == first.faults {
@@ -116,7 +99,7 @@ proof fn fault_is_found(
     } else {
       // This is the first sample in which its counters differ.
       change_is_found(names, samples, from + 1, next)
-      role_is_found(names, samples, from + 1, next)
+      role_is_found(names, samples, from + 1, next)  // It's still critical there.
     }
   }
 }
@@ -158,15 +141,10 @@ proof fn stop_is_found(
   claim has_stopped_thread(names, samples)
   decreases to - from
 
-  if from == to {
-    prove shows_stop(threads_after(names, samples[..to + 1]))
-  } else {
-    prove carries_on(first.id, samples[from], samples[from + 1])
-
-    if samples[from + 1].threads.first_where(reading => reading.id == first.id) is some(next) {
-      is_recognized(names, samples, from, first, next)
-      stop_is_found(names, samples, from + 1, next, to, stopped)
-    }
+  if from < to
+      and samples[from + 1].threads.first_where(reading => reading.id == first.id) is some(next) {
+    is_recognized(names, samples, from, first, next)
+    stop_is_found(names, samples, from + 1, next, to, stopped)
   }
 }
 
@@ -192,32 +170,13 @@ proof fn no_fault_is_found(names: [Text], samples: [Sample]) {
   prove every who: Identity {
     if is_ever_critical(names, samples, who) { not has_faulted(names, samples, who) }
   } by {
-    critical_thread_is_named(names, samples, who)
     named_thread_is_quiet(names, samples, who)
-  }
-}
-
-proof fn critical_thread_is_named(names: [Text], samples: [Sample], who: Identity) {
-  claim if is_ever_critical(names, samples, who) { is_ever_named(names, samples, who.id) }
-
-  prove every at in 0..samples.size {
-    every thread in threads_after(names, samples[..at + 1]) {
-      if thread.role is not none { is_ever_named(names, samples, thread.last.id) }
-    }
-  } by {
-    role_comes_from_name(names, samples, at, thread.last)
   }
 }
 
 proof fn named_thread_is_quiet(names: [Text], samples: [Sample], who: Identity) {
   require has_distinct_ids(samples), are_quiet(names, samples)
   claim if is_ever_named(names, samples, who.id) { not has_faulted(names, samples, who) }
-
-  prove every at in 1..samples.size {
-    if is_ever_named(names, samples, who.id) {
-      not shows_fault(threads_after(names, samples[..at]), samples[at], who)
-    }
-  }
 }
 
 proof fn no_end_is_found(names: [Text], samples: [Sample]) {
