@@ -121,6 +121,8 @@ pub fn Rig.take_answer(edit self) -> Bool {
 
 // Keeps whatever the program has printed so far from being taken for an answer.
 pub fn Rig.forget_lines(edit self) {
+  @heard = @awaited.size  // So that no time goes on matching lines that will be dropped.
+
   // A short read shows that the pipe is empty, but one may never come if the program floods it.
   for _ in 0..max_pipe_bytes / max_read_bytes {
     earlier = @bytes_read
