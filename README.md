@@ -76,7 +76,7 @@ These hold for any samples that the checker is given.
 **What's recorded** at each sample:
 - Each thread that faulted gets one entry, with its own id, just its new faults, and the maneuver under way. A new thread's faults all count. They're also added to its own total for that maneuver. No other thread gets an entry, and none is forgotten.
 - The late faults are exactly the entries of the threads that have been critical, each once, in the order of their samples, and under the thread's first critical name. The other threads' faults are exactly the remaining threads' totals.
-- A critical name is missing exactly when no running thread has it at the end of warmup. A critical thread that ends is recorded as vanished, once, and one that doesn't never is.
+- A critical name is missing exactly when no running thread has it at the end of warmup. A critical thread that ends is recorded as vanished, once, and no other thread is.
 - A thread is recorded as stopped just once, for the first sample that shows it both critical and stopped.
 - Memory is sound exactly when every sample could be read and met the lock rule. Memory that couldn't be read is never taken for unlocked.
 - The memory changes include every address that's mapped now and wasn't in the last readable sample, and there are none if nothing differs. Both take regions that are in order, as parsed ones are proved to be. What else the changes say is only tested.
