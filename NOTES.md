@@ -11,17 +11,25 @@ None.
 5. Each late fault is reported once, under the maneuver that was under way, with the memory changes seen near it.
 6. No maneuver is answered by something that my program printed during warmup.
 7. The run never passes if a critical thread was seen stopped once warmup was over.
+8. The run never passes unless every bound thread was seen to run after the last step of each maneuver that binds it, and never stalled.
+9. A thread that runs at least once in every LIMIT is never said to have stalled, however late the samples come.
+10. A script with no `threads`, `active` or `idle` line is judged only by faults, locks, missing, vanished and stopped threads, and whether it finished.
 
 ## Other rules
 - Unlocked memory fails the run. If a critical thread is missing too, the run is inconclusive, since the wrong process may have been watched. A critical fault that was seen fails it even then, and the report gives both.
 - A thread that no sample showed changes no verdict.
-- A critical thread may sleep through a maneuver.
+- A critical thread may sleep through a maneuver, unless it's bound in it. It's bound if its first critical name has an `active` line, and the maneuver has no `idle` line for that name.
+- `threads` counts the threads that have the name and haven't ended, stopped ones included. Too few weigh as a missing thread does. An N that doesn't fit in 63 bits is refused.
+- Two samples are as far apart as the end of one is from the start of the other, and those are the two times in a stall's reason. A stall weighs as a vanished thread does, and each thread's first gets one reason. A thread that's ready to run but gets no processor can stall too.
+- After a maneuver's last step a sample is taken, and a bound thread has to be seen to run after that one. A thread that's named during the extra time is waited for too. One that's started during it only has to have run at all, so that a stream of new threads can't keep a maneuver going for ever.
+- If it can't be read whether a bound thread ran, that thread gets one reason and isn't waited for while that lasts. It weighs as unreadable memory does: the run can't pass, but unlocked memory still fails it.
+- In the table of work, a thread that ends keeps what its last sample showed, and has no row in later maneuvers. A figure is `?` if any sample that it rests on couldn't be read.
 - Memory that's locked only once touched (MCL_ONFAULT) is locked enough. The report gives its size apart.
 - The rare false failure from a skipped listing, which README.md describes, is accepted.
 - A thread is critical from the first sample, at or after the end of warmup, in which it has a critical name. It stays so if it's renamed. A new thread inherits its creator's name, so one that a critical thread starts may be critical too.
 - A critical name has at most 15 bytes, which is all that Linux keeps. Two maneuvers can't share a name, and each needs a step.
 - Once a thread is critical, all its faults since warmup ended are late, whatever it was called then. They're reported under its first critical name, in time order among the other late faults, and count in no total of other threads' faults. Minor faults count as major ones do.
-- A critical thread has vanished even if another takes its name, or if it had just ended when it was first seen to be critical. One that ended during warmup hasn't. The script goes on after a fault, or a vanished or stopped thread, and stops if the process ends or a step fails.
+- A critical thread has vanished even if another takes its name, or if it had just ended when it was first seen to be critical. One that ended during warmup hasn't. The script goes on after a fault, or a vanished, stopped or stalled thread, and stops if the process ends or a step fails.
 - A thread is stopped if a signal has stopped it or a debugger holds it, and not if it only sleeps or blocks. A stop counts if a sample at or after the end of warmup shows it, and the thread is critical by then, even if it's continued later. It weighs as a vanished thread does. The reasons have one line for each such thread, for the first sample that showed it.
 - Regions with no access, and those that Linux won't lock, such as devices and the vDSO, needn't be locked.
 - If memory can't be read, faults are still watched.
