@@ -43,6 +43,7 @@ Each line is one of these, or a comment that begins with `#`. The settings come 
 | Line | Meaning |
 |-|-|
 | `critical NAME` | Every thread with this name is critical. One that takes the name after warmup answers for all its faults since warmup ended. Name threads with `pthread_setname_np` |
+| `threads 2 NAME` | At least that many running threads have to have this critical name at the end of warmup. Fewer count as a missing thread does |
 | `lock all` | Every region that can be used and locked has to be locked, as `mlockall` does. This is the default |
 | `lock some` | One locked region is enough, and the others are only listed |
 | `warmup` | Faults don't count until its steps are over. It may have none |

@@ -22,7 +22,9 @@ type Bench {
 
 spec fn is_for(plan: Script, findings: Findings?) -> Bool {
   if findings is some(seen) {
-    seen.threads.critical_names == plan.critical_names and seen.memory.rule == plan.lock_rule
+    seen.threads.critical_names == plan.critical_names
+      and identical(seen.demands, plan.demands)
+      and seen.memory.rule == plan.lock_rule
   }
 }
 
@@ -38,6 +40,7 @@ spec fn sample_count(findings: Findings?) -> Int { findings?.samples.size else 0
 spec fn Bench.carries_on_from(self, earlier: Bench) -> Bool {
   @maneuver == earlier.maneuver and match (earlier.findings, @findings) {
     (some(before), some(now)) => now.threads.critical_names == before.threads.critical_names
+      and identical(now.demands, before.demands)
       and now.memory.rule == before.memory.rule
       and every name: Text {
         if before.maneuvers.has(name) { now.maneuvers.has(name) }
@@ -49,7 +52,7 @@ spec fn Bench.carries_on_from(self, earlier: Bench) -> Bool {
 
 // `interval` is the pause between two samples. The rig's processes are stopped at the end.
 pub fn run(plan: Script, take rig: Rig, pid: Int, interval: Duration) -> Run {
-  // The run is judged by the script's own critical names and lock rule.
+  // The run is judged by the script's own critical names, demands and lock rule.
   claim is_for(plan, result.findings)
 
   // It's finished only if every step was performed, and every maneuver was sampled.
@@ -60,7 +63,7 @@ pub fn run(plan: Script, take rig: Rig, pid: Int, interval: Duration) -> Run {
   }
 
   // Each sample is handed over as it was taken, and the result has them all.
-  claim before Findings.new(_, _, baseline) {
+  claim before Findings.new(_, _, _, baseline) {
     last Bench.take_sample returned taken and taken == baseline
   }
 
@@ -90,8 +93,8 @@ fn Bench.play(edit self, plan: Script) {
   }
 
   // Faults begin to count after the warmup's last step, and before any other.
-  claim before Findings.new(_, _, _) { Bench.perform.calls.size == plan.warmup.size }
-  claim before Findings.new(_, _, baseline) {
+  claim before Findings.new(_, _, _, _) { Bench.perform.calls.size == plan.warmup.size }
+  claim before Findings.new(_, _, _, baseline) {
     last Bench.take_sample returned taken and taken == baseline
   }
 
@@ -116,7 +119,7 @@ fn Bench.play(edit self, plan: Script) {
   baseline = @take_sample()
   @rig.forget_lines()  // Warmup lasts until that sample, so this can't come before it.
   @check_running(baseline)
-  @findings = Findings.new(plan.critical_names, plan.lock_rule, baseline)
+  @findings = Findings.new(plan.critical_names, plan.demands, plan.lock_rule, baseline)
 
   for done, maneuver in plan.maneuvers {
     invariant is_for(plan, @findings) and has_sampled(@findings, plan.maneuvers[..done])

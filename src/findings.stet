@@ -2,7 +2,8 @@
 import ./memory { LockRule, Memory, Snapshot, is_in_time_order }
 import ./procfs { Reading }
 import ./rules
-import ./threads { Identity, Threads, seen_fault }
+import ./script { Demands }
+import ./threads { Identity, Shortfall, Threads, seen_fault, shortfalls }
 import ./timeline { Span, When }
 
 // One look at the process. `taken` is how long the reading itself went on.
@@ -10,7 +11,9 @@ pub data Sample { taken: Span, threads: List<Reading>, memory: Snapshot }
 
 // All that has been seen since the end of warmup.
 pub type Findings {
+  pub readonly demands: Demands,
   pub readonly threads: Threads,
+  pub readonly shortfalls: List<Shortfall>,
   pub readonly memory: Memory,
   // When each maneuver was watched, in the script's order.
   pub readonly maneuvers: Map<Text, Span> = Map(),
@@ -34,6 +37,7 @@ pub type Findings {
   }
 
   claim (@threads.missing.size > 0) == rules.has_missing_thread(@threads.critical_names, @samples)
+  claim (@shortfalls.size > 0) == rules.has_too_few_threads(@demands, @samples)
   claim (@threads.vanished.size > 0) == rules.has_vanished_thread(@threads.critical_names, @samples)
   claim (@threads.stops.size > 0) == rules.has_stopped_thread(@threads.critical_names, @samples)
   claim (@memory.first_breach is not none) == rules.is_ever_unlocked(@memory.rule, @samples)
@@ -46,12 +50,19 @@ pub type Findings {
     }
   }
 
-pub fn Findings.new(critical_names: [Text], lock_rule: LockRule, baseline: Sample) -> Findings {
-  claim result.samples == [baseline]
+pub fn Findings.new(
+  critical_names: [Text],
+  demands: Demands,
+  lock_rule: LockRule,
+  baseline: Sample,
+) -> Findings {
+  claim result.samples == [baseline] and identical(result.demands, demands)
   claim result.threads.critical_names == critical_names and result.memory.rule == lock_rule
 
   Findings {
+    demands,
     threads: Threads.new(critical_names, baseline.threads),
+    shortfalls: shortfalls(demands.thread_counts, baseline.threads),
     memory: Memory.new(lock_rule, baseline.memory),
     last_sample_began: baseline.taken.from,
     samples: proof_only([baseline]),
@@ -59,7 +70,7 @@ pub fn Findings.new(critical_names: [Text], lock_rule: LockRule, baseline: Sampl
 }
 
 pub fn Findings.observe(edit self, maneuver: Str, sample: Sample) {
-  claim @samples == old @samples + [sample]
+  claim @samples == old @samples + [sample] and identical(@demands, old @demands)
   claim @threads.critical_names == old @threads.critical_names and @memory.rule == old @memory.rule
   claim every name: Text {
     @maneuvers.has(name) == (name == maneuver or (old @maneuvers).has(name))
@@ -112,6 +123,7 @@ pub fn Run.verdict(self) -> Verdict {
     == if @findings is some(found) {
       rules.verdict_on(
         found.threads.critical_names,
+        found.demands,
         found.memory.rule,
         found.samples,
         @unfinished is none,
@@ -130,6 +142,7 @@ pub fn Run.verdict(self) -> Verdict {
       and (found.threads.late_faults().size > 0
         or (found.memory.first_breach is not none
           and found.threads.missing.size == 0
+          and found.shortfalls.size == 0
           and found.threads.vanished.size == 0
           and found.threads.stops.size == 0))
   }
@@ -140,6 +153,7 @@ pub fn Run.verdict(self) -> Verdict {
       == (@unfinished is none
         and found.memory.first_breach is not none
         and found.threads.missing.size == 0
+        and found.shortfalls.size == 0
         and found.threads.vanished.size == 0
         and found.threads.stops.size == 0)
   }
@@ -149,6 +163,7 @@ pub fn Run.verdict(self) -> Verdict {
       and @findings is some(found)
       and found.threads.late_faults().size == 0
       and found.threads.missing.size == 0
+      and found.shortfalls.size == 0
       and found.threads.vanished.size == 0
       and found.threads.stops.size == 0
       and found.memory.first_breach is none
@@ -161,6 +176,8 @@ pub fn Run.verdict(self) -> Verdict {
   if not seen.threads.missing.is_empty() or not seen.threads.vanished.is_empty() {
     return :inconclusive
   }
+
+  if not seen.shortfalls.is_empty() { return :inconclusive }
 
   // A thread can't fault while it's stopped.
   if not seen.threads.stops.is_empty() { return :inconclusive }

@@ -21,6 +21,27 @@ test "a missing or vanished thread is inconclusive" {
   expect run_with([thread(2, "steer", 5)], []).verdict() == :inconclusive
 }
 
+const two_threads = Demands { thread_counts: Map.of_pairs([("steer", 2)]) }
+
+test "only the threads that are running when warmup ends are counted" {
+  all = [thread(2, "steer", 5), thread(3, "steer", 5), thread(4, "steer", 5)]
+  (others, verdict) = each<(List<Reading>, Verdict)>(
+    ([], :inconclusive),
+    ([thread(3, "log", 5)], :inconclusive),
+    ([Reading { ..all[1], has_exited: true }], :inconclusive),
+    ([all[1]], :passed),
+    ([all[1], all[2]], :passed),
+  )
+  expect run_of(sample(0ms, [all[0]] + others), [], two_threads).verdict() == verdict
+}
+
+test "too few threads outweigh unlocked memory and a latecomer, but not a late fault" {
+  (faults, verdict) = each((5, Verdict.inconclusive), (6, :failed))
+  baseline = sample(0ms, [thread(2, "steer", 5)], [region(1, 2, each(:locked, :unlocked))])
+  later = sample(10ms, [thread(2, "steer", faults), thread(3, "steer", 0)])
+  expect run_of(baseline, [later], two_threads).verdict() == verdict
+}
+
 test "a stopped critical thread outweighs unlocked memory, but not a late fault" {
   (faults, verdict) = each((5, Verdict.inconclusive), (6, :failed))
   stopped = Reading { ..thread(2, "steer", 5), is_stopped: true }

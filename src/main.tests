@@ -117,6 +117,23 @@ test "a critical thread that's gone before or after warmup ends is inconclusive"
   })
 }
 
+test "one of two threads that dies in warmup is inconclusive" with scenarios {
+  (dies, exit_code, text) = each(
+    (false, 0, "PASS\n"),
+    (true, 3, "  Only 1 of 2 threads named steer were there when warmup ended.\n"),
+  )
+  with_process(() => {
+    write_file("course", "threads 2 steer\n{course}")
+    set_thread(42, "steer", 100)
+    result = watch(_ => {
+      pass_time(500ms)
+      if dies { remove_thread(42) }
+    })
+
+    expect says(result, exit_code, text)
+  })
+}
+
 test "a critical thread that's stopped once warmup is over is inconclusive" with scenarios {
   (at, time) = each((500ms, "the end of warmup"), (1105ms, "0.100-0.110 s, during \"cruise\""))
   state = each("T", "t")

@@ -5,6 +5,7 @@ import ./findings { Sample }
 import ./memory { LockRule }
 import ./procfs { Reading, ThreadId }
 import ./rules { is_always_locked, is_ever_unlocked, verdict_on }
+import ./script { Demands }
 
 part proofs/promises
 
@@ -35,6 +36,7 @@ spec fn carries_on(id: ThreadId, before: Sample, after: Sample) -> Bool {
 // whatever the thread is called by then, and whatever else happens.
 pub proof fn a_late_fault_fails(
   names: [Text],
+  demands: Demands,
   rule: LockRule,
   samples: [Sample],
   is_finished: Bool,
@@ -48,7 +50,7 @@ pub proof fn a_late_fault_fails(
   require every at in from..to { carries_on(named.id, samples[at], samples[at + 1]) }
   require samples[to].threads.has(later), later.id == named.id, later.faults != named.faults
 
-  claim verdict_on(names, rule, samples, is_finished) == :failed
+  claim verdict_on(names, demands, rule, samples, is_finished) == :failed
 
   fault_is_found(names, samples, from, named, to, later)
 }
@@ -57,6 +59,7 @@ pub proof fn a_late_fault_fails(
 // at the end of warmup or started since.
 pub proof fn a_fault_before_the_name_fails(
   names: [Text],
+  demands: Demands,
   rule: LockRule,
   samples: [Sample],
   is_finished: Bool,
@@ -74,7 +77,7 @@ pub proof fn a_fault_before_the_name_fails(
   require every at in from..to { carries_on(faulted.id, samples[at], samples[at + 1]) }
   require samples[to].threads.has(named), named.id == faulted.id, names.has(named.name)
 
-  claim verdict_on(names, rule, samples, is_finished) == :failed
+  claim verdict_on(names, demands, rule, samples, is_finished) == :failed
 
   change_is_found(names, samples, from, faulted)
   identity_is_kept(names, samples, from, faulted, to, named)
@@ -84,6 +87,7 @@ pub proof fn a_fault_before_the_name_fails(
 // The run can't pass once a critical thread has ended, whatever takes its place.
 pub proof fn an_early_end_never_passes(
   names: [Text],
+  demands: Demands,
   rule: LockRule,
   samples: [Sample],
   is_finished: Bool,
@@ -95,7 +99,7 @@ pub proof fn an_early_end_never_passes(
   require samples[from].threads.has(named), names.has(named.name), not named.has_exited
   require every reading in samples[to].threads { reading.id != named.id or reading.has_exited }
 
-  claim verdict_on(names, rule, samples, is_finished) != :passed
+  claim verdict_on(names, demands, rule, samples, is_finished) != :passed
 
   end_is_found(names, samples, from, named, to)
 }
@@ -104,6 +108,7 @@ pub proof fn an_early_end_never_passes(
 // even if it's continued.
 pub proof fn a_stop_never_passes(
   names: [Text],
+  demands: Demands,
   rule: LockRule,
   samples: [Sample],
   is_finished: Bool,
@@ -117,9 +122,26 @@ pub proof fn a_stop_never_passes(
   require every at in from..to { carries_on(named.id, samples[at], samples[at + 1]) }
   require samples[to].threads.has(stopped), stopped.id == named.id, stopped.is_stopped
 
-  claim verdict_on(names, rule, samples, is_finished) != :passed
+  claim verdict_on(names, demands, rule, samples, is_finished) != :passed
 
   stop_is_found(names, samples, from, named, to, stopped)
+}
+
+// Nor if fewer running threads have a name at the end of warmup than the script asks for.
+pub proof fn too_few_threads_never_pass(
+  names: [Text],
+  demands: Demands,
+  rule: LockRule,
+  samples: [Sample],
+  is_finished: Bool,
+  name: Text,
+) {
+  require samples.size > 0, names.has(name)
+  require demands.thread_counts.get(name) is some(wanted)
+    and samples[0].threads.count(reading => reading.name == name and not reading.has_exited)
+      < wanted
+
+  claim verdict_on(names, demands, rule, samples, is_finished) != :passed
 }
 
 spec fn is_ever_named(names: [Text], samples: [Sample], id: ThreadId) -> Bool {
@@ -145,25 +167,30 @@ spec fn are_quiet(names: [Text], samples: [Sample]) -> Bool {
 // Faults in warmup or in other threads never fail a run.
 pub proof fn other_faults_never_fail(
   names: [Text],
+  demands: Demands,
   rule: LockRule,
   samples: [Sample],
   is_finished: Bool,
 ) {
   require has_distinct_ids(samples), are_quiet(names, samples), not is_ever_unlocked(rule, samples)
 
-  claim verdict_on(names, rule, samples, is_finished) != :failed
+  claim verdict_on(names, demands, rule, samples, is_finished) != :failed
 
   no_fault_is_found(names, samples)
 }
 
 // A program that does all that's asked of it passes, however its other threads fault, stop, come
 // and go.
-pub proof fn a_good_run_passes(names: [Text], rule: LockRule, samples: [Sample]) {
+pub proof fn a_good_run_passes(names: [Text], demands: Demands, rule: LockRule, samples: [Sample]) {
   require has_distinct_ids(samples), are_quiet(names, samples), is_always_locked(rule, samples)
   require samples.size > 0,
     every name in names {
       any reading in samples[0].threads { reading.name == name }
     }
+
+  require every name, wanted in demands.thread_counts {
+    samples[0].threads.count(reading => reading.name == name and not reading.has_exited) >= wanted
+  }
 
   require every id: ThreadId {
     if is_ever_named(names, samples, id) {
@@ -175,7 +202,7 @@ pub proof fn a_good_run_passes(names: [Text], rule: LockRule, samples: [Sample])
     }
   }
 
-  claim verdict_on(names, rule, samples, true) == :passed
+  claim verdict_on(names, demands, rule, samples, true) == :passed
 
   no_fault_is_found(names, samples)
   no_end_is_found(names, samples)

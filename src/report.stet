@@ -47,6 +47,12 @@ fn reasons(run: Run) -> List<Text> {
 
     for name in seen.threads.missing { lines.push("No thread was named {name} when warmup ended.") }
 
+    for short in seen.shortfalls {
+      lines.push(
+        "Only {short.found} of {short.wanted} threads named {short.name} were there when warmup ended."
+      )
+    }
+
     for gone in seen.threads.vanished {
       lines.push("{thread_text(gone.role, gone.tid)} vanished at {when_text(gone.when)}.")
     }

@@ -1,11 +1,14 @@
 import ./procfs { Reading }
 import ./samples { region, run_of, sample, thread }
+import ./script { Demands }
 
 fn report_on(run: Run) -> Text { render(run, 100ms) }
 
 test "a report ties each fault to its maneuver, and lists other threads apart" {
-  var seen =
-    Findings.new(["steer"], :everything, sample(0ms, [thread(1, "log", 5), thread(2, "steer", 9)]))
+  var seen = Findings.new(["steer"], Demands {}, :everything, sample(0ms, [
+    thread(1, "log", 5),
+    thread(2, "steer", 9),
+  ]))
   seen.observe("cruise", sample(10ms, [thread(1, "log", 8, 1), thread(2, "steer", 9)]))
   seen.observe(
     "hard left",
@@ -46,7 +49,7 @@ test "a report ties each fault to its maneuver, and lists other threads apart" {
 test "a thread's faults from before its critical name are reported as if it had always had it" {
   // The steering thread's fault comes between the worker's two, and a mapping comes with the first.
   reports = [["boot", "worker"], ["steer", "steer"]].map(names => {
-    var seen = Findings.new(["steer"], :everything, sample(0ms, [
+    var seen = Findings.new(["steer"], Demands {}, :everything, sample(0ms, [
       thread(1, "log", 5),
       thread(2, "steer", 9),
     ]))
@@ -85,6 +88,16 @@ test "a report says why a run was inconclusive" {
     findings: none,
     unfinished: Unfinished { maneuver: none, cutoff: :process_ended(none) },
   }) == "INCONCLUSIVE\n  The script stopped during warmup: the process ended.\n"
+}
+
+test "a report gives one reason for too few threads, or for none" {
+  (baseline, reason) = each<(List<Reading>, Str)>(
+    ([thread(2, "steer", 9)], "Only 1 of 2 threads named steer were there when warmup ended."),
+    ([], "No thread was named steer when warmup ended."),
+  )
+  demands = Demands { thread_counts: Map.of_pairs([("steer", 2)]) }
+  expect report_on(run_of(sample(0ms, baseline), [], demands))
+    .starts_with("INCONCLUSIVE\n  {reason}\n\n")
 }
 
 test "a report gives each stopped thread one line, for the first sample that showed it" {

@@ -3,18 +3,22 @@
 // The first of a run's samples ends the warmup. `names` are the script's critical names.
 import ./findings { Sample, Verdict }
 import ./memory { LockRule, is_locked_enough, is_seen_unlocked }
+import ./script { Demands }
 import ./threads {
-  Identity, Thread, came_and_went, has_ended, identity_now, new_faults, shows_stop, thread_now,
+  Identity, Thread, came_and_went, has_ended, identity_now, new_faults, running_count, shows_stop,
+  thread_now,
 }
 
 pub spec fn verdict_on(
   names: [Text],
+  demands: Demands,
   rule: LockRule,
   samples: [Sample],
   is_finished: Bool,
 ) -> Verdict {
   is_complete = is_finished
     and not has_missing_thread(names, samples)
+    and not has_too_few_threads(demands, samples)
     and not has_vanished_thread(names, samples)
     and not has_stopped_thread(names, samples)
   if has_late_fault(names, samples) or (is_complete and is_ever_unlocked(rule, samples)) {
@@ -80,6 +84,11 @@ pub spec fn has_missing_thread(names: [Text], samples: [Sample]) -> Bool {
   any name in names {
     every reading in baseline.threads { reading.name != name or reading.has_exited }
   }
+}
+
+pub spec fn has_too_few_threads(demands: Demands, samples: [Sample]) -> Bool {
+  baseline = samples.first() else return false
+  any name, wanted in demands.thread_counts { 0 < running_count(baseline.threads, name) < wanted }
 }
 
 // The clock never goes back.

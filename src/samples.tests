@@ -1,6 +1,7 @@
 // Builds the samples that several modules' tests use.
 import ./findings { Findings, Run, Sample }
 import ./procfs { Faults, Lock, Reading, Region, ThreadId }
+import ./script { Demands }
 import ./timeline { Span }
 
 pub fn thread(tid: Size, name: Str, minor: Size, major: Size = 0) -> Reading {
@@ -18,8 +19,8 @@ pub fn sample(at: Duration, threads: [Reading], regions: [Region] = [region(1, 2
 }
 
 // A finished run of one maneuver, in which the thread `steer` is critical.
-pub fn run_of(baseline: Sample, later: [Sample]) -> Run {
-  var seen = Findings.new(["steer"], :everything, baseline)
+pub fn run_of(baseline: Sample, later: [Sample], demands: Demands = Demands {}) -> Run {
+  var seen = Findings.new(["steer"], demands, :everything, baseline)
   for next in later { seen.observe("turn", next) }
   Run { findings: seen, unfinished: none }
 }

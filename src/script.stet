@@ -17,8 +17,12 @@ pub type Action =
 pub data Step { line: Size, action: Action }
 pub data Maneuver { name: Text, steps: List<Step> }
 
+// What a script asks of its critical threads, by their names, besides that they take no faults.
+pub data Demands { thread_counts: Map<Text, Int> = Map() }
+
 pub data Script {
   critical_names: List<Text>,
+  demands: Demands = Demands {},
   lock_rule: LockRule = :everything,
   warmup: List<Step>,
   maneuvers: List<Maneuver>,
@@ -29,6 +33,9 @@ pub table Problem | message: Str {
   no_argument     | "something has to follow this word"
   long_name       | "Linux keeps only the first 15 bytes of a thread's name, so give just those"
   bad_lock_rule   | "expected `lock all` or `lock some`"
+  bad_count       | "expected a whole number from 1 up and then a name, as in `threads 2 wheel`"
+  not_critical    | "no `critical` line gives this name"
+  repeated        | "an earlier line of this kind has this name"
   late_setting    | "this has to come before `warmup`"
   before_warmup   | "this has to come after `warmup`"
   bad_warmup      | "`warmup` comes once, on a line of its own"
@@ -48,6 +55,8 @@ type Parser {
   line: Size = 0,
   // The line on which the warmup or the latest maneuver began.
   heading: Size? = none,
+  // The line and the name of each demand, since its `critical` line may come later.
+  demanded: List<(Size, Text)> = [],
 }
 
 spec fn have_distinct_names(maneuvers: [Maneuver]) -> Bool {
@@ -69,6 +78,7 @@ pub fn parse(text: Str) -> Script {
     if not line.is_blank() and not line.trim().starts_with("#") { parser.add_line(line.trim()) }
   }
 
+  parser.check_demanded_names()
   parser.end_section()
   if parser.script.critical_names.is_empty() { fail Invalid { line: none, problem: :no_critical } }
   if parser.script.maneuvers.is_empty() { fail Invalid { line: none, problem: :no_maneuver } }
@@ -109,6 +119,7 @@ fn Parser.add_line(edit self, line: Str) {
       @check(rest.size <= max_name_bytes, :long_name)
       @script.critical_names.push_unique(rest)
     }
+    "threads" => @add_thread_count(rest)
     "lock" => {
       @check(@heading is none, :late_setting)
       @check(rest == "all" or rest == "some", :bad_lock_rule)
@@ -138,6 +149,22 @@ fn Parser.add_line(edit self, line: Str) {
       @add_step(:shell(rest))
     }
     else => fail Invalid { line: @line, problem: :unknown_word }
+  }
+}
+
+fn Parser.add_thread_count(edit self, text: Str) {
+  @check(@heading is none, :late_setting)
+  (digits, name) = first_word(text)
+  count = digits.parse_digits(10) else fail Invalid { line: @line, problem: :bad_count }
+  @check(count >= 1 and not name.is_empty(), :bad_count)
+  @check(not @script.demands.thread_counts.has(name), :repeated)
+  @script.demands.thread_counts[name] = count
+  @demanded.push((@line, name))
+}
+
+fn Parser.check_demanded_names(self) {
+  for (line, name) in @demanded {
+    if not @script.critical_names.has(name) { fail Invalid { line, problem: :not_critical } }
   }
 }
 

@@ -44,6 +44,22 @@ test "a script can ask for only some memory to be locked" {
   expect refusal("warmup;lock some") is some((some(2), :late_setting))
 }
 
+test "a script can ask for a number of threads, before or after their `critical` line" {
+  settings =
+    each("critical left wheel\nthreads 2 left wheel", "threads 2  left wheel\ncritical left wheel")
+  expect parse("{settings}\nwarmup\nmaneuver m\nwait 1s").demands.thread_counts
+    == Map.of_pairs([("left wheel", 2)])
+}
+
+test "a bad `threads` line is refused" {
+  expect refusal("critical a;threads {each("", "a", "2", "0 a", "-1 a", "+1 a", "1.5 a", "two a")}")
+    is some((some(2), :bad_count))
+  expect refusal("critical a;threads 2 b;warmup;maneuver m;wait 1s")
+    is some((some(2), :not_critical))
+  expect refusal("critical a;threads 2 a;threads 2 a") is some((some(3), :repeated))
+  expect refusal("critical a;warmup;threads 2 a") is some((some(3), :late_setting))
+}
+
 test "a script can talk to the program" {
   script = parse("critical a\nwarmup\nawait 5s is  ready\nmaneuver m\nsend turn #2\nwait 1s")
   expect script.steps().map(step => step.action)

@@ -21,6 +21,9 @@ pub data LateFault { role: Text, tid: Size, faults: Faults, when: When }
 // A critical thread that ended before the script did.
 pub data Vanished { role: Text, tid: Size, when: When }
 
+// A name that some running threads had at the end of warmup, but fewer than the script asks for.
+pub data Shortfall { name: Text, found: Size, wanted: Int }
+
 // The first sample that showed a critical thread as stopped. `when` is none at the end of warmup.
 pub data Stop { role: Text, when: When? }
 
@@ -122,6 +125,27 @@ pub fn Threads.new(critical_names: [Text], baseline: [Reading]) -> Threads {
   threads.record_roles()
   threads.record_stops(none)
   threads
+}
+
+pub spec fn running_count(readings: [Reading], name: Text) -> Int {
+  readings.count(reading => reading.name == name and not reading.has_exited)
+}
+
+// A name that no thread has is left out, since it's in `Threads.missing`.
+pub fn shortfalls(thread_counts: Map<Text, Int>, baseline: [Reading]) -> List<Shortfall> {
+  claim (result.size > 0)
+    == any name, wanted in thread_counts { 0 < running_count(baseline, name) < wanted }
+
+  claim every short in result {
+    short.found == running_count(baseline, short.name)
+      and short.wanted == thread_counts.get(short.name)
+      and short.found < short.wanted
+  }
+
+  thread_counts.filter_map((name, wanted) => {
+    found = baseline.count(reading => reading.name == name and not reading.has_exited)
+    if 0 < found < wanted { Shortfall { name, found, wanted } } else { none }
+  })
 }
 
 spec fn has_no_fewer_faults(earlier: Reading, later: Reading) -> Bool {
