@@ -74,7 +74,8 @@ pub fn run(plan: Script, take rig: Rig, pid: Int, interval: Duration) -> Run {
   claim sample_count(result.findings) == Findings.new.calls.size + Findings.observe.calls.size
 
   now = Clock.monotonic()
-  var bench = Bench { rig, probe: Probe.new(pid), interval, next_sample: now, origin: now }
+  probe = Probe.new(pid, plan.critical_names)
+  var bench = Bench { rig, probe, interval, next_sample: now, origin: now }
   var unfinished: Unfinished? = none
   bench.play(plan) catch cutoff { unfinished = Unfinished { maneuver: bench.maneuver, cutoff } }
   bench.rig.stop()

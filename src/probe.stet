@@ -1,14 +1,20 @@
 // Looks at a running process through /proc. It never stops the process or touches its memory.
 import io
 import ./memory { Snapshot }
-import ./procfs { Reading }
+import ./procfs { Reading, ThreadId, Usage }
 
 // A file in /proc is there but can't be used, and this says why.
 pub data Unreadable { why: Text }
 
-pub type Probe { pid: Int, known_tids: List<Text> = [] }
+pub type Probe {
+  pid: Int,
+  critical_names: List<Text>,
+  known_tids: List<Text> = [],
+  // The threads that have had a critical name. Usage takes two more files, so only theirs is read.
+  named: Set<ThreadId> = Set(),
+}
 
-pub fn Probe.new(pid: Int) -> Probe { Probe { pid } }
+pub fn Probe.new(pid: Int, critical_names: [Text]) -> Probe { Probe { pid, critical_names } }
 
 // Returns a reading of each thread, and none at all once the process is gone. Each further listing
 // is another chance to find a thread that's new.
@@ -23,7 +29,39 @@ pub fn Probe.read_threads(edit self, listings: Size = 1) -> List<Reading> {
   }
 
   @known_tids = readings.map(reading => "{reading.id.tid}")
+  @named = Set.of(readings.filter_map(reading => {
+    if @critical_names.has(reading.name) or @named.has(reading.id) { reading.id } else { none }
+  }))
+
+  for edit reading in readings {
+    if @named.has(reading.id) { reading.usage = @read_usage("{reading.id.tid}") }
+  }
+
   readings
+}
+
+// This never fails, since faults are still watched if it can't be read.
+fn Probe.read_usage(self, tid: Str) -> Usage {
+  status = @read_status(tid) catch e { return Usage { read_error: e.why } }
+  processor = @read_processor(tid, status) catch e {
+    return Usage { sleeps: status.sleeps, read_error: e.why }
+  }
+
+  Usage { sleeps: status.sleeps, processor }
+}
+
+fn Probe.read_status(self, tid: Str) -> procfs.Status {
+  status = @read_file(tid, "status") else fail @unreadable(tid, "status", "isn't there")
+  procfs.parse_status(status) catch _ { fail @malformed(tid, "status") }
+}
+
+fn Probe.read_processor(self, tid: Str, status: procfs.Status) -> procfs.Processor {
+  schedstat = @read_file(tid, "schedstat") else fail @unreadable(tid, "schedstat", "isn't there")
+  processor = procfs.parse_schedstat(schedstat, status) catch _ {
+    fail @malformed(tid, "schedstat")
+  }
+
+  processor else fail @unreadable(tid, "schedstat", "isn't kept up by this kernel")
 }
 
 // Reads the memory through any thread that's running, since the main one may have exited.
@@ -58,7 +96,7 @@ fn Probe.read_stat(self, tid: Str) -> Reading? {
   procfs.parse_stat(stat) catch _ { fail @malformed(tid, "stat") }
 }
 
-// Returns none if the thread is gone.
+// Returns none if the thread is gone, or this kernel has no such file.
 fn Probe.read_file(self, tid: Str, name: Str) -> List<u8>? {
   io.read("/proc/{@pid}/task/{tid}/{name}") catch e {
     check_gone("/proc/{@pid}/task/{tid}", e)
@@ -75,5 +113,9 @@ fn check_gone(folder: Path, failure: io.Error) {
 }
 
 fn Probe.malformed(self, tid: Str, name: Str) -> Unreadable {
-  Unreadable { why: "/proc/{@pid}/task/{tid}/{name} isn't in the form that Linux gives it" }
+  @unreadable(tid, name, "isn't in the form that Linux gives it")
+}
+
+fn Probe.unreadable(self, tid: Str, name: Str, problem: Str) -> Unreadable {
+  Unreadable { why: "/proc/{@pid}/task/{tid}/{name} {problem}" }
 }

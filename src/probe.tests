@@ -6,10 +6,10 @@ with Fs, Disk, FileInfo, FileControl = FakeDisk.new()
 
 const locked_page = "1000-2000 rw-p 0 00:00 0\nRss: 0 kB\nVmFlags: lo\n"
 
-fn set_thread(tid: Int, state: Str, smaps: Str) {
+fn set_thread(tid: Int, state: Str, smaps: Str, name: Str = "steer") {
   Fs.write_file(
     "/proc/40/task/{tid}/stat",
-    "{tid} (steer) {state} 1 1 1 0 -1 0 100 0 0 0 0 0 0 0 20 0 2 0 77 4096 1\n",
+    "{tid} ({name}) {state} 1 1 1 0 -1 0 100 0 0 0 0 0 0 0 20 0 2 0 77 4096 1\n",
   )
   Fs.write_file("/proc/40/task/{tid}/smaps", smaps)
 }
@@ -17,7 +17,7 @@ fn set_thread(tid: Int, state: Str, smaps: Str) {
 // Returns a probe that has just read both threads' counters.
 fn probe_of_two_threads() -> Probe {
   for tid in [40, 41] { set_thread(tid, "S", locked_page) }
-  var probe = Probe.new(40)
+  var probe = Probe.new(40, ["steer"])
   expect probe.read_threads().size == 2
   probe
 }
@@ -53,4 +53,34 @@ test "memory is unreadable if a running thread's files can't be understood" {
   Fs.write_file("/proc/40/task/40/{name}", "1000-2000 rw-p")
   expect probe.read_memory()
     == :unreadable("/proc/40/task/40/{name} isn't in the form that Linux gives it")
+}
+
+fn set_usage(tid: Int) {
+  Fs.write_file(
+    "/proc/40/task/{tid}/status",
+    "State:\tS (sleeping)\nvoluntary_ctxt_switches:\t7\nnonvoluntary_ctxt_switches:\t2\n",
+  )
+  Fs.write_file("/proc/40/task/{tid}/schedstat", "5000 300 9\n")
+}
+
+test "a thread's usage is read once it has had a critical name, whatever it's called later" {
+  var probe = Probe.new(40, ["steer"])
+  set_usage(40)
+  used = Usage { sleeps: 7, processor: procfs.Processor { nanoseconds: 5000, turns: 9 } }
+  for (name, usage) in [("log", Usage {}), ("steer", used), ("log", used), ("log", used)] {
+    set_thread(40, "S", locked_page, name)
+    expect probe.read_threads().map(reading => reading.usage) == [usage]
+  }
+}
+
+test "a thread whose usage can't be read is still there, and says why" {
+  (name, sleeps) = each<(Str, Size?)>(("status", none), ("schedstat", 7))
+  path = "/proc/40/task/40/{name}"
+  var probe = probe_of_two_threads()
+  set_usage(40)
+  why = each(" isn't there", ": access is denied", " isn't in the form that Linux gives it")
+  if why.ends_with("there") { Fs.files.retain((other, _) => other != path) }
+  if why.ends_with("denied") { Fs.denied.push(path) }
+  if why.ends_with("gives it") { Fs.write_file(path, "?") }
+  expect probe.read_threads()[0].usage == Usage { sleeps, read_error: "{path}{why}" }
 }

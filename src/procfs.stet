@@ -14,6 +14,18 @@ pub fn Faults.add(edit self, more: Faults) {
 // Linux reuses thread ids, so it takes the time of its start to tell a thread from a later one.
 pub data ThreadId { tid: Size, started: Size }
 
+// The processor time that a thread has had, and how many turns on a processor it has begun. Linux
+// adds to the time only at a tick or the end of a turn, so it may stand still while `is_running`.
+pub data Processor { nanoseconds: Int, turns: Int, is_running: Bool = false }
+
+// Whether a thread got any processor time between two readings.
+pub fn Processor.has_run_since(self, earlier: Processor) -> Bool {
+  @is_running or @nanoseconds != earlier.nanoseconds or @turns != earlier.turns
+}
+
+// The work that a thread has done since its start. What's none wasn't read, or couldn't be.
+pub data Usage { sleeps: Size? = none, processor: Processor? = none, read_error: Text? = none }
+
 // A thread at one moment. `faults` counts from the thread's start.
 pub data Reading {
   id: ThreadId,
@@ -21,6 +33,7 @@ pub data Reading {
   faults: Faults,
   has_exited: Bool = false,
   is_stopped: Bool = false,  // by a signal or a debugger
+  usage: Usage = Usage {},
 }
 
 // `on_touch` comes from MCL_ONFAULT or MLOCK_ONFAULT, and leaves each page to fault once. Linux
@@ -87,6 +100,38 @@ pub fn parse_stat(stat: [u8]) -> Reading {
     has_exited: fields[0] == "Z".bytes or fields[0] == "X".bytes or (flags & exiting_flag) != 0,
     is_stopped: fields[0] == "T".bytes or fields[0] == "t".bytes,
   }
+}
+
+// A turn on a processor ends either with a sleep or with a preemption. A thread that `is_ready` is
+// running, or waiting for a processor.
+pub data Status { is_ready: Bool, sleeps: Size, preemptions: Size }
+
+// Parses /proc/PID/task/TID/status. Linux escapes a newline in the thread's name there.
+pub fn parse_status(status: [u8]) -> Status {
+  Status {
+    is_ready: value_of(status, "State:").starts_with("R"),
+    sleeps: parse_size(value_of(status, "voluntary_ctxt_switches:")),
+    preemptions: parse_size(value_of(status, "nonvoluntary_ctxt_switches:")),
+  }
+}
+
+fn value_of(status: [u8], key: Str) -> [u8] {
+  for line in status.split('\n') {
+    if line.strip_prefix(key) is some(value) { return value.trim() }
+  }
+
+  fail Malformed {}
+}
+
+// Parses /proc/PID/task/TID/schedstat, which has to be read after `status`. Returns none if this
+// kernel doesn't keep the counts, and so shows zeros for a thread that has run.
+pub fn parse_schedstat(schedstat: [u8], status: Status) -> Processor? {
+  [time, _, begun, ..] = schedstat.words().list() else fail Malformed {}
+  nanoseconds = time.parse_digits(10) else fail Malformed {}
+  turns = parse_size(begun)
+  ended = status.sleeps + status.preemptions
+  if turns == 0 and ended > 0 { return none }
+  Processor { nanoseconds, turns, is_running: status.is_ready and turns > ended }
 }
 
 pub spec fn are_in_order(regions: [Region]) -> Bool {

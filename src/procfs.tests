@@ -49,6 +49,32 @@ test "a thread that has begun to exit has exited" {
   expect parse_stat("7 (a) R {after_state.replace("4194304", "4194308")}").has_exited
 }
 
+test "a status file gives the thread's state, and how its turns have ended" {
+  (state, is_ready) = each(("R (running)", true), ("S (sleeping)", false), ("T (stopped)", false))
+  status = "Name:\tState: R\nUmask:\t0022\nState:\t{state}\nTgid:\t7\n"
+    + "voluntary_ctxt_switches:\t498\nnonvoluntary_ctxt_switches:\t3\nx86_Thread_features:\t\n"
+  expect parse_status(status) == Status { is_ready, sleeps: 498, preemptions: 3 }
+  expect parse_status(status.replace(each("\nState", "\nvoluntary", "498"), "x")) fails Malformed {}
+}
+
+test "a thread is running only if it's ready, and has begun more turns than it has ended" {
+  (is_ready, turns, is_running) = each((true, 10, true), (true, 9, false), (false, 10, false))
+  expect parse_schedstat("538182 77 {turns}\n", Status { is_ready, sleeps: 7, preemptions: 2 })
+    == Processor { nanoseconds: 538182, turns, is_running }
+}
+
+test "zeros are believed only of a thread that has yet to run" {
+  fresh = Status { is_ready: true, sleeps: 0, preemptions: 0 }
+  expect parse_schedstat("0 0 0\n", fresh) == Processor { nanoseconds: 0, turns: 0 }
+  expect parse_schedstat("0 0 0\n", Status { ..fresh, sleeps: 1 }) is none
+  expect parse_schedstat(each("", "1 2", "-1 2 3", "1 2 x"), fresh) fails Malformed {}
+}
+
+test "no bytes make the status or schedstat parser panic" (file: List<u8>, status: Status) {
+  _ = parse_status(file) catch _ { status }
+  _ = parse_schedstat(file, status) catch _ { return }
+}
+
 fn entry(heading: Str, flags: Str) -> Text {
   "{heading}\nSize:        8 kB\nRss:         4 kB\nLocked:      0 kB\nVmFlags: {flags} \n"
 }
