@@ -13,6 +13,12 @@ The demo's steering thread allocates in one maneuver, so the run fails. The repo
     FAIL
       Critical threads took 16 page faults after warmup.
 
+    Work of critical threads
+      maneuver   thread                   sleeps  processor  longest gap
+      cruise     steering (thread 13378)       0    0.000 s      0.300 s
+      hard left  steering (thread 13378)       1    0.000 s      0.289 s
+      doorway    steering (thread 13378)       1    0.000 s      0.290 s
+
     Late faults in critical threads
       0.601-0.612 s, during "doorway": steering (thread 13378) took 16 minor, 0 major
         nearby, 0.601-0.612 s: mapped 64 KiB at 7f1b5ab43000-7f1b5ab53000 [anonymous], rw-p, locked
@@ -21,7 +27,7 @@ The demo's steering thread allocates in one maneuver, so the run fails. The repo
       maneuver  thread                minor  major
       cruise    chair (thread 13377)     16      0
 
-Times count from the end of warmup. The report also lists the maneuvers, how much memory was locked, the regions that weren't, and every memory change that was seen.
+Times count from the end of warmup. Sleeps are the times that a thread gave up the processor by itself, which is a loop's number of cycles. The gap is the longest time in that maneuver for which it was seen not to run, and `?` stands for what couldn't be read. The report also lists the maneuvers, how much memory was locked, the regions that weren't, and every memory change that was seen.
 
 ## Running it
 `nofaults --script FILE run PROGRAM [ARGUMENT...]` starts the program, and stops it after the script. What it prints goes to standard error. `nofaults --script FILE attach PID` watches a process that's already running, and leaves it running.

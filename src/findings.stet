@@ -5,6 +5,7 @@ import ./rules
 import ./script { Demands }
 import ./threads { Identity, Shortfall, Threads, seen_fault, shortfalls }
 import ./timeline { Span, When }
+import ./work { Work }
 
 // One look at the process. `taken` is how long the reading itself went on.
 pub data Sample { taken: Span, threads: List<Reading>, memory: Snapshot }
@@ -15,15 +16,16 @@ pub type Findings {
   pub readonly threads: Threads,
   pub readonly shortfalls: List<Shortfall>,
   pub readonly memory: Memory,
+  pub readonly work: Work = Work.new(),
   // When each maneuver was watched, in the script's order.
   pub readonly maneuvers: Map<Text, Span> = Map(),
   pub readonly sample_count: Size = 1,
   pub readonly longest_span: Duration = 0s,
-  last_sample_began: Duration,
+  pub readonly last_taken: Span,
   // Every sample so far, from the one that ended warmup. It's only kept for proofs.
   pub readonly samples: ProofOnly<List<Sample>>,
 }
-  claim @samples.last() is some(last) and @last_sample_began == last.taken.from
+  claim @samples.last() is some(last) and @last_taken == last.taken
   claim @threads.latest == rules.threads_after(@threads.critical_names, @samples)
 
   // Each thing is recorded exactly when the samples show it.
@@ -64,7 +66,7 @@ pub fn Findings.new(
     threads: Threads.new(critical_names, baseline.threads),
     shortfalls: shortfalls(demands.thread_counts, baseline.threads),
     memory: Memory.new(lock_rule, baseline.memory),
-    last_sample_began: baseline.taken.from,
+    last_taken: baseline.taken,
     samples: proof_only([baseline]),
   }
 }
@@ -79,7 +81,7 @@ pub fn Findings.observe(edit self, maneuver: Str, sample: Sample) {
   // The faults since the last sample are added once, under this maneuver and the time between them.
   spec names = old @threads.critical_names
   spec known = rules.threads_after(names, old @samples)
-  spec since = When { maneuver, span: Span { from: old @last_sample_began, to: sample.taken.to } }
+  spec since = When { maneuver, span: Span { from: old @last_taken.from, to: sample.taken.to } }
   claim @threads.faults
     == old @threads.faults + sample.threads.filter_map(reading => seen_fault(known, reading, since))
 
@@ -88,14 +90,16 @@ pub fn Findings.observe(edit self, maneuver: Str, sample: Sample) {
   claim every seen in @memory.history[(old @memory.history).size..] { seen.when == since }
 
   // What's new in this sample may have happened at any time since the last one began.
-  span = Span { from: @last_sample_began, to: sample.taken.to }
+  span = Span { from: @last_taken.from, to: sample.taken.to }
   when = When { maneuver, span }
+  if not @maneuvers.has(maneuver) { @work.begin(maneuver, @threads.latest, @last_taken) }
   @threads.observe(sample.threads, when)
+  @work.observe(maneuver, @threads.latest, sample.taken)
   @memory.observe(sample.memory, when)
   @maneuvers.get_or_insert(maneuver, span).to = span.to
   @sample_count += 1
   @longest_span = max(@longest_span, span.to - span.from)
-  @last_sample_began = sample.taken.from
+  @last_taken = sample.taken
   @samples = proof_only(@samples + [sample])
 }
 

@@ -15,6 +15,7 @@ pub fn render(run: Run, reach: Duration) -> Text {
   var report = section(run.verdict().title, reasons(run))
   if run.findings is some(seen) {
     report.add(section("\nManeuvers", maneuver_lines(seen)))
+    report.add(section("\nWork of critical threads", work_lines(seen)))
     report.add(section("\nLate faults in critical threads", late_fault_lines(seen, reach)))
     report.add(
       section("\nFaults in other threads, which never fail the run", other_fault_lines(seen))
@@ -127,6 +128,23 @@ fn maneuver_lines(seen: Findings) -> List<Text> {
   )
 }
 
+fn work_lines(seen: Findings) -> List<Text> {
+  var places = Map<Text, Int>()
+  for place, name in seen.maneuvers.keys() { places[name] = place }
+  rows = seen.work.rows.entry_list()
+    .sorted_by(entry => (places[entry.key.maneuver], entry.key.thread.id.tid))
+  columns(["maneuver", "thread", "sleeps", "processor", "longest gap"], rows.map(entry => {
+    row = entry.value
+    [
+      entry.key.maneuver,
+      thread_text(row.role, entry.key.thread.id.tid),
+      row.sleeps.map(count => "{count}") else "?",
+      length_text(row.nanoseconds.map(time => time / 1000 * 1us)),
+      length_text(row.longest_gap),
+    ]
+  }))
+}
+
 fn late_fault_lines(seen: Findings, reach: Duration) -> List<Text> {
   var lines = List<Text>()
   for late in seen.threads.late_faults() {
@@ -225,10 +243,10 @@ fn watched_lines(seen: Findings) -> List<Text> {
   ]
 }
 
-// A table whose last two columns are numbers.
+// A table whose columns after the first two are numbers.
 fn columns(take headings: List<Text>, rows: [List<Text>]) -> List<Text> {
   if rows.is_empty() { return [] }
-  unicode.format_table([headings] + rows, [:left, :left, :right, :right])
+  unicode.format_table([headings] + rows, [:left, :left, :right, :right, :right])
     .lines()
     .map(line => copy line)
 }
@@ -246,5 +264,6 @@ fn list_text(items: [Text]) -> Text {
 fn thread_text(name: Str, tid: Int) -> Text { "{name} (thread {tid})" }
 fn faults_text(faults: Faults) -> Text { "{faults.minor} minor, {faults.major} major" }
 fn seconds(time: Duration) -> Text { time.float_seconds().to_fixed(3) }
+fn length_text(length: Duration?) -> Text { length.map(time => "{seconds(time)} s") else "?" }
 fn span_text(span: Span) -> Text { "{seconds(span.from)}-{seconds(span.to)} s" }
 fn when_text(when: When) -> Text { "{span_text(when.span)}, during \"{when.maneuver}\"" }

@@ -1,5 +1,5 @@
-import ./procfs { Reading }
-import ./samples { region, run_of, sample, thread }
+import ./procfs { Reading, Usage }
+import ./samples { cycled, region, run_of, sample, thread }
 import ./script { Demands }
 
 fn report_on(run: Run) -> Text { render(run, 100ms) }
@@ -22,6 +22,11 @@ test "a report ties each fault to its maneuver, and lists other threads apart" {
       maneuver   time           critical faults  other faults
       cruise     0.000-0.011 s                0             4
       hard left  0.010-0.021 s                3             0
+
+    Work of critical threads
+      maneuver   thread            sleeps  processor  longest gap
+      cruise     steer (thread 2)       ?          ?            ?
+      hard left  steer (thread 2)       ?          ?            ?
 
     Late faults in critical threads
       0.010-0.021 s, during "hard left": steer (thread 2) took 2 minor, 1 major
@@ -67,7 +72,13 @@ test "a thread's faults from before its critical name are reported as if it had 
     report_on(Run { findings: seen, unfinished: none })
   })
 
-  expect reports[0] == reports[1]
+  // Only its work counts from the name.
+  rest = reports.map(report => {
+    (before, some(work)) = report.cut_text("Work of") else panic("every report has this section")
+    "{before}{work.cut_text("\n\n").1 else ""}"
+  })
+
+  expect rest[0] == rest[1]
   expect reports[0].contains("""
     Late faults in critical threads
       0.000-1.001 s, during "boot": steer (thread 3) took 4 minor, 0 major
@@ -173,4 +184,62 @@ test "a change after a fault is nearby if it may have come within reach" {
   ]))
   expect report.lines().filter_map(line => line.strip_prefix("    nearby, "))
     == ["0.111-0.113 s: mapped 4 KiB at 3000-4000 [anonymous], rw-p, locked"]
+}
+
+// Each sample is given as its maneuver, its time and its threads. Returns the report's rows.
+fn work_in(baseline: [Reading], later: [(Text, Duration, List<Reading>)]) -> Text {
+  var seen = Findings.new(["steer"], Demands {}, :everything, sample(0ms, baseline))
+  for (maneuver, at, threads) in later { seen.observe(maneuver, sample(at, threads)) }
+  work_lines(seen)[1..].map(line => line.words().list().join(" ")).join("\n")
+}
+
+test "work is counted for each maneuver, by thread id, and a gap stops at a maneuver's ends" {
+  expect work_in(
+    [cycled(10, "steer", 100), cycled(9, "steer", 100), cycled(1, "log", 5)],
+    [
+      ("turn", 10ms, [cycled(10, "steer", 104), cycled(9, "steer", 100)]),
+      ("turn", 30ms, [cycled(10, "steer", 104), cycled(9, "steer", 101)]),
+      ("turn", 40ms, [cycled(10, "steer", 104), cycled(9, "steer", 101)]),
+      ("brake", 50ms, [cycled(10, "steer", 104), cycled(9, "log", 103)]),
+      ("brake", 60ms, [cycled(10, "steer", 105), cycled(9, "log", 108)]),
+    ],
+  ) == """
+    turn steer (thread 9) 1 0.001 s 0.009 s
+    turn steer (thread 10) 4 0.004 s 0.029 s
+    brake steer (thread 9) 7 0.007 s 0.000 s
+    brake steer (thread 10) 1 0.001 s 0.009 s
+    """
+}
+
+test "a thread's work counts from the sample that first shows it critical, until it ends" {
+  zombie = Reading { ..cycled(1, "steer", 53), has_exited: true }
+  expect work_in(
+    [cycled(1, "log", 5), cycled(2, "steer", 5)],
+    [
+      ("boot", 10ms, [cycled(1, "log", 20), cycled(2, "steer", 6)]),
+      ("turn", 20ms, [cycled(1, "steer", 50)]),
+      ("turn", 30ms, [zombie]),
+      ("brake", 40ms, [zombie]),
+    ],
+  ) == """
+    boot steer (thread 2) 1 0.001 s 0.000 s
+    turn steer (thread 1) 3 0.003 s 0.000 s
+    turn steer (thread 2) 0 0.000 s 0.000 s
+    """
+}
+
+test "only the figures that rest on what couldn't be read are unknown" {
+  half_read = Reading { ..thread(2, "steer", 0), usage: Usage { sleeps: 7 } }
+  expect work_in(
+    [cycled(2, "steer", 5)],
+    [
+      ("boot", 10ms, [half_read]),
+      ("turn", 20ms, [cycled(2, "steer", 8)]),
+      ("brake", 30ms, [cycled(2, "steer", 9)]),
+    ],
+  ) == """
+    boot steer (thread 2) 2 ? ?
+    turn steer (thread 2) 1 ? ?
+    brake steer (thread 2) 1 0.001 s 0.000 s
+    """
 }

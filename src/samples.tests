@@ -1,11 +1,17 @@
 // Builds the samples that several modules' tests use.
 import ./findings { Findings, Run, Sample }
-import ./procfs { Faults, Lock, Reading, Region, ThreadId }
+import ./procfs { Faults, Lock, Processor, Reading, Region, ThreadId, Usage }
 import ./script { Demands }
 import ./timeline { Span }
 
 pub fn thread(tid: Size, name: Str, minor: Size, major: Size = 0) -> Reading {
   Reading { id: ThreadId { tid, started: 1 }, name, faults: Faults { minor, major } }
+}
+
+// A sleeping thread that has been through this many cycles of 1 ms, and has taken no faults.
+pub fn cycled(tid: Size, name: Str, cycles: Size) -> Reading {
+  processor = Processor { nanoseconds: cycles * 1_000_000, turns: cycles }
+  Reading { ..thread(tid, name, 0), usage: Usage { sleeps: cycles, processor } }
 }
 
 // Anonymous memory between two page numbers.
