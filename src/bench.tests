@@ -26,7 +26,7 @@ fn disk_with_process() -> FakeDisk {
 
 // Semicolons separate the lines of `steps`, which begin on line 3.
 fn plan_of(steps: Str) -> Script {
-  script.parse("critical steer;warmup;{steps}".replace(";", "\n"))
+  script.parse("critical steer;warmup;{steps}".replace(";", "\n"), 10ms)
 }
 
 // Linux may do this when another thread exits during the listing.

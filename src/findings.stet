@@ -1,4 +1,5 @@
 // What a run has seen, and the verdict that follows from it.
+import ./activity { Activity }
 import ./memory { LockRule, Memory, Snapshot, is_in_time_order }
 import ./procfs { Reading }
 import ./rules
@@ -15,6 +16,7 @@ pub type Findings {
   pub readonly demands: Demands,
   pub readonly threads: Threads,
   pub readonly shortfalls: List<Shortfall>,
+  pub readonly activity: Activity,
   pub readonly memory: Memory,
   pub readonly work: Work = Work.new(),
   // When each maneuver was watched, in the script's order.
@@ -61,9 +63,11 @@ pub fn Findings.new(
   claim result.samples == [baseline] and identical(result.demands, demands)
   claim result.threads.critical_names == critical_names and result.memory.rule == lock_rule
 
+  followed = Threads.new(critical_names, baseline.threads)
   Findings {
     demands,
-    threads: Threads.new(critical_names, baseline.threads),
+    activity: Activity.new(demands.stall_limits, followed.latest, baseline.taken),
+    threads: followed,
     shortfalls: shortfalls(demands.thread_counts, baseline.threads),
     memory: Memory.new(lock_rule, baseline.memory),
     last_taken: baseline.taken,
@@ -95,6 +99,7 @@ pub fn Findings.observe(edit self, maneuver: Str, sample: Sample) {
   if not @maneuvers.has(maneuver) { @work.begin(maneuver, @threads.latest, @last_taken) }
   @threads.observe(sample.threads, when)
   @work.observe(maneuver, @threads.latest, sample.taken)
+  @activity.observe(@demands.stall_limits, @threads.latest, sample.taken, when)
   @memory.observe(sample.memory, when)
   @maneuvers.get_or_insert(maneuver, span).to = span.to
   @sample_count += 1
@@ -148,7 +153,8 @@ pub fn Run.verdict(self) -> Verdict {
           and found.threads.missing.size == 0
           and found.shortfalls.size == 0
           and found.threads.vanished.size == 0
-          and found.threads.stops.size == 0))
+          and found.threads.stops.size == 0
+          and found.activity.stalls.size == 0))
   }
 
   // And it does fail a run that finished with no thread in doubt, even if it had gaps.
@@ -159,7 +165,8 @@ pub fn Run.verdict(self) -> Verdict {
         and found.threads.missing.size == 0
         and found.shortfalls.size == 0
         and found.threads.vanished.size == 0
-        and found.threads.stops.size == 0)
+        and found.threads.stops.size == 0
+        and found.activity.stalls.size == 0)
   }
 
   claim (result == :passed)
@@ -170,7 +177,9 @@ pub fn Run.verdict(self) -> Verdict {
       and found.shortfalls.size == 0
       and found.threads.vanished.size == 0
       and found.threads.stops.size == 0
+      and found.activity.stalls.size == 0
       and found.memory.first_breach is none
+      and found.activity.unread.size == 0
       and not found.memory.has_gap)
 
   seen = @findings else return :inconclusive
@@ -183,11 +192,14 @@ pub fn Run.verdict(self) -> Verdict {
 
   if not seen.shortfalls.is_empty() { return :inconclusive }
 
-  // A thread can't fault while it's stopped.
-  if not seen.threads.stops.is_empty() { return :inconclusive }
+  // A thread can't fault while it's stopped or stalled.
+  if not seen.threads.stops.is_empty() or not seen.activity.stalls.is_empty() {
+    return :inconclusive
+  }
+
   if @unfinished is not none { return :inconclusive }
 
   // This comes after those doubts, since they may mean that the wrong process was watched.
   if seen.memory.first_breach is not none { return :failed }
-  if seen.memory.has_gap { :inconclusive } else { :passed }
+  if seen.memory.has_gap or not seen.activity.unread.is_empty() { :inconclusive } else { :passed }
 }

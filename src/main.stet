@@ -44,9 +44,9 @@ data Trouble { message: Text }
 // How long the checker has to finish after a signal.
 const time_to_finish = 30s
 
-fn load_script(file: cli.File) -> script.Script {
+fn load_script(file: cli.File, interval: Duration) -> script.Script {
   text = io.read_text(file.path()) catch e { fail Trouble { message: e.unquoted() } }
-  script.parse(text) catch e {
+  script.parse(text, interval) catch e {
     place: Text = if e.line is some(line) { "{file.text()}:{line}" } else { file.text() }
     fail Trouble { message: "{place}: {e.problem.message}" }
   }
@@ -93,7 +93,7 @@ fn check(options: Options) -> u8 {
     }
   }
 
-  plan = load_script(options.script)
+  plan = load_script(options.script, options.interval)
   if options.target is :attach(_) { check_attachable(plan, options.script) }
   var processes = Rig.new(plan.awaited_texts())
   pid = find_process(options.target, edit processes)

@@ -25,6 +25,15 @@ fn set_thread(tid: Int, name: Str, minor: Int, state: Str = "S", major: Int = 0)
   )
 }
 
+// Has a thread go through this many cycles since its start, of 1 ms each.
+fn set_cycles(tid: Int, cycles: Int) {
+  write_file("/proc/40/task/{tid}/schedstat", "{cycles * 1_000_000} 0 {cycles}\n")
+  write_file(
+    "/proc/40/task/{tid}/status",
+    "State:\tS (sleeping)\nvoluntary_ctxt_switches:\t{cycles}\nnonvoluntary_ctxt_switches:\t0\n",
+  )
+}
+
 // Gives the process a locked heap, and perhaps a buffer with these flags.
 fn set_memory(buffer_flags: Str? = none) {
   var smaps = "1000-2000 rw-p 0 00:00 0 [heap]\nRss: 4 kB\nVmFlags: rd wr lo\n"
@@ -146,6 +155,63 @@ test "a critical thread that's stopped once warmup is over is inconclusive" with
     })
 
     expect says(result, 3, "INCONCLUSIVE\n  steer (thread 41) was stopped at {time}.\n\n")
+  })
+}
+
+// Watches process 40 with a limit of 400 ms, while the steering thread runs at each of these times.
+fn watch_steering(times: [Duration], script: Str = course) -> CommandResult {
+  write_file("course", "active 400ms steer\n{script}")
+  set_cycles(41, 1)
+  watch(_ => {
+    began = Clock.monotonic()
+    for done, time in times {
+      pass_time(began + time - Clock.monotonic())
+      set_cycles(41, done + 2)
+    }
+  })
+}
+
+test "a stall may span maneuvers but not warmup, and the script goes on" with scenarios {
+  with_process(() => {
+    result = watch_steering([1395ms, 1705ms, 2505ms, 3005ms])
+    expect says(
+      result,
+      3,
+      "INCONCLUSIVE\n  steer (thread 41) stalled at 0.710-1.120 s, during \"brake\".\n\n",
+    )
+    expect section_of(result.stdout, "Work of critical threads") == [
+      "  maneuver  thread             sleeps  processor  longest gap",
+      "  cruise    steer (thread 41)       2    0.002 s      0.390 s",
+      "  brake     steer (thread 41)       1    0.001 s      0.500 s",
+    ]
+  })
+}
+
+test "a kernel that shows no processor time only keeps a bound thread from passing" with scenarios {
+  reason = "It couldn't be read whether steer (thread 41) ran at 0.000-0.010 s, during \"cruise\": "
+    + "/proc/40/task/41/schedstat isn't there."
+  (setting, exit_code, text) =
+    each<(Str, Int, Str)>(("", 0, "PASS\n"), ("active 1h steer", 3, reason))
+  with_process(() => {
+    write_file("course", "{setting}\n{course}")
+    set_cycles(41, 1)
+    main_host().edit_disk(disk => disk.files.retain((path, _) => not path.ends_with("schedstat")))
+    result = watch(_ => {})
+    expect says(result, exit_code, text)
+    expect says(result, exit_code, "steer (thread 41)       0          ?            ?\n")
+  })
+}
+
+test "a limit that's less than twice the interval exits with 2" with scenarios {
+  with_process(() => {
+    write_file(
+      "course",
+      "critical sleep\nactive 60ms sleep\ncritical steer\nactive 59ms steer\n{course}",
+    )
+    expect run_command("--script course --interval 30ms run sleep 1") == CommandResult {
+      exit_code: 2,
+      stderr: "nofaults: course:4: this limit has to be at least twice `--interval`\n",
+    }
   })
 }
 

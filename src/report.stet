@@ -1,6 +1,7 @@
 // Writes the report on a run.
 import printf
 import unicode
+import ./activity { Activity }
 import ./changes { Change }
 import ./findings { Findings, Run, Unfinished }
 import ./memory { Memory, SeenChange }
@@ -62,12 +63,28 @@ fn reasons(run: Run) -> List<Text> {
       lines.push("{thread_text(stop.role, thread.id.tid)} was stopped at {sample_text(stop.when)}.")
     }
 
+    lines.append(activity_reasons(seen.activity))
     lines.append(memory_reasons(seen.memory))
   }
 
   if run.unfinished is some(unfinished) { lines.push(unfinished_text(unfinished)) }
   if run.verdict() == :passed {
     lines.push("Memory was locked, and no critical thread faulted after warmup.")
+  }
+
+  lines
+}
+
+fn activity_reasons(seen: Activity) -> List<Text> {
+  var lines = List<Text>()
+  for thread, stall in seen.stalls {
+    lines.push("{thread_text(stall.role, thread.id.tid)} stalled at {when_text(stall.when)}.")
+  }
+
+  for thread, unread in seen.unread {
+    who = thread_text(unread.role, thread.id.tid)
+    why = unread.why else "no sample showed its processor time"
+    lines.push("It couldn't be read whether {who} ran at {when_text(unread.when)}: {why}.")
   }
 
   lines

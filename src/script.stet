@@ -18,7 +18,10 @@ pub data Step { line: Size, action: Action }
 pub data Maneuver { name: Text, steps: List<Step> }
 
 // What a script asks of its critical threads, by their names, besides that they take no faults.
-pub data Demands { thread_counts: Map<Text, Int> = Map() }
+pub data Demands {
+  thread_counts: Map<Text, Int> = Map(),
+  stall_limits: Map<Text, Duration> = Map(),
+}
 
 pub data Script {
   critical_names: List<Text>,
@@ -34,6 +37,8 @@ pub table Problem | message: Str {
   long_name       | "Linux keeps only the first 15 bytes of a thread's name, so give just those"
   bad_lock_rule   | "expected `lock all` or `lock some`"
   bad_count       | "expected a whole number from 1 up and then a name, as in `threads 2 wheel`"
+  bad_active      | "expected a time limit and then a name, as in `active 50ms steering`"
+  short_limit     | "this limit has to be at least twice `--interval`"
   not_critical    | "no `critical` line gives this name"
   repeated        | "an earlier line of this kind has this name"
   late_setting    | "this has to come before `warmup`"
@@ -51,6 +56,7 @@ pub table Problem | message: Str {
 pub data Invalid { line: Size?, problem: Problem }
 
 type Parser {
+  interval: Duration,
   script: Script = Script { critical_names: [], warmup: [], maneuvers: [] },
   line: Size = 0,
   // The line on which the warmup or the latest maneuver began.
@@ -65,14 +71,15 @@ spec fn have_distinct_names(maneuvers: [Maneuver]) -> Bool {
   }
 }
 
-pub fn parse(text: Str) -> Script {
+// `interval` is the pause between two samples.
+pub fn parse(text: Str, interval: Duration) -> Script {
   // A script that watched nothing would pass whatever the program did.
   claim if succeeds { result.critical_names.size > 0 and result.maneuvers.size > 0 }
 
   // A maneuver's name is all that ties a fault to it.
   claim if succeeds { have_distinct_names(result.maneuvers) }
 
-  var parser = Parser {}
+  var parser = Parser { interval }
   for index, line in text.lines() {
     parser.line = index + 1
     if not line.is_blank() and not line.trim().starts_with("#") { parser.add_line(line.trim()) }
@@ -120,6 +127,7 @@ fn Parser.add_line(edit self, line: Str) {
       @script.critical_names.push_unique(rest)
     }
     "threads" => @add_thread_count(rest)
+    "active" => @add_stall_limit(rest)
     "lock" => {
       @check(@heading is none, :late_setting)
       @check(rest == "all" or rest == "some", :bad_lock_rule)
@@ -159,6 +167,17 @@ fn Parser.add_thread_count(edit self, text: Str) {
   @check(count >= 1 and not name.is_empty(), :bad_count)
   @check(not @script.demands.thread_counts.has(name), :repeated)
   @script.demands.thread_counts[name] = count
+  @demanded.push((@line, name))
+}
+
+fn Parser.add_stall_limit(edit self, text: Str) {
+  @check(@heading is none, :late_setting)
+  (length, name) = first_word(text)
+  @check(not name.is_empty(), :bad_active)
+  limit = @duration(length)
+  @check(limit >= @interval * 2, :short_limit)
+  @check(not @script.demands.stall_limits.has(name), :repeated)
+  @script.demands.stall_limits[name] = limit
   @demanded.push((@line, name))
 }
 

@@ -11,7 +11,7 @@ test "a script has critical threads, a warmup and maneuvers" {
       wait\t250ms
       wait 1m 30s
     """
-  expect parse(text) == Script {
+  expect parse(text, 10ms) == Script {
     critical_names: ["steering", "motor pwm"],
     warmup: [Step { line: 7, action: :wait(2s) }],
     maneuvers: [
@@ -25,7 +25,7 @@ test "a script has critical threads, a warmup and maneuvers" {
 
 // The lines of `text` are separated by semicolons.
 fn refusal(text: Str) -> (Size?, Problem)? {
-  _ = parse(text.replace(";", "\n")) catch e { return (e.line, e.problem) }
+  _ = parse(text.replace(";", "\n"), 10ms) catch e { return (e.line, e.problem) }
   none
 }
 
@@ -39,7 +39,7 @@ test "a script can ask for only some memory to be locked" {
     ("lock all", LockRule.everything),
     ("lock some", LockRule.something),
   )
-  expect parse("critical a\n{line}\nwarmup\nmaneuver m\nwait 1s").lock_rule == rule
+  expect parse("critical a\n{line}\nwarmup\nmaneuver m\nwait 1s", 10ms).lock_rule == rule
   expect refusal("lock none") is some((some(1), :bad_lock_rule))
   expect refusal("warmup;lock some") is some((some(2), :late_setting))
 }
@@ -47,7 +47,7 @@ test "a script can ask for only some memory to be locked" {
 test "a script can ask for a number of threads, before or after their `critical` line" {
   settings =
     each("critical left wheel\nthreads 2 left wheel", "threads 2  left wheel\ncritical left wheel")
-  expect parse("{settings}\nwarmup\nmaneuver m\nwait 1s").demands.thread_counts
+  expect parse("{settings}\nwarmup\nmaneuver m\nwait 1s", 10ms).demands.thread_counts
     == Map.of_pairs([("left wheel", 2)])
 }
 
@@ -60,8 +60,23 @@ test "a bad `threads` line is refused" {
   expect refusal("critical a;warmup;threads 2 a") is some((some(3), :late_setting))
 }
 
+test "a script can limit how long threads may go without running" {
+  script = parse("active 20ms left wheel\ncritical left wheel\nwarmup\nmaneuver m\nwait 1s", 10ms)
+  expect script.demands.stall_limits == Map.of_pairs([("left wheel", 20ms)])
+}
+
+test "a bad `active` line is refused" {
+  expect refusal("critical a;active {each("", "a", "1s")}") is some((some(2), :bad_active))
+  expect refusal("critical a;active {each("50", "0s", "a")} a") is some((some(2), :bad_duration))
+  expect refusal("critical a;active 19999us a") is some((some(2), :short_limit))
+  expect refusal("active 1s b;critical a;warmup;maneuver m;wait 1s")
+    is some((some(1), :not_critical))
+  expect refusal("critical a;active 1s a;threads 1 a;active 2s a") is some((some(4), :repeated))
+  expect refusal("critical a;warmup;active 1s a") is some((some(3), :late_setting))
+}
+
 test "a script can talk to the program" {
-  script = parse("critical a\nwarmup\nawait 5s is  ready\nmaneuver m\nsend turn #2\nwait 1s")
+  script = parse("critical a\nwarmup\nawait 5s is  ready\nmaneuver m\nsend turn #2\nwait 1s", 10ms)
   expect script.steps().map(step => step.action)
     == [:await(5s, "is  ready"), :send("turn #2"), :wait(1s)]
   expect refusal("warmup;await {each("ready", "5s")}") is some((some(2), :bad_await))
@@ -69,7 +84,7 @@ test "a script can talk to the program" {
 }
 
 test "a shell step keeps the rest of its line" {
-  script = parse("critical a\nwarmup\nmaneuver m\nshell ./ramp '5  deg' # up")
+  script = parse("critical a\nwarmup\nmaneuver m\nshell ./ramp '5  deg' # up", 10ms)
   expect script.steps()[0].action == :shell("./ramp '5  deg' # up")
   expect refusal("warmup;shell") is some((some(2), :no_argument))
 }

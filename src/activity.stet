@@ -1,0 +1,87 @@
+// Follows the threads that `active` lines bind, and finds their stalls.
+import ./procfs { Processor }
+import ./threads { Identity, Thread }
+import ./timeline { Span, When }
+
+// A thread hasn't been seen to run since the sample that ended at `since`, and showed `processor`.
+pub data Rest { processor: Processor, since: Duration }
+
+// What one sample says of a thread. A stall's span lies between two samples, and has neither in it.
+pub type Status = fine | stalled(Span) | unread
+
+// A running thread whose first critical name has an `active` line. `rest` is none until its
+// processor time has been read, and `read_error` is the latest reason why it couldn't be.
+pub data Pulse { thread: Identity, role: Text, rest: Rest?, status: Status, read_error: Text? }
+
+pub data Stall { role: Text, when: When }
+
+// It couldn't be read whether a bound thread ran.
+pub data Unread { role: Text, when: When, why: Text? }
+
+pub type Activity {
+  pub readonly pulses: List<Pulse>,
+  // These have the first of each thread's.
+  pub readonly stalls: Map<Identity, Stall> = Map(),
+  pub readonly unread: Map<Identity, Unread> = Map(),
+}
+
+// Starts from the sample that ends warmup.
+pub fn Activity.new(limits: Map<Text, Duration>, threads: [Thread], taken: Span) -> Activity {
+  Activity { pulses: threads.filter_map(thread => follow(limits, [], thread, taken)) }
+}
+
+// Takes the next sample's threads. `when` reaches back to the last sample, and `taken` doesn't.
+pub fn Activity.observe(
+  edit self,
+  limits: Map<Text, Duration>,
+  threads: [Thread],
+  taken: Span,
+  when: When,
+) {
+  @pulses = threads.filter_map(thread => follow(limits, @pulses, thread, taken))
+  for pulse in @pulses {
+    match pulse.status {
+      :stalled(span) => if not @stalls.has(pulse.thread) {
+        @stalls[pulse.thread] = Stall { role: pulse.role, when: When { ..when, span } }
+      }
+      :unread => if not @unread.has(pulse.thread) {
+        @unread[pulse.thread] = Unread { role: pulse.role, when, why: pulse.read_error }
+      }
+      :fine => {}
+    }
+  }
+}
+
+// Returns none if no `active` line binds this thread, or if it has ended.
+fn follow(limits: Map<Text, Duration>, known: [Pulse], thread: Thread, taken: Span) -> Pulse? {
+  role = try thread.role
+  limit = try limits.get(role)
+  if thread.last.has_exited { return none }
+
+  usage = thread.last.usage
+  earlier = known.first_where(pulse => pulse.thread == thread.identity())
+  (rest, status) = if earlier is some(pulse) {
+    judge(pulse.rest, usage.processor, taken, limit)
+  } else {
+    (usage.processor.map(processor => Rest { processor, since: taken.to }), Status.fine)
+  }
+
+  Pulse {
+    thread: thread.identity(),
+    role,
+    rest,
+    status,
+    read_error: usage.read_error else earlier?.read_error,
+  }
+}
+
+// A counter may be read at any time in its sample, so only the time between two samples is sure to
+// have passed. That's why a slow or late sample can't make a stall.
+fn judge(earlier: Rest?, now: Processor?, taken: Span, limit: Duration) -> (Rest?, Status) {
+  processor = now else return (earlier, :unread)
+  fresh = Rest { processor, since: taken.to }
+  rest = earlier else return (fresh, :unread)
+  if processor.has_run_since(rest.processor) { return (fresh, :fine) }
+  if taken.from - rest.since <= limit { return (rest, :fine) }
+  (rest, :stalled(Span { from: rest.since, to: taken.from }))
+}

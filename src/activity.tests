@@ -1,0 +1,82 @@
+import ./findings { Findings, Run, Sample, Verdict }
+import ./procfs { Reading }
+import ./samples { cycled, region, run_of, sample, thread }
+import ./script { Demands }
+
+const active = Demands { stall_limits: Map.of_pairs([("steer", 20ms)]) }
+
+// The samples are 10 ms apart, from start to start, and each takes 1 ms.
+fn run_with(readings: [Reading]) -> Run {
+  later = List.filled_by(readings.size - 1, i => sample((i + 1) * 10ms, [readings[i + 1]]))
+  run_of(sample(0ms, [readings[0]]), later, active)
+}
+
+fn stalls_of(run: Run) -> List<(Duration, Duration)> {
+  seen = run.findings else panic("the warmup ended")
+  seen.activity.stalls.map((_, stall) => (stall.when.span.from, stall.when.span.to))
+}
+
+fn steering(cycles: [Size]) -> List<Reading> { cycles.map(count => cycled(2, "steer", count)) }
+
+test "only a thread's first stall is kept, though it runs again" {
+  run = run_with(steering([1, 2, 2, 2, 2, 2, 3, 3, 3, 3, 4]))
+  expect stalls_of(run) == [(11ms, 40ms)] and run.verdict() == :inconclusive
+}
+
+test "rests that are each within the limit don't add up" {
+  expect run_with(steering([1, 1, 1, 2, 2, 2, 3, 3, 3])).verdict() == :passed
+}
+
+test "a stall takes more than the limit, from one sample's end to another's start" {
+  (start, verdict) = each((21ms, Verdict.passed), (21001us, Verdict.inconclusive))
+  slow = Sample { ..sample(start, steering([1])), taken: Span { from: start, to: 1h } }
+  expect run_of(sample(0ms, steering([1])), [slow], active).verdict() == verdict
+}
+
+test "a thread that spins is running, though Linux has yet to add to its time" {
+  var spinning = cycled(2, "steer", 1)
+  spinning.usage.processor = Processor { nanoseconds: 5, turns: 2, is_running: true }
+  expect run_with(List.filled(9, spinning)).verdict() == :passed
+}
+
+test "a thread is bound from the sample that first shows its name, whatever it's called later" {
+  names = ["log", "log", "log", "log", "steer", "log", "log", "log"]
+  expect stalls_of(run_with(names.map(name => cycled(2, name, 1)))) == [(41ms, 70ms)]
+}
+
+test "only a thread's first critical name can bind it" {
+  var seen =
+    Findings.new(["steer", "motor"], active, :everything, sample(0ms, [cycled(2, "motor", 1)]))
+  for at in [1s, 2s] { seen.observe("turn", sample(at, steering([1]))) }
+  expect seen.activity.stalls.is_empty()
+}
+
+test "a stopped thread can stall, but one that has ended can't" {
+  has_exited = each(true, false)
+  still = Reading { ..cycled(2, "steer", 1), has_exited, is_stopped: not has_exited }
+  expect stalls_of(run_with(steering([1]) + List.filled(5, still))).is_empty() == has_exited
+}
+
+test "a stall outweighs unlocked memory, but not a late fault" {
+  (faults, verdict) = each((0, Verdict.inconclusive), (1, :failed))
+  var later = cycled(2, "steer", 1)
+  later.faults.minor = faults
+  baseline = sample(0ms, steering([1]), [region(1, 2, each(:locked, :unlocked))])
+  expect run_of(baseline, [sample(1s, [later])], active).verdict() == verdict
+}
+
+test "a bound thread that can't be read in any one sample keeps the run from passing" {
+  var readings = steering([1, 2, 3])
+  readings[each(0..3)] = thread(2, "steer", 0)
+  expect run_with(readings).verdict() == :inconclusive
+}
+
+test "a stall is found across a sample that couldn't read the thread" {
+  readings = steering([1, 1]) + [thread(2, "steer", 0)] + steering([1])
+  expect stalls_of(run_with(readings)) == [(1ms, 30ms)]
+}
+
+test "unlocked memory still fails a run in which a bound thread couldn't be read" {
+  unread = sample(0ms, [thread(2, "steer", 0)], [region(1, 2, :unlocked)])
+  expect run_of(unread, [unread], active).verdict() == :failed
+}
