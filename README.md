@@ -54,7 +54,7 @@ Each line is one of these, or a comment that begins with `#`. The settings come 
 | `lock all` | Every region that can be used and locked has to be locked, as `mlockall` does. This is the default |
 | `lock some` | One locked region is enough, and the others are only listed |
 | `warmup` | Faults don't count until its steps are over. It may have none |
-| `maneuver NAME` | Begins a maneuver, which lasts until its steps are over |
+| `maneuver NAME` | Begins a maneuver. It lasts until its steps are over, and then until each thread that's bound in it has been seen to run again, has ended or has stalled |
 | `wait 300ms` | Lets that time pass |
 | `send TEXT` | Writes a line to the program's input. It needs `run`, and can't be a section's last step |
 | `await 5s TEXT` | Waits that long at most for the program to print a line with TEXT in it. In a maneuver, it never takes what was printed during warmup. It needs `run`, and the program has to flush its output |

@@ -4,7 +4,9 @@ import ./threads { Identity, Thread }
 import ./timeline { Span, When }
 
 // A thread hasn't been seen to run since the sample that ended at `since`, and showed `processor`.
-pub data Rest { processor: Processor, since: Duration }
+// `follows_run` is whether that sample showed that it had run, and wasn't just where watching
+// began.
+pub data Rest { processor: Processor, since: Duration, follows_run: Bool = false }
 
 // What one sample says of a thread. A stall's span lies between two samples, and has neither in it.
 pub type Status = fine | stalled(Span) | unread
@@ -52,6 +54,23 @@ pub fn Activity.observe(
   }
 }
 
+// Whether some bound thread may yet be seen to run, or to stall, and hasn't been since the sample
+// that ended at `mark`.
+pub fn Activity.is_waiting(self, mark: Duration) -> Bool {
+  @pulses.any(pulse => {
+    pulse.status is not :unread and not @stalls.has(pulse.thread) and not pulse.has_run_after(mark)
+  })
+}
+
+fn Pulse.has_run_after(self, mark: Duration) -> Bool {
+  rest = @rest else return false
+
+  // Any turn of a thread that has started since will do, or a stream of them could hold up the
+  // script.
+  is_new = @thread.first_seen > mark
+  (rest.follows_run and rest.since > mark) or (is_new and rest.processor.turns > 0)
+}
+
 // Returns none if no `active` line binds this thread, or if it has ended.
 fn follow(limits: Map<Text, Duration>, known: [Pulse], thread: Thread, taken: Span) -> Pulse? {
   role = try thread.role
@@ -81,7 +100,7 @@ fn judge(earlier: Rest?, now: Processor?, taken: Span, limit: Duration) -> (Rest
   processor = now else return (earlier, :unread)
   fresh = Rest { processor, since: taken.to }
   rest = earlier else return (fresh, :unread)
-  if processor.has_run_since(rest.processor) { return (fresh, :fine) }
+  if processor.has_run_since(rest.processor) { return (Rest { ..fresh, follows_run: true }, :fine) }
   if taken.from - rest.since <= limit { return (rest, :fine) }
   (rest, :stalled(Span { from: rest.since, to: taken.from }))
 }

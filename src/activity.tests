@@ -23,6 +23,14 @@ test "only a thread's first stall is kept, though it runs again" {
   expect stalls_of(run) == [(11ms, 40ms)] and run.verdict() == :inconclusive
 }
 
+test "a stall may span maneuvers, and is put under the later one" {
+  var seen = Findings.new(["steer"], active, :everything, sample(0ms, steering([1])))
+  seen.observe("turn", sample(15ms, steering([1])))
+  seen.observe("brake", sample(30ms, steering([1])))
+  expect seen.activity.stalls.values().map(stall => stall.when)
+    == [When { maneuver: "brake", span: Span { from: 1ms, to: 30ms } }]
+}
+
 test "rests that are each within the limit don't add up" {
   expect run_with(steering([1, 1, 1, 2, 2, 2, 3, 3, 3])).verdict() == :passed
 }
@@ -79,4 +87,30 @@ test "a stall is found across a sample that couldn't read the thread" {
 test "unlocked memory still fails a run in which a bound thread couldn't be read" {
   unread = sample(0ms, [thread(2, "steer", 0)], [region(1, 2, :unlocked)])
   expect run_of(unread, [unread], active).verdict() == :failed
+}
+
+// Whether a maneuver whose steps ended just before `mark` would go on after the later samples.
+fn waits(mark: [Reading], later: [List<Reading>]) -> Bool {
+  var seen = Findings.new(["steer"], active, :everything, sample(0ms, steering([1])))
+  seen.observe("turn", sample(5ms, mark))
+  for at, threads in later { seen.observe("turn", sample((at + 2) * 5ms, threads)) }
+  seen.activity.is_waiting(6ms)
+}
+
+test "a thread is waited for until it runs, ends, stalls or can't be read" {
+  still = steering([2])
+  expect waits(still, []) and waits(still, List.filled(4, still))
+  expect not waits(still, List.filled(5, still))
+  expect not waits(still, [steering([3])]) and not waits(still, [steering([3]), steering([3])])
+  expect not waits(still, [[]]) and not waits(still, [[Reading { ..still[0], has_exited: true }]])
+  expect not waits(still, [[thread(2, "steer", 0)]])
+}
+
+test "a thread that's named in the extra time is waited for, but a new one only until its first turn" {
+  mark = [cycled(2, "steer", 2), cycled(3, "log", 7)]
+  ran = cycled(2, "steer", 3)
+  expect waits(mark, [[ran, cycled(3, "steer", 7)]])
+  expect not waits(mark, [[ran, cycled(3, "steer", 7)], [ran, cycled(3, "steer", 8)]])
+  expect waits(mark, [[ran, cycled(4, "steer", 0)]])
+  expect not waits(mark, [[ran, cycled(4, "steer", 1)]])
 }

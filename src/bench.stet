@@ -137,9 +137,22 @@ fn Bench.play(edit self, plan: Script) {
       @perform(step)
     }
 
-    // This comes before the next maneuver's first step, so that its faults can't be blamed on this
-    // one, nor this one's on it.
-    @observe()
+    @finish_maneuver()
+  }
+}
+
+// Samples until each bound thread is accounted for, so that a hang at the last step is seen.
+fn Bench.finish_maneuver(edit self) {
+  claim @carries_on_from(old self)
+  claim sample_count(@findings) == sample_count(old @findings) + Findings.observe.calls.size
+  claim never uses Bench.take_sample except [Bench.observe]
+
+  // This comes before the next maneuver's first step, so that its faults can't be blamed on this
+  // one, nor this one's on it.
+  @observe()
+  mark = @findings?.last_taken.to else panic("a maneuver comes after warmup")
+  while @findings is some(seen) and seen.activity.is_waiting(mark) {
+    @watch(MonotonicTime.distant_future())
   }
 }
 

@@ -171,19 +171,72 @@ fn watch_steering(times: [Duration], script: Str = course) -> CommandResult {
   })
 }
 
-test "a stall may span maneuvers but not warmup, and the script goes on" with scenarios {
+test "a stall has none of warmup in it, and the script goes on" with scenarios {
   with_process(() => {
     result = watch_steering([1395ms, 1705ms, 2505ms, 3005ms])
     expect says(
       result,
       3,
-      "INCONCLUSIVE\n  steer (thread 41) stalled at 0.710-1.120 s, during \"brake\".\n\n",
+      "INCONCLUSIVE\n  steer (thread 41) stalled at 0.710-1.120 s, during \"cruise\".\n\n",
     )
     expect section_of(result.stdout, "Work of critical threads") == [
       "  maneuver  thread             sleeps  processor  longest gap",
-      "  cruise    steer (thread 41)       2    0.002 s      0.390 s",
-      "  brake     steer (thread 41)       1    0.001 s      0.500 s",
+      "  cruise    steer (thread 41)       2    0.002 s      0.410 s",
+      "  brake     steer (thread 41)       2    0.002 s      0.490 s",
     ]
+  })
+}
+
+const lap = "critical steer\nwarmup\nmaneuver lap\nwait 100ms\n"
+
+test "a maneuver goes on until its bound thread has run again, or stalled" with scenarios {
+  (times, exit_code, text) = each<(List<Duration>, Int, Str)>(
+    ([95ms, 305ms], 0, "lap       0.000-0.310 s"),
+    ([95ms], 3, "steer (thread 41) stalled at 0.100-0.510 s, during \"lap\".\n"),
+  )
+  with_process(() => { expect says(watch_steering(times, lap), exit_code, text) })
+}
+
+test "a thread that has stalled isn't waited for again" with scenarios {
+  with_process(() => {
+    result = watch_steering([605ms], "{lap}maneuver brake\nwait 300ms")
+    expect says(result, 3, "brake     0.410-0.710 s")
+  })
+}
+
+test "a fault in the extra time belongs to its maneuver" with scenarios {
+  with_process(() => {
+    write_file("course", "active 400ms steer\n{lap}maneuver brake\nwait 100ms")
+    set_cycles(41, 1)
+    result = watch(_ => {
+      pass_time(205ms)
+      set_thread(41, "steer", 101)
+      set_cycles(41, 2)
+    })
+
+    expect says(result, 1, "0.200-0.210 s, during \"lap\": steer (thread 41) took 1 minor")
+  })
+}
+
+test "a script that stops early waits for no thread" with scenarios {
+  with_process(() => {
+    Exec.register("/bin/sh", exec.Script { code: 4 })
+    result = watch_steering([], "{lap}shell ./brake")
+    expect says(result, 3, "INCONCLUSIVE\n  The script stopped")
+      and says(result, 3, "lap       0.000-0.100 s")
+  })
+}
+
+test "a signal ends the wait for a thread" with scenarios {
+  with_process(() => {
+    write_file("course", "active 1h steer\n{lap}")
+    set_cycles(41, 1)
+    result = watch(checker => {
+      pass_time(1s)
+      checker.signal(:term)
+    })
+
+    expect says(result, 143, "INCONCLUSIVE\n  The script stopped during \"lap\": the checker was")
   })
 }
 
