@@ -50,11 +50,12 @@ Each line is one of these, or a comment that begins with `#`. The settings come 
 |-|-|
 | `critical NAME` | Every thread with this name is critical. One that takes the name after warmup answers for all its faults since warmup ended. Name threads with `pthread_setname_np` |
 | `threads 2 NAME` | At least that many running threads have to have this critical name at the end of warmup. Fewer count as a missing thread does |
-| `active 50ms NAME` | Every thread whose first critical name is this one is *bound*: it has stalled if two samples more than that far apart show that it got no processor time between them. Time in warmup, or before it was critical, doesn't count. The limit has to be at least twice `--interval` |
+| `active 50ms NAME` | Every thread whose first critical name is this one is *bound*: it has stalled if two samples more than that far apart show that it got no processor time between them. Time in warmup, before it was critical, or in a maneuver that excuses it doesn't count. The limit has to be at least twice `--interval` |
 | `lock all` | Every region that can be used and locked has to be locked, as `mlockall` does. This is the default |
 | `lock some` | One locked region is enough, and the others are only listed |
 | `warmup` | Faults don't count until its steps are over. It may have none |
 | `maneuver NAME` | Begins a maneuver. It lasts until its steps are over, and then until each thread that's bound in it has been seen to run again, has ended or has stalled |
+| `idle NAME` | Excuses those threads from `active` for this maneuver, as when the chair is parked. It comes before the first step. Their faults, stops and ends still count |
 | `wait 300ms` | Lets that time pass |
 | `send TEXT` | Writes a line to the program's input. It needs `run`, and can't be a section's last step |
 | `await 5s TEXT` | Waits that long at most for the program to print a line with TEXT in it. In a maneuver, it never takes what was printed during warmup. It needs `run`, and the program has to flush its output |

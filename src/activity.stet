@@ -9,7 +9,7 @@ import ./timeline { Span, When }
 pub data Rest { processor: Processor, since: Duration, follows_run: Bool = false }
 
 // What one sample says of a thread. A stall's span lies between two samples, and has neither in it.
-pub type Status = fine | stalled(Span) | unread
+pub type Status = fine | excused | stalled(Span) | unread
 
 // A running thread whose first critical name has an `active` line. `rest` is none until its
 // processor time has been read, and `read_error` is the latest reason why it couldn't be.
@@ -29,7 +29,7 @@ pub type Activity {
 
 // Starts from the sample that ends warmup.
 pub fn Activity.new(limits: Map<Text, Duration>, threads: [Thread], taken: Span) -> Activity {
-  Activity { pulses: threads.filter_map(thread => follow(limits, [], thread, taken)) }
+  Activity { pulses: threads.filter_map(thread => follow(limits, [], thread, [], taken)) }
 }
 
 // Takes the next sample's threads. `when` reaches back to the last sample, and `taken` doesn't.
@@ -37,10 +37,11 @@ pub fn Activity.observe(
   edit self,
   limits: Map<Text, Duration>,
   threads: [Thread],
+  idle: [Text],
   taken: Span,
   when: When,
 ) {
-  @pulses = threads.filter_map(thread => follow(limits, @pulses, thread, taken))
+  @pulses = threads.filter_map(thread => follow(limits, @pulses, thread, idle, taken))
   for pulse in @pulses {
     match pulse.status {
       :stalled(span) => if not @stalls.has(pulse.thread) {
@@ -49,7 +50,7 @@ pub fn Activity.observe(
       :unread => if not @unread.has(pulse.thread) {
         @unread[pulse.thread] = Unread { role: pulse.role, when, why: pulse.read_error }
       }
-      :fine => {}
+      :fine | :excused => {}
     }
   }
 }
@@ -58,7 +59,7 @@ pub fn Activity.observe(
 // that ended at `mark`.
 pub fn Activity.is_waiting(self, mark: Duration) -> Bool {
   @pulses.any(pulse => {
-    pulse.status is not :unread and not @stalls.has(pulse.thread) and not pulse.has_run_after(mark)
+    pulse.status is :fine and not @stalls.has(pulse.thread) and not pulse.has_run_after(mark)
   })
 }
 
@@ -72,17 +73,26 @@ fn Pulse.has_run_after(self, mark: Duration) -> Bool {
 }
 
 // Returns none if no `active` line binds this thread, or if it has ended.
-fn follow(limits: Map<Text, Duration>, known: [Pulse], thread: Thread, taken: Span) -> Pulse? {
+fn follow(
+  limits: Map<Text, Duration>,
+  known: [Pulse],
+  thread: Thread,
+  idle: [Text],
+  taken: Span,
+) -> Pulse? {
   role = try thread.role
   limit = try limits.get(role)
   if thread.last.has_exited { return none }
 
   usage = thread.last.usage
   earlier = known.first_where(pulse => pulse.thread == thread.identity())
-  (rest, status) = if earlier is some(pulse) {
+  fresh = usage.processor.map(processor => Rest { processor, since: taken.to })
+  (rest, status) = if idle.has(role) {
+    (fresh, Status.excused)
+  } else if earlier is some(pulse) {
     judge(pulse.rest, usage.processor, taken, limit)
   } else {
-    (usage.processor.map(processor => Rest { processor, since: taken.to }), Status.fine)
+    (fresh, Status.fine)
   }
 
   Pulse {

@@ -114,3 +114,44 @@ test "a thread that's named in the extra time is waited for, but a new one only 
   expect waits(mark, [[ran, cycled(4, "steer", 0)]])
   expect not waits(mark, [[ran, cycled(4, "steer", 1)]])
 }
+
+// Samples are 10 ms apart, and the first few after warmup are in a maneuver that excuses `name`.
+fn idle_then_bound(name: Str, excused: [Reading], bound: [Reading]) -> Findings {
+  var seen = Findings.new(["steer"], active, :everything, sample(0ms, steering([1])))
+  for at, reading in excused + bound {
+    next = sample((at + 1) * 10ms, [reading])
+    if at < excused.size {
+      seen.observe("parked", Sample { ..next, idle: [name] })
+    } else {
+      seen.observe("set off", next)
+    }
+  }
+
+  seen
+}
+
+test "no time in a maneuver that excuses a thread is part of a stall, or waits for it" {
+  still = steering([1, 1, 1, 1])
+  expect not idle_then_bound("steer", still[..1], []).activity.is_waiting(11ms)
+  expect idle_then_bound("steer", still, still[..2]).activity.stalls.is_empty()
+  (name, from, to) = each(("steer", 41ms, 70ms), ("motor", 1ms, 30ms))
+  expect stalls_of(Run { findings: idle_then_bound(name, still, still), unfinished: none })
+    == [(from, to)]
+}
+
+test "an excused thread has to be read only in the sample that its next maneuver starts from" {
+  unread = thread(2, "steer", 0)
+  expect idle_then_bound("steer", [unread] + steering([1]), steering([2])).activity.unread
+    .is_empty()
+  expect idle_then_bound("steer", steering([1]) + [unread], steering([2])).activity.unread.size == 1
+}
+
+test "an excused thread's faults, stops and ends still count" {
+  (reading, verdict) = each(
+    (thread(2, "steer", 1), Verdict.failed),
+    (Reading { ..cycled(2, "steer", 1), is_stopped: true }, Verdict.inconclusive),
+    (Reading { ..cycled(2, "steer", 1), has_exited: true }, Verdict.inconclusive),
+  )
+  expect Run { findings: idle_then_bound("steer", [reading], []), unfinished: none }.verdict()
+    == verdict
+}

@@ -16,6 +16,7 @@ type Bench {
   // What times are measured from, which is the end of warmup once that has come.
   origin: MonotonicTime,
   maneuver: Text? = none,
+  idle: List<Text> = [],  // the names that this maneuver excuses
   findings: Findings? = none,
   latest_send: Step? = none,
 }
@@ -38,7 +39,7 @@ spec fn sample_count(findings: Findings?) -> Int { findings?.samples.size else 0
 
 // A step stays in its maneuver, and can only add to the findings.
 spec fn Bench.carries_on_from(self, earlier: Bench) -> Bool {
-  @maneuver == earlier.maneuver and match (earlier.findings, @findings) {
+  @maneuver == earlier.maneuver and @idle == earlier.idle and match (earlier.findings, @findings) {
     (some(before), some(now)) => now.threads.critical_names == before.threads.critical_names
       and identical(now.demands, before.demands)
       and now.memory.rule == before.memory.rule
@@ -99,11 +100,12 @@ fn Bench.play(edit self, plan: Script) {
     last Bench.take_sample returned taken and taken == baseline
   }
 
-  // A step is only performed under its own maneuver's name.
+  // A step is only performed under its own maneuver's name and excuses.
   claim before Bench.perform(bench, step) {
     if bench.maneuver is some(name) {
-      bench.findings is not none
-        and any maneuver in plan.maneuvers { maneuver.name == name and maneuver.steps.has(step) }
+      bench.findings is not none and any maneuver in plan.maneuvers {
+        maneuver.name == name and maneuver.idle == bench.idle and maneuver.steps.has(step)
+      }
     } else {
       plan.warmup.has(step)
     }
@@ -128,6 +130,7 @@ fn Bench.play(edit self, plan: Script) {
     invariant Bench.perform.calls.size == plan.warmup.size + step_count(plan.maneuvers[..done])
 
     @maneuver = maneuver.name
+    @idle = maneuver.idle
     for at, step in maneuver.steps {
       invariant is_for(plan, @findings) and has_sampled(@findings, plan.maneuvers[..done])
       invariant sample_count(@findings) == 1 + Findings.observe.calls.size
@@ -255,7 +258,12 @@ fn Bench.take_sample(edit self) -> Sample {
     memory = @probe.read_memory()
     ended = Clock.monotonic()
     @next_sample = ended + @interval
-    Sample { taken: Span { from: began - @origin, to: ended - @origin }, threads, memory }
+    Sample {
+      taken: Span { from: began - @origin, to: ended - @origin },
+      threads,
+      memory,
+      idle: @idle,
+    }
   })
 }
 

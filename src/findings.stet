@@ -8,8 +8,9 @@ import ./threads { Identity, Shortfall, Threads, seen_fault, shortfalls }
 import ./timeline { Span, When }
 import ./work { Work }
 
-// One look at the process. `taken` is how long the reading itself went on.
-pub data Sample { taken: Span, threads: List<Reading>, memory: Snapshot }
+// One look at the process. `taken` is how long the reading itself went on, and `idle` has the
+// names that the maneuver under way excuses.
+pub data Sample { taken: Span, threads: List<Reading>, memory: Snapshot, idle: List<Text> = [] }
 
 // All that has been seen since the end of warmup.
 pub type Findings {
@@ -99,7 +100,7 @@ pub fn Findings.observe(edit self, maneuver: Str, sample: Sample) {
   if not @maneuvers.has(maneuver) { @work.begin(maneuver, @threads.latest, @last_taken) }
   @threads.observe(sample.threads, when)
   @work.observe(maneuver, @threads.latest, sample.taken)
-  @activity.observe(@demands.stall_limits, @threads.latest, sample.taken, when)
+  @activity.observe(@demands.stall_limits, @threads.latest, sample.idle, sample.taken, when)
   @memory.observe(sample.memory, when)
   @maneuvers.get_or_insert(maneuver, span).to = span.to
   @sample_count += 1

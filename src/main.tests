@@ -197,6 +197,18 @@ test "a maneuver goes on until its bound thread has run again, or stalled" with 
   with_process(() => { expect says(watch_steering(times, lap), exit_code, text) })
 }
 
+test "`idle` excuses a thread for just one maneuver" with scenarios {
+  (times, exit_code, text) = each<(List<Duration>, Int, Str)>(
+    ([1055ms, 1115ms], 0, "parked    steer (thread 41)       0    0.000 s      1.000 s"),
+    ([], 3, "stalled at 1.000-1.410 s, during \"set off\".\n"),
+  )
+  with_process(() => {
+    script =
+      "critical steer\nwarmup\nmaneuver parked\nidle steer\nwait 1s\nmaneuver set off\nwait 10ms"
+    expect says(watch_steering(times, script), exit_code, text)
+  })
+}
+
 test "a thread that has stalled isn't waited for again" with scenarios {
   with_process(() => {
     result = watch_steering([605ms], "{lap}maneuver brake\nwait 300ms")

@@ -15,7 +15,9 @@ pub type Action =
   | shell(Text)
 
 pub data Step { line: Size, action: Action }
-pub data Maneuver { name: Text, steps: List<Step> }
+
+// `idle` has the names whose threads this maneuver excuses from their `active` lines.
+pub data Maneuver { name: Text, idle: List<Text> = [], steps: List<Step> }
 
 // What a script asks of its critical threads, by their names, besides that they take no faults.
 pub data Demands {
@@ -41,6 +43,8 @@ pub table Problem | message: Str {
   short_limit     | "this limit has to be at least twice `--interval`"
   not_critical    | "no `critical` line gives this name"
   repeated        | "an earlier line of this kind has this name"
+  misplaced_idle  | "this has to come after a `maneuver` line, before its first step"
+  not_active      | "no `active` line gives this name"
   late_setting    | "this has to come before `warmup`"
   before_warmup   | "this has to come after `warmup`"
   bad_warmup      | "`warmup` comes once, on a line of its own"
@@ -145,6 +149,7 @@ fn Parser.add_line(edit self, line: Str) {
       @script.maneuvers.push(Maneuver { name: rest, steps: [] })
       @heading = @line
     }
+    "idle" => @add_idle(rest)
     "wait" => @add_step(:wait(@duration(rest)))
     "send" => @add_step(:send(rest))
     "await" => {
@@ -179,6 +184,15 @@ fn Parser.add_stall_limit(edit self, text: Str) {
   @check(not @script.demands.stall_limits.has(name), :repeated)
   @script.demands.stall_limits[name] = limit
   @demanded.push((@line, name))
+}
+
+fn Parser.add_idle(edit self, name: Str) {
+  @check(@script.maneuvers.last() is some(latest) and latest.steps.is_empty(), :misplaced_idle)
+  @check(not name.is_empty(), :no_argument)
+  @check(@script.demands.stall_limits.has(name), :not_active)
+  at = @script.maneuvers.size - 1
+  @check(not @script.maneuvers[at].idle.has(name), :repeated)
+  @script.maneuvers[at].idle.push(name)
 }
 
 fn Parser.check_demanded_names(self) {

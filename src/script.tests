@@ -75,6 +75,26 @@ test "a bad `active` line is refused" {
   expect refusal("critical a;warmup;active 1s a") is some((some(3), :late_setting))
 }
 
+const two_active = "critical a;critical b c;critical d;active 1s a;active 1s b c;warmup"
+
+test "each maneuver may excuse threads of its own" {
+  text =
+    "{two_active};maneuver m;idle a;idle b c;wait 1s;maneuver n;wait 1s;maneuver o;idle a;wait 1s"
+  script = parse(text.replace(";", "\n"), 10ms)
+  expect script.maneuvers.map(maneuver => maneuver.idle.join(",")) == ["a,b c", "", "a"]
+  expect script.steps().size == 3
+}
+
+test "a bad `idle` line is refused" {
+  expect refusal("critical a;active 1s a;idle a") is some((some(3), :misplaced_idle))
+  expect refusal("{two_active};idle a") is some((some(7), :misplaced_idle))
+  expect refusal("{two_active};maneuver m;wait 1s;idle a") is some((some(9), :misplaced_idle))
+  expect refusal("{two_active};maneuver m;idle") is some((some(8), :no_argument))
+  expect refusal("{two_active};maneuver m;idle d") is some((some(8), :not_active))
+  expect refusal("{two_active};maneuver m;idle a;idle a") is some((some(9), :repeated))
+  expect refusal("{two_active};maneuver m;idle a") is some((some(7), :no_wait))
+}
+
 test "a script can talk to the program" {
   script = parse("critical a\nwarmup\nawait 5s is  ready\nmaneuver m\nsend turn #2\nwait 1s", 10ms)
   expect script.steps().map(step => step.action)
