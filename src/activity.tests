@@ -155,3 +155,24 @@ test "an excused thread's faults, stops and ends still count" {
   expect Run { findings: idle_then_bound("steer", [reading], []), unfinished: none }.verdict()
     == verdict
 }
+
+// The pause before a sample, how long it takes, and when in that time the counters are read, in
+// steps of 200 us.
+data Timing { pause: u8, before: u8, after: u8 }
+
+test "a thread that runs once in every limit never stalls, however late or slow the samples" (
+  timings: List<Timing>,
+) {
+  var now = 0ms, samples = List<Sample>()
+  for timing in [Timing { pause: 0, before: 0, after: 0 }] + timings {
+    from = now + Int(timing.pause) * 200us
+    read_at = from + Int(timing.before) * 200us
+    now = read_at + Int(timing.after) * 200us
+    samples.push(Sample {
+      ..sample(from, steering([read_at / 20ms])),
+      taken: Span { from, to: now },
+    })
+  }
+
+  expect run_of(samples[0], samples[1..], active).verdict() == :passed
+}
