@@ -3,6 +3,7 @@ import tasks
 import ./findings { Cutoff, Findings, Run, Sample, Unfinished }
 import ./probe { Probe }
 import ./rig { Rig, ending_text }
+import ./rules
 import ./script { Maneuver, Script, Step }
 import ./timeline { Span }
 
@@ -43,6 +44,8 @@ spec fn Bench.carries_on_from(self, earlier: Bench) -> Bool {
     (some(before), some(now)) => now.threads.critical_names == before.threads.critical_names
       and identical(now.demands, before.demands)
       and now.memory.rule == before.memory.rule
+      and now.samples.size >= before.samples.size
+      and every at, sample in before.samples { now.samples[at] == sample }
       and every name: Text {
         if before.maneuvers.has(name) { now.maneuvers.has(name) }
       }
@@ -56,10 +59,12 @@ pub fn run(plan: Script, take rig: Rig, pid: Int, interval: Duration) -> Run {
   // The run is judged by the script's own critical names, demands and lock rule.
   claim is_for(plan, result.findings)
 
-  // It's finished only if every step was performed, and every maneuver was sampled.
+  // It's finished only if every step was performed, and every maneuver was sampled to its end.
   claim if result.unfinished is none {
     Bench.perform never failed
       and Bench.perform.calls.size == plan.warmup.size + step_count(plan.maneuvers)
+      and Bench.finish_maneuver never failed
+      and Bench.finish_maneuver.calls.size == plan.maneuvers.size
       and has_sampled(result.findings, plan.maneuvers)
   }
 
@@ -91,6 +96,8 @@ fn Bench.play(edit self, plan: Script) {
   claim if succeeds {
     Bench.perform never failed
       and Bench.perform.calls.size == plan.warmup.size + step_count(plan.maneuvers)
+      and Bench.finish_maneuver never failed
+      and Bench.finish_maneuver.calls.size == plan.maneuvers.size
       and has_sampled(@findings, plan.maneuvers)
   }
 
@@ -111,6 +118,15 @@ fn Bench.play(edit self, plan: Script) {
     }
   }
 
+  // Each maneuver is finished right after its own last step, under its own name and excuses.
+  claim before Bench.finish_maneuver(bench) {
+    plan.maneuvers.get(Bench.finish_maneuver.calls.size) is some(maneuver)
+      and bench.maneuver == maneuver.name
+      and bench.idle == maneuver.idle
+      and Bench.perform.calls.size
+        == plan.warmup.size + step_count(plan.maneuvers[..Bench.finish_maneuver.calls.size + 1])
+  }
+
   for at, step in plan.warmup {
     invariant Bench.perform.calls.size == at and Bench.perform never failed
     invariant @maneuver is none and @findings is none and Findings.observe.calls.size == 0
@@ -128,6 +144,7 @@ fn Bench.play(edit self, plan: Script) {
     invariant is_for(plan, @findings) and has_sampled(@findings, plan.maneuvers[..done])
     invariant sample_count(@findings) == 1 + Findings.observe.calls.size
     invariant Bench.perform.calls.size == plan.warmup.size + step_count(plan.maneuvers[..done])
+    invariant Bench.finish_maneuver.calls.size == done
 
     @maneuver = maneuver.name
     @idle = maneuver.idle
@@ -149,12 +166,30 @@ fn Bench.finish_maneuver(edit self) {
   claim @carries_on_from(old self)
   claim sample_count(@findings) == sample_count(old @findings) + Findings.observe.calls.size
   claim never uses Bench.take_sample except [Bench.observe]
+  claim if succeeds and @maneuver is some(name) {
+    @findings is some(seen)
+      and seen.maneuvers.has(name)
+      and rules.may_end(
+        seen.threads.critical_names,
+        seen.demands,
+        seen.samples,
+        sample_count(old @findings),
+      )
+  }
 
   // This comes before the next maneuver's first step, so that its faults can't be blamed on this
   // one, nor this one's on it.
   @observe()
   mark = @findings?.last_taken.to else panic("a maneuver comes after warmup")
   while @findings is some(seen) and seen.activity.is_waiting(mark) {
+    invariant @carries_on_from(old self)
+    invariant sample_count(@findings) == sample_count(old @findings) + Findings.observe.calls.size
+    invariant if @maneuver is some(name) {
+      @findings is some(found)
+        and found.maneuvers.has(name)
+        and found.samples.get(sample_count(old @findings))?.taken.to == mark
+    }
+
     @watch(MonotonicTime.distant_future())
   }
 }
@@ -248,6 +283,8 @@ fn Bench.observe(edit self) {
 
 // It reads even after an interruption, so that the faults just before one are still seen.
 fn Bench.take_sample(edit self) -> Sample {
+  claim if succeeds { result.idle == @idle }
+
   // A thread that the baseline skipped would later seem new, and its warmup's faults late.
   listings = if @findings is none { 2 } else { 1 }
 

@@ -30,6 +30,7 @@ pub type Findings {
 }
   claim @samples.last() is some(last) and @last_taken == last.taken
   claim @threads.latest == rules.threads_after(@threads.critical_names, @samples)
+  claim @activity.pulses == rules.pulses_after(@threads.critical_names, @demands, @samples)
 
   // Each thing is recorded exactly when the samples show it.
   claim every who: Identity {
@@ -45,6 +46,12 @@ pub type Findings {
   claim (@shortfalls.size > 0) == rules.has_too_few_threads(@demands, @samples)
   claim (@threads.vanished.size > 0) == rules.has_vanished_thread(@threads.critical_names, @samples)
   claim (@threads.stops.size > 0) == rules.has_stopped_thread(@threads.critical_names, @samples)
+  claim every who: Identity {
+    @activity.stalls.has(who) == rules.has_stalled(@threads.critical_names, @demands, @samples, who)
+  }
+
+  claim (@activity.unread.size > 0)
+    == rules.has_unread_thread(@threads.critical_names, @demands, @samples)
   claim (@memory.first_breach is not none) == rules.is_ever_unlocked(@memory.rule, @samples)
   claim @memory.is_spotless() == rules.is_always_locked(@memory.rule, @samples)
 
@@ -99,6 +106,12 @@ pub fn Findings.observe(edit self, maneuver: Str, sample: Sample) {
   when = When { maneuver, span }
   if not @maneuvers.has(maneuver) { @work.begin(maneuver, @threads.latest, @last_taken) }
   @threads.observe(sample.threads, when)
+  prove every who: Identity {
+    (any seen in @threads.faults { seen.thread == who })
+      == ((any seen in old @threads.faults { seen.thread == who })
+        or rules.shows_fault(known, sample, who))
+  }
+
   @work.observe(maneuver, @threads.latest, sample.taken)
   @activity.observe(@demands.stall_limits, @threads.latest, sample.idle, sample.taken, when)
   @memory.observe(sample.memory, when)
@@ -106,6 +119,11 @@ pub fn Findings.observe(edit self, maneuver: Str, sample: Sample) {
   @sample_count += 1
   @longest_span = max(@longest_span, span.to - span.from)
   @last_taken = sample.taken
+  proof rules.faults_with_next(names, @samples, sample)
+  proof rules.roles_with_next(names, @samples, sample)
+  proof rules.ends_and_stops_with_next(names, @samples, sample)
+  prove @activity.pulses == rules.pulses_after(names, @demands, @samples + [sample])
+  proof rules.stalls_with_next(names, @demands, @samples, sample)
   @samples = proof_only(@samples + [sample])
 }
 

@@ -3,11 +3,14 @@
 // of how threads are followed, so that a mistake in the following can't hide in both.
 import ./findings { Sample }
 import ./memory { LockRule }
-import ./procfs { Reading, ThreadId }
-import ./rules { is_always_locked, is_ever_unlocked, verdict_on }
+import ./procfs { Processor, Reading, ThreadId }
+import ./rules {
+  are_in_time_order, has_stalled, has_stalled_thread, has_too_few_threads, has_unread_thread,
+  is_always_locked, is_ever_unlocked, may_end, verdict_on,
+}
 import ./script { Demands }
 
-part proofs/promises
+part proofs/promises, proofs/stalls
 
 // Linux never lists one thread twice.
 spec fn has_distinct_ids(samples: [Sample]) -> Bool {
@@ -144,6 +147,204 @@ pub proof fn too_few_threads_never_pass(
   claim verdict_on(names, demands, rule, samples, is_finished) != :passed
 }
 
+spec fn is_clock_sound(samples: [Sample]) -> Bool {
+  are_in_time_order(samples) and if samples.first() is some(first) { first.taken.to >= 0s }
+}
+
+spec fn has_name(sample: Sample, id: ThreadId, name: Text) -> Bool {
+  any reading in sample.threads { reading.id == id and reading.name == name }
+}
+
+// Whether a sample shows a thread with a critical name, and none up to it has shown it with
+// another.
+spec fn is_first_named(names: [Text], samples: [Sample], at: Int, named: Reading) -> Bool {
+  0 <= at < samples.size
+    and samples[at].threads.has(named)
+    and names.has(named.name)
+    and every earlier in 0..at + 1 {
+      every name in names {
+        if has_name(samples[earlier], named.id, name) { name == named.name }
+      }
+    }
+}
+
+// Whether two samples and all between them show a thread with the same processor time, and none of
+// the time between them is in a maneuver that excuses it.
+spec fn is_still_while_bound(
+  samples: [Sample],
+  from: Int,
+  to: Int,
+  named: Reading,
+  still: Processor,
+) -> Bool {
+  0 <= from <= to < samples.size
+    and not still.is_running
+    and (every at in from + 1..to + 1 { not samples[at].idle.has(named.name) })
+    and every at in from..to + 1 {
+      any reading in samples[at].threads {
+        reading.id == named.id and not reading.has_exited and reading.usage.processor == still
+      }
+    }
+}
+
+// Nor if a bound thread gets no processor time between two samples that are more than its limit
+// apart, whatever it's called by then, and however well it runs afterward.
+pub proof fn a_stall_never_passes(
+  names: [Text],
+  demands: Demands,
+  rule: LockRule,
+  samples: [Sample],
+  is_finished: Bool,
+  named_at: Int,
+  named: Reading,
+  from: Int,
+  to: Int,
+  still: Processor,
+) {
+  require has_distinct_ids(samples), is_clock_sound(samples), named_at <= from < to < samples.size
+  require is_first_named(names, samples, named_at, named)
+  require every at in named_at..to { carries_on(named.id, samples[at], samples[at + 1]) }
+  require is_still_while_bound(samples, from, to, named, still)
+  require demands.stall_limits.get(named.name) is some(limit)
+    and samples[to].taken.from - samples[from].taken.to > limit
+
+  claim verdict_on(names, demands, rule, samples, is_finished) != :passed
+
+  if samples[to].threads.first_where(reading => reading.id == named.id) is some(later) {
+    rest_is_kept(names, demands, samples, named_at, named, from, to, later, still)
+    pulses_are_of_readings(names, demands, samples, to)
+    prove has_stalled(names, demands, samples, identity_at(names, samples, to, later))
+  }
+}
+
+// Nor if a maneuver has ended, with sample `to`, though a thread that's bound in it got no
+// processor time since `mark`, the first sample after its last step. It doesn't matter how short
+// that time is.
+pub proof fn a_last_hang_never_passes(
+  names: [Text],
+  demands: Demands,
+  rule: LockRule,
+  samples: [Sample],
+  is_finished: Bool,
+  named_at: Int,
+  named: Reading,
+  mark: Int,
+  to: Int,
+  still: Processor,
+) {
+  require has_distinct_ids(samples), is_clock_sound(samples), named_at <= mark <= to < samples.size
+  require is_first_named(names, samples, named_at, named), demands.stall_limits.has(named.name)
+  require every at in named_at..to { carries_on(named.id, samples[at], samples[at + 1]) }
+  require is_still_while_bound(samples, mark, to, named, still),
+    not samples[to].idle.has(named.name)
+  require may_end(names, demands, samples[..to + 1], mark)
+
+  claim verdict_on(names, demands, rule, samples, is_finished) != :passed
+
+  if samples[to].threads.first_where(reading => reading.id == named.id) is some(later) {
+    rest_is_kept(names, demands, samples, named_at, named, mark, to, later, still)
+    role_is_kept(names, samples, named_at, named, to, later)
+    pulses_are_of_readings(names, demands, samples, to)
+    stall_is_kept(names, demands, samples, to + 1, identity_at(names, samples, to, later))
+    prove has_stalled(names, demands, samples, identity_at(names, samples, to, later))
+      or has_unread_thread(names, demands, samples)
+  }
+}
+
+// Nor if one of two samples in a row couldn't read the processor time of a thread that was bound
+// between them.
+pub proof fn an_unread_thread_never_passes(
+  names: [Text],
+  demands: Demands,
+  rule: LockRule,
+  samples: [Sample],
+  is_finished: Bool,
+  named_at: Int,
+  named: Reading,
+  to: Int,
+  before: Reading,
+  later: Reading,
+) {
+  require has_distinct_ids(samples), named_at < to < samples.size
+  require is_first_named(names, samples, named_at, named), demands.stall_limits.has(named.name)
+  require every at in named_at..to { carries_on(named.id, samples[at], samples[at + 1]) }
+  require samples[to - 1].threads.has(before), before.id == named.id, not before.has_exited
+  require samples[to].threads.has(later), later.id == named.id, not later.has_exited
+  require not samples[to].idle.has(named.name)
+  require before.usage.processor is none or later.usage.processor is none
+
+  claim verdict_on(names, demands, rule, samples, is_finished) != :passed
+
+  role_is_kept(names, samples, named_at, named, to - 1, before)
+  is_recognized(names, samples, to - 1, before, later)
+  pulse_is_found(names, demands, samples, to - 1, before)
+  pulses_are_of_readings(names, demands, samples, to - 1)
+  pulses_are_of_readings(names, demands, samples, to)
+  prove shows_unread(pulses_after(names, demands, samples[..to]))
+    or shows_unread(pulses_after(names, demands, samples[..to + 1]))
+  prove has_unread_thread(names, demands, samples)
+}
+
+// Whether a thread has run between any two samples that could read it and are more than `limit`
+// apart. That's so if it runs once in every `limit`, whenever in each sample it's read.
+spec fn runs_within(limit: Duration, samples: [Sample], id: ThreadId) -> Bool {
+  every to in 0..samples.size {
+    every from in 0..to {
+      every a in samples[from].threads {
+        every b in samples[to].threads {
+          if a.id == id
+              and b.id == id
+              and samples[to].taken.from - samples[from].taken.to > limit
+              and a.usage.processor is some(earlier)
+              and b.usage.processor is some(later) {
+            later.nanoseconds > earlier.nanoseconds
+              or later.turns > earlier.turns
+              or later.is_running
+          }
+        }
+      }
+    }
+  }
+}
+
+// Whether a thread keeps to the limit of each name that it ever has.
+spec fn runs_often(demands: Demands, samples: [Sample], id: ThreadId) -> Bool {
+  every name, limit in demands.stall_limits {
+    if any sample in samples { has_name(sample, id, name) } { runs_within(limit, samples, id) }
+  }
+}
+
+// Such a thread is never said to have stalled, however late or slow the samples are.
+pub proof fn a_working_thread_never_stalls(
+  names: [Text],
+  demands: Demands,
+  samples: [Sample],
+  who: Identity,
+) {
+  require runs_often(demands, samples, who.id)
+
+  claim not has_stalled(names, demands, samples, who)
+
+  no_stall_is_found(names, demands, samples, who)
+}
+
+// Without the lines that make demands, none of them bears on the verdict or makes a maneuver
+// longer, whatever the threads do and whatever can't be read of their work.
+pub proof fn no_demands_change_nothing(names: [Text], demands: Demands, samples: [Sample]) {
+  require demands.thread_counts.is_empty(), demands.stall_limits.is_empty()
+
+  claim not has_too_few_threads(demands, samples)
+  claim not has_stalled_thread(names, demands, samples)
+    and not has_unread_thread(names, demands, samples)
+  claim if samples.size > 1 { may_end(names, demands, samples, samples.size - 1) }
+
+  prove every who: Identity { not has_stalled(names, demands, samples, who) } by {
+    no_stall_is_found(names, demands, samples, who)
+  }
+
+  nothing_is_unread(names, demands, samples)
+}
+
 spec fn is_ever_named(names: [Text], samples: [Sample], id: ThreadId) -> Bool {
   any sample in samples {
     any reading in sample.threads { reading.id == id and names.has(reading.name) }
@@ -179,6 +380,20 @@ pub proof fn other_faults_never_fail(
   no_fault_is_found(names, samples)
 }
 
+// Whether each thread's processor time is read, from when it takes a name that has an `active`
+// line.
+spec fn are_readable(demands: Demands, samples: [Sample]) -> Bool {
+  every to in 0..samples.size {
+    every reading in samples[to].threads {
+      every name, _ in demands.stall_limits {
+        if any from in 0..to + 1 { has_name(samples[from], reading.id, name) } {
+          reading.usage.processor is not none
+        }
+      }
+    }
+  }
+}
+
 // A program that does all that's asked of it passes, however its other threads fault, stop, come
 // and go.
 pub proof fn a_good_run_passes(names: [Text], demands: Demands, rule: LockRule, samples: [Sample]) {
@@ -202,9 +417,15 @@ pub proof fn a_good_run_passes(names: [Text], demands: Demands, rule: LockRule, 
     }
   }
 
+  require are_readable(demands, samples), every id: ThreadId { runs_often(demands, samples, id) }
+
   claim verdict_on(names, demands, rule, samples, true) == :passed
 
   no_fault_is_found(names, samples)
   no_end_is_found(names, samples)
   no_stop_is_found(names, samples)
+  nothing_is_unread(names, demands, samples)
+  prove every who: Identity { not has_stalled(names, demands, samples, who) } by {
+    no_stall_is_found(names, demands, samples, who)
+  }
 }

@@ -1,6 +1,7 @@
 // What a run's samples show, in terms for claims to use. None of this is built into the program.
 //
 // The first of a run's samples ends the warmup. `names` are the script's critical names.
+import ./activity { Pulse, is_seen_after, pulse_now, shows_stall, shows_unread }
 import ./findings { Sample, Verdict }
 import ./memory { LockRule, is_locked_enough, is_seen_unlocked }
 import ./script { Demands }
@@ -8,6 +9,8 @@ import ./threads {
   Identity, Thread, came_and_went, has_ended, identity_now, new_faults, running_count, shows_stop,
   thread_now,
 }
+
+part proofs/rules
 
 pub spec fn verdict_on(
   names: [Text],
@@ -21,11 +24,13 @@ pub spec fn verdict_on(
     and not has_too_few_threads(demands, samples)
     and not has_vanished_thread(names, samples)
     and not has_stopped_thread(names, samples)
+    and not has_stalled_thread(names, demands, samples)
   if has_late_fault(names, samples) or (is_complete and is_ever_unlocked(rule, samples)) {
     return :failed
   }
 
-  if is_complete and is_always_locked(rule, samples) { :passed } else { :inconclusive }
+  is_all_seen = is_always_locked(rule, samples) and not has_unread_thread(names, demands, samples)
+  if is_complete and is_all_seen { :passed } else { :inconclusive }
 }
 
 // The threads of the last sample, each with the role that it has by then.
@@ -89,6 +94,42 @@ pub spec fn has_missing_thread(names: [Text], samples: [Sample]) -> Bool {
 pub spec fn has_too_few_threads(demands: Demands, samples: [Sample]) -> Bool {
   baseline = samples.first() else return false
   any name, wanted in demands.thread_counts { 0 < running_count(baseline.threads, name) < wanted }
+}
+
+// The running threads of the last sample whose role has an `active` line.
+pub spec fn pulses_after(names: [Text], demands: Demands, samples: [Sample]) -> [Pulse] {
+  last = samples.last() else return []
+  known = pulses_after(names, demands, samples[..samples.size - 1])
+  idle: [Text] = if samples.size == 1 { [] } else { last.idle }
+  threads_after(names, samples)
+    .filter_map(thread => pulse_now(demands.stall_limits, known, thread, idle, last.taken))
+}
+
+pub spec fn has_stalled(names: [Text], demands: Demands, samples: [Sample], who: Identity) -> Bool {
+  opaque
+  any at in 1..samples.size {
+    shows_stall(pulses_after(names, demands, samples[..at + 1]), who)
+  }
+}
+
+pub spec fn has_stalled_thread(names: [Text], demands: Demands, samples: [Sample]) -> Bool {
+  any who: Identity { has_stalled(names, demands, samples, who) }
+}
+
+pub spec fn has_unread_thread(names: [Text], demands: Demands, samples: [Sample]) -> Bool {
+  opaque
+  any at in 1..samples.size {
+    shows_unread(pulses_after(names, demands, samples[..at + 1]))
+  }
+}
+
+// Whether a maneuver may end with the last sample, if `mark` is the first one after its last step.
+pub spec fn may_end(names: [Text], demands: Demands, samples: [Sample], mark: Int) -> Bool {
+  0 < mark < samples.size and every pulse in pulses_after(names, demands, samples) {
+    pulse.status is not :fine
+      or has_stalled(names, demands, samples, pulse.thread)
+      or is_seen_after(pulse, samples[mark].taken.to)
+  }
 }
 
 // The clock never goes back.
