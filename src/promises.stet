@@ -337,12 +337,6 @@ pub proof fn no_demands_change_nothing(names: [Text], demands: Demands, samples:
   claim not has_stalled_thread(names, demands, samples)
     and not has_unread_thread(names, demands, samples)
   claim if samples.size > 1 { may_end(names, demands, samples, samples.size - 1) }
-
-  prove every who: Identity { not has_stalled(names, demands, samples, who) } by {
-    no_stall_is_found(names, demands, samples, who)
-  }
-
-  nothing_is_unread(names, demands, samples)
 }
 
 spec fn is_ever_named(names: [Text], samples: [Sample], id: ThreadId) -> Bool {

@@ -110,7 +110,6 @@ proof fn times_are_past(names: [Text], demands: Demands, samples: [Sample], at: 
   decreases at
 
   if at > 0 { times_are_past(names, demands, samples, at - 1) }
-  pulses_are_of_readings(names, demands, samples, at)
 }
 
 // A thread that gets no processor time keeps a rest that began no later than the first such sample.
