@@ -252,6 +252,22 @@ test "a signal ends the wait for a thread" with scenarios {
   })
 }
 
+test "a thread that ends in the middle of a sample has just vanished" with scenarios {
+  operation = each(30..70)
+  with_process(() => {
+    write_file("course", "active 400ms steer\n{lap}")
+    set_cycles(41, 1)
+    (result, pause) = sim.pause_at_file_operation(
+      operation,
+      1s,
+      () => run_command("--script course attach 40"),
+      _ => remove_thread(41),
+    )
+    expect pause is not none and says(result, 3, "steer (thread 41) vanished")
+    expect not result.stdout.contains("couldn't be read") and not result.stdout.contains("?")
+  })
+}
+
 test "a kernel that shows no processor time only keeps a bound thread from passing" with scenarios {
   reason = "It couldn't be read whether steer (thread 41) ran at 0.000-0.010 s, during \"cruise\": "
     + "/proc/40/task/41/schedstat isn't there."
@@ -525,12 +541,12 @@ test "an answer that comes in time is taken, though a sample outlasts the limit"
 
 test "whichever read is slow, it's the program's answer that decides an await" with scenarios {
   delay = each(1ms, 15ms, 24ms, 126ms, 1h)
-  operation = each(0..30)
+  operation = each(0..40)
   with_process(() => {
     Exec.register("./chair", answer_after(delay))
     (result, was_slow) = await_with_slow_read(operation)
     expect if delay < 25ms { says(result, 0, "PASS\n") } else { says(result, 3, "didn't print") }
-    expect operation < 29 or not was_slow  // So every operation has had its turn.
+    expect operation < 39 or not was_slow  // So every operation has had its turn.
   })
 }
 

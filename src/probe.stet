@@ -34,10 +34,20 @@ pub fn Probe.read_threads(edit self, listings: Size = 1) -> List<Reading> {
   }))
 
   for edit reading in readings {
-    if @named.has(reading.id) { reading.usage = @read_usage("{reading.id.tid}") }
+    if not @named.has(reading.id) { continue }
+    tid = "{reading.id.tid}"
+    reading.usage = @read_usage(tid)
+
+    // The thread may have ended since its faults were read, and then nothing is wrong with /proc.
+    if reading.usage.read_error is not none and @is_gone(tid) { reading.has_exited = true }
   }
 
   readings
+}
+
+fn Probe.is_gone(self, tid: Str) -> Bool {
+  again = @read_stat(tid) catch _ { return false }
+  again is none
 }
 
 // This never fails, since faults are still watched if it can't be read.

@@ -67,7 +67,9 @@ pub fn Work.observe(edit self, maneuver: Str, threads: [Thread], taken: Span) {
     role = thread.role else continue
     key = RowKey { maneuver, thread: thread.identity() }
     if edit @rows.get(key) is some(row) {
-      row.observe(thread.last.usage, taken)
+      // A thread that ended while it was being read keeps what the sample before showed.
+      is_lost = thread.last.has_exited and thread.last.usage.processor is none
+      if not is_lost { row.observe(thread.last.usage, taken) }
     } else if not @ended.has(key.thread) {
       @rows[key] = Row.new(role, thread.last.usage, taken)
     }
