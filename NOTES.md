@@ -23,7 +23,7 @@ None.
 - Two samples are as far apart as the end of one is from the start of the other, and those are the two times in a stall's reason. A stall weighs as a vanished thread does, and each thread's first gets one reason. A thread that's ready to run but gets no processor can stall too.
 - After a maneuver's last step a sample is taken, and a bound thread has to be seen to run after that one. A thread that's named during the extra time is waited for too. One that's started during it only has to have run at all, so that a stream of new threads can't keep a maneuver going for ever.
 - If it can't be read whether a bound thread ran, that thread gets one reason and isn't waited for while that lasts. It weighs as unreadable memory does: the run can't pass, but unlocked memory still fails it.
-- In the table of work, a thread that ends keeps what its last sample showed, and has no row in later maneuvers. A figure is `?` if any sample that it rests on couldn't be read.
+- In the table of work, a thread that ends keeps what its last sample showed, and has no row in later maneuvers. A figure is `?` if any sample that it rests on couldn't be read. The gap counts in an `idle` maneuver too.
 - Memory that's locked only once touched (MCL_ONFAULT) is locked enough. The report gives its size apart.
 - The rare false failure from a skipped listing, which README.md describes, is accepted.
 - A thread is critical from the first sample, at or after the end of warmup, in which it has a critical name. It stays so if it's renamed. A new thread inherits its creator's name, so one that a critical thread starts may be critical too.

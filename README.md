@@ -1,6 +1,6 @@
 # nofaults
 
-Checks on a test bench that a Linux control program locks its memory, and stops taking page faults once its warmup is over. It plays a script of maneuvers, and reads each thread's fault counters and the process's mappings from /proc. The report ties each late fault to its maneuver, and to the memory changes seen near it.
+Checks on a test bench that a Linux control program locks its memory, and stops taking page faults once its warmup is over. It plays a script of maneuvers, and reads each thread's fault counters and the process's mappings from /proc. The report ties each late fault to its maneuver, and to the memory changes seen near it. A script can also require that the critical threads are all there, and keep running.
 
 ## Try it
 
@@ -36,12 +36,12 @@ Options go before the program. `--interval` is the pause between samples, 10ms b
 
 | Exit code | Result | When |
 |-|-|-|
-| 0 | PASS | The script finished, memory was locked, and no critical thread faulted or was seen stopped |
+| 0 | PASS | The script finished, memory was locked, and no critical thread faulted, stalled or was seen stopped |
 | 1 | FAIL | A critical thread faulted after warmup, or memory wasn't locked |
-| 3 | INCONCLUSIVE | A critical thread was missing, vanished or was stopped, the script didn't finish, or memory couldn't be read |
+| 3 | INCONCLUSIVE | A critical thread was missing, vanished, stalled or was stopped, the script didn't finish, or memory or a bound thread's processor time couldn't be read |
 | 2 | none | A bad option or script, a program that won't start, or a report that can't be written |
 
-A critical fault always fails the run. Unlocked memory does so only if the script finished with all its critical threads, and none of them was seen stopped.
+A critical fault always fails the run. Unlocked memory does so only if the script finished with all its critical threads, and none of them stalled or was seen stopped.
 
 ## The script
 Each line is one of these, or a comment that begins with `#`. The settings come first, then `warmup` and its steps, and then each maneuver and its steps. demo/course.txt is an example.
@@ -54,7 +54,7 @@ Each line is one of these, or a comment that begins with `#`. The settings come 
 | `lock all` | Every region that can be used and locked has to be locked, as `mlockall` does. This is the default |
 | `lock some` | One locked region is enough, and the others are only listed |
 | `warmup` | Faults don't count until its steps are over. It may have none |
-| `maneuver NAME` | Begins a maneuver. It lasts until its steps are over, and then until each thread that's bound in it has been seen to run again, has ended or has stalled |
+| `maneuver NAME` | Begins a maneuver. It lasts until its steps are over, and then until each thread that's bound in it has been seen to run again, has ended or has stalled. Faults in that extra time are its own |
 | `idle NAME` | Excuses those threads from `active` for this maneuver, as when the chair is parked. It comes before the first step. Their faults, stops and ends still count |
 | `wait 300ms` | Lets that time pass |
 | `send TEXT` | Writes a line to the program's input. It needs `run`, and can't be a section's last step |
@@ -66,13 +66,17 @@ Each line is one of these, or a comment that begins with `#`. The settings come 
 - A mapping that comes and goes between two samples isn't seen, and nor is a thread that does, or anonymous memory that's mapped again at the same addresses. Pages that enter or leave RAM aren't seen in a sample in which their region's bounds moved. A change near a fault is a lead, and isn't proof of its cause.
 - Rarely, a good run can fail. Linux can skip a thread in a listing while others exit. If both listings at the end of warmup skip a thread that no earlier sample showed, it's taken for a new one, and its warmup's faults fail the run if it's ever critical.
 - A critical thread that's stopped by a signal or held by a debugger, in any sample from the end of warmup on, keeps the run from passing. So may running under strace. A stop that comes and goes between two samples isn't seen.
-- A program that hangs takes no faults, so use `await` to show that it obeyed. It also has to outlive the script.
+- A program that hangs takes no faults, so use `active` to show that its threads ran, and `await` to show that it obeyed. It also has to outlive the script.
+- A thread that spins counts as running, and so does one that wakes and does nothing useful. Look at its sleeps in the report.
+- A stall can be missed if it's shorter than the limit, plus two intervals, plus the time that four samples take. With `active 50ms` and the default interval, that's a little over 70 ms, and more if the checker itself is held up. Only the time from one sample's end to another's start counts, so late samples never make a stall.
+- A hang at a maneuver's last step is seen if the thread no longer runs once that step is over. If it runs once more, and hangs just as the script ends, the run passes.
+- Processor time comes from /proc/PID/task/TID/schedstat, which needs a kernel with CONFIG_SCHED_INFO. Without it the report shows `?`, and a run with a bound thread can't pass.
 - At the end of warmup, and before a `send` or a `shell` step, up to 1 MiB of unread output is kept from answering an `await`. That's all that a pipe can hold, unless the program uses privileges or a raised fs.pipe-max-size to enlarge it further.
 - It watches one process, so a wrapper script has to `exec` the program. If another thread calls `exec` after warmup, Linux gives it the main thread's id, and its faults may be taken for the main thread's.
 - The program and the `shell` steps write straight to the checker's standard error, so they wait if they print there while nothing reads it.
 - Reading a process's mappings takes the right to trace it. Run the checker as root if the program is another user's, or gets CAP_IPC_LOCK from its file.
-- Reading them also briefly delays the program's own `mmap` calls. A sample took under 1 ms for the demo, and about 35 ms for 1,000 threads and 4 GiB of locked memory.
-- Any thread may become critical, so the checker keeps the time of every thread's faults. At the default interval, that takes about 45 MB an hour if one thread faults all the time, and 15 MB for each further one.
+- Reading them also briefly delays the program's own `mmap` calls. A sample took under 1 ms for the demo, and about 35 ms for 1,000 threads and 4 GiB of locked memory. Reading a critical thread's work adds about 0.02 ms, so a sample takes twice as long if all 1,000 are critical.
+- Any thread may become critical, so the checker keeps the time of every thread's faults. At the default interval, that takes about 45 MB an hour if one thread faults all the time, and 15 MB for each further one. The table of work takes about 0.8 KB for each row.
 
 ## What's proved
 These hold for any samples that the checker is given.
@@ -80,29 +84,35 @@ These hold for any samples that the checker is given.
 **The verdict** follows from a run's samples, and from whether its script finished, as the table of exit codes says. src/rules.stet has the exact rule. src/promises.stet checks that rule in turn, for samples that list no thread twice:
 - If a thread is seen with a critical name, at or after the end of warmup, any fault that it takes after warmup fails the run. The fault may come before the name or after it, whatever the thread is called then, so long as each sample in between shows the thread. If it ends or is seen stopped once it's critical, the run doesn't pass.
 - Faults that the sample at the end of warmup shows never fail a run, and nor do those of threads that never have a critical name.
-- A finished run passes if its memory was always seen to be locked, and its critical threads were all there from the end of warmup, never ended, were never seen stopped and took no faults.
+- A run doesn't pass with fewer running threads at the end of warmup than a `threads` line asks for.
+- A run doesn't pass if two samples more than the limit apart, and all those between, show a bound thread with the same processor time, and no maneuver excuses any of that time. Nor does it if a sample couldn't read a thread that was bound just before or after it.
+- A run doesn't pass if a maneuver ended though a bound thread got no processor time since the first sample after its last step. This and the rule on two samples take a clock that never goes back. For a thread that's first named in the extra time, it's only tested.
+- A thread that has run between any two samples more than its limit apart is never said to have stalled. If it has had several names with `active` lines, that takes keeping to each.
+- With no `threads` or `active` line, nothing is held against a thread's number or its work, and no maneuver has to wait.
+- A finished run passes if its memory was always seen to be locked, and its critical threads were all there from the end of warmup, never ended, were never seen stopped and took no faults, and if those with an `active` line could be read and kept to it. That `idle` lets a parked thread pass is only tested.
 
 **What's recorded** at each sample:
 - Each thread that faulted gets one entry, with its own id, just its new faults, and the maneuver under way. A new thread's faults all count. They're also added to its own total for that maneuver. No other thread gets an entry, and none is forgotten.
 - The late faults are exactly the entries of the threads that have been critical, each once, in the order of their samples, and under the thread's first critical name. The other threads' faults are exactly the remaining threads' totals.
 - A critical name is missing exactly when no running thread has it at the end of warmup. A critical thread that ends is recorded as vanished, once, and no other thread is.
 - A thread is recorded as stopped just once, for the first sample that shows it both critical and stopped.
+- A thread's first stall is recorded once, under the maneuver of the sample that shows it.
 - Memory is sound exactly when every sample could be read and met the lock rule. Memory that couldn't be read is never taken for unlocked.
 - The memory changes include every address that's mapped now and wasn't in the last readable sample, and there are none if nothing differs. Both take regions that are in order, as parsed ones are proved to be. What else the changes say is only tested.
 - If the clock never goes back, the changes that are found near a fault are exactly those within reach of it. Choosing the five to show is only tested.
 
 **Playing the script:**
 - A script that's accepted names a critical thread and has a maneuver, and no two maneuvers share a name.
-- Faults begin to count after the warmup's last step. Each sample after that is recorded as it was taken, under the maneuver that's under way, and judged by the script's own names and lock rule.
-- A run only counts as finished if as many steps were performed as the script has, none of them failed, and each maneuver was sampled. What a step does, and when samples are taken, are only tested.
+- Faults begin to count after the warmup's last step. Each sample after that is recorded as it was taken, under the maneuver that's under way, and judged by the script's own names, counts, limits and lock rule.
+- A run only counts as finished if as many steps were performed as the script has, none of them failed, and each maneuver went on after its last step until every thread that's bound in it had been seen to run, had ended or stalled, or couldn't be read. That it goes on no longer, what a step does, and when samples are taken, are only tested.
 - The report is made from that run, and the exit code that's chosen for it is its verdict's.
 
 ## What's only tested
 The proofs stop at the samples, and at the report's text. So these are only tested:
-- Reading and parsing /proc, including which regions are locked and which threads are stopped, reads that fail or that race with a thread's exit, and that a sample lists each thread once.
+- Reading and parsing /proc, including which regions are locked and which threads are stopped or have run, reads that fail or that race with a thread's exit, and that a sample lists each thread once.
 - The rest of parsing the script, the options, starting and stopping programs, passing on their output, which lines answer an `await`, signals, and exit code 2.
-- The report's text. One test plays generated starts, faults, renames, stops and exits against the whole program, and compares its late faults, stops, totals and exit code with a model of the kernel.
+- The report's text, and the figures in its table of work. One test plays generated starts, faults, renames, stops and exits against the whole program, and compares its late faults, stops, totals and exit code with a model of the kernel. Another compares its stalls, extra time and table of work with a model that tries every pair of samples.
 
-test/chair.sh tries the built program against the kernel's real faults and locks. It needs a C compiler and the right to lock memory, and is skipped without them.
+test/chair.sh tries the built program against the kernel's real faults and locks, and test/loops.sh against its real processor time. They need a C compiler and the right to lock memory, and are skipped without them.
 
 Overflow and indexes are checked at run time wherever the compiler couldn't rule them out. A failed check ends the checker with 101, and so never with a pass.
