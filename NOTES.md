@@ -1,7 +1,7 @@
 # Notes
 
 ## Open questions about the spec
-None.
+- Should `--join` join entries from different maneuvers? Its ticket lets a chain be any length, and has it read as its first entry does. That would put a later maneuver's faults under an earlier one's name, against rule 5 and SPEC.md. So for now a chain ends with its maneuver, and a leak that lasts through three maneuvers gets three entries.
 
 ## Rules that must always hold
 1. If a thread is seen to fault even once after warmup, and it's critical then or later, the run fails.
@@ -14,6 +14,8 @@ None.
 8. The run never passes unless every bound thread was seen to run after the last step of each maneuver that binds it, and never stalled.
 9. A thread that runs at least once in every LIMIT is never said to have stalled, however late the samples come.
 10. A script with no `threads`, `active` or `idle` line is judged only by faults, locks, missing, vanished and stopped threads, and whether it finished.
+11. `--join` never changes the verdict or the exit code.
+12. Without `--join`, no entries are joined, not even those whose times overlap.
 
 ## Other rules
 - Unlocked memory fails the run. If a critical thread is missing too, the run is inconclusive, since the wrong process may have been watched. A critical fault that was seen fails it even then, and the report gives both.
@@ -37,5 +39,6 @@ None.
 - A `send` fails if its line can't be written, because the program has closed its input.
 - A `shell` step has no time limit and no input, and whatever it leaves running is killed. At the end, the program gets SIGTERM, and SIGKILL 5 s later.
 - The script doesn't wait for whoever reads the checker's standard error. Output that would put that reader over 16 MiB behind is left out, and a last line says how much. The report waits for the rest to be read, unless the checker is interrupted.
-- Each fault shows its five nearest memory changes. Pages that enter or leave RAM count as a change. So does mapping another file, or another part of one, at the same addresses, but a new name for the same memory doesn't. Changes during warmup aren't kept.
+- `--join` joins an entry to the same thread's previous one, if that's in the same maneuver and ended no more than DURATION before it starts. It compares the times as they were measured, and not as the report rounds them. A thread that takes over another's name or id is a separate thread.
+- Each fault shows its five nearest memory changes. A chain has those that are near any of its entries, each once, and shows the five nearest to its first. One that only falls between two of its entries isn't among them. Pages that enter or leave RAM count as a change. So does mapping another file, or another part of one, at the same addresses, but a new name for the same memory doesn't. Changes during warmup aren't kept.
 - SIGINT, SIGTERM or SIGHUP stops the script. The checker takes a last sample, prints the report, and ends by that signal.
