@@ -166,7 +166,7 @@ fn late_fault_lines(seen: Findings, reach: Duration) -> List<Text> {
   var lines = List<Text>()
   for late in seen.threads.late_faults() {
     lines.push(
-      "{when_text(late.when)}: {thread_text(late.role, late.tid)} took {faults_text(late.faults)}"
+      "{when_text(late.when)}: {thread_text(late.role, late.thread.id.tid)} took {faults_text(late.faults)}"
     )
     lines.append(nearby_lines(seen.memory.changes_near(late.when.span, reach), late.when.span))
   }

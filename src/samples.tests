@@ -2,10 +2,16 @@
 import ./findings { Findings, Run, Sample }
 import ./procfs { Faults, Lock, Processor, Reading, Region, ThreadId, Usage }
 import ./script { Demands }
+import ./threads { Identity }
 import ./timeline { Span }
 
 pub fn thread(tid: Size, name: Str, minor: Size, major: Size = 0) -> Reading {
   Reading { id: ThreadId { tid, started: 1 }, name, faults: Faults { minor, major } }
+}
+
+// A thread that was there when warmup ended.
+pub fn identity(tid: Size) -> Identity {
+  Identity { id: ThreadId { tid, started: 1 }, first_seen: 0s }
 }
 
 // A sleeping thread that has been through this many cycles of 1 ms, and has taken no faults.

@@ -16,7 +16,7 @@ pub fn Thread.identity(self) -> Identity { Identity { id: @last.id, first_seen: 
 pub data SeenFault { thread: Identity, faults: Faults, when: Frozen<When> }
 
 // The faults that a critical thread took between two samples.
-pub data LateFault { role: Text, tid: Size, faults: Faults, when: When }
+pub data LateFault { role: Text, thread: Identity, faults: Faults, when: When }
 
 // A critical thread that ended before the script did.
 pub data Vanished { role: Text, tid: Size, when: When }
@@ -51,7 +51,7 @@ pub fn Threads.late_faults(self) -> List<LateFault> {
   spec critical = @faults.filter(seen => @roles.has(seen.thread))
   claim result.size == critical.size and every i, seen in critical {
     result[i].role == @roles.get(seen.thread)
-      and result[i].tid == seen.thread.id.tid
+      and result[i].thread == seen.thread
       and result[i].faults == seen.faults
       and result[i].when == seen.when
   }
@@ -60,7 +60,7 @@ pub fn Threads.late_faults(self) -> List<LateFault> {
 
   @faults.filter_map(seen => {
     role = try @roles.get(seen.thread)
-    LateFault { role, tid: seen.thread.id.tid, faults: seen.faults, when: seen.when }
+    LateFault { role, thread: seen.thread, faults: seen.faults, when: seen.when }
   })
 }
 

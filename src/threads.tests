@@ -1,4 +1,4 @@
-import ./samples { thread }
+import ./samples { identity, thread }
 import ./timeline { Span }
 
 const turn = When { maneuver: "turn", span: Span { from: 0ms, to: 10ms } }
@@ -15,8 +15,9 @@ test "one fault of either kind is a late fault, and is reported once" {
     threads.observe([thread(1, "log", 50), thread(2, "steer", 70 + minor, 3 + major)], when)
   }
 
-  expect threads.late_faults()
-    == [LateFault { role: "steer", tid: 2, faults: Faults { minor, major }, when: turn }]
+  expect threads.late_faults() == [
+    LateFault { role: "steer", thread: identity(2), faults: Faults { minor, major }, when: turn },
+  ]
   expect threads.other_faults().is_empty() and threads.vanished.is_empty()
 }
 
@@ -46,7 +47,8 @@ test "a renamed thread stays critical" {
 test "a thread that takes a critical name is critical from then on" {
   var threads = warmed_up()
   threads.observe([thread(1, "steer", 51), thread(2, "steer", 70, 3), thread(3, "steer", 4)], turn)
-  expect threads.late_faults().map(late => (late.tid, late.faults.minor)) == [(1, 1), (3, 4)]
+  expect threads.late_faults().map(late => (late.thread.id.tid, late.faults.minor))
+    == [(1, 1), (3, 4)]
 }
 
 test "a thread's earlier faults stay late, and are reported once, when it's renamed or ends" {
@@ -55,7 +57,7 @@ test "a thread's earlier faults stay late, and are reported once, when it's rena
   for name in ["steer", "log", "steer"] { threads.observe([thread(1, name, 51)], brake) }
   threads.observe([], brake)
   expect threads.late_faults()
-    == [LateFault { role: "steer", tid: 1, faults: Faults { minor: 1 }, when: turn }]
+    == [LateFault { role: "steer", thread: identity(1), faults: Faults { minor: 1 }, when: turn }]
   expect threads.other_faults().is_empty()
 }
 
