@@ -1,7 +1,7 @@
 // Follows a process's memory from the end of warmup, and checks that it's locked.
 import ./changes { Change }
 import ./procfs { Region }
-import ./timeline { Span, When }
+import ./timeline { Span, When, are_oldest_first }
 
 // How much of its memory the program has to lock.
 pub type LockRule = everything | something
@@ -133,17 +133,26 @@ pub spec fn is_in_time_order(history: [SeenChange]) -> Bool {
   }
 }
 
-// Returns the changes that were seen within `reach` of a span, before it or after it.
-pub fn Memory.changes_near(self, span: Span, reach: Duration) -> [SeenChange] {
-  claim if is_in_time_order(@history) {
-    result == @history.filter(
-      seen => span.from - reach <= seen.when.span.to and seen.when.span.from <= span.to + reach
-    )
+// Finds the changes that were seen within `reach` of any of these spans, before it or after it.
+// Returns their positions in the history, each once and in order. The spans have to be oldest
+// first.
+pub fn Memory.find_changes_near(self, spans: [Span], reach: Duration) -> List<Int> {
+  claim if is_in_time_order(@history) and are_oldest_first(spans) {
+    result == range_list(0, @history.size).filter(at => spans.any(span => {
+      span.from - reach <= @history[at].when.span.to
+        and @history[at].when.span.from <= span.to + reach
+    }))
   }
 
-  start = @history.partition_point(seen => seen.when.span.to < span.from - reach)
-  rest = @history[start..]
-  rest[..rest.partition_point(seen => seen.when.span.from <= span.to + reach)]
+  var found = List<Int>(), searched = 0
+  for span in spans {
+    start = @history.partition_point(seen => seen.when.span.to < span.from - reach)
+    end = @history.partition_point(seen => seen.when.span.from <= span.to + reach)
+    for at in max(start, searched)..end { found.push(at) }
+    searched = max(searched, end)
+  }
+
+  found
 }
 
 // Adds up the sizes of the usable regions that have this kind of lock.

@@ -40,12 +40,8 @@ test "a sample that couldn't be read leaves a gap, and isn't a breach" {
   expect memory.has_gap and memory.first_breach is none
 }
 
-test "the changes near a span are just those within reach of it" (
-  gaps: List<u8>,
-  at: u8,
-  length: u8,
-  reach: u8,
-) {
+// Maps one more page in each sample. The samples begin this many milliseconds apart.
+fn growing_memory(gaps: [u8]) -> Memory {
   var memory = Memory.new(:everything, :regions([region(0, 1)])), time = 0ms
   for i, gap in gaps {
     span = Span { from: time, to: time + gap * 1ms + 1ms }
@@ -53,8 +49,33 @@ test "the changes near a span are just those within reach of it" (
     time += gap * 1ms
   }
 
+  memory
+}
+
+test "the changes near a span are just those within reach of it" (
+  gaps: List<u8>,
+  at: u8,
+  length: u8,
+  reach: u8,
+) {
+  memory = growing_memory(gaps)
   fault = Span { from: at * 1ms, to: at * 1ms + length * 1ms }
   expect memory.history.size == gaps.size
-  expect memory.changes_near(fault, reach * 1ms)
+  expect memory.find_changes_near([fault], reach * 1ms).map(found => memory.history[found])
     == memory.history.filter(seen => seen.when.span.distance_to(fault) <= reach * 1ms)
+}
+
+test "the changes near several spans are those within reach of any, each once" (
+  gaps: List<u8>,
+  times: List<(u8, u8)>,
+  reach: u8,
+) {
+  memory = growing_memory(gaps)
+  faults = times
+    .sorted_by(time => time.0)
+    .map(((at, length)) => Span { from: at * 4ms, to: at * 4ms + length * 1ms })
+  expect memory.find_changes_near(faults, reach * 1ms).map(found => memory.history[found])
+    == memory.history.filter(seen => {
+      faults.any(fault => seen.when.span.distance_to(fault) <= reach * 1ms)
+    })
 }

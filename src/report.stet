@@ -4,7 +4,7 @@ import unicode
 import ./activity { Activity }
 import ./changes { Change }
 import ./findings { Findings, Run, Unfinished }
-import ./memory { Memory, SeenChange }
+import ./memory { Memory }
 import ./procfs { Faults, Lock, Region }
 import ./timeline { Span, When }
 
@@ -168,19 +168,22 @@ fn late_fault_lines(seen: Findings, reach: Duration) -> List<Text> {
     lines.push(
       "{when_text(late.when)}: {thread_text(late.role, late.thread.id.tid)} took {faults_text(late.faults)}"
     )
-    lines.append(nearby_lines(seen.memory.changes_near(late.when.span, reach), late.when.span))
+    lines.append(nearby_lines(seen.memory, [late.when.span], reach))
   }
 
   lines
 }
 
-// Spans of neighboring samples meet, so those from the fault's own sample are put first.
-fn nearby_lines(nearby: [SeenChange], fault: Span) -> List<Text> {
+// Shows the changes near any of these faults, nearest to the first fault first. Spans of
+// neighboring samples meet, so those from that fault's own sample come before the rest.
+fn nearby_lines(seen: Memory, faults: [Span], reach: Duration) -> List<Text> {
+  var nearby = seen.find_changes_near(faults, reach)
   if nearby.is_empty() { return ["  no memory change was seen nearby"] }
-  var nearest = List.filled_by(nearby.size, i => i)
-  nearest.sort_by(i => (nearby[i].when.span.distance_to(fault), nearby[i].when.span != fault))
-  var lines = nearest.first_items(max_nearby_lines)
-    .map(i => "  nearby, {span_text(nearby[i].when.span)}: {change_text(nearby[i].change)}")
+  history = seen.history
+  first = faults[0]
+  nearby.sort_by(at => (history[at].when.span.distance_to(first), history[at].when.span != first))
+  var lines = nearby.first_items(max_nearby_lines)
+    .map(at => "  nearby, {span_text(history[at].when.span)}: {change_text(history[at].change)}")
   if nearby.size > lines.size {
     lines.push("  and {nearby.size - lines.size} more, under \"Memory changes\"")
   }

@@ -10,3 +10,9 @@ pub data When { maneuver: Text, span: Span }
 pub fn Span.distance_to(self, other: Span) -> Duration {
   max(0s, max(other.from - @to, @from - other.to))
 }
+
+pub spec fn are_oldest_first(spans: [Span]) -> Bool {
+  every later in 0..spans.size {
+    every earlier in 0..later { spans[earlier].from <= spans[later].from }
+  }
+}
