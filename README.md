@@ -34,6 +34,12 @@ Times count from the end of warmup. Sleeps are the times that a thread gave up t
 
 Options go before the program. `--interval` is the pause between samples, 10ms by default. `--nearby` is how near a fault a memory change has to be, 100ms by default.
 
+`--join DURATION` shows a steady leak as one entry under "Late faults in critical threads". An entry is joined to the same thread's previous one if it starts no more than DURATION after that one ends, in the same maneuver. With `--join 0s`, only entries that meet or overlap are joined. The chain stands where its first entry stood, with its counts added up:
+
+    0.511-5.523 s, during "leak": steering (thread 21427) took 1274 minor, 0 major, in 462 samples
+
+Its memory changes are those near any of its entries, and the five nearest to its first are shown. A leak that goes on into the next maneuver gets a new entry there, so that each fault stays under its own maneuver. The rest of the report and the exit code don't change.
+
 | Exit code | Result | When |
 |-|-|-|
 | 0 | PASS | The script finished, memory was locked, and no critical thread faulted, stalled or was seen stopped |

@@ -20,6 +20,7 @@ data Options {
   script: cli.File,           // the critical threads, the warmup and the maneuvers
   interval: Interval = 10ms,  // the pause between two samples
   nearby: Reach = 100ms,      // how near a fault a memory change has to be, to be shown with it
+  join: Reach?,               // how near a thread's late faults have to be, to share one entry
   target: Target,
 }
 
@@ -31,6 +32,7 @@ Options is cli.Cli {
   script as "-s --script FILE"
   interval as "--interval DURATION"
   nearby as "--nearby DURATION"
+  join as "--join DURATION"
   target as "COMMAND"
 }
 
@@ -79,7 +81,7 @@ fn check(options: Options) -> u8 {
     any load_script returned loaded { loaded == plan }
   }
 
-  claim before report.render(shown, _) {
+  claim before report.render(shown, _, _) {
     any bench.run returned made { identical(made, shown) }
   }
 
@@ -100,7 +102,9 @@ fn check(options: Options) -> u8 {
   run = bench.run(plan, processes, pid, options.interval)
 
   // After a signal, stopping the processes may have used up the time that `as_cleanup` allows.
-  tasks.uncanceled(forever, () => io.write_stdout(report.render(run, options.nearby))) catch e {
+  tasks.uncanceled(forever, () => {
+    io.write_stdout(report.render(run, options.nearby, options.join))
+  }) catch e {
     fail Trouble { message: "the report is incomplete: {e.unquoted()}" }
   }
 

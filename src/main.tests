@@ -354,6 +354,54 @@ test "a fault is tied to a mapping that came shortly before it" with scenarios {
   })
 }
 
+test "`--join` shows a steady leak as one entry in each maneuver" with scenarios {
+  command = each("attach 40", "run ./chair")
+  with_process(() => {
+    Exec.register("./chair", exec.Script { steps: [:sleep(1h)] })
+    Exec.pid.answer_next(40)
+    checker = start_command("--script course --join 20ms {command}")
+    pass_time(1505ms)
+    for leaked in 1..=30 {
+      set_thread(41, "steer", 100 + 2 * leaked)
+      pass_time(30ms)
+    }
+
+    expect checker.wait_for_exit(1m) == 1
+    expect section_of(checker.stdout(), "Late faults in critical threads") == [
+      "  0.500-0.990 s, during \"cruise\": steer (thread 41) took 34 minor, 0 major, in 17 samples",
+      "    no memory change was seen nearby",
+      "  1.010-1.380 s, during \"brake\": steer (thread 41) took 26 minor, 0 major, in 13 samples",
+      "    no memory change was seen nearby",
+    ]
+  })
+}
+
+test "`--join` takes and refuses the values that `--nearby` does" with scenarios {
+  (value, exit_code) = each(
+    ("0", 0),
+    ("0s", 0),
+    ("1.5s", 0),
+    ("1h30m", 0),
+    ("-1s", 2),
+    ("soon", 2),
+    ("99999999999h", 2),
+    ("", 2),
+  )
+  with_process(() => {
+    write_file("course", lap)
+    joined = run_command("--script course attach 40 --join {value}")
+    nearby = run_command("--script course attach 40 --nearby {value}")
+    expect joined.exit_code == exit_code
+    expect joined == CommandResult { ..nearby, stderr: nearby.stderr.replace("--nearby", "--join") }
+  })
+}
+
+test "the help gives `--join`" with scenarios {
+  with_process(() => {
+    expect says(run_command("--help"), 0, "\n  --join DURATION ")
+  })
+}
+
 test "memory is read through another thread once the main one has exited" with scenarios {
   with_process(() => {
     set_thread(40, "log", 100, state: "Z")

@@ -2,22 +2,24 @@
 import printf
 import unicode
 import ./activity { Activity }
+import ./chains { Chain }
 import ./changes { Change }
 import ./findings { Findings, Run, Unfinished }
 import ./memory { Memory }
 import ./procfs { Faults, Lock, Region }
 import ./timeline { Span, When }
 
-// Each fault shows this many of the nearest changes. The report lists them all further down.
+// Each entry shows this many of the nearest changes. The report lists them all further down.
 const max_nearby_lines = 5
 
-// A memory change is near a fault if they were seen within `reach` of each other.
-pub fn render(run: Run, reach: Duration) -> Text {
+// A memory change is near a fault if they were seen within `reach` of each other. With
+// `max_gap`, a thread's late faults that are no further apart than that are shown as one entry.
+pub fn render(run: Run, reach: Duration, max_gap: Duration?) -> Text {
   var report = section(run.verdict().title, reasons(run))
   if run.findings is some(seen) {
     report.add(section("\nManeuvers", maneuver_lines(seen)))
     report.add(section("\nWork of critical threads", work_lines(seen)))
-    report.add(section("\nLate faults in critical threads", late_fault_lines(seen, reach)))
+    report.add(section("\nLate faults in critical threads", late_fault_lines(seen, reach, max_gap)))
     report.add(
       section("\nFaults in other threads, which never fail the run", other_fault_lines(seen))
     )
@@ -162,16 +164,21 @@ fn work_lines(seen: Findings) -> List<Text> {
   }))
 }
 
-fn late_fault_lines(seen: Findings, reach: Duration) -> List<Text> {
+fn late_fault_lines(seen: Findings, reach: Duration, max_gap: Duration?) -> List<Text> {
   var lines = List<Text>()
-  for late in seen.threads.late_faults() {
-    lines.push(
-      "{when_text(late.when)}: {thread_text(late.role, late.thread.id.tid)} took {faults_text(late.faults)}"
-    )
-    lines.append(nearby_lines(seen.memory, [late.when.span], reach))
+  for chain in chains.join(seen.threads.late_faults(), max_gap) {
+    lines.push(chain_text(chain))
+    lines.append(nearby_lines(seen.memory, chain.spans, reach))
   }
 
   lines
+}
+
+fn chain_text(chain: Chain) -> Text {
+  total = chain.total
+  who = thread_text(total.role, total.thread.id.tid)
+  text = "{when_text(total.when)}: {who} took {faults_text(total.faults)}"
+  if chain.spans.size > 1 { "{text}, in {chain.spans.size} samples" } else { text }
 }
 
 // Shows the changes near any of these faults, nearest to the first fault first. Spans of

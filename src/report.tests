@@ -2,7 +2,7 @@ import ./procfs { Reading, Usage }
 import ./samples { cycled, region, run_of, sample, thread }
 import ./script { Demands }
 
-fn report_on(run: Run) -> Text { render(run, 100ms) }
+fn report_on(run: Run) -> Text { render(run, 100ms, none) }
 
 test "a report ties each fault to its maneuver, and lists other threads apart" {
   var seen = Findings.new(["steer"], Demands {}, :everything, sample(0ms, [
@@ -184,6 +184,57 @@ test "a change after a fault is nearby if it may have come within reach" {
   ]))
   expect report.lines().filter_map(line => line.strip_prefix("    nearby, "))
     == ["0.111-0.113 s: mapped 4 KiB at 3000-4000 [anonymous], rw-p, locked"]
+}
+
+const every_sample = List.filled_by(40, i => i + 1)
+
+// Thread 2 faults in the samples that `faulting` lists, and a page is mapped in those of `mapping`.
+// They're numbered from 1 to 40, and are 10 ms apart.
+fn leak(faulting: [Int], mapping: [Int]) -> Run {
+  run_of(
+    sample(0ms, [thread(2, "steer", 0)]),
+    every_sample.map(
+      now => sample(
+        now * 10ms,
+        [thread(2, "steer", faulting.count(at => at <= now))],
+        [region(1, 2 + mapping.count(at => at <= now))],
+      )
+    ),
+  )
+}
+
+fn late_section(run: Run, reach: Duration, max_gap: Duration?) -> Text {
+  late_fault_lines(run.findings else panic("warmup ended"), reach, max_gap).join("\n")
+}
+
+test "a chain shows the changes nearest to its first entry, and counts each of the rest once" {
+  // The change in sample 20 is within the chain's time, but isn't near any of its entries.
+  run = leak([10, 11, 30, 31], [1, 7, 9, 10, 12, 20, 29, 30, 31, 34, 40])
+  expect late_section(run, 20ms, 1s) == """
+    0.090-0.311 s, during "turn": steer (thread 2) took 4 minor, 0 major, in 4 samples
+      nearby, 0.090-0.101 s: mapped 4 KiB at 5000-6000 [anonymous], rw-p, locked
+      nearby, 0.080-0.091 s: mapped 4 KiB at 4000-5000 [anonymous], rw-p, locked
+      nearby, 0.110-0.121 s: mapped 4 KiB at 6000-7000 [anonymous], rw-p, locked
+      nearby, 0.060-0.071 s: mapped 4 KiB at 3000-4000 [anonymous], rw-p, locked
+      nearby, 0.280-0.291 s: mapped 4 KiB at 8000-9000 [anonymous], rw-p, locked
+      and 3 more, under "Memory changes"
+    """
+}
+
+test "a chain says that no change was nearby only if none was near any of its entries" {
+  (mapping, line) = each(
+    (20, "no memory change was seen nearby"),
+    (30, "nearby, 0.290-0.301 s: mapped 4 KiB at 2000-3000 [anonymous], rw-p, locked"),
+  )
+  expect late_section(leak([10, 30], [mapping]), 20ms, 1s) == """
+    0.090-0.301 s, during "turn": steer (thread 2) took 2 minor, 0 major, in 2 samples
+      {line}
+    """
+}
+
+test "an entry that's joined to no other looks as it does without joining" {
+  run = leak([10, 20, 30], every_sample)
+  expect render(run, 100ms, 88ms) == report_on(run) and render(run, 100ms, 89ms) != report_on(run)
 }
 
 // Each sample is given as its maneuver, its time and its threads. Returns the report's rows.
