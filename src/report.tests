@@ -1,4 +1,4 @@
-import ./procfs { Reading, Usage }
+import ./procfs { Reading, ThreadId, Usage }
 import ./samples { cycled, region, run_of, sample, thread }
 import ./script { Demands }
 
@@ -293,4 +293,116 @@ test "only the figures that rest on what couldn't be read are unknown" {
     turn steer (thread 2) 1 ? ?
     brake steer (thread 2) 1 0.001 s 0.000 s
     """
+}
+
+// This model follows a chain from entry to entry, and tries every change against every entry.
+// Threads 2 and 3 are both named steer, and a new thread may take over the id 3.
+type Deed = fault | major_fault | other_fault | map_page | replace_thread | next_maneuver
+type Pause = Int where 0 <= it <= 6  // in milliseconds
+data Tick { pause: Pause, deeds: [Deed?; 3] }
+type Ticks = List<Tick> where it.size <= 30
+
+// Times are in milliseconds. `thread` is a thread's id and start.
+data Entry { thread: (Int, Int), maneuver: Int, from: Int, to: Int, minor: Int, major: Int }
+data Mapping { page: Int, from: Int, to: Int }
+data Played { run: Run, entries: List<Entry>, mappings: List<Mapping> }
+
+fn play(ticks: [Tick]) -> Played {
+  var threads: List<Reading> = [thread(2, "steer", 0), thread(3, "steer", 0)]
+  var seen = Findings.new(["steer"], Demands {}, :everything, sample(0ms, threads))
+  var entries = List<Entry>(), mappings = List<Mapping>(), now = 0, maneuver = 0
+  for tick in ticks {
+    from = now
+    now += 1 + tick.pause
+    to = now + 1
+    if tick.deeds.has(:next_maneuver) { maneuver += 1 }
+    if tick.deeds.has(:map_page) { mappings.push(Mapping { page: mappings.size + 2, from, to }) }
+    if tick.deeds.has(:replace_thread) {
+      threads[1] = Reading { ..thread(3, "steer", 0), id: ThreadId { tid: 3, started: to } }
+    }
+
+    counts =
+      [Deed.fault, :major_fault, :other_fault].map(kind => tick.deeds.count(deed => deed == kind))
+    for at, (minor, major) in [(counts[0], counts[1]), (counts[2], 0)] {
+      if minor + major == 0 { continue }
+      threads[at].faults.minor += minor
+      threads[at].faults.major += major
+      who = (threads[at].id.tid, threads[at].id.started)
+      entries.push(Entry { thread: who, maneuver, from, to, minor, major })
+    }
+
+    seen.observe("m{maneuver}", sample(now * 1ms, threads, [region(1, mappings.size + 2)]))
+  }
+
+  Played { run: Run { findings: seen, unfinished: none }, entries, mappings }
+}
+
+// The position of the entry that this one is joined to.
+fn Played.joined_to(self, at: Int, max_gap: Int?) -> Int? {
+  entry = @entries[at]
+  previous = try @entries[..at].find_last_where(earlier => earlier.thread == entry.thread)
+  is_close = max(0, entry.from - @entries[previous].to) <= try max_gap
+  if is_close and @entries[previous].maneuver == entry.maneuver { previous } else { none }
+}
+
+fn Played.head(self, at: Int, max_gap: Int?) -> Int {
+  if @joined_to(at, max_gap) is some(previous) { @head(previous, max_gap) } else { at }
+}
+
+fn apart(entry: Entry, mapping: Mapping) -> Int {
+  max(0, max(entry.from, mapping.from) - min(entry.to, mapping.to))
+}
+
+fn times_text(from: Int, to: Int) -> Text { "0.{from.zero_pad(3)}-0.{to.zero_pad(3)} s" }
+
+fn Played.lines_for(self, chain: [Entry], reach: Int) -> List<Text> {
+  first = chain[0]
+  var lines: List<Text> = [
+    "{times_text(first.from, chain[chain.size - 1].to)}, during \"m{first.maneuver}\": "
+      + "steer (thread {first.thread.0}) took {chain.sum(entry => entry.minor)} minor, "
+      + "{chain.sum(entry => entry.major)} major",
+  ]
+
+  if chain.size > 1 { lines[0].add(", in {chain.size} samples") }
+  near = @mappings
+    .filter(mapping => chain.any(entry => apart(entry, mapping) <= reach))
+    .sorted_by(mapping => (apart(first, mapping), mapping.from != first.from))
+  for mapping in near.first_items(5) {
+    lines.push(
+      "  nearby, {times_text(mapping.from, mapping.to)}: mapped 4 KiB at "
+        + "{mapping.page.hex(1)}000-{(mapping.page + 1).hex(1)}000 [anonymous], rw-p, locked"
+    )
+  }
+
+  if near.size > 5 {
+    lines.push("  and {near.size - 5} more, under \"Memory changes\"")
+  }
+
+  if near.is_empty() { lines.push("  no memory change was seen nearby") }
+  lines
+}
+
+fn Played.late_lines(self, reach: Int, max_gap: Int?) -> List<Text> {
+  positions = List.filled_by(@entries.size, at => at)
+  positions.filter(at => @joined_to(at, max_gap) is none).flat_map(head => {
+    chain = positions.filter(at => @head(at, max_gap) == head).map(at => @entries[at])
+    @lines_for(chain, reach)
+  })
+}
+
+type Millis = Int where 0 <= it <= 40
+
+test "late faults agree with a model of joining, and no other section changes" (
+  ticks: Ticks,
+  reach: Millis,
+  max_gap: Millis?,
+) {
+  played = play(ticks)
+  title = "Late faults in critical threads"
+  expected = render(played.run, reach * 1ms, none).split_text("\n\n").map(text => {
+    if not text.starts_with(title) { return copy text }
+    copy section(title, played.late_lines(reach, max_gap)).trim_end()
+  })
+
+  expect render(played.run, reach * 1ms, max_gap.map(gap => gap * 1ms)) == expected.join("\n\n")
 }
