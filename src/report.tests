@@ -296,11 +296,15 @@ test "only the figures that rest on what couldn't be read are unknown" {
 }
 
 // This model follows a chain from entry to entry, and tries every change against every entry.
+// Quiet stretches leave changes that are within a chain's time, but aren't near its entries.
 // Threads 2 and 3 are both named steer, and a new thread may take over the id 3.
 type Deed = fault | major_fault | other_fault | map_page | replace_thread | next_maneuver
 type Pause = Int where 0 <= it <= 6  // in milliseconds
 data Tick { pause: Pause, deeds: [Deed?; 3] }
 type Ticks = List<Tick> where it.size <= 30
+
+const quiet_tick = Tick { pause: 2, deeds: [none; 3] }
+const mapping_tick = Tick { pause: 0, deeds: [:map_page, none, none] }
 
 // Times are in milliseconds. `thread` is a thread's id and start.
 data Entry { thread: (Int, Int), maneuver: Int, from: Int, to: Int, minor: Int, major: Int }
@@ -397,7 +401,7 @@ test "late faults agree with a model of joining, and no other section changes" (
   reach: Millis,
   max_gap: Millis?,
 ) {
-  played = play(ticks)
+  played = play(each(ticks, ticks.flat_map(tick => [tick, quiet_tick, mapping_tick, quiet_tick])))
   title = "Late faults in critical threads"
   expected = render(played.run, reach * 1ms, none).split_text("\n\n").map(text => {
     if not text.starts_with(title) { return copy text }
