@@ -1,4 +1,4 @@
-import ./procfs { Faults, ThreadId }
+import ./procfs { ThreadId }
 import ./samples { identity }
 import ./timeline { When }
 

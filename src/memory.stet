@@ -133,22 +133,46 @@ pub spec fn is_in_time_order(history: [SeenChange]) -> Bool {
   }
 }
 
+spec fn Memory.is_near_any(self, at: Int, spans: [Span], reach: Duration) -> Bool {
+  @history.get(at) is some(seen) and any span in spans {
+    span.from - reach <= seen.when.span.to and seen.when.span.from <= span.to + reach
+  }
+}
+
 // Finds the changes that were seen within `reach` of any of these spans, before it or after it.
 // Returns their positions in the history, each once and in order. The spans have to be oldest
 // first.
 pub fn Memory.find_changes_near(self, spans: [Span], reach: Duration) -> List<Int> {
   claim if is_in_time_order(@history) and are_oldest_first(spans) {
-    result == range_list(0, @history.size).filter(at => spans.any(span => {
-      span.from - reach <= @history[at].when.span.to
-        and @history[at].when.span.from <= span.to + reach
-    }))
+    every at: Int { result.has(at) == @is_near_any(at, spans, reach) }
   }
 
+  claim every i in 1..result.size { result[i - 1] < result[i] }
+
   var found = List<Int>(), searched = 0
-  for span in spans {
+  for done, span in spans {
+    invariant every at in found { at < searched }
+    invariant every i in 1..found.size { found[i - 1] < found[i] }
+    invariant if is_in_time_order(@history) and are_oldest_first(spans) {
+      every at: Int { found.has(at) == @is_near_any(at, spans[..done], reach) }
+    }
+
+    invariant if is_in_time_order(@history) {
+      every at in 0..searched {
+        at < @history.size
+          and any earlier in spans[..done] { @history[at].when.span.from <= earlier.to + reach }
+      }
+    }
+
     start = @history.partition_point(seen => seen.when.span.to < span.from - reach)
     end = @history.partition_point(seen => seen.when.span.from <= span.to + reach)
-    for at in max(start, searched)..end { found.push(at) }
+    for at in max(start, searched)..end {
+      invariant every earlier in found { earlier < at }
+      invariant every i in 1..found.size { found[i - 1] < found[i] }
+
+      found.push(at)
+    }
+
     searched = max(searched, end)
   }
 
