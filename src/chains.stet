@@ -1,7 +1,7 @@
 // Joins a thread's late faults that came close together, so that a steady leak is one entry.
 import ./procfs { Faults }
 import ./threads { Identity, LateFault }
-import ./timeline { Span }
+import ./timeline { Span, are_oldest_first }
 
 // One or more of a thread's entries. `total` reads as the first does, but it runs to the end of the
 // last, and its counts are the sums. `spans` has each entry's own time.
@@ -53,6 +53,10 @@ pub fn join(entries: [LateFault], max_gap: Duration?) -> List<Chain> {
       == entries.filter(entry => entry.thread == who).map(entry => entry.when.span)
   }
 
+  claim if are_oldest_first(entries.map(entry => entry.when.span)) {
+    every chain in result { are_oldest_first(chain.spans) }
+  }
+
   claim every chain in result { is_unbroken(chain, max_gap) }
   claim if max_gap is some(gap) { are_kept_apart(result, gap) }
   claim if max_gap is none {
@@ -78,6 +82,14 @@ pub fn join(entries: [LateFault], max_gap: Duration?) -> List<Chain> {
     invariant every who: Identity {
       spans_of(chains, who)
         == entries[..done].filter(each => each.thread == who).map(each => each.when.span)
+    }
+
+    invariant if are_oldest_first(entries.map(each => each.when.span)) {
+      every chain in chains {
+        are_oldest_first(chain.spans) and every span in chain.spans {
+          every later in done..entries.size { span.from <= entries[later].when.span.from }
+        }
+      }
     }
 
     invariant if max_gap is some(gap) { are_kept_apart(chains, gap) }

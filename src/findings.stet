@@ -5,7 +5,7 @@ import ./procfs { Reading }
 import ./rules
 import ./script { Demands }
 import ./threads { Identity, Shortfall, Threads, seen_fault, shortfalls }
-import ./timeline { Span, When }
+import ./timeline { Span, When, are_oldest_first }
 import ./work { Work }
 
 // One look at the process. `taken` is how long the reading itself went on, and `idle` has the
@@ -60,6 +60,12 @@ pub type Findings {
     is_in_time_order(@memory.history) and every seen in @memory.history {
       seen.when.span.from <= last.taken.from and seen.when.span.to <= last.taken.to
     }
+  }
+
+  // And on that of a chain's faults.
+  claim if rules.are_in_time_order(@samples) and @samples.last() is some(last) {
+    are_oldest_first(@threads.faults.map(seen => seen.when.span))
+      and every seen in @threads.faults { seen.when.span.from <= last.taken.from }
   }
 
 pub fn Findings.new(

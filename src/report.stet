@@ -7,6 +7,7 @@ import ./changes { Change }
 import ./findings { Findings, Run, Unfinished }
 import ./memory { Memory }
 import ./procfs { Faults, Lock, Region }
+import ./rules
 import ./timeline { Span, When }
 
 // Each entry shows this many of the nearest changes. The report lists them all further down.
@@ -165,6 +166,13 @@ fn work_lines(seen: Findings) -> List<Text> {
 }
 
 fn late_fault_lines(seen: Findings, reach: Duration, max_gap: Duration?) -> List<Text> {
+  // The search for the changes near a chain relies on the order of both.
+  claim before Memory.find_changes_near(searched, spans, _) {
+    if rules.are_in_time_order(seen.samples) {
+      memory.is_in_time_order(searched.history) and timeline.are_oldest_first(spans)
+    }
+  }
+
   var lines = List<Text>()
   for chain in chains.join(seen.threads.late_faults(), max_gap) {
     lines.push(chain_text(chain))

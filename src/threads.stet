@@ -1,6 +1,6 @@
 // Follows a process's threads from the end of warmup, and turns their counters into late faults.
 import ./procfs { Faults, Reading, ThreadId }
-import ./timeline { When }
+import ./timeline { When, are_oldest_first }
 
 // `role` is the critical name that the thread was first seen with, or none if it isn't critical
 // yet. A thread keeps its role if it's renamed.
@@ -57,6 +57,9 @@ pub fn Threads.late_faults(self) -> List<LateFault> {
   }
 
   claim (result.size > 0) == any seen in @faults { @roles.has(seen.thread) }
+  claim if are_oldest_first(@faults.map(seen => seen.when.span)) {
+    are_oldest_first(result.map(late => late.when.span))
+  }
 
   @faults.filter_map(seen => {
     role = try @roles.get(seen.thread)
