@@ -97,15 +97,7 @@ pub fn join(entries: [LateFault], max_gap: Duration?) -> List<Chain> {
     if latest.get(entry.thread) is some(at) and chains[at].is_continued_by(entry, max_gap) {
       spec before = chains
       chains[at].add(entry)
-      prove every who: Identity {
-        spans_of(chains, who)
-          == spans_of(before, who) + if who == entry.thread { [entry.when.span] } else { [] }
-      } by {
-        spans_around(before, at, who)
-        spans_around(chains, at, who)
-        prove chains[..at] == before[..at] and chains[at + 1..] == before[at + 1..]
-        prove spans_of(before[at + 1..], entry.thread) == []
-      }
+      proof latest_chain_grows(before, chains, at, entry)
     } else {
       latest[entry.thread] = chains.size
       chains.push(Chain { total: entry, spans: [entry.when.span] })
@@ -128,6 +120,23 @@ fn Chain.add(edit self, entry: LateFault) {
   @spans.push(entry.when.span)
 }
 
+// An entry that's added to its thread's latest chain comes after all of that thread's others.
+proof fn latest_chain_grows(before: [Chain], after: [Chain], at: Int, entry: LateFault) {
+  require before.find_last_where(chain => chain.total.thread == entry.thread) == at
+  require after.size == before.size
+  require after[..at] == before[..at] and after[at + 1..] == before[at + 1..]
+  require after[at].total.thread == entry.thread
+  require after[at].spans == before[at].spans + [entry.when.span]
+  claim every who: Identity {
+    spans_of(after, who)
+      == spans_of(before, who) + if who == entry.thread { [entry.when.span] } else { [] }
+  } by {
+    spans_around(before, at, who)
+    spans_around(after, at, who)
+    prove spans_of(before[at + 1..], entry.thread) == []
+  }
+}
+
 proof fn spans_around(chains: [Chain], at: Int, who: Identity) {
   require 0 <= at < chains.size
   claim spans_of(chains, who)
@@ -136,18 +145,4 @@ proof fn spans_around(chains: [Chain], at: Int, who: Identity) {
       + spans_of(chains[at + 1..], who)
 
   prove chains == chains[..at] + [chains[at]] + chains[at + 1..]
-
-  spans_of_both(chains[..at], [chains[at]], who)
-  spans_of_both(chains[..at] + [chains[at]], chains[at + 1..], who)
-}
-
-proof fn spans_of_both(front: [Chain], back: [Chain], who: Identity) {
-  claim spans_of(front + back, who) == spans_of(front, who) + spans_of(back, who)
-
-  filter_join(front, back, chain => chain.total.thread == who)
-  flat_map_join(
-    front.filter(chain => chain.total.thread == who),
-    back.filter(chain => chain.total.thread == who),
-    chain => chain.spans,
-  )
 }

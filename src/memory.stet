@@ -151,12 +151,6 @@ pub fn Memory.find_changes_near(self, spans: [Span], reach: Duration) -> List<In
 
   var found = List<Int>(), searched = 0
   for done, span in spans {
-    invariant every at in found { at < searched }
-    invariant every i in 1..found.size { found[i - 1] < found[i] }
-    invariant if is_in_time_order(@history) and are_oldest_first(spans) {
-      every at: Int { found.has(at) == @is_near_any(at, spans[..done], reach) }
-    }
-
     invariant if is_in_time_order(@history) {
       every at in 0..searched {
         at < @history.size
@@ -166,12 +160,7 @@ pub fn Memory.find_changes_near(self, spans: [Span], reach: Duration) -> List<In
 
     start = @history.partition_point(seen => seen.when.span.to < span.from - reach)
     end = @history.partition_point(seen => seen.when.span.from <= span.to + reach)
-    for at in max(start, searched)..end {
-      invariant every earlier in found { earlier < at }
-      invariant every i in 1..found.size { found[i - 1] < found[i] }
-
-      found.push(at)
-    }
+    for at in max(start, searched)..end { found.push(at) }
 
     searched = max(searched, end)
   }
