@@ -105,20 +105,26 @@ These hold for any samples that the checker is given.
 - A thread's first stall is recorded once, under the maneuver of the sample that shows it.
 - Memory is sound exactly when every sample could be read and met the lock rule. Memory that couldn't be read is never taken for unlocked.
 - The memory changes include every address that's mapped now and wasn't in the last readable sample, and there are none if nothing differs. Both take regions that are in order, as parsed ones are proved to be. What else the changes say is only tested.
-- If the clock never goes back, the changes that are found near a fault are exactly those within reach of it. Choosing the five to show is only tested.
+- If the clock never goes back, the changes that are found for a fault or a chain are exactly those within reach of any of its entries, each once. Choosing the five to show is only tested.
+
+**Joining late faults:**
+- For each thread and maneuver, the chains' counts add up to the entries' counts. So no fault is lost, or moved to another thread or maneuver.
+- A thread's chains have just its own entries' times, each once and in order. A chain's time runs from the start of its first entry to the end of its last, and none of them starts more than DURATION after the one before it ends. The thread's next chain is in another maneuver, or starts more than DURATION later.
+- With no DURATION, each entry stands alone, unchanged and in its place.
+- A chain's name, its place among other threads' chains, and how a thread's counts in a maneuver are shared among its chains are only tested.
 
 **Playing the script:**
 - A script that's accepted names a critical thread and has a maneuver, and no two maneuvers share a name.
 - Faults begin to count after the warmup's last step. Each sample after that is recorded as it was taken, under the maneuver that's under way, and judged by the script's own names, counts, limits and lock rule.
 - A run only counts as finished if as many steps were performed as the script has, none of them failed, and each maneuver went on after its last step until every thread that's bound in it had been seen to run, had ended or stalled, or couldn't be read. That it goes on no longer, what a step does, and when samples are taken, are only tested.
-- The report is made from that run, and the exit code that's chosen for it is its verdict's.
+- The report is made from that run, and the exit code that's chosen for it is its verdict's, with `--join` or without it.
 
 ## What's only tested
 The proofs stop at the samples, and at the report's text. So these are only tested:
 - Reading and parsing /proc, including which regions are locked and which threads are stopped or have run, reads that fail or that race with a thread's exit, and that a sample lists each thread once.
 - The rest of parsing the script, the options, starting and stopping programs, passing on their output, which lines answer an `await`, signals, and exit code 2.
-- The report's text, and the figures in its table of work. One test plays generated starts, faults, renames, stops and exits against the whole program, and compares its late faults, stops, totals and exit code with a model of the kernel. Another compares its stalls, extra time and table of work with a model that tries every pair of samples.
+- The report's text, and the figures in its table of work. One test plays generated starts, faults, renames, stops and exits against the whole program, and compares its late faults, stops, totals and exit code with a model of the kernel. Another compares its stalls, extra time and table of work with a model that tries every pair of samples. A third compares the late faults, joined or not, with a model that tries every change against every entry, and checks that joining changes no other section.
 
-test/chair.sh tries the built program against the kernel's real faults and locks, and test/loops.sh against its real processor time. They need a C compiler and the right to lock memory, and are skipped without them.
+test/chair.sh tries the built program against the kernel's real faults and locks, and test/loops.sh against its real processor time. test/leak.sh tries `--join` on a real leak. They need a C compiler and the right to lock memory, and are skipped without them.
 
 Overflow and indexes are checked at run time wherever the compiler couldn't rule them out. A failed check ends the checker with 101, and so never with a pass.
