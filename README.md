@@ -85,17 +85,17 @@ Each line is one of these, or a comment that begins with `#`. The settings come 
 - Any thread may become critical, so the checker keeps the time of every thread's faults. At the default interval, that takes about 45 MB an hour if one thread faults all the time, and 15 MB for each further one. The table of work takes about 0.8 KB for each row.
 
 ## What's proved
-These hold for any samples that the checker is given.
+A *sample* is one reading of the program's threads and memory. These rules hold for any samples that the checker is given. That the samples show what really happened is only tested, and REVIEWS.md has a known miss: a program that has crashed can pass while it's still dumping core.
 
-**The verdict** follows from a run's samples, and from whether its script finished, as the table of exit codes says. src/rules.stet has the exact rule. src/promises.stet checks that rule in turn, for samples that list no thread twice:
-- If a thread is seen with a critical name, at or after the end of warmup, any fault that it takes after warmup fails the run. The fault may come before the name or after it, whatever the thread is called then, so long as each sample in between shows the thread. If it ends or is seen stopped once it's critical, the run doesn't pass.
+**The verdict** follows from a run's samples, and from whether its script finished, as the table of exit codes says. src/rules.stet has the exact rule. src/promises.stet checks that rule in turn, if no sample lists a thread twice and the clock never goes back:
+- If a thread is seen with a critical name, at or after the end of warmup, any fault that it takes after warmup fails the run. The fault may come before the name or after it, whatever the thread is called then, so long as each sample in between shows the thread. If a sample shows it gone or stopped once it's critical, the run doesn't pass.
 - Faults that the sample at the end of warmup shows never fail a run, and nor do those of threads that never have a critical name.
 - A run doesn't pass with fewer running threads at the end of warmup than a `threads` line asks for.
-- A run doesn't pass if two samples more than the limit apart, and all those between, show a bound thread with the same processor time, and no maneuver excuses any of that time. Nor does it if a sample couldn't read a thread that was bound just before or after it.
-- A run doesn't pass if a maneuver ended though a bound thread got no processor time since the first sample after its last step. This and the rule on two samples take a clock that never goes back. For a thread that's first named in the extra time, it's only tested.
-- A thread that has run between any two samples more than its limit apart is never said to have stalled. If it has had several names with `active` lines, that takes keeping to each.
+- A run doesn't pass if a bound thread's processor time stays the same from one sample to another more than its limit later, unless an `idle` line excuses some of that time. Nor does it pass if a thread's processor time couldn't be read while it was bound.
+- A run doesn't pass if a bound thread got no processor time from the first sample after a maneuver's last step to that maneuver's end. For a thread that's first named after that sample, this is only tested.
+- A thread is never said to have stalled if it ran between every two samples that are more than its limit apart. If it has had several names with `active` lines, it has to keep to each limit.
 - With no `threads` or `active` line, nothing is held against a thread's number or its work, and no maneuver has to wait.
-- A finished run passes if its memory was always seen to be locked, and its critical threads were all there from the end of warmup, never ended, were never seen stopped and took no faults, and if those with an `active` line could be read and kept to it. That `idle` lets a parked thread pass is only tested.
+- A good run passes: the script finished, memory was always seen to be locked, and no critical thread faulted, ended or was seen stopped. The critical threads have to be there from the end of warmup, as many as each `threads` line asks for. Those with an `active` line have to be readable and keep to it all the time. That `idle` lets a parked thread pass is only tested.
 
 **What's recorded** at each sample:
 - Each thread that faulted gets one entry, with its own id, just its new faults, and the maneuver under way. A new thread's faults all count. They're also added to its own total for that maneuver. No other thread gets an entry, and none is forgotten.
@@ -103,9 +103,9 @@ These hold for any samples that the checker is given.
 - A critical name is missing exactly when no running thread has it at the end of warmup. A critical thread that ends is recorded as vanished, once, and no other thread is.
 - A thread is recorded as stopped just once, for the first sample that shows it both critical and stopped.
 - A thread's first stall is recorded once, under the maneuver of the sample that shows it.
-- Memory is sound exactly when every sample could be read and met the lock rule. Memory that couldn't be read is never taken for unlocked.
-- The memory changes include every address that's mapped now and wasn't in the last readable sample, and there are none if nothing differs. Both take regions that are in order, as parsed ones are proved to be. What else the changes say is only tested.
-- If the clock never goes back, the changes that are found for a fault or a chain are exactly those within reach of any of its entries, each once. Choosing the five to show is only tested.
+- Memory counts as locked exactly when every sample could read it and met the `lock` line. Memory that couldn't be read is never taken for unlocked.
+- The memory changes include every address that's mapped now and wasn't in the last readable sample, and there are none if nothing differs. What else the changes say is only tested.
+- If the clock never goes back, the changes that are found for an entry are exactly those within `--nearby` of it. For a chain, they're those near any of its entries, each once. Choosing the five to show is only tested.
 
 **Joining late faults:**
 - For each thread and maneuver, the chains' counts add up to the entries' counts. So no fault is lost, or moved to another thread or maneuver.
@@ -116,14 +116,14 @@ These hold for any samples that the checker is given.
 **Playing the script:**
 - A script that's accepted names a critical thread and has a maneuver, and no two maneuvers share a name.
 - Faults begin to count after the warmup's last step. Each sample after that is recorded as it was taken, under the maneuver that's under way, and judged by the script's own names, counts, limits and lock rule.
-- A run only counts as finished if as many steps were performed as the script has, none of them failed, and each maneuver went on after its last step until every thread that's bound in it had been seen to run, had ended or stalled, or couldn't be read. That it goes on no longer, what a step does, and when samples are taken, are only tested.
+- A run only counts as finished if as many steps were performed as the script has, none of them failed, and no maneuver ended too soon. Each has to go on after its last step until every thread that's bound in it has been seen to run, has ended or stalled, or can't be read. That it goes on no longer, what a step does, and when samples are taken, are only tested.
 - The report is made from that run, and the exit code that's chosen for it is its verdict's, with `--join` or without it.
 
 ## What's only tested
 The proofs stop at the samples, and at the report's text. So these are only tested:
-- Reading and parsing /proc, including which regions are locked and which threads are stopped or have run, reads that fail or that race with a thread's exit, and that a sample lists each thread once.
+- Reading and parsing /proc, including which regions are locked and which threads have ended, are stopped or have run, reads that fail or that race with a thread's exit, and that a sample lists each thread once.
 - The rest of parsing the script, the options, starting and stopping programs, passing on their output, which lines answer an `await`, signals, and exit code 2.
-- The report's text, and the figures in its table of work. One test plays generated starts, faults, renames, stops and exits against the whole program, and compares its late faults, stops, totals and exit code with a model of the kernel. Another compares its stalls, extra time and table of work with a model that tries every pair of samples. A third compares the late faults, joined or not, with a model that tries every change against every entry, and checks that joining changes no other section.
+- The report's text, including the verdict that it prints and the figures in its table of work, and that it uses the `--nearby` and `--join` that were given. One test plays generated starts, faults, renames, stops and exits against the whole program, and compares its late faults, stops, totals and exit code with a model of the kernel. Another compares its stalls, extra time and table of work with a model that tries every pair of samples. A third compares the late faults, joined or not, with a model that tries every change against every entry, and checks that joining changes no other section.
 
 test/chair.sh tries the built program against the kernel's real faults and locks, and test/loops.sh against its real processor time. test/leak.sh tries `--join` on a real leak. They need a C compiler and the right to lock memory, and are skipped without them.
 
