@@ -3,6 +3,7 @@ import exec { FakeExec, FakeStreams, Scripts }
 import net
 import sim
 import system { FakeDisk }
+import ./samples { Stat }
 import ./script
 
 with Exec, Scripts = FakeExec.new(), Net = FakeStreams.new()
@@ -11,10 +12,8 @@ with Fs, Disk, FileInfo, FileControl = disk_with_process()
 fn disk_with_process() -> FakeDisk {
   var disk = FakeDisk.new()
   for (tid, name) in [(40, "log"), (41, "steer")] {
-    disk.write_file(
-      "/proc/40/task/{tid}/stat",
-      "{tid} ({name}) S 1 1 1 0 -1 0 100 0 0 0 0 0 0 0 20 0 2 0 77 4096 1\n",
-    )
+    stat = Stat(tid, name)
+    disk.write_file(stat.path(), stat.contents())
     disk.write_file(
       "/proc/40/task/{tid}/smaps",
       "1000-2000 rw-p 0 00:00 0\nRss: 4 kB\nVmFlags: lo\n",

@@ -6,6 +6,7 @@ import unix
 import server/scenarios {
   CommandResult, HostProcess, main_host, run_command, start_command, write_file,
 }
+import ./samples { Stat }
 
 // The warmup ends at 1 s, and "cruise" gives way to "brake" at 2 s.
 const course = """
@@ -18,11 +19,10 @@ const course = """
     wait 1s
   """
 
+fn set_stat(stat: Stat) { write_file(stat.path(), stat.contents()) }
+
 fn set_thread(tid: Int, name: Str, minor: Int, state: Str = "S", major: Int = 0) {
-  write_file(
-    "/proc/40/task/{tid}/stat",
-    "{tid} ({name}) {state} 1 1 1 0 -1 0 {minor} 0 {major} 0 0 0 0 0 20 0 2 0 77 4096 1\n",
-  )
+  set_stat(Stat { ..Stat(tid, name), state, minor, major })
 }
 
 // Has a thread go through this many cycles since its start, of 1 ms each.
@@ -558,6 +558,60 @@ test "a dying process's last faults fail the run" with scenarios {
 
     expect says(result, 1, "took 1 minor")
       and says(result, 1, "during \"cruise\": the process ended")
+  })
+}
+
+// Each way that Linux shows a thread of a crashed process, as seen on a real kernel. A `doomed` one
+// has yet to take its SIGKILL, and a `parked` one waits for another to write the core.
+table Death | state: Str | flags: Int | pending: Int {
+  doomed    | "D"        | 0x400040   | 0x100
+  signaled  | "R"        | 0x400440   | 0
+  dumping   | "R"        | 0xc00640   | 0
+  parked    | "I"        | 0x400448   | 0
+  exiting   | "R"        | 0x40044c   | 0
+  zombie    | "Z"        | 0x40840c   | 0
+}
+
+// The steering thread is gone if it has no `Death`.
+fn crash(main_thread: Death, steering: Death?) {
+  for (tid, name, fate) in [(40, "log", some(main_thread)), (41, "steer", steering)] {
+    if fate is some(death) {
+      set_stat(Stat {
+        ..Stat(tid, name),
+        state: death.state,
+        flags: death.flags,
+        pending: death.pending,
+        thread_count: if steering is none { 1 } else { 2 },
+      })
+    } else {
+      remove_thread(tid)
+    }
+  }
+}
+
+test "a crash is seen in its own maneuver, however far each thread has got with dying" (
+  main_thread: Death,
+  steering: Death?,
+  is_last: Bool,
+  is_attached: Bool,
+  is_seldom: Bool,
+) with scenarios {
+  (at, maneuver) = if is_last { (295ms, "brake") } else { (105ms, "cruise") }
+  with_process(() => {
+    write_file("course", course.replace("1s", "100ms"))
+    Exec.register("./chair", exec.Script { steps: [:sleep(1h)] })
+    if not is_attached { Exec.pid.answer_next(40) }
+    target = if is_attached { "attach 40" } else { "run ./chair" }
+    checker =
+      start_command("--script course --interval {if is_seldom { "1h" } else { "10ms" }} {target}")
+    pass_time(at)
+    crash(main_thread, steering)
+
+    expect checker.wait_for_exit(1m) == 3
+    report = checker.stdout()
+    expect report.lines()[1].starts_with("  steer (thread 41) vanished at ")
+      and report.lines()[1].ends_with(", during \"{maneuver}\".")
+    expect report.contains("The script stopped during \"{maneuver}\": the process ended.")
   })
 }
 

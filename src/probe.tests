@@ -1,16 +1,14 @@
 // These tests read a fake /proc, in which process 40 has the threads 40 and 41.
 import system { FakeDisk }
-import ./samples { region }
+import ./samples { Stat, region }
 
 with Fs, Disk, FileInfo, FileControl = FakeDisk.new()
 
 const locked_page = "1000-2000 rw-p 0 00:00 0\nRss: 0 kB\nVmFlags: lo\n"
 
 fn set_thread(tid: Int, state: Str, smaps: Str, name: Str = "steer") {
-  Fs.write_file(
-    "/proc/40/task/{tid}/stat",
-    "{tid} ({name}) {state} 1 1 1 0 -1 0 100 0 0 0 0 0 0 0 20 0 2 0 77 4096 1\n",
-  )
+  stat = Stat { ..Stat(tid, name), state }
+  Fs.write_file(stat.path(), stat.contents())
   Fs.write_file("/proc/40/task/{tid}/smaps", smaps)
 }
 
