@@ -1,7 +1,7 @@
 # Notes
 
 ## Open questions about the spec
-- Should `--join` join entries from different maneuvers? Its ticket lets a chain be any length, and has it read as its first entry does. That would put a later maneuver's faults under an earlier one's name, against rule 5 and SPEC.md. So for now a chain ends with its maneuver, and a leak that lasts through three maneuvers gets three entries.
+- Should the faults that writing a core takes fail the run? If memory isn't all locked and in RAM, writing it can fault, and Linux counts that against the thread that crashed, where it can't be told from a real fault just before the crash. A crash is meant to be inconclusive, but rule 1 comes first. So for now, a critical thread that crashed fails the run if the sample that shows the crash also shows new faults.
 
 ## Rules that must always hold
 1. If a thread is seen to fault even once after warmup, and it's critical then or later, the run fails.
@@ -16,6 +16,7 @@
 10. A script with no `threads`, `active` or `idle` line is judged only by faults, locks, missing, vanished and stopped threads, and whether it finished.
 11. `--join` never changes the verdict or the exit code.
 12. Without `--join`, no entries are joined, not even those whose times overlap.
+13. The run never passes if my program had crashed by the end of the script.
 
 ## Other rules
 - Unlocked memory fails the run. If a critical thread is missing too, the run is inconclusive, since the wrong process may have been watched. A critical fault that was seen fails it even then, and the report gives both.
@@ -32,6 +33,7 @@
 - A critical name has at most 15 bytes, which is all that Linux keeps. Two maneuvers can't share a name, and each needs a step.
 - Once a thread is critical, all its faults since warmup ended are late, whatever it was called then. They're reported under its first critical name, in time order among the other late faults, and count in no total of other threads' faults. Minor faults count as major ones do.
 - A critical thread has vanished even if another takes its name, or if it had just ended when it was first seen to be critical. One that ended during warmup hasn't. The script goes on after a fault, or a vanished, stopped or stalled thread, and stops if the process ends or a step fails.
+- A thread has ended as soon as it has taken a fatal signal or been sent SIGKILL, as all are when one crashes. So a program has ended while it's still dumping core.
 - A thread is stopped if a signal has stopped it or a debugger holds it, and not if it only sleeps or blocks. A stop counts if a sample at or after the end of warmup shows it, and the thread is critical by then, even if it's continued later. It weighs as a vanished thread does. The reasons have one line for each such thread, for the first sample that showed it.
 - Regions with no access, and those that Linux won't lock, such as devices and the vDSO, needn't be locked.
 - If memory can't be read, faults are still watched.
@@ -39,6 +41,6 @@
 - A `send` fails if its line can't be written, because the program has closed its input.
 - A `shell` step has no time limit and no input, and whatever it leaves running is killed. At the end, the program gets SIGTERM, and SIGKILL 5 s later.
 - The script doesn't wait for whoever reads the checker's standard error. Output that would put that reader over 16 MiB behind is left out, and a last line says how much. The report waits for the rest to be read, unless the checker is interrupted.
-- `--join` joins an entry to the same thread's previous one, if that's in the same maneuver and ended no more than DURATION before it starts. It compares the times as they were measured, and not as the report rounds them. A thread that takes over another's name or id is a separate thread.
+- `--join` joins an entry to the same thread's previous one, if that's in the same maneuver and ended no more than DURATION before it starts. So a chain ends with its maneuver. It compares the times as they were measured, and not as the report rounds them. A thread that takes over another's name or id is a separate thread.
 - Each fault shows its five nearest memory changes. A chain has those that are near any of its entries, each once, and shows the five nearest to its first. One that only falls between two of its entries isn't among them. Pages that enter or leave RAM count as a change. So does mapping another file, or another part of one, at the same addresses, but a new name for the same memory doesn't. Changes during warmup aren't kept.
 - SIGINT, SIGTERM or SIGHUP stops the script. The checker takes a last sample, prints the report, and ends by that signal.

@@ -73,6 +73,7 @@ Each line is one of these, or a comment that begins with `#`. The settings come 
 - Rarely, a good run can fail. Linux can skip a thread in a listing while others exit. If both listings at the end of warmup skip a thread that no earlier sample showed, it's taken for a new one, and its warmup's faults fail the run if it's ever critical.
 - A critical thread that's stopped by a signal or held by a debugger, in any sample from the end of warmup on, keeps the run from passing. So may running under strace. A stop that comes and goes between two samples isn't seen.
 - A program that hangs takes no faults, so use `active` to show that its threads ran, and `await` to show that it obeyed. It also has to outlive the script.
+- A program that has crashed counts as ended, even while it's still dumping core. Writing the core can fault on memory that isn't locked in RAM, and Linux counts that against the thread that crashed. If that's a critical thread, and a sample shows those faults, the run fails.
 - A thread that spins counts as running, and so does one that wakes and does nothing useful. Look at its sleeps in the report.
 - A stall can be missed if it's shorter than the limit, plus two intervals, plus the time that four samples take. With `active 50ms` and the default interval, that's a little over 70 ms, and more if the checker itself is held up. Only the time from one sample's end to another's start counts, so late samples never make a stall.
 - A hang at a maneuver's last step is seen if the thread no longer runs once that step is over. If it runs once more, and hangs just as the script ends, the run passes.
@@ -85,7 +86,7 @@ Each line is one of these, or a comment that begins with `#`. The settings come 
 - Any thread may become critical, so the checker keeps the time of every thread's faults. At the default interval, that takes about 45 MB an hour if one thread faults all the time, and 15 MB for each further one. The table of work takes about 0.8 KB for each row.
 
 ## What's proved
-A *sample* is one reading of the program's threads and memory. These rules hold for any samples that the checker is given. That the samples show what really happened is only tested, and REVIEWS.md has a known miss: a program that has crashed can pass while it's still dumping core.
+A *sample* is one reading of the program's threads and memory. These rules hold for any samples that the checker is given. That the samples show what really happened is only tested.
 
 **The verdict** follows from a run's samples, and from whether its script finished, as the table of exit codes says. src/rules.stet has the exact rule. src/promises.stet checks that rule in turn, if no sample lists a thread twice and the clock never goes back:
 - If a thread is seen with a critical name, at or after the end of warmup, any fault that it takes after warmup fails the run. The fault may come before the name or after it, whatever the thread is called then, so long as each sample in between shows the thread. If a sample shows it gone or stopped once it's critical, the run doesn't pass.
@@ -125,6 +126,6 @@ The proofs stop at the samples, and at the report's text. So these are only test
 - The rest of parsing the script, the options, starting and stopping programs, passing on their output, which lines answer an `await`, signals, and exit code 2.
 - The report's text, including the verdict that it prints and the figures in its table of work, and that it uses the `--nearby` and `--join` that were given. One test plays generated starts, faults, renames, stops and exits against the whole program, and compares its late faults, stops, totals and exit code with a model of the kernel. Another compares its stalls, extra time and table of work with a model that tries every pair of samples. A third compares the late faults, joined or not, with a model that tries every change against every entry, and checks that joining changes no other section.
 
-test/chair.sh tries the built program against the kernel's real faults and locks, and test/loops.sh against its real processor time. test/leak.sh tries `--join` on a real leak. They need a C compiler and the right to lock memory, and are skipped without them.
+test/chair.sh tries the built program against the kernel's real faults and locks, and test/loops.sh against its real processor time. test/leak.sh tries `--join` on a real leak, and test/crash.sh a real core dump. They need a C compiler and the right to lock memory, and are skipped without them.
 
 Overflow and indexes are checked at run time wherever the compiler couldn't rule them out. A failed check ends the checker with 101, and so never with a pass.

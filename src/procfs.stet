@@ -31,7 +31,7 @@ pub data Reading {
   id: ThreadId,
   name: Text,
   faults: Faults,
-  has_exited: Bool = false,
+  has_exited: Bool = false,  // or is dying, so that it will never run the program again
   is_stopped: Bool = false,  // by a signal or a debugger
   usage: Usage = Usage {},
 }
@@ -61,9 +61,18 @@ const flags_field = 9
 const minor_faults_field = 10
 const major_faults_field = 12
 const start_time_field = 22
+const pending_signals_field = 31
 
 // PF_EXITING, which Linux sets before it takes a thread's memory away.
 const exiting_flag = 0x4
+
+// PF_SIGNALED, which a thread has once it has taken a fatal signal. It doesn't begin to exit until
+// the process's core has been written.
+const signaled_flag = 0x400
+
+// Linux sends SIGKILL to the other threads when one crashes. A blocked or starved one may not take
+// it for a long time.
+const sigkill_bit = 0x100
 
 // The VmFlags of devices, the vDSO, huge pages and droppable pages, which mlock skips.
 const exempt_flags: List<Text> = ["io", "pf", "de", "mm", "ht", "dp"]
@@ -84,8 +93,10 @@ pub fn parse_stat(stat: [u8]) -> Reading {
   (tid, some(after_tid)) = stat.cut_bytes(" (") else fail Malformed {}
   (name, some(after_name)) = after_tid.cut_last(')') else fail Malformed {}
   fields = after_name.words().list()
-  if fields.size <= start_time_field - state_field { fail Malformed {} }
+  if fields.size <= pending_signals_field - state_field { fail Malformed {} }
   flags = parse_size(fields[flags_field - state_field])
+  pending = parse_size(fields[pending_signals_field - state_field])
+  is_dying = (flags & (exiting_flag | signaled_flag)) != 0 or (pending & sigkill_bit) != 0
 
   Reading {
     id: ThreadId {
@@ -97,7 +108,7 @@ pub fn parse_stat(stat: [u8]) -> Reading {
       minor: parse_size(fields[minor_faults_field - state_field]),
       major: parse_size(fields[major_faults_field - state_field]),
     },
-    has_exited: fields[0] == "Z".bytes or fields[0] == "X".bytes or (flags & exiting_flag) != 0,
+    has_exited: fields[0] == "Z".bytes or fields[0] == "X".bytes or is_dying,
     is_stopped: fields[0] == "T".bytes or fields[0] == "t".bytes,
   }
 }

@@ -1,6 +1,6 @@
 // From Linux, with different numbers in the fields beside those that are wanted.
-const after_state =
-  "1986 1986 1521 0 -1 4194304 100 7 3 9 0 0 0 0 20 0 1 0 3558 3133440 382 18446744073709551615 0\n"
+const after_state = "1986 1986 1521 0 -1 4194304 100 7 3 9 0 0 0 0 20 0 1 0 3558 3133440 382 "
+  + "18446744073709551615 0 0 0 0 511 16384 511 0\n"
 
 test "a stat file gives the thread's own faults, and not its children's" {
   expect parse_stat("1993 (steering) R {after_state}") == Reading {
@@ -47,6 +47,12 @@ test "no bytes make the stat parser panic" (stat: List<u8>) {
 
 test "a thread that has begun to exit has exited" {
   expect parse_stat("7 (a) R {after_state.replace("4194304", "4194308")}").has_exited
+}
+
+test "of the signals that a thread has yet to take, only SIGKILL is sure to end it" {
+  signal = each(1..=31)
+  stat = "7 (a) D {after_state.replace("16384", "{1 << (signal - 1)}")}"
+  expect parse_stat(stat).has_exited == (signal == 9)
 }
 
 test "a status file gives the thread's state, and how its turns have ended" {
