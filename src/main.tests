@@ -615,6 +615,51 @@ test "a crash is seen in its own maneuver, however far each thread has got with 
   })
 }
 
+// How a launcher's last thread, 42, gives way to the program. In an exec it takes the main thread's
+// id, and for a moment the dead main thread has the id 42. Or it starts the program's thread, and
+// exits.
+type Handover = exec | mid_exec | successor | lingering_successor
+
+fn hand_over(handover: Handover) {
+  thread_count = match handover {
+    :exec => 1
+    :mid_exec | :successor => 2
+    :lingering_successor => 3
+  }
+
+  if handover is :exec | :mid_exec {
+    set_stat(Stat { ..Stat(40, "steer"), thread_count })
+  } else {
+    set_stat(Stat { ..Stat(40, "launch"), state: "Z", thread_count })
+    set_stat(Stat { ..Stat(41, "steer"), thread_count })
+  }
+
+  set_stat(Stat { ..Stat(42, "launch"), state: "Z", thread_count })
+  if handover is :exec | :successor { remove_thread(42) }
+  set_memory()
+}
+
+test "a process that always has a running thread hasn't ended, whenever that changes"
+    with scenarios {
+  handover = each(Handover.all)
+  skipping_listings = each(0..3)
+  operation = each(0..20)
+  with_process(() => {
+    write_file("course", "critical steer\nwarmup\nwait 100ms\nmaneuver m\nwait 10ms")
+    remove_thread(41)
+    set_thread(40, "launch", 100, state: "Z")
+    set_thread(42, "launch", 100)
+    for _ in 0..skipping_listings { Fs.list.answer_next(:ok(["40"])) }
+    (result, pause) = sim.pause_at_file_operation(
+      operation,
+      1s,
+      () => run_command("--script course attach 40"),
+      _ => hand_over(handover),
+    )
+    expect pause is not none and says(result, 0, "PASS\n")
+  })
+}
+
 fn answer_after(delay: Duration) -> exec.Script {
   exec.Script { steps: [:read_until("turn\n"), :sleep(delay), :stdout("done\n"), :sleep(1h)] }
 }
