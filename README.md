@@ -79,7 +79,7 @@ Each line is one of these, or a comment that begins with `#`. The settings come 
 - A hang at a maneuver's last step is seen if the thread no longer runs once that step is over. If it runs once more, and hangs just as the script ends, the run passes.
 - Processor time comes from /proc/PID/task/TID/schedstat, which needs a kernel with CONFIG_SCHED_INFO. Without it the report shows `?`, and a run with a bound thread can't pass.
 - At the end of warmup, and before a `send` or a `shell` step, up to 1 MiB of unread output is kept from answering an `await`. That's all that a pipe can hold, unless the program uses privileges or a raised fs.pipe-max-size to enlarge it further.
-- It watches one process, so a wrapper script has to `exec` the program. If another thread calls `exec` after warmup, Linux gives it the main thread's id, and its faults may be taken for the main thread's.
+- It watches one process, so a wrapper script has to `exec` the program. Any of its threads may do that during warmup. If one that isn't the main thread calls `exec` after warmup, Linux gives it the main thread's id, and its faults may be taken for the main thread's.
 - The program and the `shell` steps write straight to the checker's standard error, so they wait if they print there while nothing reads it.
 - Reading a process's mappings takes the right to trace it. Run the checker as root if the program is another user's, or gets CAP_IPC_LOCK from its file.
 - Reading them also briefly delays the program's own `mmap` calls. A sample took under 1 ms for the demo, and about 35 ms for 1,000 threads and 4 GiB of locked memory. Reading a critical thread's work adds about 0.02 ms, so a sample takes twice as long if all 1,000 are critical.
@@ -126,6 +126,6 @@ The proofs stop at the samples, and at the report's text. So these are only test
 - The rest of parsing the script, the options, starting and stopping programs, passing on their output, which lines answer an `await`, signals, and exit code 2.
 - The report's text, including the verdict that it prints and the figures in its table of work, and that it uses the `--nearby` and `--join` that were given. One test plays generated starts, faults, renames, stops and exits against the whole program, and compares its late faults, stops, totals and exit code with a model of the kernel. Another compares its stalls, extra time and table of work with a model that tries every pair of samples. A third compares the late faults, joined or not, with a model that tries every change against every entry, and checks that joining changes no other section.
 
-test/chair.sh tries the built program against the kernel's real faults and locks, and test/loops.sh against its real processor time. test/leak.sh tries `--join` on a real leak, and test/crash.sh a real core dump. They need a C compiler and the right to lock memory, and are skipped without them.
+test/chair.sh tries the built program against the kernel's real faults and locks, and test/loops.sh against its real processor time. test/leak.sh tries `--join` on a real leak, test/crash.sh a real core dump, and test/launch.sh a real `exec` from a thread. They need a C compiler and the right to lock memory, and are skipped without them.
 
 Overflow and indexes are checked at run time wherever the compiler couldn't rule them out. A failed check ends the checker with 101, and so never with a pass.

@@ -305,7 +305,10 @@ fn Bench.take_sample(edit self) -> Sample {
 }
 
 fn Bench.check_running(edit self, sample: Sample) {
-  if sample.threads.all(thread => thread.has_exited) {
-    fail Cutoff.process_ended(@rig.program_ending())
+  if sample.threads.any(thread => not thread.has_exited) { return }
+  has_ended = tasks.uncanceled(forever, () => @probe.has_process_ended()) catch e {
+    fail Cutoff.unreadable(e.why)
   }
+
+  if has_ended { fail Cutoff.process_ended(@rig.program_ending()) }
 }

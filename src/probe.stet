@@ -45,6 +45,16 @@ pub fn Probe.read_threads(edit self, listings: Size = 1) -> List<Reading> {
   readings
 }
 
+// Threads are read one at a time, so a running one is missed if it starts meanwhile, or takes over
+// the main thread's id by calling exec. Linux's own count of the threads shows whether any was.
+pub fn Probe.has_process_ended(self) -> Bool {
+  // The main thread comes last, since an exec briefly gives the dead one its caller's id.
+  main_tid = "{@pid}"
+  tids = @list_threads().filter(tid => tid != main_tid) + [main_tid]
+  readings = tids.filter_map(tid => @read_stat(tid))
+  readings.all(reading => reading.has_exited and reading.thread_count == readings.size)
+}
+
 fn Probe.is_gone(self, tid: Str) -> Bool {
   again = @read_stat(tid) catch _ { return false }
   again is none

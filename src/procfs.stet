@@ -33,6 +33,7 @@ pub data Reading {
   faults: Faults,
   has_exited: Bool = false,  // or is dying, so that it will never run the program again
   is_stopped: Bool = false,  // by a signal or a debugger
+  thread_count: Size = 1,    // of its whole process, including the exited threads that are listed
   usage: Usage = Usage {},
 }
 
@@ -60,6 +61,7 @@ const state_field = 3
 const flags_field = 9
 const minor_faults_field = 10
 const major_faults_field = 12
+const thread_count_field = 20
 const start_time_field = 22
 const pending_signals_field = 31
 
@@ -110,6 +112,7 @@ pub fn parse_stat(stat: [u8]) -> Reading {
     },
     has_exited: fields[0] == "Z".bytes or fields[0] == "X".bytes or is_dying,
     is_stopped: fields[0] == "T".bytes or fields[0] == "t".bytes,
+    thread_count: parse_size(fields[thread_count_field - state_field]),
   }
 }
 

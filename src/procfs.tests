@@ -1,5 +1,5 @@
 // From Linux, with different numbers in the fields beside those that are wanted.
-const after_state = "1986 1986 1521 0 -1 4194304 100 7 3 9 0 0 0 0 20 0 1 0 3558 3133440 382 "
+const after_state = "1986 1986 1521 0 -1 4194304 100 7 3 9 0 0 0 0 20 0 5 0 3558 3133440 382 "
   + "18446744073709551615 0 0 0 0 511 16384 511 0\n"
 
 test "a stat file gives the thread's own faults, and not its children's" {
@@ -7,6 +7,7 @@ test "a stat file gives the thread's own faults, and not its children's" {
     id: ThreadId { tid: 1993, started: 3558 },
     name: "steering",
     faults: Faults { minor: 100, major: 3 },
+    thread_count: 5,
   }
 }
 
