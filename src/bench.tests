@@ -3,6 +3,7 @@ import exec { FakeExec, FakeStreams, Scripts }
 import net
 import sim
 import system { FakeDisk }
+import tasks
 import ./samples { Stat }
 import ./script
 
@@ -35,14 +36,18 @@ test "a listing that skips a critical thread doesn't change the verdict" {
   expect run(plan_of("maneuver m;wait 50ms"), Rig.new([]), 40, 10ms).verdict() == :passed
 }
 
+fn run_chair(plan: Script, interval: Duration) -> Run {
+  var rig = Rig.new(plan.awaited_texts())
+  _ = rig.start_program(exec.any_program("chair"))
+  run(plan, rig, 40, interval)
+}
+
 // Plays the steps against a program that follows `replies`, and says why they stopped, if they did.
 fn cutoff_of(steps: Str, replies: exec.Script) -> Cutoff? {
   sim.set_max_delay(0ms)  // A real poll doesn't wait, but a fake one would outlast its limit of 0s.
   plan = plan_of(steps)
   Exec.register("chair", replies)
-  var rig = Rig.new(plan.awaited_texts())
-  _ = rig.start_program(exec.any_program("chair"))
-  made = run(plan, rig, 40, 10ms)
+  made = run_chair(plan, 10ms)
   expect made.verdict() == if made.unfinished is none { :passed } else { :inconclusive }
   made.unfinished?.cutoff
 }
@@ -124,6 +129,64 @@ test "a script finishes just if the program was given every line" (lines: Lines)
   } else {
     expect cutoff is some(:step_failed(line, "the program's input was closed"))
       and lines[line - 4] == :send
+  }
+}
+
+// A pipe holds 65,536 bytes, so `full` fills one exactly with its number and its newline.
+table Order | padding: Size {
+  short     | 0
+  long      | 30_000
+  full      | 65_533
+  too_long  | 65_534
+}
+
+type Orders = List<Order> where it.size <= 5
+type Ending = finish | failed_step | interruption
+
+test "a run passes just if every order was written in time, and always ends with SIGTERM" (
+  orders: Orders,
+  lines_read: u8,
+  is_late: Bool,
+  ending: Ending,
+  is_seldom: Bool,
+) {
+  sim.set_max_delay(0ms)
+  texts = List.filled_by(orders.size, at => "{".".repeat(orders[at].padding)}#{at}\n")
+  taken = texts.first_items(lines_read % 6)
+
+  // The program starts to read either in time or just after the script ends, and ignores SIGTERM.
+  var steps: List<exec.ScriptStep> = [:sleep(if is_late { 110ms } else { 50ms })]
+  for _ in taken { steps.extend([:read_until("\n"), :sleep(1ms)]) }
+  Exec.register("chair", exec.Script { steps: steps + [:sleep(1h)], ignores_signals: true })
+
+  last_step = match ending {
+    :finish => "wait 100ms"
+    :failed_step => "await 100ms done"
+    :interruption => "wait 1h"
+  }
+
+  plan =
+    plan_of("maneuver a;{texts.map(text => "send {text}").join("")}wait 1us;maneuver b;{last_step}")
+  began = Clock.monotonic()
+  made = tasks.cancel_when(
+    () => run_chair(plan, if is_seldom { 1h } else { 10ms }),
+    () => {
+      _ = tasks.sleep(if ending == :interruption { 100ms } else { 1h })
+    },
+  )
+
+  expect Exec.signals.first() == :term and Exec.signals.has(:kill)
+  expect 5100ms <= Clock.monotonic() - began < 5200ms
+
+  // The program gets its orders in order, as far as there's room for them, and none after the end.
+  room = 65_536 + if is_late { 0 } else { taken.sum(text => text.size) }
+  expect Exec.stdin_of(0) == texts.join("").first_bytes(room)
+  whole = Exec.stdin_of(0).count("\n")
+  expect (made.verdict() == :passed) == (ending == :finish and whole == texts.size)
+  if ending == :finish and whole < texts.size {
+    expect made.unfinished?.cutoff is some(:step_failed(line, why))
+      and line == 4 + whole
+      and why.starts_with("the program was behind on its input")
   }
 }
 
