@@ -16,7 +16,8 @@
 10. A script with no `threads`, `active` or `idle` line is judged only by faults, locks, missing, vanished and stopped threads, and whether it finished.
 11. `--join` never changes the verdict or the exit code.
 12. Without `--join`, no entries are joined, not even those whose times overlap.
-13. The run never passes if my program had crashed by the end of the script.
+13. The run never passes if my program had crashed by the end of the script, or if one of my orders was never written to it.
+14. My program is never killed without first getting SIGTERM and its 5 s.
 
 ## Other rules
 - Unlocked memory fails the run. If a critical thread is missing too, the run is inconclusive, since the wrong process may have been watched. A critical fault that was seen fails it even then, and the report gives both.
@@ -39,7 +40,8 @@
 - If memory can't be read, faults are still watched.
 - An `await` takes the lines that came after the previous `await`'s line, after the latest `send` or `shell` step began, and in a maneuver, after the sample that ends warmup. Of a line that was under way by then, only the rest counts. Lines are kept from one maneuver to the next. If its limit runs out during a sample, it also takes what came by the end of that sample.
 - A `send` fails if its line can't be written, because the program has closed its input.
-- A `shell` step has no time limit and no input, and whatever it leaves running is killed. At the end, the program gets SIGTERM, and SIGKILL 5 s later.
+- A `send` doesn't wait for room in the program's input, so its line may be written during a later maneuver. The script ends with its last maneuver's extra time, and nothing is written after that. If lines are left, the reason gives the first and their number, unless the script had stopped for another reason.
+- A `shell` step has no time limit and no input, and whatever it leaves running is killed. What the program leaves running gets SIGTERM and 5 s first.
 - The script doesn't wait for whoever reads the checker's standard error. Output that would put that reader over 16 MiB behind is left out, and a last line says how much. The report waits for the rest to be read, unless the checker is interrupted.
 - `--join` joins an entry to the same thread's previous one, if that's in the same maneuver and ended no more than DURATION before it starts. So a chain ends with its maneuver. It compares the times as they were measured, and not as the report rounds them. A thread that takes over another's name or id is a separate thread.
 - Each fault shows its five nearest memory changes. A chain has those that are near any of its entries, each once, and shows the five nearest to its first. One that only falls between two of its entries isn't among them. Pages that enter or leave RAM count as a change. So does mapping another file, or another part of one, at the same addresses, but a new name for the same memory doesn't. Changes during warmup aren't kept.

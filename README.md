@@ -30,7 +30,7 @@ The demo's steering thread allocates in one maneuver, so the run fails. The repo
 Times count from the end of warmup. Sleeps are the times that a thread gave up the processor by itself, which is a loop's number of cycles. The gap is the longest time in that maneuver for which it was seen not to run, and `?` stands for what couldn't be read. The report also lists the maneuvers, how much memory was locked, the regions that weren't, and every memory change that was seen.
 
 ## Running it
-`nofaults --script FILE run PROGRAM [ARGUMENT...]` starts the program, and stops it after the script. What it prints goes to standard error. `nofaults --script FILE attach PID` watches a process that's already running, and leaves it running.
+`nofaults --script FILE run PROGRAM [ARGUMENT...]` starts the program, and stops it after the script, with SIGTERM and then SIGKILL 5 s later. It's stopped that way however the run ends, even if the checker is killed, though its input and standard output are closed in that case. What it prints goes to standard error. `nofaults --script FILE attach PID` watches a process that's already running, and leaves it running.
 
 Options go before the program. `--interval` is the pause between samples, 10ms by default. `--nearby` is how near a fault a memory change has to be, 100ms by default.
 
@@ -63,7 +63,7 @@ Each line is one of these, or a comment that begins with `#`. The settings come 
 | `maneuver NAME` | Begins a maneuver. It lasts until its steps are over, and then until each thread that's bound in it has been seen to run again, has ended or has stalled. Faults in that extra time are its own |
 | `idle NAME` | Excuses those threads from `active` for this maneuver, as when the chair is parked. It comes before the first step. Their faults, stops and ends still count |
 | `wait 300ms` | Lets that time pass |
-| `send TEXT` | Writes a line to the program's input. It needs `run`, and can't be a section's last step |
+| `send TEXT` | Writes a line to the program's input. It needs `run`, and can't be a section's last step. If the program is behind, the line waits its turn while the script goes on, and the script hasn't finished unless every line is wholly written by its end |
 | `await 5s TEXT` | Waits that long at most for the program to print a line with TEXT in it. In a maneuver, it never takes what was printed during warmup. It needs `run`, and the program has to flush its output |
 | `shell COMMAND` | Runs a command to its end, as one that drives the rig. It has to exit with 0 |
 
@@ -73,6 +73,7 @@ Each line is one of these, or a comment that begins with `#`. The settings come 
 - Rarely, a good run can fail. Linux can skip a thread in a listing while others exit. If both listings at the end of warmup skip a thread that no earlier sample showed, it's taken for a new one, and its warmup's faults fail the run if it's ever critical.
 - A critical thread that's stopped by a signal or held by a debugger, in any sample from the end of warmup on, keeps the run from passing. So may running under strace. A stop that comes and goes between two samples isn't seen.
 - A program that hangs takes no faults, so use `active` to show that its threads ran, and `await` to show that it obeyed. It also has to outlive the script.
+- A line that was written to the program's input counts as sent, even if it's never read. A pipe usually holds 64 KiB, so end with an `await` to show that the last order was obeyed.
 - A program that has crashed counts as ended, even while it's still dumping core. Writing the core can fault on memory that isn't locked in RAM, and Linux counts that against the thread that crashed. If that's a critical thread, and a sample shows those faults, the run fails.
 - A thread that spins counts as running, and so does one that wakes and does nothing useful. Look at its sleeps in the report.
 - A stall can be missed if it's shorter than the limit, plus two intervals, plus the time that four samples take. With `active 50ms` and the default interval, that's a little over 70 ms, and more if the checker itself is held up. Only the time from one sample's end to another's start counts, so late samples never make a stall.
@@ -117,7 +118,7 @@ A *sample* is one reading of the program's threads and memory. These rules hold 
 **Playing the script:**
 - A script that's accepted names a critical thread and has a maneuver, and no two maneuvers share a name.
 - Faults begin to count after the warmup's last step. Each sample after that is recorded as it was taken, under the maneuver that's under way, and judged by the script's own names, counts, limits and lock rule.
-- A run only counts as finished if as many steps were performed as the script has, none of them failed, and no maneuver ended too soon. Each has to go on after its last step until every thread that's bound in it has been seen to run, has ended or stalled, or can't be read. That it goes on no longer, what a step does, and when samples are taken, are only tested.
+- A run only counts as finished if as many steps were performed as the script has, none of them failed, and no maneuver ended too soon. Each has to go on after its last step until every thread that's bound in it has been seen to run, has ended or stalled, or can't be read. After the last one, the count of `send` lines that are still unwritten has to be zero. That the count is right, that a maneuver goes on no longer, what a step does, and when samples are taken, are only tested.
 - The report is made from that run, and the exit code that's chosen for it is its verdict's, with `--join` or without it.
 
 ## What's only tested
@@ -126,6 +127,6 @@ The proofs stop at the samples, and at the report's text. So these are only test
 - The rest of parsing the script, the options, starting and stopping programs, passing on their output, which lines answer an `await`, signals, and exit code 2.
 - The report's text, including the verdict that it prints and the figures in its table of work, and that it uses the `--nearby` and `--join` that were given. One test plays generated starts, faults, renames, stops and exits against the whole program, and compares its late faults, stops, totals and exit code with a model of the kernel. Another compares its stalls, extra time and table of work with a model that tries every pair of samples. A third compares the late faults, joined or not, with a model that tries every change against every entry, and checks that joining changes no other section.
 
-test/chair.sh tries the built program against the kernel's real faults and locks, and test/loops.sh against its real processor time. test/leak.sh tries `--join` on a real leak, test/crash.sh a real core dump, and test/launch.sh a real `exec` from a thread. They need a C compiler and the right to lock memory, and are skipped without them.
+test/chair.sh tries the built program against the kernel's real faults and locks, and test/loops.sh against its real processor time. test/leak.sh tries `--join` on a real leak, test/crash.sh a real core dump, test/orders.sh a program that's behind on a real pipe, and test/launch.sh a real `exec` from a thread. They need a C compiler and the right to lock memory, and are skipped without them.
 
 Overflow and indexes are checked at run time wherever the compiler couldn't rule them out. A failed check ends the checker with 101, and so never with a pass.

@@ -68,6 +68,10 @@ pub fn run(plan: Script, take rig: Rig, pid: Int, interval: Duration) -> Run {
       and has_sampled(result.findings, plan.maneuvers)
   }
 
+  // And only if no line was left unwritten once all that was over.
+  claim if result.unfinished is none { last Rig.unwritten_lines returned 0 }
+  claim before Rig.unwritten_lines(_) { Bench.finish_maneuver.calls.size == plan.maneuvers.size }
+
   // Each sample is handed over as it was taken, and the result has them all.
   claim before Findings.new(_, _, _, baseline) {
     last Bench.take_sample returned taken and taken == baseline
@@ -100,6 +104,8 @@ fn Bench.play(edit self, plan: Script) {
       and Bench.finish_maneuver.calls.size == plan.maneuvers.size
       and has_sampled(@findings, plan.maneuvers)
   }
+
+  claim if succeeds { last Rig.unwritten_lines returned 0 }
 
   // Faults begin to count after the warmup's last step, and before any other.
   claim before Findings.new(_, _, _, _) { Bench.perform.calls.size == plan.warmup.size }
@@ -159,6 +165,18 @@ fn Bench.play(edit self, plan: Script) {
 
     @finish_maneuver()
   }
+
+  check_all_written(plan, @rig.unwritten_lines())
+}
+
+// Lines are written in order, so those that weren't are the script's last ones.
+fn check_all_written(plan: Script, unwritten: Size) {
+  if unwritten == 0 { return }
+  sends = plan.steps().filter(step => step.action is :send(_))
+  fail Cutoff.step_failed(
+    sends[sends.size - unwritten].line,
+    "the program was behind on its input, and {unwritten.with_noun("line was", "lines were")} left unwritten from there on",
+  )
 }
 
 // Samples until each bound thread is accounted for, so that a hang at the last step is seen.
@@ -253,7 +271,7 @@ fn Bench.watch(edit self, deadline: MonotonicTime) {
     fail Cutoff.interrupted
   }
 
-  // A line is only written by the wait after its step, so that's when it may turn out to be lost.
+  // A line is only written by a wait after its step, so that's when it may turn out to be lost.
   if @latest_send is some(step) and @rig.is_input_closed() { @give_up(step, input_closed) }
   if Clock.monotonic() >= @next_sample { @observe() }
 }

@@ -79,12 +79,12 @@ table Line | text: Str {
 type Lines = List<Line> where it.size <= 8
 
 // A program's input, which it closes after some lines.
-type ClosingInput { lines_left: Int }
+type ClosingInput { max_lines: Int }
 
 ClosingInput is Net {
-  fn write_some(edit self, _input: net.Conn, bytes: [u8]) -> Net.write_some {
-    @lines_left -= bytes.count(byte => byte == '\n')
-    if @lines_left < 0 { :closed } else { :sent(bytes.size) }
+  fn write_some(self, input: net.Conn, bytes: [u8]) -> Net.write_some {
+    lines = Exec.stdin_of(0).count("\n") + bytes.count(byte => byte == '\n')
+    if lines > @max_lines { :closed } else { Net.write_some(input, bytes) }
   }
 
   forward read,
@@ -120,7 +120,7 @@ test "a script finishes just if the program was given every line" (lines: Lines)
   for _ in 0..30 { replies.steps.extend([:sleep(20ms), :stdout("done\n")]) }
 
   steps = lines.map(line => line.text).join(";")
-  cutoff = with Net = ClosingInput { lines_left: accepted } {
+  cutoff = with Net = ClosingInput { max_lines: accepted } {
     cutoff_of("maneuver m;{steps};wait 1ms", replies)
   }
 

@@ -4,6 +4,7 @@ import children { Children }
 import exec
 import system
 import tasks
+import ./feed { Feed }
 import ./relay { Relay }
 
 // How long a process has to end, between SIGTERM and SIGKILL.
@@ -35,6 +36,7 @@ fn OpenLine.add(edit self, piece: [u8], text: Str) {
 pub type Rig {
   running: Children<Role>,
   relay: Relay,
+  feed: Feed? = none,  // none unless the program was started, and hasn't been told to stop
   // The texts that the script waits for, in order. Lines are matched with them as they come, so
   // that none has to be kept. The program has printed `heard` of them, and the script used `taken`.
   awaited: List<Text>,
@@ -54,11 +56,23 @@ pub fn Rig.new(take awaited: List<Text>) -> Rig {
 
 // Starts the control program, and returns its process id.
 pub fn Rig.start_program(edit self, command: Command) -> Int {
-  // In a tree, nothing that it starts can outlive the checker and keep driving the bench.
-  options = exec.Start { input: :pipe, output: :pipe, error: :inherit, group: :tree(0s) }
+  // In a tree, nothing that it starts can outlive the checker and keep driving the bench. The tree
+  // also gives it SIGTERM and its grace period if the checker is killed.
+  options = exec.Start {
+    input: :pipe,
+    output: :pipe,
+    error: :inherit,
+    group: :tree(0s),
+    parent_death_signal: :term,
+    ends_group: :after(grace),
+  }
+
   started = exec.start(command, options)
   pid = match started {
-    :started(child) => Exec.pid(child)
+    :started(child) => {
+      @feed = Feed.new(Exec.stream(child, :input) else panic("the input is a pipe"))
+      Exec.pid(child)
+    }
     :not_runnable => fail CannotStart { why: "it isn't a program" }
     :failed(e) => fail CannotStart { why: "{e}" }
   }
@@ -81,9 +95,18 @@ fn Rig.add(edit self, role: Role, take started: exec.StartResult) {
   }
 }
 
-// Waits until one of the processes prints something or ends, or until the time is up.
+// Waits until one of the processes prints something or ends, until more of the program's input can
+// be written, or until the time is up.
 pub fn Rig.wait(edit self, time: Duration) {
-  tasks.limit_waits(max(time, 0s), () => @running.wait())
+  if edit @feed is some(feed) { feed.flush() }
+  tasks.limit_waits(max(time, 0s), () => {
+    if @feed is some(feed) and feed.needs_room() {
+      tasks.cancel_when(() => @running.wait(), () => feed.wait_for_room())
+    } else {
+      @running.wait()
+    }
+  })
+
   while @running.next() is some(event) {
     match take event {
       :output(:program, bytes) => {
@@ -134,14 +157,19 @@ pub fn Rig.forget_lines(edit self) {
   @line = OpenLine {}
 }
 
-// Queues a line, which the next `wait` writes. Returns false if the program's input is closed.
+// Queues a line, which `wait` writes once there's room. Returns false if the program's input is
+// closed.
 pub fn Rig.send(edit self, line: Str) -> Bool {
   @forget_lines()
-  @running.send(:program, "{line}\n") == :queued
+  if edit @feed is some(feed) { feed.add(line) }
+  not @is_input_closed()
 }
 
+// How many of the latest lines that were sent have yet to be wholly written.
+pub fn Rig.unwritten_lines(self) -> Size { @feed?.unwritten_lines() else 0 }
+
 // Whether a line couldn't be written to the program, or the program has ended.
-pub fn Rig.is_input_closed(edit self) -> Bool { @running.send(:program, "") == :closed }
+pub fn Rig.is_input_closed(self) -> Bool { @feed?.is_closed != false or not @running.has(:program) }
 
 // Says how the control program ended, if the checker started it and it has ended.
 pub fn Rig.program_ending(edit self) -> Text? {
@@ -166,6 +194,7 @@ pub fn ending_text(status: exec.ExitStatus) -> Text {
 
 // Stops whatever still runs, and passes on what it prints as it ends.
 pub fn Rig.stop(edit self) {
+  @feed = none  // A program that's shutting down gets no more orders.
   tasks.uncanceled(forever, () => {
     for role in Role.all { @running.stop(role) }
     while not @running.is_empty() { @wait(forever) }
