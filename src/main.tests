@@ -548,6 +548,71 @@ test "an interrupted run is reported, however long its processes take to stop" w
   })
 }
 
+// Takes this long over each byte of standard output.
+type SlowReader { pace: Duration }
+
+SlowReader is Stdout {
+  fn write_unbuffered(self, data: [u8], more_ms: Int) -> Stdout.write_unbuffered {
+    if tasks.sleep(@pace * data.size) != :woke { return :canceled }
+    Stdout.write_unbuffered(data, more_ms)
+  }
+
+  forward write, flush
+}
+
+table Signal | kind: unix.SignalKind | exit_code: Int {
+  hup        | :hup                  | 129
+  int        | :int                  | 130
+  term       | :term                 | 143
+}
+
+// Sends the signals a second apart, from `at` on, to a run that has faulted and lasts 300 ms.
+fn interrupt(at: Duration, signals: [Signal], pace: Duration) -> CommandResult {
+  sim.set_max_delay(0ms)
+  var result = CommandResult {}
+  scenarios.run(() => with Stdout = SlowReader { pace } { main() }, autostart: false, () => {
+    write_file("course", course.replace("1s", "100ms"))
+    set_thread(41, "steer", 100)
+    set_memory()
+    checker = start_command("--script course run ./chair")
+    pass_time(105ms)
+    set_thread(41, "steer", 101)
+    pass_time(at - 105ms)
+    for signal in signals {
+      checker.signal(signal.kind)
+      pass_time(1s)
+    }
+
+    exit_code = checker.wait_for_exit(24h) else panic("the checker didn't end")
+    result = CommandResult { exit_code, stdout: checker.stdout(), stderr: checker.stderr() }
+  })
+
+  result
+}
+
+test "one signal never costs the report, whenever it comes and however long the rest takes" (
+  signal: Signal,
+  at: u8,
+  pace: u8,
+  is_stubborn: Bool,
+) with scenarios {
+  Exec.register("./chair", exec.Script { steps: [:sleep(24h)], ignores_signals: is_stubborn })
+  Exec.pid.answer_next(40)
+
+  // It comes during the script, while the program is stopping, or while the report is being read.
+  result = interrupt(106ms + at * each(1ms, 40ms), [signal], (1 + Int(pace)) * 100ms)
+  expect result.exit_code == signal.exit_code and result.stderr == ""
+  expect result.stdout.starts_with("FAIL\n") and result.stdout.ends_with(" s apart\n")
+}
+
+test "only a second SIGINT cuts the report short" with scenarios {
+  (first, second) = (each(Signal.all), each(Signal.all))
+  Exec.register("./chair", exec.Script { steps: [:sleep(24h)] })
+  Exec.pid.answer_next(40)
+  result = interrupt(200ms, [first, second], 100ms)
+  expect result.stdout.ends_with(" s apart\n") == (second != :int)
+}
+
 test "a dying process's last faults fail the run" with scenarios {
   with_process(() => {
     result = watch(_ => {
