@@ -18,6 +18,7 @@
 12. Without `--join`, no entries are joined, not even those whose times overlap.
 13. The run never passes if my program had crashed by the end of the script, or if one of my orders was never written to it.
 14. My program is never killed without first getting SIGTERM and its 5 s.
+15. One interrupt never costs me a report that I'm reading.
 
 ## Other rules
 - Unlocked memory fails the run. If a critical thread is missing too, the run is inconclusive, since the wrong process may have been watched. A critical fault that was seen fails it even then, and the report gives both.
@@ -45,4 +46,4 @@
 - The script doesn't wait for whoever reads the checker's standard error. Output that would put that reader over 16 MiB behind is left out, and a last line says how much. The report waits for the rest to be read, unless the checker is interrupted.
 - `--join` joins an entry to the same thread's previous one, if that's in the same maneuver and ended no more than DURATION before it starts. So a chain ends with its maneuver. It compares the times as they were measured, and not as the report rounds them. A thread that takes over another's name or id is a separate thread.
 - Each fault shows its five nearest memory changes. A chain has those that are near any of its entries, each once, and shows the five nearest to its first. One that only falls between two of its entries isn't among them. Pages that enter or leave RAM count as a change. So does mapping another file, or another part of one, at the same addresses, but a new name for the same memory doesn't. Changes during warmup aren't kept.
-- SIGINT, SIGTERM or SIGHUP stops the script. The checker takes a last sample, prints the report, and ends by that signal.
+- SIGINT, SIGTERM or SIGHUP stops the script. The checker takes a last sample, prints the report, and ends by that signal. It waits for the report's reader as long as that keeps its end open, since a pager may pause for any time. A later SIGINT ends it at once, unless it comes within 200 ms of the first signal. A later SIGTERM or SIGHUP doesn't.

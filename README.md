@@ -34,6 +34,8 @@ Times count from the end of warmup. Sleeps are the times that a thread gave up t
 
 Options go before the program. `--interval` is the pause between samples, 10ms by default. `--nearby` is how near a fault a memory change has to be, 100ms by default.
 
+Ctrl-C, SIGTERM or SIGHUP stops the script early. The checker still prints the whole report, however long that takes, and then ends by that signal. Press Ctrl-C again to cut it short.
+
 `--join DURATION` shows a steady leak as one entry under "Late faults in critical threads". An entry is joined to the same thread's previous one if it starts no more than DURATION after that one ends, in the same maneuver. With `--join 0s`, only entries that meet or overlap are joined. The chain stands where its first entry stood, with its counts added up:
 
     0.511-5.523 s, during "leak": steering (thread 21427) took 1274 minor, 0 major, in 462 samples
@@ -127,6 +129,6 @@ The proofs stop at the samples, and at the report's text. So these are only test
 - The rest of parsing the script, the options, starting and stopping programs, passing on their output, which lines answer an `await`, signals, and exit code 2.
 - The report's text, including the verdict that it prints and the figures in its table of work, and that it uses the `--nearby` and `--join` that were given. One test plays generated starts, faults, renames, stops and exits against the whole program, and compares its late faults, stops, totals and exit code with a model of the kernel. Another compares its stalls, extra time and table of work with a model that tries every pair of samples. A third compares the late faults, joined or not, with a model that tries every change against every entry, and checks that joining changes no other section.
 
-test/chair.sh tries the built program against the kernel's real faults and locks, and test/loops.sh against its real processor time. test/leak.sh tries `--join` on a real leak, test/crash.sh a real core dump, test/orders.sh a program that's behind on a real pipe, and test/launch.sh a real `exec` from a thread. They need a C compiler and the right to lock memory, and are skipped without them.
+test/chair.sh tries the built program against the kernel's real faults and locks, and test/loops.sh against its real processor time. test/leak.sh tries `--join` on a real leak, test/crash.sh a real core dump, test/orders.sh a program that's behind on a real pipe, and test/launch.sh a real `exec` from a thread. They need a C compiler and the right to lock memory, and are skipped without them. slow/soak.sh interrupts a long run, and has to be run by hand.
 
 Overflow and indexes are checked at run time wherever the compiler couldn't rule them out. A failed check ends the checker with 101, and so never with a pass.

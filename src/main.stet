@@ -43,9 +43,6 @@ type Reach = Duration where it >= 0s, "can't be negative"
 // The run couldn't be made or reported, so it has no verdict.
 data Trouble { message: Text }
 
-// How long the checker has to finish after a signal.
-const time_to_finish = 30s
-
 fn load_script(file: cli.File, interval: Duration) -> script.Script {
   text = io.read_text(file.path()) catch e { fail Trouble { message: e.unquoted() } }
   script.parse(text, interval) catch e {
@@ -113,7 +110,9 @@ fn check(options: Options) -> u8 {
 
 fn main() -> u8 {
   options = cli.read<Options>("nofaults") catch e { return cli.report(e) }
-  (exit_code, received) = sockets.until_signal([:int, :term, :hup], time_to_finish, () => {
+
+  // No time limit would suit every report and every reader. A second SIGINT still ends the checker.
+  (exit_code, received) = sockets.until_signal([:int, :term, :hup], forever, () => {
     check(options) catch e { io.report(2, "nofaults: {system.unquoted_line(e.message)}") }
   })
 
