@@ -139,17 +139,26 @@ spec fn Memory.is_near_any(self, at: Int, spans: [Span], reach: Duration) -> Boo
   }
 }
 
-// Finds the changes that were seen within `reach` of any of these spans, before it or after it.
-// Returns their positions in the history, each once and in order. The spans have to be oldest
-// first.
-pub fn Memory.find_changes_near(self, spans: [Span], reach: Duration) -> List<Int> {
+// The positions in the history from `start` up to `end`.
+pub data Stretch { start: Int, end: Int }
+
+pub fn Stretch.size(self) -> Int { @end - @start }
+pub fn Stretch.positions(self) -> List<Int> { List.filled_by(@size(), at => @start + at) }
+
+// Finds the changes that were seen within `reach` of any of these spans, before it or after it,
+// each once and in order. The spans have to be oldest first.
+pub fn Memory.find_changes_near(self, spans: [Span], reach: Duration) -> List<Stretch> {
   claim if is_in_time_order(@history) and are_oldest_first(spans) {
-    every at: Int { result.has(at) == @is_near_any(at, spans, reach) }
+    every at: Int {
+      (any stretch in result { stretch.start <= at < stretch.end })
+        == @is_near_any(at, spans, reach)
+    }
   }
 
-  claim every i in 1..result.size { result[i - 1] < result[i] }
+  claim every stretch in result { stretch.start < stretch.end }
+  claim every i in 1..result.size { result[i - 1].end <= result[i].start }
 
-  var found = List<Int>(), searched = 0
+  var found = List<Stretch>(), searched = 0
   for done, span in spans {
     invariant if is_in_time_order(@history) {
       every at in 0..searched {
@@ -160,12 +169,22 @@ pub fn Memory.find_changes_near(self, spans: [Span], reach: Duration) -> List<In
 
     start = @history.partition_point(seen => seen.when.span.to < span.from - reach)
     end = @history.partition_point(seen => seen.when.span.from <= span.to + reach)
-    for at in max(start, searched)..end { found.push(at) }
+    fresh = Stretch { start: max(start, searched), end }
+    if fresh.size() > 0 { found.push(fresh) }
 
     searched = max(searched, end)
   }
 
   found
+}
+
+// The least reach that has `count` changes within it of this span, or none if there aren't so many.
+pub fn Memory.reach_for(self, count: Size, span: Span) -> Duration? {
+  // The changes only get further away on either side of this one.
+  middle = @history.partition_point(seen => seen.when.span.to < span.from)
+  around = @history[..middle].last_items(count).map(seen => seen.when.span.distance_to(span))
+    + @history[middle..].first_items(count).map(seen => seen.when.span.distance_to(span))
+  around.sorted().get(count - 1)
 }
 
 // Adds up the sizes of the usable regions that have this kind of lock.

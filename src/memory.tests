@@ -52,6 +52,10 @@ fn growing_memory(gaps: [u8]) -> Memory {
   memory
 }
 
+fn Memory.changes_near(self, spans: [Span], reach: Duration) -> List<SeenChange> {
+  @find_changes_near(spans, reach).flat_map(stretch => stretch.positions()).map(at => @history[at])
+}
+
 test "the changes near a span are just those within reach of it" (
   gaps: List<u8>,
   at: u8,
@@ -61,7 +65,7 @@ test "the changes near a span are just those within reach of it" (
   memory = growing_memory(gaps)
   fault = Span { from: at * 1ms, to: at * 1ms + length * 1ms }
   expect memory.history.size == gaps.size
-  expect memory.find_changes_near([fault], reach * 1ms).map(found => memory.history[found])
+  expect memory.changes_near([fault], reach * 1ms)
     == memory.history.filter(seen => seen.when.span.distance_to(fault) <= reach * 1ms)
 }
 
@@ -74,8 +78,19 @@ test "the changes near several spans are those within reach of any, each once" (
   faults = times
     .sorted_by(time => time.0)
     .map(((at, length)) => Span { from: at * 4ms, to: at * 4ms + length * 1ms })
-  expect memory.find_changes_near(faults, reach * 1ms).map(found => memory.history[found])
-    == memory.history.filter(seen => {
-      faults.any(fault => seen.when.span.distance_to(fault) <= reach * 1ms)
-    })
+  expect memory.changes_near(faults, reach * 1ms) == memory.history.filter(seen => {
+    faults.any(fault => seen.when.span.distance_to(fault) <= reach * 1ms)
+  })
+}
+
+test "the reach for some changes is the distance of the furthest of the nearest" (
+  gaps: List<u8>,
+  at: u8,
+  length: u8,
+) {
+  memory = growing_memory(gaps)
+  fault = Span { from: at * 4ms, to: at * 4ms + length * 1ms }
+  count = each(1, 5)
+  expect memory.reach_for(count, fault)
+    == memory.history.map(seen => seen.when.span.distance_to(fault)).sorted().get(count - 1)
 }

@@ -192,15 +192,26 @@ fn chain_text(chain: Chain) -> Text {
 // Shows the changes near any of these faults, nearest to the first fault first. Spans of
 // neighboring samples meet, so those from that fault's own sample come before the rest.
 fn nearby_lines(seen: Memory, faults: [Span], reach: Duration) -> List<Text> {
-  var nearby = seen.find_changes_near(faults, reach)
-  if nearby.is_empty() { return ["  no memory change was seen nearby"] }
-  history = seen.history
+  nearby = seen.find_changes_near(faults, reach)
+  count = nearby.sum(stretch => stretch.size())
+  if count == 0 { return ["  no memory change was seen nearby"] }
+
+  // Thousands of changes may be near each of a million faults, so most of them are only counted.
   first = faults[0]
-  nearby.sort_by(at => (history[at].when.span.distance_to(first), history[at].when.span != first))
-  var lines = nearby.first_items(max_nearby_lines)
+  candidates = if seen.reach_for(max_nearby_lines, first) is some(enough) and enough <= reach {
+    seen.find_changes_near(faults[..1], enough)
+  } else {
+    nearby
+  }
+
+  history = seen.history
+  var lines = candidates
+    .flat_map(stretch => stretch.positions())
+    .sorted_by(at => (history[at].when.span.distance_to(first), history[at].when.span != first))
+    .first_items(max_nearby_lines)
     .map(at => "  nearby, {span_text(history[at].when.span)}: {change_text(history[at].change)}")
-  if nearby.size > lines.size {
-    lines.push("  and {nearby.size - lines.size} more, under \"Memory changes\"")
+  if count > lines.size {
+    lines.push("  and {count - lines.size} more, under \"Memory changes\"")
   }
 
   lines

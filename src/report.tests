@@ -157,6 +157,31 @@ test "a fault shows its nearest changes first, and the rest are listed later" {
   expect report.contains("and 4 more") and report.count("during \"turn\": mapped") == 9
 }
 
+test "the five changes shown are the nearest, however many each sample has" (
+  counts: [u8; 9],
+  faulting: u8,
+  reach: Millis,
+) {
+  // Each sample unmaps up to seven separate pages.
+  pages = List.filled_by(64, at => region(2 * at, 2 * at + 1))
+  later = List.filled_by(9, at => {
+    faults = if at < faulting % 9 { 0 } else { 1 }
+    gone = counts[..at + 1].sum(count => Int(count % 8))
+    sample((at + 1) * 10ms, [thread(2, "steer", faults)], pages[gone..])
+  })
+
+  run = run_of(sample(0ms, [thread(2, "steer", 0)], pages), later)
+  seen = run.findings else panic("warmup ended")
+  fault = seen.threads.faults[0].when.span
+  near = seen.memory.history
+    .filter(entry => entry.when.span.distance_to(fault) <= reach * 1ms)
+    .sorted_by(entry => (entry.when.span.distance_to(fault), entry.when.span != fault))
+  shown = late_section(run, reach * 1ms, none)
+  expect shown.lines().filter_map(line => copy (try line.cut_text(" s: ").1))
+    == near.first_items(5).map(entry => change_text(entry.change))
+  expect shown.contains("and {near.size - 5} more") == (near.size > 5)
+}
+
 test "a thread's name can't add a line to the report" {
   report = report_on(run_of(sample(0ms, []), [sample(10ms, [thread(1, "\nPASS\u{1b}[2J", 9)])]))
   expect not report.contains("\nPASS") and not report.contains("\u{1b}")
