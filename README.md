@@ -86,7 +86,7 @@ Each line is one of these, or a comment that begins with `#`. The settings come 
 - The program and the `shell` steps write straight to the checker's standard error, so they wait if they print there while nothing reads it.
 - Reading a process's mappings takes the right to trace it. Run the checker as root if the program is another user's, or gets CAP_IPC_LOCK from its file.
 - Reading them also briefly delays the program's own `mmap` calls. A sample took under 1 ms for the demo, and about 35 ms for 1,000 threads and 4 GiB of locked memory. Reading a critical thread's work adds about 0.02 ms, so a sample takes twice as long if all 1,000 are critical.
-- Any thread may become critical, so the checker keeps the time of every thread's faults. At the default interval, that takes about 45 MB an hour if one thread faults all the time, and 15 MB for each further one. The table of work takes about 0.8 KB for each row.
+- Any thread may become critical, so the checker keeps the time of every thread's faults. At the default interval, that takes about 45 MB an hour if one thread faults all the time, and 15 MB for each further one. The table of work takes about 0.8 KB for each row. Memory changes are kept too. With 16 critical threads that each map memory every 2 ms, and `--interval 1ms`, the checker grew to 110 MB in two minutes, and to 420 MB while it wrote a report of 540 MB.
 
 ## What's proved
 A *sample* is one reading of the program's threads and memory. These rules hold for any samples that the checker is given. That the samples show what really happened is only tested.

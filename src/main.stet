@@ -9,6 +9,7 @@ import sockets
 import system
 import tasks
 import ./bench
+import ./findings { Run }
 import ./report
 import ./rig { Rig }
 import ./script
@@ -43,6 +44,9 @@ type Reach = Duration where it >= 0s, "can't be negative"
 // The run couldn't be made or reported, so it has no verdict.
 data Trouble { message: Text }
 
+// How much of the report is gathered for each write.
+const write_bytes = 64 << 10
+
 fn load_script(file: cli.File, interval: Duration) -> script.Script {
   text = io.read_text(file.path()) catch e { fail Trouble { message: e.unquoted() } }
   script.parse(text, interval) catch e {
@@ -72,13 +76,23 @@ fn find_process(target: Target, edit processes: Rig) -> Int {
   }
 }
 
+fn print_report(run: Run, options: Options) {
+  var pending = ""
+  report.write(run, options.nearby, options.join, piece => {
+    pending.add(piece)
+    if pending.size >= write_bytes { io.write_stdout(replace(edit pending, "")) }
+  })
+
+  io.write_stdout(pending)
+}
+
 fn check(options: Options) -> u8 {
   // The report and the exit code are those of the run that was made, with the script that was read.
   claim before bench.run(plan, _, _, _) {
     any load_script returned loaded { loaded == plan }
   }
 
-  claim before report.render(shown, _, _) {
+  claim before report.write(shown, _, _, _) {
     any bench.run returned made { identical(made, shown) }
   }
 
@@ -99,9 +113,7 @@ fn check(options: Options) -> u8 {
   run = bench.run(plan, processes, pid, options.interval)
 
   // After a signal, stopping the processes may have used up the time that `as_cleanup` allows.
-  tasks.uncanceled(forever, () => {
-    io.write_stdout(report.render(run, options.nearby, options.join))
-  }) catch e {
+  tasks.uncanceled(forever, () => print_report(run, options)) catch e {
     fail Trouble { message: "the report is incomplete: {e.unquoted()}" }
   }
 

@@ -605,6 +605,23 @@ test "one signal never costs the report, whenever it comes and however long the 
   expect result.stdout.starts_with("FAIL\n") and result.stdout.ends_with(" s apart\n")
 }
 
+test "a report that takes several writes has each line once, in order" with scenarios {
+  with_process(() => {
+    result = watch("--interval 1ms", _ => {
+      pass_time(1000500us)
+      for faults in 1..=1500 {
+        set_thread(41, "steer", 100 + faults)
+        pass_time(1ms)
+      }
+    })
+
+    expect result.stdout.size > 2 * write_bytes and result.stdout.ends_with(" s apart\n")
+    expect section_of(result.stdout, "Late faults in critical threads")
+        .filter_map(line => line.cut('-').1?.cut(' ').0.to_float())
+      == List.filled_by(1500, at => F64(at + 1) / 1000.0)
+  })
+}
+
 test "only a second SIGINT cuts the report short" with scenarios {
   (first, second) = (each(Signal.all), each(Signal.all))
   Exec.register("./chair", exec.Script { steps: [:sleep(24h)] })

@@ -15,30 +15,30 @@ const max_nearby_lines = 5
 
 // A memory change is near a fault if they were seen within `reach` of each other. With
 // `max_gap`, a thread's late faults that are no further apart than that are shown as one entry.
-pub fn render(run: Run, reach: Duration, max_gap: Duration?) -> Text {
-  var report = section(run.verdict().title, reasons(run))
-  if run.findings is some(seen) {
-    report.add(section("\nManeuvers", maneuver_lines(seen)))
-    report.add(section("\nWork of critical threads", work_lines(seen)))
-    report.add(section("\nLate faults in critical threads", late_fault_lines(seen, reach, max_gap)))
-    report.add(
-      section("\nFaults in other threads, which never fail the run", other_fault_lines(seen))
-    )
-    report.add(section("\nLocked memory", lock_lines(seen.memory)))
-    report.add(section("\nMemory changes", change_lines(seen.memory)))
-    report.add(section("\nWatched", watched_lines(seen)))
-  }
+//
+// A long run's report is many times larger than its findings, so it's passed to `add` in pieces.
+pub fn write<E>(run: Run, reach: Duration, max_gap: Duration?, add: fn(Str) fails E) {
+  add(section(run.verdict().title, reasons(run)))
+  seen = run.findings else return
+  add(section("\nManeuvers", maneuver_lines(seen)))
+  add(section("\nWork of critical threads", work_lines(seen)))
+  write_late_faults(seen, reach, max_gap, add)
+  add(section("\nFaults in other threads, which never fail the run", other_fault_lines(seen)))
+  add(section("\nLocked memory", lock_lines(seen.memory)))
+  write_changes(seen.memory, add)
+  add(section("\nWatched", watched_lines(seen)))
+}
 
-  report
+fn section(title: Str, lines: [Text]) -> Text {
+  heading(title, lines.is_empty()) + lines.map(line => indented(line)).join("")
+}
+
+fn heading(title: Str, is_empty: Bool) -> Text {
+  if is_empty { "{title}\n  None.\n" } else { "{title}\n" }
 }
 
 // The program under test chooses its threads' names, so no line is trusted to be printable.
-fn section(title: Str, lines: [Text]) -> Text {
-  var text = "{title}\n"
-  for line in lines { text.add("  {printf.replace_control_chars(line)}\n") }
-  if lines.is_empty() { text.add("  None.\n") }
-  text
-}
+fn indented(line: Str) -> Text { "  {printf.replace_control_chars(line)}\n" }
 
 fn reasons(run: Run) -> List<Text> {
   var lines = List<Text>()
@@ -165,7 +165,7 @@ fn work_lines(seen: Findings) -> List<Text> {
   }))
 }
 
-fn late_fault_lines(seen: Findings, reach: Duration, max_gap: Duration?) -> List<Text> {
+fn write_late_faults<E>(seen: Findings, reach: Duration, max_gap: Duration?, add: fn(Str) fails E) {
   // The search for the changes near a chain relies on the order of both.
   claim before Memory.find_changes_near(searched, spans, _) {
     if rules.are_in_time_order(seen.samples) {
@@ -173,13 +173,12 @@ fn late_fault_lines(seen: Findings, reach: Duration, max_gap: Duration?) -> List
     }
   }
 
-  var lines = List<Text>()
-  for chain in chains.join(seen.threads.late_faults(), max_gap) {
-    lines.push(chain_text(chain))
-    lines.append(nearby_lines(seen.memory, chain.spans, reach))
+  entries = chains.join(seen.threads.late_faults(), max_gap)
+  add(heading("\nLate faults in critical threads", entries.is_empty()))
+  for chain in entries {
+    add(indented(chain_text(chain)))
+    for line in nearby_lines(seen.memory, chain.spans, reach) { add(indented(line)) }
   }
-
-  lines
 }
 
 fn chain_text(chain: Chain) -> Text {
@@ -217,8 +216,11 @@ fn nearby_lines(seen: Memory, faults: [Span], reach: Duration) -> List<Text> {
   lines
 }
 
-fn change_lines(seen: Memory) -> List<Text> {
-  seen.history.map(entry => "{when_text(entry.when)}: {change_text(entry.change)}")
+fn write_changes<E>(seen: Memory, add: fn(Str) fails E) {
+  add(heading("\nMemory changes", seen.history.is_empty()))
+  for entry in seen.history {
+    add(indented("{when_text(entry.when)}: {change_text(entry.change)}"))
+  }
 }
 
 fn change_text(change: Change) -> Text {

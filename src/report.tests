@@ -2,6 +2,12 @@ import ./procfs { Reading, ThreadId, Usage }
 import ./samples { cycled, region, run_of, sample, thread }
 import ./script { Demands }
 
+fn render(run: Run, reach: Duration, max_gap: Duration?) -> Text {
+  var report = ""
+  write(run, reach, max_gap, piece => report.add(piece))
+  report
+}
+
 fn report_on(run: Run) -> Text { render(run, 100ms, none) }
 
 test "a report ties each fault to its maneuver, and lists other threads apart" {
@@ -229,7 +235,10 @@ fn leak(faulting: [Int], mapping: [Int]) -> Run {
 }
 
 fn late_section(run: Run, reach: Duration, max_gap: Duration?) -> Text {
-  late_fault_lines(run.findings else panic("warmup ended"), reach, max_gap).join("\n")
+  report = render(run, reach, max_gap)
+  rest = report.cut_text("\nLate faults in critical threads\n  ").1
+    else panic("the report has this section")
+  rest.cut_text("\n\n").0.replace("\n  ", "\n")
 }
 
 test "a chain shows the changes nearest to its first entry, and counts each of the rest once" {
