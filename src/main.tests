@@ -114,6 +114,49 @@ test "a fault fails the run if its thread takes a critical name afterward" with 
   })
 }
 
+// A name is a stem and some pieces, so that Linux's cut falls anywhere among them. The two Cyrillic
+// letters differ in their first byte, and the last piece is how half of a letter is shown.
+table NamePiece | text: Str {
+  letter        | "a"
+  space         | " b"
+  bracket       | ")"
+  en            | "н"
+  ya            | "я"
+  replacement   | "\u{fffd}"
+}
+
+type NamePieces = List<NamePiece> where it.size <= 3
+
+test "a name of any length is watched in just the threads that Linux gives that name" (
+  wanted: NamePieces,
+  given: NamePieces,
+) with scenarios {
+  stem = "steering wheel".first_bytes(each(13, 14))
+  [name, other] = [wanted, each(wanted, given)].map(pieces => {
+    "{stem}{pieces.map(piece => piece.text).join("")}"
+  }) else panic("there are two")
+
+  kept = other.bytes.first_items(15)
+  with_process(() => {
+    write_file(
+      "course",
+      "critical {name}\nthreads 1 {name}\nactive 1s {name}\n"
+        + "warmup\nmaneuver m\nidle {name}\nwait 10ms",
+    )
+    set_stat(Stat(41, kept))
+    result = watch(_ => {
+      pass_time(5ms)
+      set_stat(Stat { ..Stat(41, kept), minor: 101 })
+    })
+
+    expect if name.bytes.first_items(15) == kept {
+      says(result, 1, "during \"m\": {name} (thread 41) took 1 minor")
+    } else {
+      says(result, 3, "No thread was named {name} when")
+    }
+  })
+}
+
 test "a critical thread that's gone before or after warmup ends is inconclusive" with scenarios {
   (at, reason) = each((500ms, "No thread was named steer"), (2995ms, "steer (thread 41) vanished"))
   with_process(() => {
