@@ -32,7 +32,7 @@
 - Memory that's locked only once touched (MCL_ONFAULT) is locked enough. The report gives its size apart.
 - The rare false failure from a skipped listing, which README.md describes, is accepted.
 - A thread is critical from the first sample, at or after the end of warmup, in which it has a critical name. It stays so if it's renamed. A new thread inherits its creator's name, so one that a critical thread starts may be critical too.
-- A critical name has at most 15 bytes, which is all that Linux keeps. Two maneuvers can't share a name, and each needs a step.
+- A name of just 15 bytes clashes with a longer one that begins with it, as two long ones may. The same name may be given twice. Two maneuvers can't share a name, and each needs a step.
 - Once a thread is critical, all its faults since warmup ended are late, whatever it was called then. They're reported under its first critical name, in time order among the other late faults, and count in no total of other threads' faults. Minor faults count as major ones do.
 - A critical thread has vanished even if another takes its name, or if it had just ended when it was first seen to be critical. One that ended during warmup hasn't. The script goes on after a fault, or a vanished, stopped or stalled thread, and stops if the process ends or a step fails.
 - A thread has ended as soon as it has taken a fatal signal or been sent SIGKILL, as all are when one crashes. So a program has ended while it's still dumping core.

@@ -56,7 +56,7 @@ Each line is one of these, or a comment that begins with `#`. The settings come 
 
 | Line | Meaning |
 |-|-|
-| `critical NAME` | Every thread with this name is critical. One that takes the name after warmup answers for all its faults since warmup ended. Name threads with `pthread_setname_np` |
+| `critical NAME` | Every thread with this name is critical. One that takes the name after warmup answers for all its faults since warmup ended. Name threads with `pthread_setname_np`, or `prctl` for a name of over 15 bytes. Linux keeps only that many, so a longer NAME matches the threads whose name is exactly its first 15 bytes. Other lines and the report spell it in full. Two different names can't have the same first 15 bytes |
 | `threads 2 NAME` | At least that many running threads have to have this critical name at the end of warmup. Fewer count as a missing thread does |
 | `active 50ms NAME` | Every thread whose first critical name is this one is *bound*: it has stalled if two samples more than that far apart show that it got no processor time between them. Time in warmup, before it was critical, or in a maneuver that excuses it doesn't count. The limit has to be at least twice `--interval` |
 | `lock all` | Every region that can be used and locked has to be locked, as `mlockall` does. This is the default |
@@ -71,6 +71,7 @@ Each line is one of these, or a comment that begins with `#`. The settings come 
 
 ## What it can and can't see
 - The kernel counts every fault, so a longer interval blurs only when one happened. The exception is a thread's last faults before it ends, which go with it. A sample is also taken between each two maneuvers.
+- Threads whose names have the same first 15 bytes can't be told apart. So `critical steering wheel left` also watches a thread named "steering wheel right", counts it for `threads`, and reports it as "steering wheel left".
 - A mapping that comes and goes between two samples isn't seen, and nor is a thread that does, or anonymous memory that's mapped again at the same addresses. Pages that enter or leave RAM aren't seen in a sample in which their region's bounds moved. A change near a fault is a lead, and isn't proof of its cause.
 - Rarely, a good run can fail. Linux can skip a thread in a listing while others exit. If both listings at the end of warmup skip a thread that no earlier sample showed, it's taken for a new one, and its warmup's faults fail the run if it's ever critical.
 - A critical thread that's stopped by a signal or held by a debugger, in any sample from the end of warmup on, keeps the run from passing. So may running under strace. A stop that comes and goes between two samples isn't seen.
@@ -118,17 +119,17 @@ A *sample* is one reading of the program's threads and memory. These rules hold 
 - A chain's name, its place among other threads' chains, and how a thread's counts in a maneuver are shared among its chains are only tested.
 
 **Playing the script:**
-- A script that's accepted names a critical thread and has a maneuver, and no two maneuvers share a name.
+- A script that's accepted names a critical thread and has a maneuver, and no two maneuvers share a name. No two of its critical names have the same first 15 bytes.
 - Faults begin to count after the warmup's last step. Each sample after that is recorded as it was taken, under the maneuver that's under way, and judged by the script's own names, counts, limits and lock rule.
 - A run only counts as finished if as many steps were performed as the script has, none of them failed, and no maneuver ended too soon. Each has to go on after its last step until every thread that's bound in it has been seen to run, has ended or stalled, or can't be read. After the last one, the count of `send` lines that are still unwritten has to be zero. That the count is right, that a maneuver goes on no longer, what a step does, and when samples are taken, are only tested.
 - The report is made from that run, and the exit code that's chosen for it is its verdict's, with `--join` or without it.
 
 ## What's only tested
 The proofs stop at the samples, and at the report's text. So these are only tested:
-- Reading and parsing /proc, including which regions are locked and which threads have ended, are stopped or have run, reads that fail or that race with a thread's exit, and that a sample lists each thread once.
+- Reading and parsing /proc, including which critical name a thread has, which regions are locked and which threads have ended, are stopped or have run, reads that fail or that race with a thread's exit, and that a sample lists each thread once.
 - The rest of parsing the script, the options, starting and stopping programs, passing on their output, which lines answer an `await`, signals, and exit code 2.
 - The report's text, including the verdict that it prints and the figures in its table of work, and that it uses the `--nearby` and `--join` that were given. One test plays generated starts, faults, renames, stops and exits against the whole program, and compares its late faults, stops, totals and exit code with a model of the kernel. Another compares its stalls, extra time and table of work with a model that tries every pair of samples. A third compares the late faults, joined or not, with a model that tries every change against every entry, and checks that joining changes no other section.
 
-test/chair.sh tries the built program against the kernel's real faults and locks, and test/loops.sh against its real processor time. test/leak.sh tries `--join` on a real leak, test/crash.sh a real core dump, test/orders.sh a program that's behind on a real pipe, and test/launch.sh a real `exec` from a thread. They need a C compiler and the right to lock memory, and are skipped without them. slow/soak.sh interrupts a long run, and has to be run by hand.
+test/chair.sh tries the built program against the kernel's real faults and locks, and test/loops.sh against its real processor time. test/leak.sh tries `--join` on a real leak, test/crash.sh a real core dump, test/names.sh names that are cut short, test/orders.sh a program that's behind on a real pipe, and test/launch.sh a real `exec` from a thread. They need a C compiler and the right to lock memory, and are skipped without them. slow/soak.sh interrupts a long run, and has to be run by hand.
 
 Overflow and indexes are checked at run time wherever the compiler couldn't rule them out. A failed check ends the checker with 101, and so never with a pass.

@@ -113,7 +113,7 @@ fn Probe.list_threads(self) -> List<Text> {
 
 fn Probe.read_stat(self, tid: Str) -> Reading? {
   stat = try @read_file(tid, "stat")
-  procfs.parse_stat(stat) catch _ { fail @malformed(tid, "stat") }
+  procfs.parse_stat(stat, @critical_names) catch _ { fail @malformed(tid, "stat") }
 }
 
 // Returns none if the thread is gone, or this kernel has no such file.

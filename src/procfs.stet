@@ -1,4 +1,5 @@
 // Parses the files that Linux shows in /proc, as proc(5) describes them.
+import ./names
 
 // A file doesn't have the form that Linux gives it.
 pub data Malformed {}
@@ -89,8 +90,8 @@ fn parse_size(digits: [u8], radix: Int = 10) -> Size {
   Size.of(number) else fail Malformed {}
 }
 
-// Parses /proc/PID/task/TID/stat.
-pub fn parse_stat(stat: [u8]) -> Reading {
+// Parses /proc/PID/task/TID/stat. A critical name that Linux has cut short is given in full.
+pub fn parse_stat(stat: [u8], critical_names: [Text] = []) -> Reading {
   // The name may have any bytes in it, even ") ", so it ends at the file's last parenthesis.
   (tid, some(after_tid)) = stat.cut_bytes(" (") else fail Malformed {}
   (name, some(after_name)) = after_tid.cut_last(')') else fail Malformed {}
@@ -105,7 +106,7 @@ pub fn parse_stat(stat: [u8]) -> Reading {
       tid: parse_size(tid),
       started: parse_size(fields[start_time_field - state_field]),
     },
-    name: name.utf8_lossy(),
+    name: names.full_name(name, critical_names),
     faults: Faults {
       minor: parse_size(fields[minor_faults_field - state_field]),
       major: parse_size(fields[major_faults_field - state_field]),

@@ -1,9 +1,7 @@
 // The bench script, which names the critical threads and lists the warmup and the maneuvers.
 import time
 import ./memory { LockRule }
-
-// Linux keeps no more of a thread's name than this.
-const max_name_bytes = 15
+import ./names { kept_part }
 
 pub type Action =
   | wait(Duration)
@@ -36,7 +34,7 @@ pub data Script {
 pub table Problem | message: Str {
   unknown_word    | "this line doesn't begin with a word that a script can have"
   no_argument     | "something has to follow this word"
-  long_name       | "Linux keeps only the first 15 bytes of a thread's name, so give just those"
+  alike_name      | "Linux keeps only the first 15 bytes of a thread's name, and an earlier name has these"
   bad_lock_rule   | "expected `lock all` or `lock some`"
   bad_count       | "expected a whole number from 1 up and then a name, as in `threads 2 wheel`"
   bad_active      | "expected a time limit and then a name, as in `active 50ms steering`"
@@ -75,6 +73,14 @@ spec fn have_distinct_names(maneuvers: [Maneuver]) -> Bool {
   }
 }
 
+spec fn can_be_told_apart(critical_names: [Text]) -> Bool {
+  every a in critical_names {
+    every b in critical_names {
+      if a.bytes.first_items(15) == b.bytes.first_items(15) { a == b }
+    }
+  }
+}
+
 // `interval` is the pause between two samples.
 pub fn parse(text: Str, interval: Duration) -> Script {
   // A script that watched nothing would pass whatever the program did.
@@ -82,6 +88,9 @@ pub fn parse(text: Str, interval: Duration) -> Script {
 
   // A maneuver's name is all that ties a fault to it.
   claim if succeeds { have_distinct_names(result.maneuvers) }
+
+  // No thread can have two of its critical names.
+  claim if succeeds { can_be_told_apart(result.critical_names) }
 
   var parser = Parser { interval }
   for index, line in text.lines() {
@@ -127,7 +136,10 @@ fn Parser.add_line(edit self, line: Str) {
     "critical" => {
       @check(@heading is none, :late_setting)
       @check(not rest.is_empty(), :no_argument)
-      @check(rest.size <= max_name_bytes, :long_name)
+      @check(
+        @script.critical_names.all(name => name == rest or kept_part(name) != kept_part(rest)),
+        :alike_name,
+      )
       @script.critical_names.push_unique(rest)
     }
     "threads" => @add_thread_count(rest)

@@ -33,6 +33,25 @@ test "the warmup may be empty, and a name may have 15 bytes" {
   expect refusal("critical 123456789012345;warmup;maneuver m;wait 1s") is none
 }
 
+test "different names that Linux would cut to the same bytes are refused" {
+  (first, second) = each(
+    ("steering wheel left", "steering wheel right"),
+    ("123456789012345", "1234567890123456"),
+    ("1234567890123456", "123456789012345"),
+    ("управление", "управлеб"),
+  )
+  expect refusal("critical {first};critical a;critical {second}") is some((some(3), :alike_name))
+  expect refusal("critical {first};critical {first};warmup;maneuver m;wait 1s") is none
+}
+
+test "other lines spell a long name as its `critical` line does" {
+  long = "critical 1234567890123456"
+  expect refusal("{long};{each("threads 1", "active 1s")} 123456789012345")
+    is some((some(2), :not_critical))
+  expect refusal("{long};active 1s 1234567890123456;warmup;maneuver m;idle 123456789012345")
+    is some((some(5), :not_active))
+}
+
 test "a script can ask for only some memory to be locked" {
   (line, rule) = each(
     ("", LockRule.everything),
@@ -117,7 +136,6 @@ test "nothing may end with a send, whose faults would come too late" {
 test "a mistake is refused with its line" {
   expect refusal("critical a;wiat 1s") is some((some(2), :unknown_word))
   expect refusal("critical") is some((some(1), :no_argument))
-  expect refusal("critical 1234567890123456") is some((some(1), :long_name))
   expect refusal("warmup;critical a") is some((some(2), :late_setting))
   expect refusal("wait 1s") is some((some(1), :before_warmup))
   expect refusal("maneuver m") is some((some(1), :before_warmup))
