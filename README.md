@@ -77,7 +77,7 @@ Each line is one of these, or a comment that begins with `#`. The settings come 
 - A critical thread that's stopped by a signal or held by a debugger, in any sample from the end of warmup on, keeps the run from passing. So may running under strace. A stop that comes and goes between two samples isn't seen.
 - A program that hangs takes no faults, so use `active` to show that its threads ran, and `await` to show that it obeyed. It also has to outlive the script.
 - A line that was written to the program's input counts as sent, even if it's never read. A pipe usually holds 64 KiB, so end with an `await` to show that the last order was obeyed.
-- A program that has crashed counts as ended, even while it's still dumping core. Writing the core can fault on memory that isn't locked in RAM, and Linux counts that against the thread that crashed. If that's a critical thread, and a sample shows those faults, the run fails.
+- A program that has crashed counts as ended, even while it's still dumping core. Writing the core can fault on memory that isn't locked in RAM, and Linux counts that against the thread that crashed. If that's a critical thread, and a sample shows those faults, the run fails. Under `run`, a core that takes over about 6 s is cut short by the SIGKILL.
 - A thread that spins counts as running, and so does one that wakes and does nothing useful. Look at its sleeps in the report.
 - A stall can be missed if it's shorter than the limit, plus two intervals, plus the time that four samples take. With `active 50ms` and the default interval, that's a little over 70 ms, and more if the checker itself is held up. Only the time from one sample's end to another's start counts, so late samples never make a stall.
 - A hang at a maneuver's last step is seen if the thread no longer runs once that step is over. If it runs once more, and hangs just as the script ends, the run passes.
@@ -127,7 +127,7 @@ A *sample* is one reading of the program's threads and memory. These rules hold 
 ## What's only tested
 The proofs stop at the samples, and at the report's text. So these are only tested:
 - Reading and parsing /proc, including which critical name a thread has, which regions are locked and which threads have ended, are stopped or have run, reads that fail or that race with a thread's exit, and that a sample lists each thread once.
-- The rest of parsing the script, the options, starting and stopping programs, passing on their output, which lines answer an `await`, signals, and exit code 2.
+- The rest of parsing the script, the options, starting and stopping programs, writing their input, passing on their output, which lines answer an `await`, signals, and exit code 2.
 - The report's text, including the verdict that it prints and the figures in its table of work, and that it uses the `--nearby` and `--join` that were given. One test plays generated starts, faults, renames, stops and exits against the whole program, and compares its late faults, stops, totals and exit code with a model of the kernel. Another compares its stalls, extra time and table of work with a model that tries every pair of samples. A third compares the late faults, joined or not, with a model that tries every change against every entry, and checks that joining changes no other section.
 
 test/chair.sh tries the built program against the kernel's real faults and locks, and test/loops.sh against its real processor time. test/leak.sh tries `--join` on a real leak, test/crash.sh a real core dump, test/names.sh names that are cut short, test/orders.sh a program that's behind on a real pipe, and test/launch.sh a real `exec` from a thread. They need a C compiler and the right to lock memory, and are skipped without them. slow/soak.sh interrupts a long run, and has to be run by hand.

@@ -131,6 +131,7 @@ test "a name of any length is watched in just the threads that Linux gives that 
   wanted: NamePieces,
   given: NamePieces,
 ) with scenarios {
+  set_time_limit(120s)
   stem = "steering wheel".first_bytes(each(13, 14))
   [name, other] = [wanted, each(wanted, given)].map(pieces => {
     "{stem}{pieces.map(piece => piece.text).join("")}"
@@ -639,6 +640,7 @@ test "one signal never costs the report, whenever it comes and however long the 
   pace: u8,
   is_stubborn: Bool,
 ) with scenarios {
+  set_time_limit(120s)
   Exec.register("./chair", exec.Script { steps: [:sleep(24h)], ignores_signals: is_stubborn })
   Exec.pid.answer_next(40)
 

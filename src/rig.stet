@@ -169,7 +169,10 @@ pub fn Rig.send(edit self, line: Str) -> Bool {
 pub fn Rig.unwritten_lines(self) -> Size { @feed?.unwritten_lines() else 0 }
 
 // Whether a line couldn't be written to the program, or the program has ended.
-pub fn Rig.is_input_closed(self) -> Bool { @feed?.is_closed != false or not @running.has(:program) }
+pub fn Rig.is_input_closed(self) -> Bool {
+  feed = @feed else return true
+  feed.is_closed or not @running.has(:program)
+}
 
 // Says how the control program ended, if the checker started it and it has ended.
 pub fn Rig.program_ending(edit self) -> Text? {

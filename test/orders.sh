@@ -12,7 +12,8 @@ play() {
   echo "critical steering;warmup;await 20s ready;maneuver replay;$2" | tr ';' '\n' > script
   {
     code=0
-    sh -c 'CHECKER=$$ exec "$PROGRAM" --script script run ./orders steering' > out || code=$?
+    sh -c 'CHECKER=$$ exec env --default-signal "$PROGRAM" "$@"' sh \
+      --script script run ./orders steering > out || code=$?
     echo $code > code
   } 2>&1 | cat > err
   [ "$(cat code)" = "$1" ] && grep -q '^brakes on$' err ||
