@@ -1,23 +1,17 @@
 #!/bin/sh
 # Tries the built program, $PROGRAM, with a standard error that isn't being read, as under a pager.
-set -eu
+. "$(dirname "$0")/common.sh"
 
-# check STEPS plays one maneuver against a shell, which runs each line that it's sent. Semicolons
-# separate the steps. The exit code goes in the file code, and the report in out.
+# check STEPS plays one maneuver against a shell, which runs each line that it's sent.
 check() {
-  echo "critical sh;warmup;maneuver m;$1" | tr ';' '\n' > script
-  code=0
-  timeout -s KILL 20 sh -c 'CHECKER=$$ exec "$PROGRAM" --script script run sh 2>&3' > out || code=$?
-  echo $code > code
-}
-
-expect_report() {
-  [ "$(cat code)" = "$1" ] && grep -qF -- "$2" out || { head script code out; exit 1; }
+  write_script "critical sh;warmup;maneuver m;$1"
+  run_checker 20 run sh
 }
 
 mkfifo unread
 check 'shell head -c 1M /dev/zero;shell kill $CHECKER;wait 1h' 3<> unread
-expect_report 143 'the checker was interrupted'
+expect_code 143
+expect_text out 'the checker was interrupted'
 
 # Whoever prints, and however much, the script is played to its end before anything is read. Then
 # each byte arrives, or is counted as left out.
@@ -30,7 +24,8 @@ for mebibytes in 1 15 40; do
       cat > err
     }
 
-    expect_report 1 "Some memory wasn't locked"
+    expect_code 1
+    expect_text out "Some memory wasn't locked"
     printed=$((mebibytes << 20))
     case $steps in send*) printed=$((printed + 5)) ;; esac
     left_out=$(tail -c 200 err | sed -n 's/^nofaults: \([0-9]*\) bytes of output were left out.*/\1/p')
@@ -39,6 +34,6 @@ for mebibytes in 1 15 40; do
     else
       # The last line, and the newline before it, are the checker's own.
       [ $(($(head -n -1 err | wc -c) - 1 + left_out)) = $printed ]
-    fi || { echo "$steps: output was lost"; exit 1; }
+    fi || fail "output was lost"
   done
 done
