@@ -62,3 +62,6 @@ expect_line() { grep -qE -- "$2" "$1" || fail "expected a line like '$2' in $1";
 expect_text() { grep -qF -- "$2" "$1" || fail "expected '$2' in $1"; }
 
 expect_no_report() { [ ! -s out ] || fail 'expected no report'; }
+
+# order TEXT prints the steps that give control.c an order, and wait until it has been obeyed.
+order() { echo "send $*;await 20s ok"; }
