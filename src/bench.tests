@@ -2,27 +2,12 @@
 import exec { FakeExec, FakeStreams, Scripts }
 import net
 import sim
-import system { FakeDisk }
 import tasks
-import ./samples { Stat }
+import ./fake_proc { disk_with_process, heap, put }
 import ./script
 
 with Exec, Scripts = FakeExec.new(), Net = FakeStreams.new()
 with Fs, Disk, FileInfo, FileControl = disk_with_process()
-
-fn disk_with_process() -> FakeDisk {
-  var disk = FakeDisk.new()
-  for (tid, name) in [(40, "log"), (41, "steer")] {
-    stat = Stat(tid, name)
-    disk.write_file(stat.path(), stat.contents())
-    disk.write_file(
-      "/proc/40/task/{tid}/smaps",
-      "1000-2000 rw-p 0 00:00 0\nRss: 4 kB\nVmFlags: lo\n",
-    )
-  }
-
-  disk
-}
 
 // Semicolons separate the lines of `steps`, which begin on line 3.
 fn plan_of(steps: Str) -> Script {
@@ -248,15 +233,7 @@ test "a thread whose counters may not be read isn't taken to have ended" {
 
 test "whichever read fails, a bad run never passes and a good one never fails" {
   is_locked = each(true, false)
-  if not is_locked {
-    for tid in [40, 41] {
-      Fs.write_file(
-        "/proc/40/task/{tid}/smaps",
-        "1000-2000 rw-p 0 00:00 0\nRss: 4 kB\nVmFlags: rd\n",
-      )
-    }
-  }
-
+  if not is_locked { put(fake_proc.memory([heap(:unlocked)])) }
   made = simulate(() => run(plan_of("maneuver m;wait 20ms"), Rig.new([]), 40, 10ms))
 
   // Only a failed read may leave it in doubt. A pass takes every sample's memory, and a failure

@@ -6,7 +6,9 @@ import unix
 import server/scenarios {
   CommandResult, HostProcess, main_host, run_command, start_command, write_file,
 }
-import ./samples { Stat }
+import ./fake_proc { FakeThread, File, file, heap, memory, process, smaps, usage }
+import ./report { section_of }
+import ./samples { region }
 
 // The warmup ends at 1 s, and "cruise" gives way to "brake" at 2 s.
 const course = """
@@ -19,30 +21,18 @@ const course = """
     wait 1s
   """
 
-fn set_stat(stat: Stat) { write_file(stat.path(), stat.contents()) }
+fn set_files(files: [File]) {
+  for written in files { write_file(written.path, written.contents) }
+}
+
+fn set_stat(thread: FakeThread) { set_files([thread.stat()]) }
 
 fn set_thread(tid: Int, name: Str, minor: Int, state: Str = "S", major: Int = 0) {
-  set_stat(Stat { ..Stat(tid, name), state, minor, major })
+  set_stat(FakeThread { ..FakeThread(tid, name, state), minor, major })
 }
 
 // Has a thread go through this many cycles since its start, of 1 ms each.
-fn set_cycles(tid: Int, cycles: Int) {
-  write_file("/proc/40/task/{tid}/schedstat", "{cycles * 1_000_000} 0 {cycles}\n")
-  write_file(
-    "/proc/40/task/{tid}/status",
-    "State:\tS (sleeping)\nvoluntary_ctxt_switches:\t{cycles}\nnonvoluntary_ctxt_switches:\t0\n",
-  )
-}
-
-// Gives the process a locked heap, and perhaps a buffer with these flags.
-fn set_memory(buffer_flags: Str? = none) {
-  var smaps = "1000-2000 rw-p 0 00:00 0 [heap]\nRss: 4 kB\nVmFlags: rd wr lo\n"
-  if buffer_flags is some(flags) {
-    smaps.add("8000-a000 rw-p 0 00:00 0\nRss: 8 kB\nVmFlags: {flags}\n")
-  }
-
-  for tid in [40, 41] { write_file("/proc/40/task/{tid}/smaps", smaps) }
-}
+fn set_cycles(tid: Int, cycles: Int) { set_files(usage(tid, cycles * 1_000_000, cycles)) }
 
 fn remove_thread(tid: Int) {
   main_host()
@@ -55,9 +45,7 @@ fn pass_time(time: Duration) { _ = tasks.sleep(time) }
 fn with_process(scene: fn()) {
   sim.set_max_delay(0ms)  // The tests place events just before and after a maneuver's ends.
   scenarios.run(main, autostart: false, files: [("course", course)], () => {
-    set_thread(40, "log", 100)
-    set_thread(41, "steer", 100)
-    set_memory()
+    set_files(process())
     scene()
   })
 }
@@ -144,10 +132,10 @@ test "a name of any length is watched in just the threads that Linux gives that 
       "critical {name}\nthreads 1 {name}\nactive 1s {name}\n"
         + "warmup\nmaneuver m\nidle {name}\nwait 10ms",
     )
-    set_stat(Stat(41, kept))
+    set_stat(FakeThread(41, kept))
     result = watch(_ => {
       pass_time(5ms)
-      set_stat(Stat { ..Stat(41, kept), minor: 101 })
+      set_stat(FakeThread { ..FakeThread(41, kept), minor: 101 })
     })
 
     expect if name.bytes.first_items(15) == kept {
@@ -353,7 +341,7 @@ test "counters that can't be understood are inconclusive" with scenarios {
   with_process(() => {
     result = watch(_ => {
       pass_time(1500ms)
-      write_file("/proc/40/task/41/stat", "41 (steer) S")
+      set_files([file(41, "stat", "41 (steer) S")])
     })
 
     expect says(result, 3, "during \"cruise\": /proc/40/task/41/stat isn't in the form")
@@ -366,7 +354,7 @@ test "an unlocked mapping fails the run, unless the script allows it" with scena
     write_file("course", "{rule}\n{course}")
     result = watch(_ => {
       pass_time(2500ms)
-      set_memory("rd wr")
+      set_files(memory([heap(), region(8, 10, :unlocked)]))
     })
 
     expect says(result, exit_code, "8 KiB at 8000-a000 [anonymous], rw-p\n")
@@ -376,7 +364,7 @@ test "an unlocked mapping fails the run, unless the script allows it" with scena
 test "a program that locks nothing fails even the looser rule" with scenarios {
   with_process(() => {
     write_file("course", "lock some\n{course}")
-    write_file("/proc/40/task/40/smaps", "1000-2000 rw-p 0 00:00 0\nRss: 4 kB\nVmFlags: rd wr\n")
+    set_files(memory([heap(:unlocked)]))
     expect says(watch(_ => {}), 1, "FAIL\n  No memory was locked at the end of warmup.\n")
   })
 }
@@ -389,7 +377,7 @@ test "a fault is tied to a mapping that came shortly before it" with scenarios {
   with_process(() => {
     result = watch(options, _ => {
       pass_time(1505ms)
-      set_memory("rd wr lo lf")
+      set_files(memory([heap(), region(8, 10, :on_touch)]))
       pass_time(200ms)
       set_thread(41, "steer", 102)
     })
@@ -449,7 +437,7 @@ test "the help gives `--join`" with scenarios {
 test "memory is read through another thread once the main one has exited" with scenarios {
   with_process(() => {
     set_thread(40, "log", 100, state: "Z")
-    write_file("/proc/40/task/40/smaps", "")
+    set_files([smaps(40, [])])
     expect says(watch(_ => {}), 0, "At last:  4 KiB locked")
   })
 }
@@ -617,7 +605,7 @@ fn interrupt(at: Duration, signals: [Signal], pace: Duration) -> CommandResult {
   scenarios.run(() => with Stdout = SlowReader { pace } { main() }, autostart: false, () => {
     write_file("course", course.replace("1s", "100ms"))
     set_thread(41, "steer", 100)
-    set_memory()
+    set_files(memory([heap()]))
     checker = start_command("--script course run ./chair")
     pass_time(105ms)
     set_thread(41, "steer", 101)
@@ -703,8 +691,8 @@ table Death | state: Str | flags: Int | pending: Int {
 fn crash(main_thread: Death, steering: Death?) {
   for (tid, name, fate) in [(40, "log", some(main_thread)), (41, "steer", steering)] {
     if fate is some(death) {
-      set_stat(Stat {
-        ..Stat(tid, name),
+      set_stat(FakeThread {
+        ..FakeThread(tid, name),
         state: death.state,
         flags: death.flags,
         pending: death.pending,
@@ -755,15 +743,15 @@ fn hand_over(handover: Handover) {
   }
 
   if handover is :exec | :mid_exec {
-    set_stat(Stat { ..Stat(40, "steer"), thread_count })
+    set_stat(FakeThread { ..FakeThread(40, "steer"), thread_count })
   } else {
-    set_stat(Stat { ..Stat(40, "launch"), state: "Z", thread_count })
-    set_stat(Stat { ..Stat(41, "steer"), thread_count })
+    set_stat(FakeThread { ..FakeThread(40, "launch", "Z"), thread_count })
+    set_stat(FakeThread { ..FakeThread(41, "steer"), thread_count })
   }
 
-  set_stat(Stat { ..Stat(42, "launch"), state: "Z", thread_count })
+  set_stat(FakeThread { ..FakeThread(42, "launch", "Z"), thread_count })
   if handover is :exec | :successor { remove_thread(42) }
-  set_memory()
+  set_files(memory([heap()]))
 }
 
 test "a process that always has a running thread hasn't ended, whenever that changes"
@@ -916,9 +904,7 @@ fn Kernel.apply(edit self, event: Event, maneuver: Str?) {
     set_thread(tid, task.name.name, task.minor, task.state.letter, task.major)
   }
 
-  if @is_unlocked {
-    write_file("/proc/40/task/40/smaps", "1000-2000 rw-p 0 00:00 0\nRss: 4 kB\nVmFlags: rd\n")
-  }
+  if @is_unlocked { set_files(memory([heap(:unlocked)])) }
 }
 
 fn Kernel.fault(edit self, tid: Int, is_major: Bool, maneuver: Str?) {
@@ -981,12 +967,6 @@ const short_course = """
     wait 800ms
   """
 
-// The lines of one section of a report.
-fn section_of(report: Str, title: Str) -> List<Str> {
-  rest = report.cut_text("\n{title}\n").1 else panic("the report has this section")
-  rest.cut_text("\n\n").0.lines()
-}
-
 test "the report and the exit code agree with a model of the kernel" (
   events: Events,
   wants_two_motors: Bool,
@@ -1009,7 +989,7 @@ test "the report and the exit code agree with a model of the kernel" (
     })
 
     late_lines = section_of(result.stdout, "Late faults in critical threads")
-      .filter_map(line => line.cut_text(", during ").1)
+      .filter_map(line => copy (try line.cut_text(", during ").1))
     totals = section_of(result.stdout, "Maneuvers").filter_map(line => {
       [_, _, _, critical, other] = line.words().list() else return none
       (try critical.to_int(), try other.to_int())
@@ -1022,7 +1002,7 @@ test "the report and the exit code agree with a model of the kernel" (
 
     expect result.exit_code == kernel.exit_code()
     expect stop_reasons.sorted() == kernel.stop_reasons().sorted()
-    expect late_lines.map(line => copy line) == kernel.late_lines()
+    expect late_lines == kernel.late_lines()
     expect totals == ["cruise", "brake"].map(name => kernel.totals(name))
   })
 }

@@ -10,6 +10,14 @@ fn render(run: Run, reach: Duration, max_gap: Duration?) -> Text {
 
 fn report_on(run: Run) -> Text { render(run, 100ms, none) }
 
+// The lines of one section of a report.
+pub fn section_of(report: Str, title: Str) -> List<Text> {
+  rest = report.cut_text("\n{title}\n").1 else panic("the report has this section")
+  rest.cut_text("\n\n").0.lines().map(line => copy line)
+}
+
+const late_title = "Late faults in critical threads"
+
 test "a report ties each fault to its maneuver, and lists other threads apart" {
   var seen = Findings.new(["steer"], Demands {}, :everything, sample(0ms, [
     thread(1, "log", 5),
@@ -182,10 +190,10 @@ test "the five changes shown are the nearest, however many each sample has" (
   near = seen.memory.history
     .filter(entry => entry.when.span.distance_to(fault) <= reach * 1ms)
     .sorted_by(entry => (entry.when.span.distance_to(fault), entry.when.span != fault))
-  shown = late_section(run, reach * 1ms, none)
-  expect shown.lines().filter_map(line => copy (try line.cut_text(" s: ").1))
+  shown = section_of(render(run, reach * 1ms, none), late_title)
+  expect shown.filter_map(line => copy (try line.cut_text(" s: ").1))
     == near.first_items(5).map(entry => change_text(entry.change))
-  expect shown.contains("and {near.size - 5} more") == (near.size > 5)
+  expect shown.any(line => line.contains("and {near.size - 5} more")) == (near.size > 5)
 }
 
 test "a thread's name can't add a line to the report" {
@@ -234,24 +242,17 @@ fn leak(faulting: [Int], mapping: [Int]) -> Run {
   )
 }
 
-fn late_section(run: Run, reach: Duration, max_gap: Duration?) -> Text {
-  report = render(run, reach, max_gap)
-  rest = report.cut_text("\nLate faults in critical threads\n  ").1
-    else panic("the report has this section")
-  rest.cut_text("\n\n").0.replace("\n  ", "\n")
-}
-
 test "a chain shows the changes nearest to its first entry, and counts each of the rest once" {
   // The change in sample 20 is within the chain's time, but isn't near any of its entries.
   run = leak([10, 11, 30, 31], [1, 7, 9, 10, 12, 20, 29, 30, 31, 34, 40])
-  expect late_section(run, 20ms, 1s) == """
-    0.090-0.311 s, during "turn": steer (thread 2) took 4 minor, 0 major, in 4 samples
-      nearby, 0.090-0.101 s: mapped 4 KiB at 5000-6000 [anonymous], rw-p, locked
-      nearby, 0.080-0.091 s: mapped 4 KiB at 4000-5000 [anonymous], rw-p, locked
-      nearby, 0.110-0.121 s: mapped 4 KiB at 6000-7000 [anonymous], rw-p, locked
-      nearby, 0.060-0.071 s: mapped 4 KiB at 3000-4000 [anonymous], rw-p, locked
-      nearby, 0.280-0.291 s: mapped 4 KiB at 8000-9000 [anonymous], rw-p, locked
-      and 3 more, under "Memory changes"
+  expect section_of(render(run, 20ms, 1s), late_title).join("\n") == """
+      0.090-0.311 s, during "turn": steer (thread 2) took 4 minor, 0 major, in 4 samples
+        nearby, 0.090-0.101 s: mapped 4 KiB at 5000-6000 [anonymous], rw-p, locked
+        nearby, 0.080-0.091 s: mapped 4 KiB at 4000-5000 [anonymous], rw-p, locked
+        nearby, 0.110-0.121 s: mapped 4 KiB at 6000-7000 [anonymous], rw-p, locked
+        nearby, 0.060-0.071 s: mapped 4 KiB at 3000-4000 [anonymous], rw-p, locked
+        nearby, 0.280-0.291 s: mapped 4 KiB at 8000-9000 [anonymous], rw-p, locked
+        and 3 more, under "Memory changes"
     """
 }
 
@@ -260,9 +261,9 @@ test "a chain says that no change was nearby only if none was near any of its en
     (20, "no memory change was seen nearby"),
     (30, "nearby, 0.290-0.301 s: mapped 4 KiB at 2000-3000 [anonymous], rw-p, locked"),
   )
-  expect late_section(leak([10, 30], [mapping]), 20ms, 1s) == """
-    0.090-0.301 s, during "turn": steer (thread 2) took 2 minor, 0 major, in 2 samples
-      {line}
+  expect section_of(render(leak([10, 30], [mapping]), 20ms, 1s), late_title).join("\n") == """
+      0.090-0.301 s, during "turn": steer (thread 2) took 2 minor, 0 major, in 2 samples
+        {line}
     """
 }
 
@@ -436,10 +437,9 @@ test "late faults agree with a model of joining, and no other section changes" (
   max_gap: Millis?,
 ) {
   played = play(each(ticks, ticks.flat_map(tick => [tick, quiet_tick, mapping_tick, quiet_tick])))
-  title = "Late faults in critical threads"
   expected = render(played.run, reach * 1ms, none).split_text("\n\n").map(text => {
-    if not text.starts_with(title) { return copy text }
-    copy section(title, played.late_lines(reach, max_gap)).trim_end()
+    if not text.starts_with(late_title) { return copy text }
+    copy section(late_title, played.late_lines(reach, max_gap)).trim_end()
   })
 
   expect render(played.run, reach * 1ms, max_gap.map(gap => gap * 1ms)) == expected.join("\n\n")

@@ -1,4 +1,4 @@
-// Builds the samples and the files in /proc that several modules' tests use.
+// Builds the samples that several modules' tests use.
 import ./findings { Findings, Run, Sample }
 import ./procfs { Faults, Lock, Processor, Reading, Region, ThreadId, Usage }
 import ./script { Demands }
@@ -35,30 +35,4 @@ pub fn run_of(baseline: Sample, later: [Sample], demands: Demands = Demands {}) 
   var seen = Findings.new(["steer"], demands, :everything, baseline)
   for next in later { seen.observe("turn", next) }
   Run { findings: seen, unfinished: none }
-}
-
-// What a fake kernel shows of a thread. `pending` has a bit for each signal that it has yet to
-// take.
-pub data Stat {
-  tid: Int,
-  name: List<u8>,
-  state: Text = "S",
-  flags: Int = 0,
-  minor: Int = 100,
-  major: Int = 0,
-  thread_count: Int = 2,
-  pending: Int = 0,
-}
-
-pub fn Stat.new(tid: Int, name: [u8]) -> Stat { Stat { tid, name } }
-
-pub fn Stat.path(self) -> Text { "/proc/40/task/{@tid}/stat" }
-
-pub fn Stat.contents(self) -> List<u8> {
-  concat([
-    "{@tid} (",
-    @name,
-    ") {@state} 1 1 1 0 -1 {@flags} {@minor} 0 {@major} 0 0 0 0 0 20 0 {@thread_count} 0 77 ",
-    "4096 1 0 0 0 0 0 0 {@pending} 0 0 0\n",
-  ])
 }
