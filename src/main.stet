@@ -120,7 +120,7 @@ fn check(options: Options) -> u8 {
   run.verdict().exit_code
 }
 
-fn main() -> u8 {
+pub fn main() -> u8 {
   options = cli.read<Options>("nofaults") catch e { return cli.report(e) }
 
   // No time limit would suit every report and every reader. A second SIGINT still ends the checker.

@@ -2,64 +2,13 @@
 import exec
 import sim
 import tasks
-import unix
-import server/scenarios {
-  CommandResult, HostProcess, main_host, run_command, start_command, write_file,
-}
-import ./fake_proc { FakeThread, File, file, heap, memory, process, smaps, usage }
+import server/scenarios { CommandResult, main_host, run_command, start_command, write_file }
+import ./fake_proc { FakeThread, file, heap, memory, smaps }
 import ./report { section_of }
 import ./samples { region }
-
-// The warmup ends at 1 s, and "cruise" gives way to "brake" at 2 s.
-const course = """
-  critical steer
-  warmup
-    wait 1s
-  maneuver cruise
-    wait 1s
-  maneuver brake
-    wait 1s
-  """
-
-fn set_files(files: [File]) {
-  for written in files { write_file(written.path, written.contents) }
-}
-
-fn set_stat(thread: FakeThread) { set_files([thread.stat()]) }
-
-fn set_thread(tid: Int, name: Str, minor: Int, state: Str = "S", major: Int = 0) {
-  set_stat(FakeThread { ..FakeThread(tid, name, state), minor, major })
-}
-
-// Has a thread go through this many cycles since its start, of 1 ms each.
-fn set_cycles(tid: Int, cycles: Int) { set_files(usage(tid, cycles * 1_000_000, cycles)) }
-
-fn remove_thread(tid: Int) {
-  main_host()
-    .edit_disk(disk => disk.files.retain((path, _) => not path.starts_with("/proc/40/task/{tid}/")))
-}
-
-fn pass_time(time: Duration) { _ = tasks.sleep(time) }
-
-// Process 40 has a logger as its main thread, and a steering thread.
-fn with_process(scene: fn()) {
-  sim.set_max_delay(0ms)  // The tests place events just before and after a maneuver's ends.
-  scenarios.run(main, autostart: false, files: [("course", course)], () => {
-    set_files(process())
-    scene()
-  })
-}
-
-// Watches process 40 while `meanwhile` changes it.
-fn watch(options: Str = "", meanwhile: fn(HostProcess)) -> CommandResult {
-  checker = start_command("--script course attach 40 {options}")
-  meanwhile(checker)
-  exit_code = checker.wait_for_exit(1m) else panic("the checker didn't end")
-  CommandResult { exit_code, stdout: checker.stdout(), stderr: checker.stderr() }
-}
-
-fn says(result: CommandResult, exit_code: Int, text: Str) -> Bool {
-  result.exit_code == exit_code and result.stdout.contains(text)
+import ./scenes/stage {
+  brake_by_shell, course, lap, pass_time, remove_thread, says, set_cycles, set_files, set_stat,
+  set_thread, watch, with_process,
 }
 
 test "faults in warmup and in other threads pass" with scenarios {
@@ -219,8 +168,6 @@ test "a stall has none of warmup in it, and the script goes on" with scenarios {
   })
 }
 
-const lap = "critical steer\nwarmup\nmaneuver lap\nwait 100ms\n"
-
 test "a maneuver goes on until its bound thread has run again, or stalled" with scenarios {
   (times, exit_code, text) = each<(List<Duration>, Int, Str)>(
     ([95ms, 305ms], 0, "lap       0.000-0.310 s"),
@@ -268,19 +215,6 @@ test "a script that stops early waits for no thread" with scenarios {
     result = watch_steering([], "{lap}shell ./brake")
     expect says(result, 3, "INCONCLUSIVE\n  The script stopped")
       and says(result, 3, "lap       0.000-0.100 s")
-  })
-}
-
-test "a signal ends the wait for a thread" with scenarios {
-  with_process(() => {
-    write_file("course", "active 1h steer\n{lap}")
-    set_cycles(41, 1)
-    result = watch(checker => {
-      pass_time(1s)
-      checker.signal(:term)
-    })
-
-    expect says(result, 143, "INCONCLUSIVE\n  The script stopped during \"lap\": the checker was")
   })
 }
 
@@ -455,18 +389,6 @@ test "faults are still watched when memory may not be read" with scenarios {
   })
 }
 
-test "an interrupted run still reports its last fault" with scenarios {
-  with_process(() => {
-    result = watch("--interval 1h", checker => {
-      pass_time(1500ms)
-      set_thread(41, "steer", 101)
-      checker.signal(:term)
-    })
-
-    expect says(result, 143, "FAIL\n") and says(result, 143, "the checker was interrupted")
-  })
-}
-
 test "a bad script or option exits with 2" with scenarios {
   with_process(() => {
     write_file("bad", "critical steer\nwiat 1s")
@@ -520,12 +442,6 @@ test "a script can't talk to an attached process" with scenarios {
   })
 }
 
-// Makes the maneuver "brake" a shell command, and returns a fake of it that takes a second.
-fn brake_by_shell(code: Int) -> exec.Script {
-  write_file("course", course.trim_suffix("wait 1s") + "shell ./brake --hard")
-  exec.Script { steps: [:stdout("braking\n"), :sleep(1s)], code }
-}
-
 test "the process is watched while a shell command runs" with scenarios {
   with_process(() => {
     Exec.register("/bin/sh", brake_by_shell(0), ["./brake --hard"])
@@ -560,84 +476,6 @@ test "a fault just before a step fails is still seen" with scenarios {
   })
 }
 
-test "an interrupted run is reported, however long its processes take to stop" with scenarios {
-  (signal, exit_code) = each((unix.SignalKind.hup, 129), (:int, 130), (:term, 143))
-  with_process(() => {
-    brake = exec.Script {
-      ..brake_by_shell(0),
-      steps: [:sleep(1h)],
-      ignores_signals: each(false, true),
-    }
-
-    Exec.register("/bin/sh", brake, ["./brake --hard"])
-    result = watch("--interval 1h", checker => {
-      pass_time(2500ms)
-      set_thread(41, "steer", 101)
-      checker.signal(signal)
-    })
-
-    expect says(result, exit_code, "during \"brake\": steer") and result.stderr == ""
-  })
-}
-
-// Takes this long over each byte of standard output.
-type SlowReader { pace: Duration }
-
-SlowReader is Stdout {
-  fn write_unbuffered(self, data: [u8], more_ms: Int) -> Stdout.write_unbuffered {
-    if tasks.sleep(@pace * data.size) != :woke { return :canceled }
-    Stdout.write_unbuffered(data, more_ms)
-  }
-
-  forward write, flush
-}
-
-table Signal | kind: unix.SignalKind | exit_code: Int {
-  hup        | :hup                  | 129
-  int        | :int                  | 130
-  term       | :term                 | 143
-}
-
-// Sends the signals a second apart, from `at` on, to a run that has faulted and lasts 300 ms.
-fn interrupt(at: Duration, signals: [Signal], pace: Duration) -> CommandResult {
-  sim.set_max_delay(0ms)
-  var result = CommandResult {}
-  scenarios.run(() => with Stdout = SlowReader { pace } { main() }, autostart: false, () => {
-    write_file("course", course.replace("1s", "100ms"))
-    set_thread(41, "steer", 100)
-    set_files(memory([heap()]))
-    checker = start_command("--script course run ./chair")
-    pass_time(105ms)
-    set_thread(41, "steer", 101)
-    pass_time(at - 105ms)
-    for signal in signals {
-      checker.signal(signal.kind)
-      pass_time(1s)
-    }
-
-    exit_code = checker.wait_for_exit(24h) else panic("the checker didn't end")
-    result = CommandResult { exit_code, stdout: checker.stdout(), stderr: checker.stderr() }
-  })
-
-  result
-}
-
-test "one signal never costs the report, whenever it comes and however long the rest takes" (
-  signal: Signal,
-  at: u8,
-  pace: u8,
-  is_stubborn: Bool,
-) with scenarios {
-  set_time_limit(120s)
-  Exec.register("./chair", exec.Script { steps: [:sleep(24h)], ignores_signals: is_stubborn })
-  Exec.pid.answer_next(40)
-
-  // It comes during the script, while the program is stopping, or while the report is being read.
-  result = interrupt(106ms + at * each(1ms, 40ms), [signal], (1 + Int(pace)) * 100ms)
-  expect result.exit_code == signal.exit_code and result.stderr == ""
-  expect result.stdout.starts_with("FAIL\n") and result.stdout.ends_with(" s apart\n")
-}
-
 test "a report that takes several writes has each line once, in order" with scenarios {
   with_process(() => {
     result = watch("--interval 1ms", _ => {
@@ -653,14 +491,6 @@ test "a report that takes several writes has each line once, in order" with scen
         .filter_map(line => line.cut('-').1?.cut(' ').0.to_float())
       == List.filled_by(1500, at => F64(at + 1) / 1000.0)
   })
-}
-
-test "only a second SIGINT cuts the report short" with scenarios {
-  (first, second) = (each(Signal.all), each(Signal.all))
-  Exec.register("./chair", exec.Script { steps: [:sleep(24h)] })
-  Exec.pid.answer_next(40)
-  result = interrupt(200ms, [first, second], 100ms)
-  expect result.stdout.ends_with(" s apart\n") == (second != :int)
 }
 
 test "a dying process's last faults fail the run" with scenarios {
