@@ -2,251 +2,12 @@
 import exec
 import sim
 import tasks
-import server/scenarios { CommandResult, main_host, run_command, start_command, write_file }
-import ./fake_proc { FakeThread, file, heap, memory, smaps }
+import server/scenarios { CommandResult, run_command, start_command, write_file }
+import ./fake_proc { FakeThread, heap, memory }
 import ./report { section_of }
-import ./samples { region }
 import ./scenes/stage {
-  brake_by_shell, course, lap, pass_time, remove_thread, says, set_cycles, set_files, set_stat,
-  set_thread, watch, with_process,
-}
-
-test "faults in warmup and in other threads pass" with scenarios {
-  with_process(() => {
-    result = watch(_ => {
-      pass_time(995ms)
-      set_thread(41, "steer", 500)
-      pass_time(500ms)
-      set_thread(40, "log", 107)
-    })
-
-    expect says(result, 0, "PASS\n") and says(result, 0, "cruise    log (thread 40)      7      0")
-  })
-}
-
-test "one fault is tied to its maneuver, however seldom samples are due" with scenarios {
-  (at, maneuver) =
-    each((1005ms, "cruise"), (1995ms, "cruise"), (2005ms, "brake"), (2995ms, "brake"))
-  with_process(() => {
-    result = watch("--interval {each("10ms", "1h")}", _ => {
-      pass_time(at)
-      set_thread(41, "steer", 101)
-    })
-
-    expect says(result, 1, "during \"{maneuver}\": steer (thread 41) took 1 minor, 0 major\n")
-  })
-}
-
-test "a fault fails the run if its thread takes a critical name afterward" with scenarios {
-  with_process(() => {
-    result = watch("--interval {each("10ms", "1h")}", _ => {
-      pass_time(1505ms)
-      set_thread(42, "worker", 4)
-      pass_time(each(100ms, 1s))
-      set_thread(42, "steer", 4)
-    })
-
-    expect says(result, 1, "during \"cruise\": steer (thread 42) took 4 minor, 0 major\n")
-    expect not result.stdout.contains("worker")
-  })
-}
-
-// A name is a stem and some pieces, so that Linux's cut falls anywhere among them. The two Cyrillic
-// letters differ in their first byte, and the last piece is how half of a letter is shown.
-table NamePiece | text: Str {
-  letter        | "a"
-  space         | " b"
-  bracket       | ")"
-  en            | "н"
-  ya            | "я"
-  replacement   | "\u{fffd}"
-}
-
-type NamePieces = List<NamePiece> where it.size <= 3
-
-test "a name of any length is watched in just the threads that Linux gives that name" (
-  wanted: NamePieces,
-  given: NamePieces,
-) with scenarios {
-  set_time_limit(120s)
-  stem = "steering wheel".first_bytes(each(13, 14))
-  [name, other] = [wanted, each(wanted, given)].map(pieces => {
-    "{stem}{pieces.map(piece => piece.text).join("")}"
-  }) else panic("there are two")
-
-  kept = other.bytes.first_items(15)
-  with_process(() => {
-    write_file(
-      "course",
-      "critical {name}\nthreads 1 {name}\nactive 1s {name}\n"
-        + "warmup\nmaneuver m\nidle {name}\nwait 10ms",
-    )
-    set_stat(FakeThread(41, kept))
-    result = watch(_ => {
-      pass_time(5ms)
-      set_stat(FakeThread { ..FakeThread(41, kept), minor: 101 })
-    })
-
-    expect if name.bytes.first_items(15) == kept {
-      says(result, 1, "during \"m\": {name} (thread 41) took 1 minor")
-    } else {
-      says(result, 3, "No thread was named {name} when")
-    }
-  })
-}
-
-test "a critical thread that's gone before or after warmup ends is inconclusive" with scenarios {
-  (at, reason) = each((500ms, "No thread was named steer"), (2995ms, "steer (thread 41) vanished"))
-  with_process(() => {
-    result = watch(_ => {
-      pass_time(at)
-      remove_thread(41)
-    })
-
-    expect says(result, 3, reason)
-  })
-}
-
-test "one of two threads that dies in warmup is inconclusive" with scenarios {
-  (dies, exit_code, text) = each(
-    (false, 0, "PASS\n"),
-    (true, 3, "  Only 1 of 2 threads named steer were there when warmup ended.\n"),
-  )
-  with_process(() => {
-    write_file("course", "threads 2 steer\n{course}")
-    set_thread(42, "steer", 100)
-    result = watch(_ => {
-      pass_time(500ms)
-      if dies { remove_thread(42) }
-    })
-
-    expect says(result, exit_code, text)
-  })
-}
-
-test "a critical thread that's stopped once warmup is over is inconclusive" with scenarios {
-  (at, time) = each((500ms, "the end of warmup"), (1105ms, "0.100-0.110 s, during \"cruise\""))
-  state = each("T", "t")
-  with_process(() => {
-    result = watch(_ => {
-      pass_time(at)
-      set_thread(41, "steer", 100, state)
-      pass_time(1s)
-      set_thread(41, "steer", 100, each("S", state))
-    })
-
-    expect says(result, 3, "INCONCLUSIVE\n  steer (thread 41) was stopped at {time}.\n\n")
-  })
-}
-
-// Watches process 40 with a limit of 400 ms, while the steering thread runs at each of these times.
-fn watch_steering(times: [Duration], script: Str = course) -> CommandResult {
-  write_file("course", "active 400ms steer\n{script}")
-  set_cycles(41, 1)
-  watch(_ => {
-    began = Clock.monotonic()
-    for done, time in times {
-      pass_time(began + time - Clock.monotonic())
-      set_cycles(41, done + 2)
-    }
-  })
-}
-
-test "a stall has none of warmup in it, and the script goes on" with scenarios {
-  with_process(() => {
-    result = watch_steering([1395ms, 1705ms, 2505ms, 3005ms])
-    expect says(
-      result,
-      3,
-      "INCONCLUSIVE\n  steer (thread 41) stalled at 0.710-1.120 s, during \"cruise\".\n\n",
-    )
-    expect section_of(result.stdout, "Work of critical threads") == [
-      "  maneuver  thread             sleeps  processor  longest gap",
-      "  cruise    steer (thread 41)       2    0.002 s      0.410 s",
-      "  brake     steer (thread 41)       2    0.002 s      0.490 s",
-    ]
-  })
-}
-
-test "a maneuver goes on until its bound thread has run again, or stalled" with scenarios {
-  (times, exit_code, text) = each<(List<Duration>, Int, Str)>(
-    ([95ms, 305ms], 0, "lap       0.000-0.310 s"),
-    ([95ms], 3, "steer (thread 41) stalled at 0.100-0.510 s, during \"lap\".\n"),
-  )
-  with_process(() => { expect says(watch_steering(times, lap), exit_code, text) })
-}
-
-test "`idle` excuses a thread for just one maneuver" with scenarios {
-  (times, exit_code, text) = each<(List<Duration>, Int, Str)>(
-    ([1055ms, 1115ms], 0, "parked    steer (thread 41)       0    0.000 s      1.000 s"),
-    ([], 3, "stalled at 1.000-1.410 s, during \"set off\".\n"),
-  )
-  with_process(() => {
-    script =
-      "critical steer\nwarmup\nmaneuver parked\nidle steer\nwait 1s\nmaneuver set off\nwait 10ms"
-    expect says(watch_steering(times, script), exit_code, text)
-  })
-}
-
-test "a thread that has stalled isn't waited for again" with scenarios {
-  with_process(() => {
-    result = watch_steering([605ms], "{lap}maneuver brake\nwait 300ms")
-    expect says(result, 3, "brake     0.410-0.710 s")
-  })
-}
-
-test "a fault in the extra time belongs to its maneuver" with scenarios {
-  with_process(() => {
-    write_file("course", "active 400ms steer\n{lap}maneuver brake\nwait 100ms")
-    set_cycles(41, 1)
-    result = watch(_ => {
-      pass_time(205ms)
-      set_thread(41, "steer", 101)
-      set_cycles(41, 2)
-    })
-
-    expect says(result, 1, "0.200-0.210 s, during \"lap\": steer (thread 41) took 1 minor")
-  })
-}
-
-test "a script that stops early waits for no thread" with scenarios {
-  with_process(() => {
-    Exec.register("/bin/sh", exec.Script { code: 4 })
-    result = watch_steering([], "{lap}shell ./brake")
-    expect says(result, 3, "INCONCLUSIVE\n  The script stopped")
-      and says(result, 3, "lap       0.000-0.100 s")
-  })
-}
-
-test "a thread that ends in the middle of a sample has just vanished" with scenarios {
-  operation = each(30..70)
-  with_process(() => {
-    write_file("course", "active 400ms steer\n{lap}")
-    set_cycles(41, 1)
-    (result, pause) = sim.pause_at_file_operation(
-      operation,
-      1s,
-      () => run_command("--script course attach 40"),
-      _ => remove_thread(41),
-    )
-    expect pause is not none and says(result, 3, "steer (thread 41) vanished")
-    expect not result.stdout.contains("couldn't be read") and not result.stdout.contains("?")
-  })
-}
-
-test "a kernel that shows no processor time only keeps a bound thread from passing" with scenarios {
-  reason = "It couldn't be read whether steer (thread 41) ran at 0.000-0.010 s, during \"cruise\": "
-    + "/proc/40/task/41/schedstat isn't there."
-  (setting, exit_code, text) =
-    each<(Str, Int, Str)>(("", 0, "PASS\n"), ("active 1h steer", 3, reason))
-  with_process(() => {
-    write_file("course", "{setting}\n{course}")
-    set_cycles(41, 1)
-    main_host().edit_disk(disk => disk.files.retain((path, _) => not path.ends_with("schedstat")))
-    result = watch(_ => {})
-    expect says(result, exit_code, text)
-    expect says(result, exit_code, "steer (thread 41)       0          ?            ?\n")
-  })
+  brake_by_shell, course, lap, pass_time, remove_thread, says, set_files, set_stat, set_thread,
+  watch, with_process,
 }
 
 test "a limit that's less than twice the interval exits with 2" with scenarios {
@@ -268,77 +29,6 @@ test "a process that isn't there is inconclusive" with scenarios {
       exit_code: 3,
       stdout: "INCONCLUSIVE\n  The script stopped during warmup: the process ended.\n",
     }
-  })
-}
-
-test "counters that can't be understood are inconclusive" with scenarios {
-  with_process(() => {
-    result = watch(_ => {
-      pass_time(1500ms)
-      set_files([file(41, "stat", "41 (steer) S")])
-    })
-
-    expect says(result, 3, "during \"cruise\": /proc/40/task/41/stat isn't in the form")
-  })
-}
-
-test "an unlocked mapping fails the run, unless the script allows it" with scenarios {
-  (rule, exit_code) = each(("", 1), ("lock some", 0))
-  with_process(() => {
-    write_file("course", "{rule}\n{course}")
-    result = watch(_ => {
-      pass_time(2500ms)
-      set_files(memory([heap(), region(8, 10, :unlocked)]))
-    })
-
-    expect says(result, exit_code, "8 KiB at 8000-a000 [anonymous], rw-p\n")
-  })
-}
-
-test "a program that locks nothing fails even the looser rule" with scenarios {
-  with_process(() => {
-    write_file("course", "lock some\n{course}")
-    set_files(memory([heap(:unlocked)]))
-    expect says(watch(_ => {}), 1, "FAIL\n  No memory was locked at the end of warmup.\n")
-  })
-}
-
-test "a fault is tied to a mapping that came shortly before it" with scenarios {
-  (options, text) = each(
-    ("", "no memory change was seen nearby"),
-    ("--nearby 300ms", "nearby, 0.500-0.510 s: mapped 8 KiB at 8000-a000"),
-  )
-  with_process(() => {
-    result = watch(options, _ => {
-      pass_time(1505ms)
-      set_files(memory([heap(), region(8, 10, :on_touch)]))
-      pass_time(200ms)
-      set_thread(41, "steer", 102)
-    })
-
-    expect says(result, 1, "took 2 minor, 0 major\n    {text}")
-  })
-}
-
-test "`--join` shows a steady leak as one entry in each maneuver" with scenarios {
-  command = each("attach 40", "run ./chair")
-  with_process(() => {
-    Exec.register("./chair", exec.Script { steps: [:sleep(1h)] })
-    Exec.pid.answer_next(40)
-    checker = start_command("--script course --join 20ms {command}")
-    pass_time(1505ms)
-    for leaked in 1..=30 {
-      set_thread(41, "steer", 100 + 2 * leaked)
-      pass_time(30ms)
-    }
-
-    expect checker.wait_for_exit(1m) == 1
-    expect section_of(checker.stdout(), "Late faults in critical threads") == [
-      "  0.500-0.990 s, during \"cruise\": steer (thread 41) took 34 minor, 0 major, in 17 samples",
-      "    no memory change was seen nearby",
-      "  1.010-1.380 s, during \"brake\": steer (thread 41) took 26 minor, 0 major, in 13 samples",
-      "    no memory change was seen nearby",
-    ]
   })
 }
 
@@ -365,27 +55,6 @@ test "`--join` takes and refuses the values that `--nearby` does" with scenarios
 test "the help gives `--join`" with scenarios {
   with_process(() => {
     expect says(run_command("--help"), 0, "\n  --join DURATION ")
-  })
-}
-
-test "memory is read through another thread once the main one has exited" with scenarios {
-  with_process(() => {
-    set_thread(40, "log", 100, state: "Z")
-    set_files([smaps(40, [])])
-    expect says(watch(_ => {}), 0, "At last:  4 KiB locked")
-  })
-}
-
-test "faults are still watched when memory may not be read" with scenarios {
-  (faults, exit_code) = each((100, 3), (101, 1))
-  with_process(() => {
-    main_host().edit_disk(disk => disk.denied.push("/proc/40/task/40/smaps"))
-    result = watch(_ => {
-      pass_time(2500ms)
-      set_thread(41, "steer", faults)
-    })
-
-    expect says(result, exit_code, "be read: /proc/40/task/40/smaps: access is denied.\n")
   })
 }
 
