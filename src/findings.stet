@@ -152,6 +152,15 @@ pub table Verdict | title: Str     | exit_code: u8 {
   inconclusive    | "INCONCLUSIVE" | 3
 }
 
+// Whether no critical thread is in doubt. This checks `has_thread_in_doubt`, so it can't call that.
+spec fn are_all_accounted_for(found: Findings) -> Bool {
+  found.threads.missing.size == 0
+    and found.shortfalls.size == 0
+    and found.threads.vanished.size == 0
+    and found.threads.stops.size == 0
+    and found.activity.stalls.size == 0
+}
+
 pub fn Run.verdict(self) -> Verdict {
   claim result
     == if @findings is some(found) {
@@ -174,12 +183,7 @@ pub fn Run.verdict(self) -> Verdict {
   claim if result == :failed {
     @findings is some(found)
       and (found.threads.late_faults().size > 0
-        or (found.memory.first_breach is not none
-          and found.threads.missing.size == 0
-          and found.shortfalls.size == 0
-          and found.threads.vanished.size == 0
-          and found.threads.stops.size == 0
-          and found.activity.stalls.size == 0))
+        or (found.memory.first_breach is not none and are_all_accounted_for(found)))
   }
 
   // And it does fail a run that finished with no thread in doubt, even if it had gaps.
@@ -187,22 +191,14 @@ pub fn Run.verdict(self) -> Verdict {
     (result == :failed)
       == (@unfinished is none
         and found.memory.first_breach is not none
-        and found.threads.missing.size == 0
-        and found.shortfalls.size == 0
-        and found.threads.vanished.size == 0
-        and found.threads.stops.size == 0
-        and found.activity.stalls.size == 0)
+        and are_all_accounted_for(found))
   }
 
   claim (result == :passed)
     == (@unfinished is none
       and @findings is some(found)
       and found.threads.late_faults().size == 0
-      and found.threads.missing.size == 0
-      and found.shortfalls.size == 0
-      and found.threads.vanished.size == 0
-      and found.threads.stops.size == 0
-      and found.activity.stalls.size == 0
+      and are_all_accounted_for(found)
       and found.memory.first_breach is none
       and found.activity.unread.size == 0
       and not found.memory.has_gap)
@@ -211,20 +207,18 @@ pub fn Run.verdict(self) -> Verdict {
 
   // A fault that was seen stands, whatever else went unseen.
   if not seen.threads.late_faults().is_empty() { return :failed }
-  if not seen.threads.missing.is_empty() or not seen.threads.vanished.is_empty() {
-    return :inconclusive
-  }
-
-  if not seen.shortfalls.is_empty() { return :inconclusive }
-
-  // A thread can't fault while it's stopped or stalled.
-  if not seen.threads.stops.is_empty() or not seen.activity.stalls.is_empty() {
-    return :inconclusive
-  }
-
-  if @unfinished is not none { return :inconclusive }
+  if seen.has_thread_in_doubt() or @unfinished is not none { return :inconclusive }
 
   // This comes after those doubts, since they may mean that the wrong process was watched.
   if seen.memory.first_breach is not none { return :failed }
   if seen.memory.has_gap or not seen.activity.unread.is_empty() { :inconclusive } else { :passed }
+}
+
+// A thread can't fault while it's absent, stopped or stalled, so its lack of faults shows nothing.
+fn Findings.has_thread_in_doubt(self) -> Bool {
+  not @threads.missing.is_empty()
+    or not @shortfalls.is_empty()
+    or not @threads.vanished.is_empty()
+    or not @threads.stops.is_empty()
+    or not @activity.stalls.is_empty()
 }

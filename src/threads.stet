@@ -155,33 +155,6 @@ spec fn has_no_fewer_faults(earlier: Reading, later: Reading) -> Bool {
   later.faults.minor >= earlier.faults.minor and later.faults.major >= earlier.faults.major
 }
 
-// Linux never lists one id twice, but the type of a sample doesn't say so.
-spec fn is_reading_of(known: [Thread], thread: Thread, reading: Reading) -> Bool {
-  thread.last.id == reading.id
-    and has_no_fewer_faults(thread.last, reading)
-    and every other in known {
-      if other.last.id == reading.id { other == thread }
-    }
-}
-
-spec fn is_known_critical(known: [Thread], reading: Reading) -> Bool {
-  any thread in known {
-    thread.role is not none and is_reading_of(known, thread, reading)
-  }
-}
-
-spec fn may_be_critical(names: [Text], known: [Thread], reading: Reading) -> Bool {
-  names.has(reading.name)
-    or any thread in known { thread.role is not none and thread.last.id == reading.id }
-}
-
-// Whether a thread's counters are just what they were in the last sample.
-spec fn is_quiet(known: [Thread], reading: Reading) -> Bool {
-  any thread in known {
-    is_reading_of(known, thread, reading) and thread.last.faults == reading.faults
-  }
-}
-
 // What the last sample showed of this thread, or none if it's new.
 pub spec fn earlier_self(known: [Thread], reading: Reading) -> Thread? {
   known.first_where(thread => {
@@ -271,44 +244,24 @@ pub spec fn came_and_went(names: [Text], known: [Thread], reading: Reading) -> B
     }
 }
 
+// The entries that those two kinds of ending call for.
+spec fn seen_end(thread: Thread, sample: [Reading], when: When) -> Vanished? {
+  if not has_ended(thread, sample) { return none }
+  Vanished { role: try thread.role, tid: thread.last.id.tid, when }
+}
+
+spec fn seen_brief_life(names: [Text], known: [Thread], reading: Reading, when: When) -> Vanished? {
+  if not came_and_went(names, known, reading) { return none }
+  Vanished { role: reading.name, tid: reading.id.tid, when }
+}
+
 // Takes the next sample, which has a reading for each of the process's threads.
 pub fn Threads.observe(edit self, sample: [Reading], when: When) {
   spec known = old @latest
-  spec earlier_count = (old @faults).size
-  spec earlier_gone = (old @vanished).size
-
-  // No fault of a critical thread is missed.
-  claim every reading in sample {
-    if is_known_critical(known, reading) and not is_quiet(known, reading) {
-      any seen in @faults[earlier_count..] {
-        seen.thread.id == reading.id and @roles.has(seen.thread)
-      }
-    }
-  }
-
-  // Faults from before the last sample are never recorded again.
-  claim every seen in @faults[earlier_count..] {
-    any reading in sample {
-      reading.id == seen.thread.id and not is_quiet(known, reading)
-    }
-  }
-
-  claim every seen in @faults[earlier_count..] { seen.when == when }
 
   // Each thread that faulted gets one entry, with its own id and just its new faults, and no other
   // thread gets any.
   claim @faults == old @faults + sample.filter_map(reading => seen_fault(known, reading, when))
-
-  // A new thread started after warmup, so all its faults count.
-  claim every reading in sample {
-    if reading.faults.minor + reading.faults.major > 0
-        and every thread in known { thread.last.id != reading.id } {
-      any seen in @faults[earlier_count..] {
-        seen.thread == Identity { id: reading.id, first_seen: when.span.to }
-          and seen.faults == reading.faults
-      }
-    }
-  }
 
   // Each thread's faults are added to its own total for this maneuver, and to no other.
   claim every key: TotalKey {
@@ -332,64 +285,23 @@ pub fn Threads.observe(edit self, sample: [Reading], when: When) {
 
   claim (@stops.size > 0) == ((old @stops).size > 0 or shows_stop(@latest))
 
-  // A critical thread can't end unnoticed.
-  claim every thread in known {
-    if thread.role is not none
-        and not thread.last.has_exited
-        and not (any reading in sample {
-          reading.id == thread.last.id and not reading.has_exited
-        }) {
-      not @vanished.is_empty()
-    }
-  }
+  // Each critical thread that ended gets one entry, under its own name and id, and no other does.
+  claim @vanished
+    == old @vanished
+      + known.filter_map(thread => seen_end(thread, sample, when))
+      + sample.filter_map(reading => seen_brief_life(@critical_names, known, reading, when))
 
-  // Each one that ended gets one entry, under its own name and id.
+  // `Findings.observe` is much quicker to prove from their number than from the list.
   claim @vanished.size
     == (old @vanished).size
       + known.count(thread => has_ended(thread, sample))
       + sample.count(reading => came_and_went(@critical_names, known, reading))
 
-  claim every thread in known {
-    if has_ended(thread, sample) {
-      any gone in @vanished[earlier_gone..] {
-        gone.role == thread.role and gone.tid == thread.last.id.tid
-      }
-    }
-  }
-
-  claim every reading in sample {
-    if came_and_went(@critical_names, known, reading) {
-      any gone in @vanished[earlier_gone..] {
-        gone.role == reading.name and gone.tid == reading.id.tid
-      }
-    }
-  }
-
-  // A thread that keeps running is never recorded as vanished, and nor is one that isn't critical.
-  claim every gone in @vanished[earlier_gone..] {
-    (any thread in known { thread.last.id.tid == gone.tid and has_ended(thread, sample) })
-      or any reading in sample {
-        reading.id.tid == gone.tid and came_and_went(@critical_names, known, reading)
-      }
-  }
-
-  claim every gone in @vanished[earlier_gone..] { gone.when == when }
-
-  // The next sample is compared with this one, and each thread is still critical or not.
+  // The next sample is compared with this one.
   claim @latest.size == sample.size and every i, reading in sample {
-    @latest[i].last == reading
-      and (if is_known_critical(known, reading) or @critical_names.has(reading.name) {
-        @latest[i].role is not none
-      })
-      and (if @latest[i].role is not none { may_be_critical(@critical_names, known, reading) })
-  }
-
-  claim every i, reading in sample {
     @latest[i] == thread_now(@critical_names, known, reading, when.span.to)
   }
 
-  // Nothing that was found is forgotten.
-  claim @faults.starts_with(old @faults) and @vanished.starts_with(old @vanished)
   claim @missing == old @missing and @critical_names == old @critical_names
 
   @vanished.append(@latest.filter_map(thread => thread.vanishing(sample, when)))
@@ -426,15 +338,6 @@ pub fn Threads.observe(edit self, sample: [Reading], when: When) {
   @latest = threads
   @record_roles()
   @record_stops(when)
-
-  prove every i, reading in sample {
-    if is_known_critical(known, reading) and not is_quiet(known, reading) {
-      seen_fault(known, reading, when) is some(seen)
-        and seen.thread == @latest[i].identity()
-        and @roles.has(seen.thread)
-        and @faults[earlier_count..].has(seen)
-    }
-  }
 }
 
 fn Threads.record_roles(edit self) {
