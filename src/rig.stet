@@ -4,6 +4,7 @@ import children { Children }
 import exec
 import system
 import tasks
+import ./answers { Answers }
 import ./feed { Feed }
 import ./relay { Relay }
 
@@ -19,31 +20,13 @@ const max_read_bytes = 64 << 10
 // By default, Linux lets a program without privileges make a pipe this large.
 const max_pipe_bytes = 1 << 20
 
-type Role = program | shell
-
-// The line that the program is printing. It may never end, so only as much of it is kept as could
-// be the start of the awaited text.
-type OpenLine { tail: List<u8> = [], has_text: Bool = false }
-
-fn OpenLine.add(edit self, piece: [u8], text: Str) {
-  claim @tail.size <= text.size
-
-  @tail.extend(piece)
-  if @tail.contains(text) { @has_text = true }
-  @tail = copy @tail.last_items(text.size)
-}
+type Process = program | shell
 
 pub type Rig {
-  running: Children<Role>,
+  running: Children<Process>,
   relay: Relay,
   feed: Feed? = none,  // none unless the program was started, and hasn't been told to stop
-  // The texts that the script waits for, in order. Lines are matched with them as they come, so
-  // that none has to be kept. The program has printed `heard` of them, and the script used `taken`.
-  awaited: List<Text>,
-  heard: Size = 0,
-  taken: Size = 0,
-  line: OpenLine = OpenLine {},
-  bytes_read: Size = 0,  // of the program's output
+  answers: Answers,
   program_status: exec.ExitStatus? = none,
   pub readonly shell_status: exec.ExitStatus? = none,  // none while a shell command runs
 }
@@ -51,7 +34,11 @@ pub type Rig {
 pub data CannotStart { why: Text }
 
 pub fn Rig.new(take awaited: List<Text>) -> Rig {
-  Rig { running: Children<Role>.new(system.no_limit), relay: Relay.new(), awaited }
+  Rig {
+    running: Children<Process>.new(system.no_limit),
+    relay: Relay.new(),
+    answers: Answers.new(awaited),
+  }
 }
 
 // Starts the control program, and returns its process id.
@@ -89,15 +76,20 @@ pub fn Rig.start_shell(edit self, line: Str) {
   @add(:shell, exec.start(exec.any_program("/bin/sh", ["-c", "--", line]), options))
 }
 
-fn Rig.add(edit self, role: Role, take started: exec.StartResult) {
-  if not @running.add(role, started, stop: exec.StopOptions { grace }) {
-    panic("only one process has a role at a time")
+fn Rig.add(edit self, process: Process, take started: exec.StartResult) {
+  if not @running.add(process, started, stop: exec.StopOptions { grace }) {
+    panic("only one process of each kind runs at a time")
   }
 }
 
 // Waits until one of the processes prints something or ends, until more of the program's input can
 // be written, or until the time is up.
 pub fn Rig.wait(edit self, time: Duration) {
+  for bytes in @poll(time) { @answers.listen(bytes) }
+}
+
+// Waits as `wait` does, and returns what the program printed without looking for answers in it.
+fn Rig.poll(edit self, time: Duration) -> List<List<u8>> {
   if edit @feed is some(feed) { feed.flush() }
   tasks.limit_waits(max(time, 0s), () => {
     if @feed is some(feed) and feed.needs_room() {
@@ -107,12 +99,12 @@ pub fn Rig.wait(edit self, time: Duration) {
     }
   })
 
+  var printed = List<List<u8>>()
   while @running.next() is some(event) {
     match take event {
       :output(:program, bytes) => {
         @relay.add(bytes)
-        @listen(bytes)
-        @bytes_read += bytes.size
+        printed.push(bytes)
       }
       :output(:shell, bytes) | :error(_, bytes) => @relay.add(bytes)
       :exited(:program, result) => @program_status = result.status
@@ -122,39 +114,20 @@ pub fn Rig.wait(edit self, time: Duration) {
   }
 
   @relay.flush()
+  printed
 }
 
-fn Rig.listen(edit self, bytes: [u8]) {
-  var rest = bytes
-  while @awaited.get(@heard) is some(text) {
-    (piece, after_newline) = rest.cut('\n')
-    @line.add(piece, text)
-    rest = after_newline else return
-    if @line.has_text { @heard += 1 }
-    @line = OpenLine {}
-  }
-}
-
-// Moves on to the next awaited text if this one has been printed, and otherwise returns false.
-pub fn Rig.take_answer(edit self) -> Bool {
-  if @taken == @heard { return false }
-  @taken += 1
-  true
-}
+// Returns whether the next `await` has had its answer, which is then used up.
+pub fn Rig.take_answer(edit self) -> Bool { @answers.take_next() }
 
 // Keeps whatever the program has printed so far from being taken for an answer.
 pub fn Rig.forget_lines(edit self) {
-  @heard = @awaited.size  // So that no time goes on matching lines that will be dropped.
-
   // A short read shows that the pipe is empty, but one may never come if the program floods it.
   for _ in 0..max_pipe_bytes / max_read_bytes {
-    earlier = @bytes_read
-    @wait(0s)
-    if @bytes_read - earlier < max_read_bytes { break }
+    if @poll(0s).sum(bytes => bytes.size) < max_read_bytes { break }
   }
 
-  @heard = @taken
-  @line = OpenLine {}
+  @answers.forget()
 }
 
 // Queues a line, which `wait` writes once there's room. Returns false if the program's input is
@@ -199,7 +172,7 @@ pub fn ending_text(status: exec.ExitStatus) -> Text {
 pub fn Rig.stop(edit self) {
   @feed = none  // A program that's shutting down gets no more orders.
   tasks.uncanceled(forever, () => {
-    for role in Role.all { @running.stop(role) }
+    for process in Process.all { @running.stop(process) }
     while not @running.is_empty() { @wait(forever) }
   })
 
