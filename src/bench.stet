@@ -1,13 +1,12 @@
 // Plays a script, and samples the process all the while.
 import tasks
+import ./feed { Feed }
 import ./findings { Cutoff, Findings, Run, Sample, Unfinished }
 import ./probe { Probe }
 import ./rig { Rig, ending_text }
 import ./rules
 import ./script { Maneuver, Script, Step }
 import ./timeline { Span }
-
-const input_closed = "the program's input was closed"
 
 type Bench {
   rig: Rig,
@@ -19,7 +18,6 @@ type Bench {
   maneuver: Text? = none,
   idle: List<Text> = [],  // the names that this maneuver excuses
   findings: Findings? = none,
-  latest_send: Step? = none,
 }
 
 spec fn is_for(plan: Script, findings: Findings?) -> Bool {
@@ -69,8 +67,8 @@ pub fn run(plan: Script, take rig: Rig, pid: Int, interval: Duration) -> Run {
   }
 
   // And only if no line was left unwritten once all that was over.
-  claim if result.unfinished is none { last Rig.unwritten_lines returned 0 }
-  claim before Rig.unwritten_lines(_) { Bench.finish_maneuver.calls.size == plan.maneuvers.size }
+  claim if result.unfinished is none { last Feed.unwritten returned none }
+  claim before Feed.unwritten(_) { Bench.finish_maneuver.calls.size == plan.maneuvers.size }
 
   // Each sample is handed over as it was taken, and the result has them all.
   claim before Findings.new(_, _, _, baseline) {
@@ -105,7 +103,7 @@ fn Bench.play(edit self, plan: Script) {
       and has_sampled(@findings, plan.maneuvers)
   }
 
-  claim if succeeds { last Rig.unwritten_lines returned 0 }
+  claim if succeeds { last Feed.unwritten returned none }
 
   // Faults begin to count after the warmup's last step, and before any other.
   claim before Findings.new(_, _, _, _) { Bench.perform.calls.size == plan.warmup.size }
@@ -166,16 +164,14 @@ fn Bench.play(edit self, plan: Script) {
     @finish_maneuver()
   }
 
-  check_all_written(plan, @rig.unwritten_lines())
+  check_all_written(@rig.feed)
 }
 
-// Lines are written in order, so those that weren't are the script's last ones.
-fn check_all_written(plan: Script, unwritten: Size) {
-  if unwritten == 0 { return }
-  sends = plan.steps().filter(step => step.action is :send(_))
+fn check_all_written(feed: Feed) {
+  left = feed.unwritten() else return
   fail Cutoff.step_failed(
-    sends[sends.size - unwritten].line,
-    "the program was behind on its input, and {unwritten.with_noun("line was", "lines were")} left unwritten from there on",
+    left.first_line,
+    "the program was behind on its input, and {left.count.with_noun("line was", "lines were")} left unwritten from there on",
   )
 }
 
@@ -223,9 +219,9 @@ fn Bench.perform(edit self, step: Step) {
       @watch(deadline)  // However short the wait is, a line that was sent has to be written.
       while Clock.monotonic() < deadline { @watch(deadline) }
     }
-    :send(line) => {
-      if not @rig.send(line) { @give_up(step, input_closed) }
-      @latest_send = step
+    :send(text) => {
+      @rig.send(step.line, text)
+      @check_input()
     }
     :await(limit, text) => {
       deadline = Clock.monotonic() + limit
@@ -234,29 +230,33 @@ fn Bench.perform(edit self, step: Step) {
           // The answer may have come during a sample that outlasted the deadline.
           @rig.wait(0s)
           if @rig.take_answer() { break }
-          @give_up(step, "the program didn't print \"{text}\" in {limit}")
+          @give_up(step.line, "the program didn't print \"{text}\" in {limit}")
         }
 
         @watch(deadline)
       }
     }
-    :shell(line) => {
-      @rig.start_shell(line)
+    :shell(command) => {
+      @rig.start_shell(command)
       while @rig.shell_status is none { @watch(MonotonicTime.distant_future()) }
       if @rig.shell_status is some(status) and status != :exited(0) {
-        @give_up(step, "the command {ending_text(status)}")
+        @give_up(step.line, "the command {ending_text(status)}")
       }
     }
   }
 }
 
+fn Bench.check_input(edit self) {
+  if @rig.feed.failed_line() is some(line) { @give_up(line, "the program's input was closed") }
+}
+
 // Takes a last sample, which may show a fault, or that the step failed because the process ended.
-fn Bench.give_up(edit self, step: Step, why: Str) {
+fn Bench.give_up(edit self, line: Size, why: Str) {
   claim @carries_on_from(old self)
   claim sample_count(@findings) == sample_count(old @findings) + Findings.observe.calls.size
 
   @observe()
-  fail Cutoff.step_failed(step.line, why)
+  fail Cutoff.step_failed(line, why)
 }
 
 // Waits until the deadline or the next sample, whichever is first, and takes that sample if it's
@@ -272,7 +272,7 @@ fn Bench.watch(edit self, deadline: MonotonicTime) {
   }
 
   // A line is only written by a wait after its step, so that's when it may turn out to be lost.
-  if @latest_send is some(step) and @rig.is_input_closed() { @give_up(step, input_closed) }
+  @check_input()
   if Clock.monotonic() >= @next_sample { @observe() }
 }
 

@@ -25,7 +25,7 @@ type Process = program | shell
 pub type Rig {
   running: Children<Process>,
   relay: Relay,
-  feed: Feed? = none,  // none unless the program was started, and hasn't been told to stop
+  pub readonly feed: Feed = Feed.new(none),
   answers: Answers,
   program_status: exec.ExitStatus? = none,
   pub readonly shell_status: exec.ExitStatus? = none,  // none while a shell command runs
@@ -69,11 +69,11 @@ pub fn Rig.start_program(edit self, command: Command) -> Int {
 }
 
 // Starts one of the script's commands, once the last one has ended.
-pub fn Rig.start_shell(edit self, line: Str) {
+pub fn Rig.start_shell(edit self, command: Str) {
   @forget_lines()
   @shell_status = none
   options = exec.Start { output: :pipe, error: :inherit, group: :tree(0s) }
-  @add(:shell, exec.start(exec.any_program("/bin/sh", ["-c", "--", line]), options))
+  @add(:shell, exec.start(exec.any_program("/bin/sh", ["-c", "--", command]), options))
 }
 
 fn Rig.add(edit self, process: Process, take started: exec.StartResult) {
@@ -90,10 +90,10 @@ pub fn Rig.wait(edit self, time: Duration) {
 
 // Waits as `wait` does, and returns what the program printed without looking for answers in it.
 fn Rig.poll(edit self, time: Duration) -> List<List<u8>> {
-  if edit @feed is some(feed) { feed.flush() }
+  @feed.flush()
   tasks.limit_waits(max(time, 0s), () => {
-    if @feed is some(feed) and feed.needs_room() {
-      tasks.cancel_when(() => @running.wait(), () => feed.wait_for_room())
+    if @feed.needs_room() {
+      tasks.cancel_when(() => @running.wait(), () => @feed.wait_for_room())
     } else {
       @running.wait()
     }
@@ -113,6 +113,7 @@ fn Rig.poll(edit self, time: Duration) -> List<List<u8>> {
     }
   }
 
+  if not @running.has(:program) { @feed.close() }
   @relay.flush()
   printed
 }
@@ -130,21 +131,10 @@ pub fn Rig.forget_lines(edit self) {
   @answers.forget()
 }
 
-// Queues a line, which `wait` writes once there's room. Returns false if the program's input is
-// closed.
-pub fn Rig.send(edit self, line: Str) -> Bool {
+// Queues the text of the `send` on this line of the script, which `wait` writes once there's room.
+pub fn Rig.send(edit self, line: Size, text: Str) {
   @forget_lines()
-  if edit @feed is some(feed) { feed.add(line) }
-  not @is_input_closed()
-}
-
-// How many of the latest lines that were sent have yet to be wholly written.
-pub fn Rig.unwritten_lines(self) -> Size { @feed?.unwritten_lines() else 0 }
-
-// Whether a line couldn't be written to the program, or the program has ended.
-pub fn Rig.is_input_closed(self) -> Bool {
-  feed = @feed else return true
-  feed.is_closed or not @running.has(:program)
+  @feed.add(line, text)
 }
 
 // Says how the control program ended, if the checker started it and it has ended.
@@ -170,7 +160,7 @@ pub fn ending_text(status: exec.ExitStatus) -> Text {
 
 // Stops whatever still runs, and passes on what it prints as it ends.
 pub fn Rig.stop(edit self) {
-  @feed = none  // A program that's shutting down gets no more orders.
+  @feed.close()  // A program that's shutting down gets no more orders.
   tasks.uncanceled(forever, () => {
     for process in Process.all { @running.stop(process) }
     while not @running.is_empty() { @wait(forever) }

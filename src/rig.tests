@@ -28,6 +28,12 @@ fn listen_for(edit rig: Rig, time: Duration) {
   while Clock.monotonic() < deadline { rig.wait(deadline - Clock.monotonic()) }
 }
 
+// Returns whether the line may yet reach the program.
+fn send(edit rig: Rig) -> Bool {
+  rig.send(7, "turn")
+  rig.feed.failed_line() is none
+}
+
 test "a line is heard once, even if it comes in pieces" {
   var rig = start(
     Script { steps: [:stdout("all rea"), :sleep(2s), :stdout("dy\ndone\n"), :sleep(1h)] },
@@ -46,7 +52,7 @@ test "a line from before a send isn't taken for its answer" {
   })
 
   _ = tasks.sleep(1s)
-  expect rig.send("turn")
+  expect send(edit rig)
   listen_for(edit rig, 1s)
   expect not rig.take_answer()
   listen_for(edit rig, 2s)
@@ -60,7 +66,7 @@ test "text from before a send isn't taken for its answer, though its line ends a
   })
 
   listen_for(edit rig, 1s)
-  expect rig.send("turn")
+  expect send(edit rig)
   listen_for(edit rig, 1s)
   expect not rig.take_answer()
 }
@@ -70,7 +76,7 @@ test "a line from before a send isn't taken for its answer, however much output 
   filler = ".".repeat(each(65_531, 65_536, 200_000, 1_048_571))
   var rig = start(Script { steps: [:stdout("{filler}done\n"), :sleep(1h)] })
   _ = tasks.sleep(1s)
-  expect rig.send("turn")
+  expect send(edit rig)
   listen_for(edit rig, 1s)
   expect not rig.take_answer()
 }
@@ -78,7 +84,7 @@ test "a line from before a send isn't taken for its answer, however much output 
 test "nothing can be sent to a program that has ended" {
   var rig = start(Script {})
   listen_for(edit rig, 1s)
-  expect not rig.send("turn")
+  expect not send(edit rig)
 }
 
 test "texts are heard in the script's order" {
@@ -112,7 +118,7 @@ test "the answers are the lines that have each text, in what was printed since t
   // The model keeps the whole of the line that's under way.
   var line = "", answers = 0
   for turn in turns {
-    if turn == :send { expect rig.send("turn") }
+    if turn == :send { expect send(edit rig) }
     if turn == :shell { rig.start_shell("./ramp") }
     if turn is :send | :shell { line.clear() }
     listen_for(edit rig, 500ms)
