@@ -57,7 +57,7 @@ pub spec fn pulse_now(
   opaque
   role = try thread.role
   limit = try limits.get(role)
-  if thread.last.has_exited { return none }
+  if thread.last.has_ended { return none }
   earlier = pulse_of(known, thread.identity())
   now = thread.last.usage.processor
   Pulse {
@@ -173,7 +173,7 @@ fn follow(
 
   role = try thread.role
   limit = try limits.get(role)
-  if thread.last.has_exited { return none }
+  if thread.last.has_ended { return none }
 
   usage = thread.last.usage
   earlier = known.first_where(pulse => pulse.thread == thread.identity())

@@ -60,9 +60,9 @@ test "only a thread's first critical name can bind it" {
 }
 
 test "a stopped thread can stall, but one that has ended can't" {
-  has_exited = each(true, false)
-  still = Reading { ..cycled(2, "steer", 1), has_exited, is_stopped: not has_exited }
-  expect stalls_of(run_with(steering([1]) + List.filled(5, still))).is_empty() == has_exited
+  has_ended = each(true, false)
+  still = Reading { ..cycled(2, "steer", 1), has_ended, is_stopped: not has_ended }
+  expect stalls_of(run_with(steering([1]) + List.filled(5, still))).is_empty() == has_ended
 }
 
 test "a stall outweighs unlocked memory, but not a late fault" {
@@ -102,7 +102,7 @@ test "a thread is waited for until it runs, ends, stalls or can't be read" {
   expect waits(still, []) and waits(still, List.filled(4, still))
   expect not waits(still, List.filled(5, still))
   expect not waits(still, [steering([3])]) and not waits(still, [steering([3]), steering([3])])
-  expect not waits(still, [[]]) and not waits(still, [[Reading { ..still[0], has_exited: true }]])
+  expect not waits(still, [[]]) and not waits(still, [[Reading { ..still[0], has_ended: true }]])
   expect not waits(still, [[thread(2, "steer", 0)]])
 }
 
@@ -150,7 +150,7 @@ test "an excused thread's faults, stops and ends still count" {
   (reading, verdict) = each(
     (thread(2, "steer", 1), Verdict.failed),
     (Reading { ..cycled(2, "steer", 1), is_stopped: true }, Verdict.inconclusive),
-    (Reading { ..cycled(2, "steer", 1), has_exited: true }, Verdict.inconclusive),
+    (Reading { ..cycled(2, "steer", 1), has_ended: true }, Verdict.inconclusive),
   )
   expect Run { findings: idle_then_bound("steer", [reading], []), unfinished: none }.verdict()
     == verdict

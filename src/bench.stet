@@ -323,7 +323,7 @@ fn Bench.take_sample(edit self) -> Sample {
 }
 
 fn Bench.check_running(edit self, sample: Sample) {
-  if sample.threads.any(thread => not thread.has_exited) { return }
+  if sample.threads.any(thread => not thread.has_ended) { return }
   has_ended = tasks.uncanceled(forever, () => @probe.has_process_ended()) catch e {
     fail Cutoff.unreadable(e.why)
   }

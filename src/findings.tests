@@ -28,7 +28,7 @@ test "only the threads that are running when warmup ends are counted" {
   (others, verdict) = each<(List<Reading>, Verdict)>(
     ([], :inconclusive),
     ([thread(3, "log", 5)], :inconclusive),
-    ([Reading { ..all[1], has_exited: true }], :inconclusive),
+    ([Reading { ..all[1], has_ended: true }], :inconclusive),
     ([all[1]], :passed),
     ([all[1], all[2]], :passed),
   )

@@ -39,7 +39,7 @@ pub fn Probe.read_threads(edit self, listings: Size = 1) -> List<Reading> {
     reading.usage = @read_usage(tid)
 
     // The thread may have ended since its faults were read, and then nothing is wrong with /proc.
-    if reading.usage.read_error is not none and @is_gone(tid) { reading.has_exited = true }
+    if reading.usage.read_error is not none and @is_gone(tid) { reading.has_ended = true }
   }
 
   readings
@@ -52,7 +52,7 @@ pub fn Probe.has_process_ended(self) -> Bool {
   main_tid = "{@pid}"
   tids = @list_threads().filter(tid => tid != main_tid) + [main_tid]
   readings = tids.filter_map(tid => @read_stat(tid))
-  readings.all(reading => reading.has_exited and reading.thread_count == readings.size)
+  readings.all(reading => reading.has_ended and reading.thread_count == readings.size)
 }
 
 fn Probe.is_gone(self, tid: Str) -> Bool {
@@ -91,7 +91,7 @@ pub fn Probe.read_memory(self) -> Snapshot {
 
     // If the thread exited meanwhile, the file may have failed, or stopped short without a word.
     afterward = @read_stat(tid) catch e { return :unreadable(e.why) }
-    if afterward is some(thread) and not thread.has_exited { return snapshot }
+    if afterward is some(thread) and not thread.has_ended { return snapshot }
   }
 
   :gone

@@ -27,12 +27,13 @@ pub fn Processor.has_run_since(self, earlier: Processor) -> Bool {
 // The work that a thread has done since its start. What's none wasn't read, or couldn't be.
 pub data Usage { sleeps: Size? = none, processor: Processor? = none, read_error: Text? = none }
 
-// A thread at one moment. `faults` counts from the thread's start.
+// A thread at one moment. `faults` counts from the thread's start. It has ended once it can never
+// run the program again, whether it has exited or is still dying.
 pub data Reading {
   id: ThreadId,
   name: Text,
   faults: Faults,
-  has_exited: Bool = false,  // or is dying, so that it will never run the program again
+  has_ended: Bool = false,
   is_stopped: Bool = false,  // by a signal or a debugger
   thread_count: Size = 1,    // of its whole process, including the exited threads that are listed
   usage: Usage = Usage {},
@@ -111,7 +112,7 @@ pub fn parse_stat(stat: [u8], critical_names: [Text] = []) -> Reading {
       minor: parse_size(fields[minor_faults_field - state_field]),
       major: parse_size(fields[major_faults_field - state_field]),
     },
-    has_exited: fields[0] == "Z".bytes or fields[0] == "X".bytes or is_dying,
+    has_ended: fields[0] == "Z".bytes or fields[0] == "X".bytes or is_dying,
     is_stopped: fields[0] == "T".bytes or fields[0] == "t".bytes,
     thread_count: parse_size(fields[thread_count_field - state_field]),
   }

@@ -14,16 +14,16 @@ test "a stat file gives the thread's own faults, and not its children's" {
 test "a thread's name can't pass for other fields" {
   name = each("", "a b", "a) Z 1 (2", ")", " (", "two\nlines")
   reading = parse_stat("7 ({name}) S {after_state}")
-  expect reading.name == name and reading.faults.minor == 100 and not reading.has_exited
+  expect reading.name == name and reading.faults.minor == 100 and not reading.has_ended
 }
 
 test "a name that Linux cut in the middle of a character is still read" {
   expect parse_stat(concat(["7 (a", [0xc3], ") S {after_state}"])).name == "a\u{fffd}"
 }
 
-test "a zombie or a dead thread has exited, and a stopped one hasn't" {
+test "a zombie or a dead thread has ended, and a stopped one hasn't" {
   state = each("R", "S", "D", "T", "t", "Z", "X")
-  expect parse_stat("7 (a) {state} {after_state}").has_exited == (state == "Z" or state == "X")
+  expect parse_stat("7 (a) {state} {after_state}").has_ended == (state == "Z" or state == "X")
 }
 
 test "only a signal or a debugger stops a thread" {
@@ -46,14 +46,14 @@ test "no bytes make the stat parser panic" (stat: List<u8>) {
   _ = parse_stat(stat) catch _ { return }
 }
 
-test "a thread that has begun to exit has exited" {
-  expect parse_stat("7 (a) R {after_state.replace("4194304", "4194308")}").has_exited
+test "a thread that has begun to exit has ended" {
+  expect parse_stat("7 (a) R {after_state.replace("4194304", "4194308")}").has_ended
 }
 
 test "of the signals that a thread has yet to take, only SIGKILL is sure to end it" {
   signal = each(1..=31)
   stat = "7 (a) D {after_state.replace("16384", "{1 << (signal - 1)}")}"
-  expect parse_stat(stat).has_exited == (signal == 9)
+  expect parse_stat(stat).has_ended == (signal == 9)
 }
 
 test "a status file gives the thread's state, and how its turns have ended" {

@@ -99,8 +99,8 @@ pub proof fn an_early_end_never_passes(
   to: Int,
 ) {
   require has_distinct_ids(samples), 0 <= from < to < samples.size
-  require samples[from].threads.has(named), names.has(named.name), not named.has_exited
-  require every reading in samples[to].threads { reading.id != named.id or reading.has_exited }
+  require samples[from].threads.has(named), names.has(named.name), not named.has_ended
+  require every reading in samples[to].threads { reading.id != named.id or reading.has_ended }
 
   claim verdict_on(names, demands, rule, samples, is_finished) != :passed
 
@@ -141,8 +141,7 @@ pub proof fn too_few_threads_never_pass(
 ) {
   require samples.size > 0, names.has(name)
   require demands.thread_counts.get(name) is some(wanted)
-    and samples[0].threads.count(reading => reading.name == name and not reading.has_exited)
-      < wanted
+    and samples[0].threads.count(reading => reading.name == name and not reading.has_ended) < wanted
 
   claim verdict_on(names, demands, rule, samples, is_finished) != :passed
 }
@@ -182,7 +181,7 @@ spec fn is_still_while_bound(
     and (every at in from + 1..to + 1 { not samples[at].idle.has(named.name) })
     and every at in from..to + 1 {
       any reading in samples[at].threads {
-        reading.id == named.id and not reading.has_exited and reading.usage.processor == still
+        reading.id == named.id and not reading.has_ended and reading.usage.processor == still
       }
     }
 }
@@ -268,8 +267,8 @@ pub proof fn an_unread_thread_never_passes(
   require has_distinct_ids(samples), named_at < to < samples.size
   require is_first_named(names, samples, named_at, named), demands.stall_limits.has(named.name)
   require every at in named_at..to { carries_on(named.id, samples[at], samples[at + 1]) }
-  require samples[to - 1].threads.has(before), before.id == named.id, not before.has_exited
-  require samples[to].threads.has(later), later.id == named.id, not later.has_exited
+  require samples[to - 1].threads.has(before), before.id == named.id, not before.has_ended
+  require samples[to].threads.has(later), later.id == named.id, not later.has_ended
   require not samples[to].idle.has(named.name)
   require before.usage.processor is none or later.usage.processor is none
 
@@ -398,14 +397,14 @@ pub proof fn a_good_run_passes(names: [Text], demands: Demands, rule: LockRule, 
     }
 
   require every name, wanted in demands.thread_counts {
-    samples[0].threads.count(reading => reading.name == name and not reading.has_exited) >= wanted
+    samples[0].threads.count(reading => reading.name == name and not reading.has_ended) >= wanted
   }
 
   require every id: ThreadId {
     if is_ever_named(names, samples, id) {
       every sample in samples {
         any reading in sample.threads {
-          reading.id == id and not reading.has_exited and not reading.is_stopped
+          reading.id == id and not reading.has_ended and not reading.is_stopped
         }
       }
     }

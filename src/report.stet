@@ -276,7 +276,7 @@ fn lock_totals(regions: [Region]) -> Text {
 fn watched_lines(seen: Findings) -> List<Text> {
   var critical = List<Text>(), other = Set<Text>()
   for thread in seen.threads.latest {
-    if thread.last.has_exited { continue }
+    if thread.last.has_ended { continue }
     if thread.role is some(role) {
       critical.push(thread_text(role, thread.last.id.tid))
     } else {

@@ -298,7 +298,7 @@ test "work is counted for each maneuver, by thread id, and a gap stops at a mane
 }
 
 test "a thread's work counts from the sample that first shows it critical, until it ends" {
-  zombie = Reading { ..cycled(1, "steer", 53), has_exited: true }
+  zombie = Reading { ..cycled(1, "steer", 53), has_ended: true }
   expect work_in(
     [cycled(1, "log", 5), cycled(2, "steer", 5)],
     [

@@ -6,8 +6,8 @@ import ./findings { Sample, Verdict }
 import ./memory { LockRule, is_locked_enough, is_seen_unlocked }
 import ./script { Demands }
 import ./threads {
-  Identity, Thread, came_and_went, has_ended, identity_now, new_faults, running_count, shows_stop,
-  thread_now,
+  Identity, Thread, came_and_went, has_vanished, identity_now, new_faults, running_count,
+  shows_stop, thread_now,
 }
 
 part proofs/rules
@@ -53,7 +53,7 @@ pub spec fn shows_critical(threads: [Thread], who: Identity) -> Bool {
 }
 
 pub spec fn shows_vanishing(names: [Text], known: [Thread], sample: Sample) -> Bool {
-  (any thread in known { has_ended(thread, sample.threads) })
+  (any thread in known { has_vanished(thread, sample.threads) })
     or any reading in sample.threads { came_and_went(names, known, reading) }
 }
 
@@ -87,7 +87,7 @@ pub spec fn has_stopped_thread(names: [Text], samples: [Sample]) -> Bool {
 pub spec fn has_missing_thread(names: [Text], samples: [Sample]) -> Bool {
   baseline = samples.first() else return true
   any name in names {
-    every reading in baseline.threads { reading.name != name or reading.has_exited }
+    every reading in baseline.threads { reading.name != name or reading.has_ended }
   }
 }
 

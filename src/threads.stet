@@ -93,13 +93,13 @@ pub fn Threads.new(critical_names: [Text], baseline: [Reading]) -> Threads {
   claim result.faults.is_empty() and result.vanished.is_empty()
   claim result.totals.is_empty() and result.critical_names == critical_names
   claim result.missing.is_empty() == every name in critical_names {
-    any reading in baseline { reading.name == name and not reading.has_exited }
+    any reading in baseline { reading.name == name and not reading.has_ended }
   }
 
   claim every name: Text {
     result.missing.has(name)
       == (critical_names.has(name)
-        and every reading in baseline { reading.name != name or reading.has_exited })
+        and every reading in baseline { reading.name != name or reading.has_ended })
   }
 
   claim result.latest.size == baseline.size and every i, reading in baseline {
@@ -121,7 +121,7 @@ pub fn Threads.new(critical_names: [Text], baseline: [Reading]) -> Threads {
       first_seen: 0s,
     }),
     missing: critical_names.filter(name => {
-      not baseline.any(reading => reading.name == name and not reading.has_exited)
+      not baseline.any(reading => reading.name == name and not reading.has_ended)
     }),
   }
 
@@ -131,7 +131,7 @@ pub fn Threads.new(critical_names: [Text], baseline: [Reading]) -> Threads {
 }
 
 pub spec fn running_count(readings: [Reading], name: Text) -> Int {
-  readings.count(reading => reading.name == name and not reading.has_exited)
+  readings.count(reading => reading.name == name and not reading.has_ended)
 }
 
 // A name that no thread has is left out, since it's in `Threads.missing`.
@@ -146,7 +146,7 @@ pub fn shortfalls(thread_counts: Map<Text, Int>, baseline: [Reading]) -> List<Sh
   }
 
   thread_counts.filter_map((name, wanted) => {
-    found = baseline.count(reading => reading.name == name and not reading.has_exited)
+    found = baseline.count(reading => reading.name == name and not reading.has_ended)
     if 0 < found < wanted { Shortfall { name, found, wanted } } else { none }
   })
 }
@@ -227,26 +227,26 @@ spec fn keeps_running(thread: Thread, sample: [Reading]) -> Bool {
   any reading in sample {
     reading.id == thread.last.id
       and has_no_fewer_faults(thread.last, reading)
-      and not reading.has_exited
+      and not reading.has_ended
   }
 }
 
-pub spec fn has_ended(thread: Thread, sample: [Reading]) -> Bool {
-  thread.role is not none and not thread.last.has_exited and not keeps_running(thread, sample)
+pub spec fn has_vanished(thread: Thread, sample: [Reading]) -> Bool {
+  thread.role is not none and not thread.last.has_ended and not keeps_running(thread, sample)
 }
 
 // Whether a thread has both taken a critical name and ended since the last sample.
 pub spec fn came_and_went(names: [Text], known: [Thread], reading: Reading) -> Bool {
-  reading.has_exited
+  reading.has_ended
     and names.has(reading.name)
     and if earlier_self(known, reading) is some(thread) {
-      thread.role is none and not thread.last.has_exited
+      thread.role is none and not thread.last.has_ended
     }
 }
 
 // The entries that those two kinds of ending call for.
 spec fn seen_end(thread: Thread, sample: [Reading], when: When) -> Vanished? {
-  if not has_ended(thread, sample) { return none }
+  if not has_vanished(thread, sample) { return none }
   Vanished { role: try thread.role, tid: thread.last.id.tid, when }
 }
 
@@ -294,7 +294,7 @@ pub fn Threads.observe(edit self, sample: [Reading], when: When) {
   // `Findings.observe` is much quicker to prove from their number than from the list.
   claim @vanished.size
     == (old @vanished).size
-      + known.count(thread => has_ended(thread, sample))
+      + known.count(thread => has_vanished(thread, sample))
       + sample.count(reading => came_and_went(@critical_names, known, reading))
 
   // The next sample is compared with this one.
@@ -399,19 +399,17 @@ fn Threads.follow(self, reading: Reading, now: Duration) -> (Thread, Faults) {
 // Returns none unless this is a critical thread that was running, and no longer is.
 fn Thread.vanishing(self, sample: [Reading], when: When) -> Vanished? {
   role = try @role
-  if @last.has_exited { return none }
-  if sample.any(reading => is_same_thread(@last, reading) and not reading.has_exited) {
-    return none
-  }
+  if @last.has_ended { return none }
+  if sample.any(reading => is_same_thread(@last, reading) and not reading.has_ended) { return none }
 
   Vanished { role, tid: @last.id.tid, when }
 }
 
 // Returns none unless this thread has both become critical and ended since the last sample.
 fn Threads.vanishing_newcomer(self, reading: Reading, when: When) -> Vanished? {
-  if not reading.has_exited { return none }
+  if not reading.has_ended { return none }
   role = try role_of(@critical_names, reading)
-  if @find(reading) is some(known) and (known.role is not none or known.last.has_exited) {
+  if @find(reading) is some(known) and (known.role is not none or known.last.has_ended) {
     return none
   }
 

@@ -32,7 +32,7 @@ test "other threads' faults are added up for each maneuver" {
 }
 
 test "a critical thread is missing unless it's running when warmup ends" {
-  zombie = Reading { ..thread(1, "steer", 5), has_exited: true }
+  zombie = Reading { ..thread(1, "steer", 5), has_ended: true }
   expect Threads.new(["steer", "motor"], [zombie, thread(2, "motor", 5)]).missing == ["steer"]
   expect Threads.new(["steer"], []).missing == ["steer"]
 }
@@ -86,7 +86,7 @@ test "a critical thread has vanished even if another takes its name or its id" {
 test "a zombie's last faults count, and it vanishes once" {
   var threads = warmed_up()
   for when in [turn, brake] {
-    threads.observe([Reading { ..thread(2, "steer", 71, 3), has_exited: true }], when)
+    threads.observe([Reading { ..thread(2, "steer", 71, 3), has_ended: true }], when)
   }
 
   expect threads.late_faults().size == 1 and threads.vanished.size == 1
@@ -94,7 +94,7 @@ test "a zombie's last faults count, and it vanishes once" {
 
 test "a thread that has already ended when it's first seen to be critical has vanished" {
   // Thread 1 took the name just before it ended, and thread 3 is new.
-  ended = Reading { ..each(thread(1, "steer", 50), thread(3, "steer", 0)), has_exited: true }
+  ended = Reading { ..each(thread(1, "steer", 50), thread(3, "steer", 0)), has_ended: true }
   var threads = warmed_up()
   for when in [turn, brake] { threads.observe([ended, thread(2, "steer", 70, 3)], when) }
   expect threads.vanished == [Vanished { role: "steer", tid: ended.id.tid, when: turn }]
@@ -102,7 +102,7 @@ test "a thread that has already ended when it's first seen to be critical has va
 
 test "a thread that ended during warmup hasn't vanished" {
   running = thread(2, "steer", 5)
-  zombie = Reading { ..thread(1, "steer", 5), has_exited: true }
+  zombie = Reading { ..thread(1, "steer", 5), has_ended: true }
   var threads = Threads.new(["steer"], [Reading { ..zombie, name: each("steer", "log") }, running])
   threads.observe([zombie, running], turn)
   threads.observe([running], brake)

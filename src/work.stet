@@ -53,7 +53,7 @@ pub fn Work.new() -> Work { Work {} }
 pub fn Work.begin(edit self, maneuver: Str, threads: [Thread], taken: Span) {
   for thread in threads {
     role = thread.role else continue
-    if thread.last.has_exited {
+    if thread.last.has_ended {
       @ended.add(thread.identity())
     } else {
       @rows[RowKey { maneuver, thread: thread.identity() }] =
@@ -68,7 +68,7 @@ pub fn Work.observe(edit self, maneuver: Str, threads: [Thread], taken: Span) {
     key = RowKey { maneuver, thread: thread.identity() }
     if edit @rows.get(key) is some(row) {
       // A thread that ended while it was being read keeps what the sample before showed.
-      is_lost = thread.last.has_exited and thread.last.usage.processor is none
+      is_lost = thread.last.has_ended and thread.last.usage.processor is none
       if not is_lost { row.observe(thread.last.usage, taken) }
     } else if not @ended.has(key.thread) {
       @rows[key] = Row.new(role, thread.last.usage, taken)

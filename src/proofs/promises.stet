@@ -6,7 +6,7 @@ import ../rules {
   shows_vanishing, threads_after,
 }
 import ../threads {
-  Identity, Thread, came_and_went, earlier_self, has_ended, identity_now, new_faults, role_now,
+  Identity, Thread, came_and_went, earlier_self, has_vanished, identity_now, new_faults, role_now,
 }
 
 spec fn role_at(names: [Text], samples: [Sample], at: Int, reading: Reading) -> Text? {
@@ -108,14 +108,14 @@ proof fn end_is_found(names: [Text], samples: [Sample], from: Int, first: Readin
   require has_distinct_ids(samples), 0 <= from < to < samples.size
   require samples[from].threads.has(first),
     role_at(names, samples, from, first) is not none,
-    not first.has_exited
-  require every reading in samples[to].threads { reading.id != first.id or reading.has_exited }
+    not first.has_ended
+  require every reading in samples[to].threads { reading.id != first.id or reading.has_ended }
   claim has_vanished_thread(names, samples)
   decreases to - from
 
   if samples[from + 1].threads.first_where(
     reading => reading.id == first.id
-      and not reading.has_exited
+      and not reading.has_ended
       and first.faults.minor <= reading.faults.minor
       and first.faults.major <= reading.faults.major
   ) is some(next) {
@@ -184,7 +184,7 @@ proof fn no_end_is_found(names: [Text], samples: [Sample]) {
   require every id: ThreadId {
     if is_ever_named(names, samples, id) {
       every sample in samples {
-        any reading in sample.threads { reading.id == id and not reading.has_exited }
+        any reading in sample.threads { reading.id == id and not reading.has_ended }
       }
     }
   }
@@ -195,7 +195,7 @@ proof fn no_end_is_found(names: [Text], samples: [Sample]) {
     not shows_vanishing(names, threads_after(names, samples[..at]), samples[at])
   } by {
     prove every thread in threads_after(names, samples[..at]) {
-      if thread.role is not none { not has_ended(thread, samples[at].threads) }
+      if thread.role is not none { not has_vanished(thread, samples[at].threads) }
     } by {
       role_comes_from_name(names, samples, at - 1, thread.last)
     }
