@@ -12,10 +12,17 @@ pub fn full_name(kept: [u8], critical_names: [Text]) -> Text {
     critical_names.has(result) and result.bytes.first_items(15) == kept
   }
 
-  if critical_names.first_where(name => kept_part(name) == kept) is some(name) { return name }
+  critical_names.first_where(name => kept_part(name) == kept) else other_name(kept, critical_names)
+}
 
-  // Half a letter is shown as U+FFFD, which mustn't spell a long name that didn't match. No name in
-  // a script ends with a space.
+// What to call a thread whose kept bytes aren't those of any critical name.
+//
+// Half a letter is shown as U+FFFD, which takes three bytes. So "управление", which Linux cuts
+// inside its "н", is shown as "управле" and U+FFFD. A script could give just that as a critical
+// name, and this thread would then be taken for it, though their first 15 bytes differ. A space at
+// the end keeps them apart, because a script's lines are trimmed and so its names never have one.
+fn other_name(kept: [u8], critical_names: [Text]) -> Text {
   shown = kept.utf8_lossy()
-  if shown.size > max_name_bytes and critical_names.has(shown) { "{shown} " } else { shown }
+  looks_critical = shown.size > max_name_bytes and critical_names.has(shown)
+  if looks_critical { "{shown} " } else { shown }
 }

@@ -14,3 +14,11 @@ test "half of a letter doesn't match a long name that has U+FFFD in its place" {
   critical: List<Text> = ["управле\u{fffd}"]
   expect not critical.has(full_name(kept_part("управление"), critical))
 }
+
+test "half of a letter is shown as U+FFFD" {
+  expect full_name(concat(["a", [0xc3]]), ["steer"]) == "a\u{fffd}"
+}
+
+test "a thread with any other name is called what Linux calls it" (kept: List<u8>) {
+  expect full_name(kept, []) == kept.utf8_lossy()
+}

@@ -1,7 +1,8 @@
 // Looks at a running process through /proc. It never stops the process or touches its memory.
 import io
 import ./memory { Snapshot }
-import ./procfs { Reading, ThreadId, Usage }
+import ./names
+import ./procfs { Reading, Stat, ThreadId, Usage }
 
 // A file in /proc is there but can't be used, and this says why.
 pub data Unreadable { why: Text }
@@ -25,7 +26,7 @@ pub fn Probe.read_threads(edit self, listings: Size = 1) -> List<Reading> {
 
   var readings = List<Reading>()
   for tid in tids {
-    if @read_stat(tid) is some(reading) { readings.push(reading) }
+    if @read_stat(tid) is some(stat) { readings.push(@reading_of(stat)) }
   }
 
   @known_tids = readings.map(reading => "{reading.id.tid}")
@@ -45,14 +46,24 @@ pub fn Probe.read_threads(edit self, listings: Size = 1) -> List<Reading> {
   readings
 }
 
+fn Probe.reading_of(self, stat: Stat) -> Reading {
+  Reading {
+    id: stat.id,
+    name: names.full_name(stat.kept_name, @critical_names),
+    faults: stat.faults,
+    has_ended: stat.has_ended,
+    is_stopped: stat.is_stopped,
+  }
+}
+
 // Threads are read one at a time, so a running one is missed if it starts meanwhile, or takes over
 // the main thread's id by calling exec. Linux's own count of the threads shows whether any was.
 pub fn Probe.has_process_ended(self) -> Bool {
   // The main thread comes last, since an exec briefly gives the dead one its caller's id.
   main_tid = "{@pid}"
   tids = @list_threads().filter(tid => tid != main_tid) + [main_tid]
-  readings = tids.filter_map(tid => @read_stat(tid))
-  readings.all(reading => reading.has_ended and reading.thread_count == readings.size)
+  stats = tids.filter_map(tid => @read_stat(tid))
+  stats.all(stat => stat.has_ended and stat.process_threads == stats.size)
 }
 
 fn Probe.is_gone(self, tid: Str) -> Bool {
@@ -111,9 +122,9 @@ fn Probe.list_threads(self) -> List<Text> {
   }
 }
 
-fn Probe.read_stat(self, tid: Str) -> Reading? {
+fn Probe.read_stat(self, tid: Str) -> Stat? {
   stat = try @read_file(tid, "stat")
-  procfs.parse_stat(stat, @critical_names) catch _ { fail @malformed(tid, "stat") }
+  procfs.parse_stat(stat) catch _ { fail @malformed(tid, "stat") }
 }
 
 // Returns none if the thread is gone, or this kernel has no such file.

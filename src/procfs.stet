@@ -1,5 +1,4 @@
 // Parses the files that Linux shows in /proc, as proc(5) describes them.
-import ./names
 
 // A file doesn't have the form that Linux gives it.
 pub data Malformed {}
@@ -27,15 +26,24 @@ pub fn Processor.has_run_since(self, earlier: Processor) -> Bool {
 // The work that a thread has done since its start. What's none wasn't read, or couldn't be.
 pub data Usage { sleeps: Size? = none, processor: Processor? = none, read_error: Text? = none }
 
-// A thread at one moment. `faults` counts from the thread's start. It has ended once it can never
-// run the program again, whether it has exited or is still dying.
+// What a thread's stat file shows. `faults` counts from the thread's start. It has ended once it
+// can never run the program again, whether it has exited or is still dying.
+pub data Stat {
+  id: ThreadId,
+  kept_name: List<u8>,  // what Linux keeps of its name, which may end inside a letter
+  faults: Faults,
+  has_ended: Bool,
+  is_stopped: Bool,       // by a signal or a debugger
+  process_threads: Size,  // how many its process has, including ended ones that are still listed
+}
+
+// A thread as a sample has it. A critical name is spelled as in the script.
 pub data Reading {
   id: ThreadId,
   name: Text,
   faults: Faults,
   has_ended: Bool = false,
-  is_stopped: Bool = false,  // by a signal or a debugger
-  thread_count: Size = 1,    // of its whole process, including the exited threads that are listed
+  is_stopped: Bool = false,
   usage: Usage = Usage {},
 }
 
@@ -91,8 +99,8 @@ fn parse_size(digits: [u8], radix: Int = 10) -> Size {
   Size.of(number) else fail Malformed {}
 }
 
-// Parses /proc/PID/task/TID/stat. A critical name that Linux has cut short is given in full.
-pub fn parse_stat(stat: [u8], critical_names: [Text] = []) -> Reading {
+// Parses /proc/PID/task/TID/stat.
+pub fn parse_stat(stat: [u8]) -> Stat {
   // The name may have any bytes in it, even ") ", so it ends at the file's last parenthesis.
   (tid, some(after_tid)) = stat.cut_bytes(" (") else fail Malformed {}
   (name, some(after_name)) = after_tid.cut_last(')') else fail Malformed {}
@@ -102,19 +110,19 @@ pub fn parse_stat(stat: [u8], critical_names: [Text] = []) -> Reading {
   pending = parse_size(fields[pending_signals_field - state_field])
   is_dying = (flags & (exiting_flag | signaled_flag)) != 0 or (pending & sigkill_bit) != 0
 
-  Reading {
+  Stat {
     id: ThreadId {
       tid: parse_size(tid),
       started: parse_size(fields[start_time_field - state_field]),
     },
-    name: names.full_name(name, critical_names),
+    kept_name: name,
     faults: Faults {
       minor: parse_size(fields[minor_faults_field - state_field]),
       major: parse_size(fields[major_faults_field - state_field]),
     },
     has_ended: fields[0] == "Z".bytes or fields[0] == "X".bytes or is_dying,
     is_stopped: fields[0] == "T".bytes or fields[0] == "t".bytes,
-    thread_count: parse_size(fields[thread_count_field - state_field]),
+    process_threads: parse_size(fields[thread_count_field - state_field]),
   }
 }
 

@@ -3,22 +3,24 @@ const after_state = "1986 1986 1521 0 -1 4194304 100 7 3 9 0 0 0 0 20 0 5 0 3558
   + "18446744073709551615 0 0 0 0 511 16384 511 0\n"
 
 test "a stat file gives the thread's own faults, and not its children's" {
-  expect parse_stat("1993 (steering) R {after_state}") == Reading {
+  expect parse_stat("1993 (steering) R {after_state}") == Stat {
     id: ThreadId { tid: 1993, started: 3558 },
-    name: "steering",
+    kept_name: copy "steering".bytes,
     faults: Faults { minor: 100, major: 3 },
-    thread_count: 5,
+    has_ended: false,
+    is_stopped: false,
+    process_threads: 5,
   }
 }
 
 test "a thread's name can't pass for other fields" {
   name = each("", "a b", "a) Z 1 (2", ")", " (", "two\nlines")
-  reading = parse_stat("7 ({name}) S {after_state}")
-  expect reading.name == name and reading.faults.minor == 100 and not reading.has_ended
+  stat = parse_stat("7 ({name}) S {after_state}")
+  expect stat.kept_name == name.bytes and stat.faults.minor == 100 and not stat.has_ended
 }
 
 test "a name that Linux cut in the middle of a character is still read" {
-  expect parse_stat(concat(["7 (a", [0xc3], ") S {after_state}"])).name == "a\u{fffd}"
+  expect parse_stat(concat(["7 (a", [0xc3], ") S {after_state}"])).kept_name == ['a', 0xc3]
 }
 
 test "a zombie or a dead thread has ended, and a stopped one hasn't" {
