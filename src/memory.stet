@@ -133,6 +133,33 @@ pub spec fn is_in_time_order(history: [SeenChange]) -> Bool {
   }
 }
 
+// The positions in the history of the nearest few changes, and how many are near in all.
+pub data Nearby { nearest: List<Int>, count: Int }
+
+// Counts the changes within `reach` of any of these faults, which have to be oldest first, and
+// picks the `wanted` that are nearest to the first. Spans of neighboring samples meet, so those
+// from that fault's own sample come before the rest.
+pub fn Memory.nearby(self, faults: [Span], reach: Duration, wanted: Size) -> Nearby {
+  stretches = @find_changes_near(faults, reach)
+  count = stretches.sum(stretch => stretch.size())
+  if count == 0 { return Nearby { nearest: [], count } }
+
+  // Thousands of changes may be near each of a million faults, so only the closest are sorted.
+  first = faults[0]
+  candidates = if @reach_for(wanted, first) is some(enough) and enough <= reach {
+    @find_changes_near(faults[..1], enough)
+  } else {
+    stretches
+  }
+
+  var nearest = candidates.flat_map(stretch => stretch.positions())
+  nearest.sort_by(
+    at => (@history[at].when.span.distance_to(first), @history[at].when.span != first)
+  )
+  nearest.truncate(wanted)
+  Nearby { nearest, count }
+}
+
 spec fn Memory.is_near_any(self, at: Int, spans: [Span], reach: Duration) -> Bool {
   @history.get(at) is some(seen) and any span in spans {
     span.from - reach <= seen.when.span.to and seen.when.span.from <= span.to + reach
@@ -142,8 +169,8 @@ spec fn Memory.is_near_any(self, at: Int, spans: [Span], reach: Duration) -> Boo
 // The positions in the history from `start` up to `end`.
 pub data Stretch { start: Int, end: Int }
 
-pub fn Stretch.size(self) -> Int { @end - @start }
-pub fn Stretch.positions(self) -> List<Int> { List.filled_by(@size(), at => @start + at) }
+fn Stretch.size(self) -> Int { @end - @start }
+fn Stretch.positions(self) -> List<Int> { List.filled_by(@size(), at => @start + at) }
 
 // Finds the changes that were seen within `reach` of any of these spans, before it or after it,
 // each once and in order. The spans have to be oldest first.
@@ -179,7 +206,7 @@ pub fn Memory.find_changes_near(self, spans: [Span], reach: Duration) -> List<St
 }
 
 // The least reach that has `count` changes within it of this span, or none if there aren't so many.
-pub fn Memory.reach_for(self, count: Size, span: Span) -> Duration? {
+fn Memory.reach_for(self, count: Size, span: Span) -> Duration? {
   // The changes only get further away on either side of this one.
   middle = @history.partition_point(seen => seen.when.span.to < span.from)
   around = @history[..middle].last_items(count).map(seen => seen.when.span.distance_to(span))

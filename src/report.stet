@@ -188,29 +188,17 @@ fn chain_text(chain: Chain) -> Text {
   if chain.spans.size > 1 { "{text}, in {chain.spans.size} samples" } else { text }
 }
 
-// Shows the changes near any of these faults, nearest to the first fault first. Spans of
-// neighboring samples meet, so those from that fault's own sample come before the rest.
 fn nearby_lines(seen: Memory, faults: [Span], reach: Duration) -> List<Text> {
-  nearby = seen.find_changes_near(faults, reach)
-  count = nearby.sum(stretch => stretch.size())
-  if count == 0 { return ["  no memory change was seen nearby"] }
+  nearby = seen.nearby(faults, reach, max_nearby_lines)
+  if nearby.count == 0 { return ["  no memory change was seen nearby"] }
 
-  // Thousands of changes may be near each of a million faults, so most of them are only counted.
-  first = faults[0]
-  candidates = if seen.reach_for(max_nearby_lines, first) is some(enough) and enough <= reach {
-    seen.find_changes_near(faults[..1], enough)
-  } else {
-    nearby
-  }
+  var lines = nearby.nearest.map(at => {
+    entry = seen.history[at]
+    "  nearby, {span_text(entry.when.span)}: {change_text(entry.change)}"
+  })
 
-  history = seen.history
-  var lines = candidates
-    .flat_map(stretch => stretch.positions())
-    .sorted_by(at => (history[at].when.span.distance_to(first), history[at].when.span != first))
-    .first_items(max_nearby_lines)
-    .map(at => "  nearby, {span_text(history[at].when.span)}: {change_text(history[at].change)}")
-  if count > lines.size {
-    lines.push("  and {count - lines.size} more, under \"Memory changes\"")
+  if nearby.count > lines.size {
+    lines.push("  and {nearby.count - lines.size} more, under \"Memory changes\"")
   }
 
   lines
