@@ -6,6 +6,8 @@ pub data Malformed {}
 // A thread's page faults. A major fault had to wait for a disk, and a minor one didn't.
 pub data Faults { minor: Size = 0, major: Size = 0 }
 
+pub fn Faults.total(self) -> Int { @minor + @major }
+
 pub fn Faults.add(edit self, more: Faults) {
   @minor += more.minor
   @major += more.major

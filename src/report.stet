@@ -13,37 +13,60 @@ import ./timeline { Span, When }
 // Each entry shows this many of the nearest changes. The report lists them all further down.
 const max_nearby_lines = 5
 
+// The sections that follow the verdict and its reasons, in order.
+table Section  | title: Str {
+  maneuvers    | "Maneuvers"
+  work         | "Work of critical threads"
+  late_faults  | "Late faults in critical threads"
+  other_faults | "Faults in other threads, which never fail the run"
+  locks        | "Locked memory"
+  changes      | "Memory changes"
+  watched      | "Watched"
+}
+
 // A memory change is near a fault if they were seen within `reach` of each other. With
 // `max_gap`, a thread's late faults that are no further apart than that are shown as one entry.
 //
 // A long run's report is many times larger than its findings, so it's passed to `add` in pieces.
 pub fn write<E>(run: Run, reach: Duration, max_gap: Duration?, add: fn(Str) fails E) {
-  add(section(run.verdict().title, reasons(run)))
+  write_section(run.verdict().title, add, add_line => add_all(reasons(run), add_line))
   seen = run.findings else return
-  add(section("\nManeuvers", maneuver_lines(seen)))
-  add(section("\nWork of critical threads", work_lines(seen)))
-  write_late_faults(seen, reach, max_gap, add)
-  add(section("\nFaults in other threads, which never fail the run", other_fault_lines(seen)))
-  add(section("\nLocked memory", lock_lines(seen.memory)))
-  write_changes(seen.memory, add)
-  add(section("\nWatched", watched_lines(seen)))
+  for section in Section.all {
+    add("\n")
+    write_section(section.title, add, add_line => match section {
+      :maneuvers => add_all(maneuver_lines(seen), add_line)
+      :work => add_all(work_lines(seen), add_line)
+      :late_faults => write_late_faults(seen, reach, max_gap, add_line)
+      :other_faults => add_all(other_fault_lines(seen), add_line)
+      :locks => add_all(lock_lines(seen.memory), add_line)
+      :changes => write_changes(seen.memory, add_line)
+      :watched => add_all(watched_lines(seen), add_line)
+    })
+  }
 }
 
-fn section(title: Str, lines: [Text]) -> Text {
-  heading(title, lines.is_empty()) + lines.map(line => indented(line)).join("")
+// `body` gives the section's lines one at a time.
+fn write_section<E>(title: Str, add: fn(Str) fails E, body: fn(fn(Str) fails E) fails E) {
+  add("{title}\n")
+  var is_empty = true
+  body(line => {
+    is_empty = false
+
+    // The program under test chooses its threads' names, so no line is trusted to be printable.
+    add("  {printf.replace_control_chars(line)}\n")
+  })
+
+  if is_empty { add("  None.\n") }
 }
 
-fn heading(title: Str, is_empty: Bool) -> Text {
-  if is_empty { "{title}\n  None.\n" } else { "{title}\n" }
+fn add_all<E>(lines: [Text], add_line: fn(Str) fails E) {
+  for line in lines { add_line(line) }
 }
-
-// The program under test chooses its threads' names, so no line is trusted to be printable.
-fn indented(line: Str) -> Text { "  {printf.replace_control_chars(line)}\n" }
 
 fn reasons(run: Run) -> List<Text> {
   var lines = List<Text>()
   if run.findings is some(seen) {
-    late_count = seen.threads.late_faults().sum(late => late.faults.minor + late.faults.major)
+    late_count = seen.threads.late_faults().sum(late => late.faults.total())
     if late_count > 0 {
       lines.push(
         "Critical threads took {late_count.with_noun("page fault", "page faults")} after warmup."
@@ -133,11 +156,11 @@ fn unfinished_text(unfinished: Unfinished) -> Text {
 fn maneuver_lines(seen: Findings) -> List<Text> {
   var critical = Map<Text, Int>(), other = Map<Text, Int>()
   for late in seen.threads.late_faults() {
-    critical.get_or_insert(late.when.maneuver, 0) += late.faults.minor + late.faults.major
+    critical.get_or_insert(late.when.maneuver, 0) += late.faults.total()
   }
 
   for key, faults in seen.threads.other_faults() {
-    other.get_or_insert(key.maneuver, 0) += faults.minor + faults.major
+    other.get_or_insert(key.maneuver, 0) += faults.total()
   }
 
   columns(
@@ -165,7 +188,12 @@ fn work_lines(seen: Findings) -> List<Text> {
   }))
 }
 
-fn write_late_faults<E>(seen: Findings, reach: Duration, max_gap: Duration?, add: fn(Str) fails E) {
+fn write_late_faults<E>(
+  seen: Findings,
+  reach: Duration,
+  max_gap: Duration?,
+  add_line: fn(Str) fails E,
+) {
   // The search for the changes near a chain relies on the order of both.
   claim before Memory.find_changes_near(searched, spans, _) {
     if rules.are_in_time_order(seen.samples) {
@@ -173,11 +201,9 @@ fn write_late_faults<E>(seen: Findings, reach: Duration, max_gap: Duration?, add
     }
   }
 
-  entries = chains.join(seen.threads.late_faults(), max_gap)
-  add(heading("\nLate faults in critical threads", entries.is_empty()))
-  for chain in entries {
-    add(indented(chain_text(chain)))
-    for line in nearby_lines(seen.memory, chain.spans, reach) { add(indented(line)) }
+  for chain in chains.join(seen.threads.late_faults(), max_gap) {
+    add_line(chain_text(chain))
+    add_all(nearby_lines(seen.memory, chain.spans, reach), add_line)
   }
 }
 
@@ -204,10 +230,9 @@ fn nearby_lines(seen: Memory, faults: [Span], reach: Duration) -> List<Text> {
   lines
 }
 
-fn write_changes<E>(seen: Memory, add: fn(Str) fails E) {
-  add(heading("\nMemory changes", seen.history.is_empty()))
+fn write_changes<E>(seen: Memory, add_line: fn(Str) fails E) {
   for entry in seen.history {
-    add(indented("{when_text(entry.when)}: {change_text(entry.change)}"))
+    add_line("{when_text(entry.when)}: {change_text(entry.change)}")
   }
 }
 

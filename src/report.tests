@@ -439,7 +439,8 @@ test "late faults agree with a model of joining, and no other section changes" (
   played = play(each(ticks, ticks.flat_map(tick => [tick, quiet_tick, mapping_tick, quiet_tick])))
   expected = render(played.run, reach * 1ms, none).split_text("\n\n").map(text => {
     if not text.starts_with(late_title) { return copy text }
-    copy section(late_title, played.late_lines(reach, max_gap)).trim_end()
+    lines = played.late_lines(reach, max_gap)
+    "{late_title}\n  {if lines.is_empty() { "None." } else { lines.join("\n  ") }}"
   })
 
   expect render(played.run, reach * 1ms, max_gap.map(gap => gap * 1ms)) == expected.join("\n\n")
