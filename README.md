@@ -1,14 +1,41 @@
 # nofaults
 
-Checks on a test bench that a Linux control program locks its memory, and stops taking page faults once its warmup is over. It plays a script of maneuvers, and reads each thread's fault counters and the process's mappings from /proc. The report ties each late fault to its maneuver, and to the memory changes seen near it. A script can also require that the critical threads are all there, and keep running.
+nofaults checks on a test bench that a Linux control program locks its memory, and stops taking page faults once its warmup is over. A page fault happens when a program touches memory that the kernel hasn't yet made ready, and it can delay a loop such as a wheelchair's steering.
+
+You write a script that names the *critical* threads, which mustn't fault, and lists a warmup and some maneuvers. The checker plays that script, and takes a *sample* about every 10 ms, by reading each thread's fault counters and the process's mappings from /proc. A critical thread's fault after warmup is a *late fault*, and one is enough to fail the run. The report ties each to its maneuver, and to the memory changes seen near it.
+
+A thread that hangs takes no faults either, so a script can also give a critical thread a time limit. Such a thread is *bound*, and it has *stalled* if it's seen to go longer than that without running. A run with a stall can't pass.
 
 ## Try it
+demo/chair.c stands in for a control program. It locks its memory, starts a thread named "steering", and then obeys each line of its input. This is its script, demo/course.txt:
+
+    # The logger's faults are harmless, but the steering thread allocates when it plans a route.
+    critical steering
+
+    warmup
+      await 5s ready
+      send turn
+      await 1s done
+
+    maneuver cruise
+      send log
+      wait 300ms
+
+    maneuver hard left
+      send turn
+      wait 300ms
+
+    maneuver doorway
+      send plan route
+      wait 300ms
+
+Run these commands from the project's top folder. They need Stet, a C compiler and the right to lock about 3 MiB of memory.
 
     stet release -o out/nofaults
     cc -pthread -o out/chair demo/chair.c
     out/nofaults --script demo/course.txt run out/chair
 
-The demo's steering thread allocates in one maneuver, so the run fails. The report has this in it, with other ids and addresses:
+The steering thread allocates in the last maneuver, so the run fails, and the checker exits with 1. The report has this in it, with other times, ids and addresses:
 
     FAIL
       Critical threads took 16 page faults after warmup.
@@ -32,15 +59,7 @@ Times count from the end of warmup. Sleeps are the times that a thread gave up t
 ## Running it
 `nofaults --script FILE run PROGRAM [ARGUMENT...]` starts the program, and stops it after the script, with SIGTERM and then SIGKILL 5 s later. It's stopped that way however the run ends, even if the checker is killed, though its input and standard output are closed in that case. What it prints goes to standard error. `nofaults --script FILE attach PID` watches a process that's already running, and leaves it running.
 
-Options go before the program. `--interval` is the pause between samples, 10ms by default. `--nearby` is how near a fault a memory change has to be, 100ms by default.
-
-Ctrl-C, SIGTERM or SIGHUP stops the script early. The checker still prints the whole report, however long that takes, and then ends by that signal. Press Ctrl-C again to cut it short.
-
-`--join DURATION` shows a steady leak as one entry under "Late faults in critical threads". An entry is joined to the same thread's previous one if it starts no more than DURATION after that one ends, in the same maneuver. With `--join 0s`, only entries that meet or overlap are joined. The chain stands where its first entry stood, with its counts added up:
-
-    0.511-5.523 s, during "leak": steering (thread 21427) took 1274 minor, 0 major, in 462 samples
-
-Its memory changes are those near any of its entries, and the five nearest to its first are shown. A leak that goes on into the next maneuver gets a new entry there, so that each fault stays under its own maneuver. The rest of the report and the exit code don't change.
+The report goes to standard output. Its first line is the verdict, which the exit code also gives.
 
 | Exit code | Result | When |
 |-|-|-|
@@ -51,14 +70,24 @@ Its memory changes are those near any of its entries, and the five nearest to it
 
 A critical fault always fails the run. Unlocked memory does so only if the script finished with all its critical threads, and none of them stalled or was seen stopped.
 
+Options go before the program. `--interval` is the pause between samples, 10ms by default. `--nearby` is how near a fault a memory change has to be, 100ms by default.
+
+Ctrl-C, SIGTERM or SIGHUP stops the script early. The checker still prints the whole report, however long that takes, and then ends by that signal. Press Ctrl-C again to cut it short.
+
+Under "Late faults in critical threads", a thread gets an *entry* for each sample in which it had faulted. `--join DURATION` shows a steady leak as one entry, called a *chain*. An entry is joined to the same thread's previous one if it starts no more than DURATION after that one ends, in the same maneuver. With `--join 0s`, only entries that meet or overlap are joined. The chain stands where its first entry stood, with its counts added up:
+
+    0.511-5.523 s, during "leak": steering (thread 21427) took 1274 minor, 0 major, in 462 samples
+
+Its memory changes are those near any of its entries, and the five nearest to its first are shown. A leak that goes on into the next maneuver gets a new entry there, so that each fault stays under its own maneuver. The rest of the report and the exit code don't change.
+
 ## The script
-Each line is one of these, or a comment that begins with `#`. The settings come first, then `warmup` and its steps, and then each maneuver and its steps. demo/course.txt is an example.
+Each line of a script is one of these, or a comment that begins with `#`. The settings come first, then `warmup` and its steps, and then each maneuver and its steps.
 
 | Line | Meaning |
 |-|-|
 | `critical NAME` | Every thread with this name is critical. One that takes the name after warmup answers for all its faults since warmup ended. Name threads with `pthread_setname_np`, or `prctl` for a name of over 15 bytes. Linux keeps only that many, so a longer NAME matches the threads whose name is exactly its first 15 bytes. Other lines and the report spell it in full. Two different names can't have the same first 15 bytes |
 | `threads 2 NAME` | At least that many running threads have to have this critical name at the end of warmup. Fewer count as a missing thread does |
-| `active 50ms NAME` | Every thread whose first critical name is this one is *bound*: it has stalled if two samples more than that far apart show that it got no processor time between them. Time in warmup, before it was critical, or in a maneuver that excuses it doesn't count. The limit has to be at least twice `--interval` |
+| `active 50ms NAME` | Every thread whose first critical name is this one is bound. It has stalled if two samples more than that far apart show that it got no processor time between them. Time in warmup, before it was critical, or in a maneuver that excuses it doesn't count. The limit has to be at least twice `--interval` |
 | `lock all` | Every region that can be used and locked has to be locked, as `mlockall` does. This is the default |
 | `lock some` | One locked region is enough, and the others are only listed |
 | `warmup` | Faults don't count until its steps are over. It may have none |
@@ -69,28 +98,44 @@ Each line is one of these, or a comment that begins with `#`. The settings come 
 | `await 5s TEXT` | Waits that long at most for the program to print a line with TEXT in it. In a maneuver, it never takes what was printed during warmup. It needs `run`, and the program has to flush its output |
 | `shell COMMAND` | Runs a command to its end, as one that drives the rig. It has to exit with 0 |
 
-## What it can and can't see
-- The kernel counts every fault, so a longer interval blurs only when one happened. The exception is a thread's last faults before it ends, which go with it. A sample is also taken between each two maneuvers.
-- Threads whose names have the same first 15 bytes can't be told apart. So `critical steering wheel left` also watches a thread named "steering wheel right", counts it for `threads`, and reports it as "steering wheel left".
-- A mapping that comes and goes between two samples isn't seen, and nor is a thread that does, or anonymous memory that's mapped again at the same addresses. Pages that enter or leave RAM aren't seen in a sample in which their region's bounds moved. A change near a fault is a lead, and isn't proof of its cause.
-- Rarely, a good run can fail. Linux can skip a thread in a listing while others exit. If both listings at the end of warmup skip a thread that no earlier sample showed, it's taken for a new one, and its warmup's faults fail the run if it's ever critical.
-- A critical thread that's stopped by a signal or held by a debugger, in any sample from the end of warmup on, keeps the run from passing. So may running under strace. A stop that comes and goes between two samples isn't seen.
-- A program that hangs takes no faults, so use `active` to show that its threads ran, and `await` to show that it obeyed. It also has to outlive the script.
-- A line that was written to the program's input counts as sent, even if it's never read. A pipe usually holds 64 KiB, so end with an `await` to show that the last order was obeyed.
-- A program that has crashed counts as ended, even while it's still dumping core. Writing the core can fault on memory that isn't locked in RAM, and Linux counts that against the thread that crashed. If that's a critical thread, and a sample shows those faults, the run fails. Under `run`, a core that takes over about 6 s is cut short by the SIGKILL.
+## Limits
+
+### A bad run can pass
+- A program that hangs takes no faults, so use `active` to show that its threads ran, and `await` to show that it obeyed.
 - A thread that spins counts as running, and so does one that wakes and does nothing useful. Look at its sleeps in the report.
 - A stall can be missed if it's shorter than the limit, plus two intervals, plus the time that four samples take. With `active 50ms` and the default interval, that's a little over 70 ms, and more if the checker itself is held up. Only the time from one sample's end to another's start counts, so late samples never make a stall.
 - A hang at a maneuver's last step is seen if the thread no longer runs once that step is over. If it runs once more, and hangs just as the script ends, the run passes.
-- Processor time comes from /proc/PID/task/TID/schedstat, which needs a kernel with CONFIG_SCHED_INFO. Without it the report shows `?`, and a run with a bound thread can't pass.
+- A line that was written to the program's input counts as sent, even if it's never read. A pipe usually holds 64 KiB, so end with an `await` to show that the last order was obeyed.
+- A thread that comes and goes between two samples isn't seen, and nor is a stop that does, or a mapping that isn't locked. A thread's last faults before it ends go with it.
+- Threads whose names have the same first 15 bytes can't be told apart. So `critical steering wheel left` also watches a thread named "steering wheel right", counts it for `threads`, and reports it as "steering wheel left".
 - At the end of warmup, and before a `send` or a `shell` step, up to 1 MiB of unread output is kept from answering an `await`. That's all that a pipe can hold, unless the program uses privileges or a raised fs.pipe-max-size to enlarge it further.
-- It watches one process, so a wrapper script has to `exec` the program. Any of its threads may do that during warmup. If one that isn't the main thread calls `exec` after warmup, Linux gives it the main thread's id, and its faults may be taken for the main thread's.
-- The program and the `shell` steps write straight to the checker's standard error, so they wait if they print there while nothing reads it.
+
+### A good run may not pass
+- Rarely, a good run can fail. Linux can skip a thread in a listing while others exit. If both listings at the end of warmup skip a thread that no earlier sample showed, it's taken for a new one, and its warmup's faults fail the run if it's ever critical.
+- Secret memory (`memfd_secret`) that's mapped before `mlockall` can fail `lock all`, since `mlockall` skips it. Call `mlockall` before mapping it.
+- `await` sees only whole lines on standard output. It doesn't see standard error, or a prompt with no newline.
+- A `shell` step can't use the terminal, so it can't ask for a password or wait for a key.
+- A critical thread that's stopped by a signal or held by a debugger, in any sample from the end of warmup on, keeps the run from passing. So may running under strace.
+- The program has to outlive the script.
+- The checker watches one process, so a wrapper script has to `exec` the program. Any of its threads may do that during warmup.
+- Processor time comes from /proc/PID/task/TID/schedstat, which needs a kernel with CONFIG_SCHED_INFO. Without it the report shows `?`, and a run with a bound thread can't pass.
 - Reading a process's mappings takes the right to trace it. Run the checker as root if the program is another user's, or gets CAP_IPC_LOCK from its file.
-- Reading them also briefly delays the program's own `mmap` calls. A sample took under 1 ms for the demo, and about 35 ms for 1,000 threads and 4 GiB of locked memory. Reading a critical thread's work adds about 0.02 ms, so a sample takes twice as long if all 1,000 are critical.
+
+### The report can mislead
+- The kernel counts every fault, so a longer interval blurs only when one happened. A sample is also taken between each two maneuvers, which keeps each fault under its own.
+- A change near a fault is a lead, and isn't proof of its cause. A mapping that comes and goes between two samples isn't seen, and nor is anonymous memory that's mapped again at the same addresses. Pages that enter or leave RAM aren't seen in a sample in which their region's bounds moved.
+- A program that has crashed counts as ended, even while it's still dumping core. Writing the core can fault on memory that isn't locked in RAM, and Linux counts that against the thread that crashed. If that's a critical thread, and a sample shows those faults, the run fails where it would have been inconclusive.
+- If a thread that isn't the main one calls `exec` after warmup, Linux gives it the main thread's id, and its faults may be taken for the main thread's.
+- A critical main thread's longest gap goes on growing after it has ended, until that maneuver is over.
+
+### Watching has a cost
+- Reading the mappings briefly delays the program's own `mmap` calls. A sample took under 1 ms for the demo, and about 35 ms for 1,000 threads and 4 GiB of locked memory. Reading a critical thread's work adds about 0.02 ms, so a sample takes twice as long if all 1,000 are critical.
+- The program and the `shell` steps write straight to the checker's standard error, so they wait if they print there while nothing reads it.
+- Under `run`, a core dump that takes over about 6 s is cut short by the SIGKILL.
 - Any thread may become critical, so the checker keeps the time of every thread's faults. At the default interval, that takes about 45 MB an hour if one thread faults all the time, and 15 MB for each further one. The table of work takes about 0.8 KB for each row. Memory changes are kept too. With 16 critical threads that each map memory every 2 ms, and `--interval 1ms`, the checker grew to 110 MB in two minutes, and to 420 MB while it wrote a report of 540 MB.
 
 ## What's proved
-A *sample* is one reading of the program's threads and memory. These rules hold for any samples that the checker is given. That the samples show what really happened is only tested.
+These rules hold for any samples that the checker is given. That the samples show what really happened is only tested.
 
 **The verdict** follows from a run's samples, and from whether its script finished, as the table of exit codes says. src/rules.stet has the exact rule. src/promises.stet checks that rule in turn, if no sample lists a thread twice and the clock never goes back:
 - If a thread is seen with a critical name, at or after the end of warmup, any fault that it takes after warmup fails the run. The fault may come before the name or after it, whatever the thread is called then, so long as each sample in between shows the thread. If a sample shows it gone or stopped once it's critical, the run doesn't pass.
@@ -121,7 +166,7 @@ A *sample* is one reading of the program's threads and memory. These rules hold 
 **Playing the script:**
 - A script that's accepted names a critical thread and has a maneuver, and no two maneuvers share a name. No two of its critical names have the same first 15 bytes.
 - Faults begin to count after the warmup's last step. Each sample after that is recorded as it was taken, under the maneuver that's under way, and judged by the script's own names, counts, limits and lock rule.
-- A run only counts as finished if as many steps were performed as the script has, none of them failed, and no maneuver ended too soon. Each has to go on after its last step until every thread that's bound in it has been seen to run, has ended or stalled, or can't be read. After the last one, the count of `send` lines that are still unwritten has to be zero. That the count is right, that a maneuver goes on no longer, what a step does, and when samples are taken, are only tested.
+- A run only counts as finished if as many steps were performed as the script has, none of them failed, and no maneuver ended too soon. Each has to go on after its last step until every thread that's bound in it has been seen to run, has ended or stalled, or can't be read. After the last one, no `send` line may still be queued. That a line stays queued until it's wholly written, that a maneuver goes on no longer, what a step does, and when samples are taken, are only tested.
 - The report is made from that run, and the exit code that's chosen for it is its verdict's, with `--join` or without it.
 
 ## What's only tested
@@ -130,6 +175,19 @@ The proofs stop at the samples, and at the report's text. So these are only test
 - The rest of parsing the script, the options, starting and stopping programs, writing their input, passing on their output, which lines answer an `await`, signals, and exit code 2.
 - The report's text, including the verdict that it prints and the figures in its table of work, and that it uses the `--nearby` and `--join` that were given. One test plays generated starts, faults, renames, stops and exits against the whole program, and compares its late faults, stops, totals and exit code with a model of the kernel. Another compares its stalls, extra time and table of work with a model that tries every pair of samples. A third compares the late faults, joined or not, with a model that tries every change against every entry, and checks that joining changes no other section.
 
-test/chair.sh tries the built program against the kernel's real faults and locks, and test/loops.sh against its real processor time. test/leak.sh tries `--join` on a real leak, test/crash.sh a real core dump, test/names.sh names that are cut short, test/orders.sh a program that's behind on a real pipe, and test/launch.sh a real `exec` from a thread. They need a C compiler and the right to lock memory, and are skipped without them. slow/soak.sh interrupts a long run, and has to be run by hand.
+Each module's tests are beside it in src/, and those in src/scenes/ run the whole program on a simulated machine. The scripts in test/ try the built program against the real kernel:
+
+| Script | What it tries |
+|-|-|
+| chair.sh, locks.sh | Faults and locks |
+| loops.sh | Processor time and stalls |
+| leak.sh | `--join` on a leak |
+| names.sh | Names that are cut short |
+| crash.sh, launch.sh | A core dump, and an `exec` from a thread |
+| orders.sh | A program that's behind on its input |
+| run.sh, cutoffs.sh | Starting, stopping and talking to programs, and scripts that stop early |
+| unread_stderr.sh | A standard error that nobody reads |
+
+`stet prove` proves the claims, and `stet test --scripts` runs all those tests. Most of the scripts need a C compiler and the right to lock memory, and are skipped without them. slow/soak.sh interrupts a long run, and has to be run by hand.
 
 Overflow and indexes are checked at run time wherever the compiler couldn't rule them out. A failed check ends the checker with 101, and so never with a pass.
