@@ -19,6 +19,7 @@
 
 ### Threads
 - A thread is critical from the first sample, at or after the end of warmup, in which it has a critical name. It stays so if it's renamed. A new thread inherits its creator's name, so one that a critical thread starts may be critical too.
+- A minor fault counts as a major one does.
 - A thread has ended as soon as it has taken a fatal signal or been sent SIGKILL.
 - A critical thread has vanished even if another takes its name, or if it had just ended when it was first seen to be critical. One that ended during warmup hasn't.
 - A thread that only sleeps or blocks isn't stopped. One that's ready to run but gets no processor can stall.
@@ -42,7 +43,7 @@
 
 ### The report
 - It gives every reason that was found, even one that another outweighs. A thread gets one reason for its first stop, one for its first stall, and one if it couldn't be read whether it ran. A stall's two times are the end of one sample and the start of another.
-- In the table of work, a thread that ends keeps what its last sample showed, and has no row in later maneuvers. A figure is `?` if any sample that it rests on couldn't be read. The gap counts in an `idle` maneuver too.
+- In the table of work, a thread that ends keeps what its last sample showed, apart from a main thread's gap, and has no row in later maneuvers. A figure is `?` if any sample that it rests on couldn't be read. The gap counts in an `idle` maneuver too.
 - Each late fault shows its five nearest memory changes.
 - `--join` compares the times as they were measured, and not as the report rounds them. A thread that takes over another's name or id is a separate thread.
 - The script doesn't wait for whoever reads the checker's standard error. Output that would put that reader over 16 MiB behind is left out, and a last line says how much. The report waits for the rest to be read, unless the checker is interrupted.
