@@ -247,6 +247,9 @@ fn Bench.perform(edit self, step: Step) {
 }
 
 fn Bench.check_input(edit self) {
+  claim @carries_on_from(old self)
+  claim sample_count(@findings) == sample_count(old @findings) + Findings.observe.calls.size
+
   if @rig.feed.failed_line() is some(line) { @give_up(line, "the program's input was closed") }
 }
 
